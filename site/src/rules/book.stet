@@ -1,0 +1,90 @@
+// The herd book. It holds only what the foreman recorded. Fathers and relatives are always worked
+// out afresh, so a late or corrected record changes them too.
+import json { Json }
+import ./animal { Animal, AnimalId }
+import ./audit
+import ./days { Day }
+import ./refusal { Refusal }
+import ./track { PastureId, Track }
+
+pub type Pastures = Map<PastureId, Text>
+pub type Animals = Map<AnimalId, Animal>
+
+pub type Book {
+  pub readonly ranch: Text,
+  pub readonly pastures: Pastures,
+  pub readonly animals: Animals,
+}
+  // allow(slow-guard): The inner loop is over one animal's own moves, so each is visited once.
+  claim every id, animal in @animals { animal.id == id and keeps_to(animal.track, @pastures) }
+
+pub Book is Json
+
+pub fn keeps_to(track: Track, pastures: Pastures) -> Bool {
+  pastures.has(track.first_pasture) and track.moves.all((_, to) => pastures.has(to))
+}
+
+pub fn Book.empty(ranch: Str) -> Book { Book { ranch, pastures: Map(), animals: Map() } }
+
+// Every change makes its new book here, so none can skip the audit.
+pub fn Book.new(ranch: Str, take pastures: Pastures, take animals: Animals) -> Book {
+  if not animals.all((id, animal) => animal.id == id and keeps_to(animal.track, pastures)) {
+    fail Refusal.damaged
+  }
+
+  if ranch.is_blank() { fail Refusal.blank_name }
+  audit.check_pastures(pastures)
+  audit.check_animals(animals)
+  Book { ranch, pastures, animals }
+}
+
+pub fn Book.with_pastures(self, take pastures: Pastures) -> Book {
+  Book(@ranch, pastures, @animals)
+}
+
+pub fn Book.with_animals(self, take animals: Animals) -> Book { Book(@ranch, @pastures, animals) }
+
+pub fn Book.label(self, id: AnimalId) -> Text { @animals.get(id)?.label() else "A removed animal" }
+
+pub fn Book.pasture_name(self, id: PastureId) -> Text { @pastures.get(id) else "a removed pasture" }
+
+pub fn Book.on_ranch(self, day: Day) -> List<Animal> {
+  @animals.values().filter(animal => animal.track.is_on_ranch(day))
+}
+
+pub fn Book.in_pasture(self, pasture: PastureId, day: Day) -> List<Animal> {
+  claim every animal in result {
+    identical(@animals.get(animal.id), some(animal)) and animal.track.pasture_on(day) == pasture
+  }
+
+  claim every id, animal in @animals {
+    if animal.track.pasture_on(day) == pasture {
+      any listed in result { listed.id == id }
+    }
+  }
+
+  var found = List<Animal>()
+  for _, animal in @animals {
+    if animal.track.pasture_on(day) == pasture { found.push(animal) }
+  }
+
+  found
+}
+
+// On any day, an animal that's on the ranch is listed in one of the book's pastures.
+pub proof fn is_in_a_pasture(book: Book, id: AnimalId, day: Day) {
+  require book.animals.get(id) is some(animal) and animal.track.is_on_ranch(day)
+  claim book.animals[id].track.pasture_on(day) is some(pasture)
+    and book.pastures.has(pasture)
+    and is_listed(book, id, pasture, day)
+}
+
+// No animal is ever listed in two.
+pub proof fn is_never_in_two(book: Book, id: AnimalId, one: PastureId, other: PastureId, day: Day) {
+  require is_listed(book, id, one, day) and is_listed(book, id, other, day)
+  claim one == other
+}
+
+spec fn is_listed(book: Book, id: AnimalId, pasture: PastureId, day: Day) -> Bool {
+  any animal in book.in_pasture(pasture, day) { animal.id == id }
+}

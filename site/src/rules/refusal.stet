@@ -1,0 +1,50 @@
+// The reasons for which the book turns a record down. Each Text names an animal or a pasture.
+pub type Refusal =
+  | missing
+  | damaged
+  | blank_name
+  | blank_tag
+  | name_taken(Text)
+  | tag_taken(Text)
+  | pasture_in_use(Text)
+  | has_relatives(Text)
+  | unlikely_date
+  | future_date
+  | arrives_before_birth(Text)
+  | not_on_ranch(Text)
+  | records_outside_stay(Text)
+  | not_female(Text)
+  | not_male(Text)
+  | parent_too_young(parent: Text, calf: Text)
+  | mother_absent(mother: Text, calf: Text)
+  | calved_too_soon(Text)
+  | tested_before_birth(Text)
+  | tested_twice(calf: Text, bull: Text)
+  | two_fathers(Text)
+
+pub fn Refusal.message(self) -> Text {
+  match self {
+    :missing => "That's no longer in the book."
+    :damaged => "Some of its records don't fit together."
+    :blank_name => "It needs a name."
+    :blank_tag => "Every animal needs an ear tag."
+    :name_taken(name) => "There's already a pasture called {name}."
+    :tag_taken(tag) => "Another animal already has the tag {tag}."
+    :pasture_in_use(name) => "Animals have been in {name}, so the book has to keep it."
+    :has_relatives(animal) => "{animal} is named in a birth or a test, and has to stay in the book."
+    :unlikely_date => "That date can't be right. Check its year."
+    :future_date => "That day hasn't come yet."
+    :arrives_before_birth(animal) => "{animal} can't arrive before being born."
+    :not_on_ranch(animal) => "{animal} wasn't on the ranch that day."
+    :records_outside_stay(animal) => "{animal} would have a record from a day off the ranch."
+    :not_female(animal) => "{animal} is recorded as a mother, and so has to be female."
+    :not_male(animal) => "{animal} has a record that only a male can have."
+    :parent_too_young(parent, calf) => "{parent} is too young to be a parent of {calf}."
+    :mother_absent(mother, calf) => "{mother} has to be on the ranch on the day {calf} is born."
+    :calved_too_soon(mother) => "{mother} would have two calvings less than a pregnancy apart."
+    :tested_before_birth(calf) => "{calf} can't be tested before being born."
+    :tested_twice(calf, bull) => "{calf} already has a result for {bull}. Remove that one first."
+    :two_fathers(calf) =>
+      "A test has already confirmed the father of {calf}. Remove that one first."
+  }
+}
