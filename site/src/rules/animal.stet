@@ -53,6 +53,10 @@ pub fn Animal.full_label(self) -> Text {
   if @name.is_empty() { @tag } else { "{@name} ({@tag})" }
 }
 
+pub fn Animal.mentions(self, other: AnimalId) -> Bool {
+  @mother == other or @tests.any(test => test.bull == other)
+}
+
 pub fn Animal.of_age_from(self) -> Day { @born + days_to_breeding_age }
 
 // A bull could still have served a cow on the morning that he was castrated.

@@ -38,12 +38,6 @@ pub fn Book.new(ranch: Str, take pastures: Pastures, take animals: Animals) -> B
   Book { ranch, pastures, animals }
 }
 
-pub fn Book.with_pastures(self, take pastures: Pastures) -> Book {
-  Book(@ranch, pastures, @animals)
-}
-
-pub fn Book.with_animals(self, take animals: Animals) -> Book { Book(@ranch, @pastures, animals) }
-
 pub fn Book.label(self, id: AnimalId) -> Text { @animals.get(id)?.label() else "A removed animal" }
 
 pub fn Book.pasture_name(self, id: PastureId) -> Text { @pastures.get(id) else "a removed pasture" }

@@ -20,6 +20,10 @@ pub data Stay { pasture: PastureId, days: Span }
 
 pub fn Track.is_on_ranch(self, day: Day) -> Bool { @entered <= day and day <= (@last_day else day) }
 
+pub fn Track.has_been_in(self, pasture: PastureId) -> Bool {
+  @first_pasture == pasture or @moves.any((_, to) => to == pasture)
+}
+
 // Returns the day of the latest move that had been made by `day`.
 fn Track.latest_move(self, day: Day) -> Day? {
   claim if result is some(found) { @moves.has(found) and found <= day }

@@ -1,0 +1,76 @@
+// A small ranch for the tests, whose answers are worked out by hand.
+import time
+import ./animal { Animal, AnimalId, Outcome, Sex, Test }
+import ./book { Book }
+import ./changes { Arrival, Change, Details, Move }
+import ./days { Day }
+import ./track { PastureId }
+
+pub const north = PastureId(1)
+pub const south = PastureId(2)
+pub const pen = PastureId(3)
+
+pub fn day(date: Str) -> Day {
+  (time.Date.parse(date) else panic("a test's date is valid")).day_number()
+}
+
+// This is the day on the tests' clock.
+pub fn today() -> Day { day("2027-03-01") }
+
+pub data Ranch { book: Book }
+
+pub fn Ranch.new() -> Ranch {
+  var ranch = Ranch { book: Book.empty("La Prueba") }
+  for name in ["North", "South", "Pen"] { ranch.apply(:add_pasture(name)) }
+  ranch
+}
+
+pub fn Ranch.apply(edit self, change: Change) { @book = changes.apply(@book, change, today()) }
+
+pub fn Ranch.animal(self, label: Str) -> Animal {
+  @book.animals.values().first_where(it => it.label() == label) else panic("no such animal")
+}
+
+pub fn Ranch.id(self, label: Str) -> AnimalId { @animal(label).id }
+
+pub fn Ranch.ids(self, labels: [Str]) -> List<AnimalId> { labels.map(label => @id(label)) }
+
+pub fn Ranch.buy(edit self, tag: Str, sex: Sex, pasture: PastureId, on: Str = "2020-01-01") {
+  arrival = Arrival { day: day(on), pasture }
+  @apply(:add_animals([Details { tag, sex, born: day("2017-10-01"), arrival }]))
+}
+
+pub fn Ranch.calve(edit self, mother: Str, tag: Str, sex: Sex, on: Str) {
+  @apply(:add_animals([Details { tag, sex, born: day(on), mother: @id(mother) }]))
+}
+
+pub fn Ranch.move(edit self, labels: [Str], to: PastureId, on: Str) {
+  @apply(:add_move(Move { group: @ids(labels), to, day: day(on) }))
+}
+
+pub fn Ranch.add_test(edit self, calf: Str, bull: Str, outcome: Outcome) {
+  @apply(:add_test(@id(calf), Test { bull: @id(bull), outcome, day: day("2027-02-01") }))
+}
+
+// Alba was conceived between 5 December 2021 and 9 January 2022. Tango was with her mother for all
+// 36 of those days, and Moro for the last 9. Brisa's window is the same, and only Moro was with her
+// mother, for its first 27 days. A test has confirmed him. Nuevo has never left the pen.
+//
+// Today Luna and Sol are in the North, Alba and Brisa are in the South, and the bulls are in the
+// Pen.
+pub fn small_ranch() -> Ranch {
+  var ranch = Ranch()
+  ranch.buy("Luna", :female, north)
+  ranch.buy("Sol", :female, south)
+  for bull in ["Tango", "Moro", "Nuevo"] { ranch.buy(bull, :male, pen) }
+  ranch.move(["Tango"], north, "2021-12-01")
+  ranch.move(["Moro"], south, "2021-12-01")
+  ranch.move(["Moro"], north, "2022-01-01")
+  ranch.move(["Tango", "Moro"], pen, "2022-03-01")
+  ranch.calve("Luna", "Alba", :female, "2022-10-01")
+  ranch.calve("Sol", "Brisa", :female, "2022-10-01")
+  ranch.move(["Sol"], north, "2023-04-01")
+  ranch.move(["Alba"], south, "2023-04-01")
+  ranch.add_test("Brisa", "Moro", :confirmed)
+  ranch
+}
