@@ -57,6 +57,10 @@ pub fn Animal.mentions(self, other: AnimalId) -> Bool {
   @mother == other or @tests.any(test => test.bull == other)
 }
 
+pub fn Animal.has_excluded(self, bull: AnimalId) -> Bool {
+  @tests.any(test => test.bull == bull and test.outcome == :excluded)
+}
+
 pub fn Animal.of_age_from(self) -> Day { @born + days_to_breeding_age }
 
 // A bull could still have served a cow on the morning that he was castrated.

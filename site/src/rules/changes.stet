@@ -151,8 +151,14 @@ fn add_animal(edit animals: Animals, details: Details) {
 fn correct_animal(edit animals: Animals, id: AnimalId, details: Details) {
   was = animals.get(id) else fail Refusal.missing
   now = described(id, details, animals)
-  track = Track { ..now.track, moves: was.track.moves, last_day: was.track.last_day }
-  animals[id] = Animal { ..now, track, castrated: was.castrated, exit: was.exit, tests: was.tests }
+  track = Track { ..now.track, moves: copy was.track.moves, last_day: was.track.last_day }
+  animals[id] = Animal {
+    ..now,
+    track,
+    castrated: was.castrated,
+    exit: was.exit,
+    tests: copy was.tests,
+  }
 }
 
 fn described(id: AnimalId, details: Details, animals: Animals) -> Animal {

@@ -1,0 +1,104 @@
+// Counts back from a birth to find which bulls were with the mother.
+import ./animal { Animal, AnimalId, Outcome }
+import ./book { Book }
+import ./days { Day, Span }
+import ./gestation { conception_window }
+
+pub data Paternity {
+  fathers: List<AnimalId>,
+  // Only a test confirms a father. A lone bull in the pasture is still just a possible one.
+  is_confirmed: Bool = false,
+  // It's true if the father may be a bull that the book doesn't place with the mother.
+  is_open: Bool = false,
+}
+
+// The brief's rule, in its own words.
+spec fn shared_her_pasture(book: Book, bull: Animal, calf: Animal) -> Bool {
+  calf.mother is some(id) and book.animals.get(id) is some(mother) and any day: Day {
+    calf.born - 300 <= day <= calf.born - 265
+      and bull.is_bull(day)
+      and mother.track.is_on_ranch(day)
+      and bull.track.pasture_on(day) == mother.track.pasture_on(day)
+  }
+}
+
+spec fn has_result(calf: Animal, bull: AnimalId, outcome: Outcome) -> Bool {
+  any test in calf.tests { test.bull == bull and test.outcome == outcome }
+}
+
+pub fn paternity_of(book: Book, calf: Animal) -> Paternity {
+  claim result.is_confirmed == (any test in calf.tests { test.outcome == :confirmed })
+  claim if result.is_confirmed {
+    result.fathers.size == 1 and has_result(calf, result.fathers[0], :confirmed)
+  }
+
+  // Until then, the possible fathers are just the bulls who shared her pasture and aren't excluded.
+  claim if not result.is_confirmed {
+    every id, bull in book.animals {
+      result.fathers.has(id)
+        == (shared_her_pasture(book, bull, calf) and not has_result(calf, id, :excluded))
+    }
+  }
+
+  // The list is never passed off as complete if it's empty, or the mother was away for a day.
+  claim if not result.is_confirmed and not result.is_open {
+    not result.fathers.is_empty()
+      and calf.mother is some(id)
+      and book.animals.get(id) is some(mother)
+      and every day: Day {
+        if calf.born - 300 <= day <= calf.born - 265 { mother.track.is_on_ranch(day) }
+      }
+  }
+
+  if calf.tests.first_where(test => test.outcome == :confirmed) is some(test) {
+    return Paternity { fathers: [test.bull], is_confirmed: true }
+  }
+
+  unknown = Paternity { fathers: [], is_open: true }
+  mother = book.animals.get(calf.mother else return unknown) else return unknown
+  window = conception_window(calf.born)
+
+  var fathers = List<AnimalId>()
+  for id, bull in book.animals {
+    if were_together(bull, mother, window) and not calf.has_excluded(id) { fathers.push(id) }
+  }
+
+  was_here = mother.track.is_on_ranch(window.first) and mother.track.is_on_ranch(window.last)
+  Paternity { fathers, is_open: fathers.is_empty() or not was_here }
+}
+
+fn could_serve(bull: Animal, cow: Animal, day: Day) -> Bool {
+  bull.is_bull(day)
+    and bull.track.pasture_on(day) is some(pasture)
+    and cow.track.pasture_on(day) == pasture
+}
+
+pub fn were_together(bull: Animal, cow: Animal, span: Span) -> Bool {
+  claim result == (any day in span.first..=span.last { could_serve(bull, cow, day) })
+
+  // Few of a herd are bulls, so most can be passed over without a look at each day.
+  if bull.sex != :male or bull.of_age_from() > span.last { return false }
+  if (bull.castrated else span.first) < span.first { return false }
+  if (bull.track.last_day else span.first) < span.first { return false }
+
+  for day in span.first..=span.last {
+    if could_serve(bull, cow, day) { return true }
+  }
+
+  false
+}
+
+// Returns the runs of days within `span` on which the bull could have served the cow.
+pub fn days_together(bull: Animal, cow: Animal, span: Span) -> List<Span> {
+  var runs = List<Span>()
+  for day in span.first..=span.last {
+    if not could_serve(bull, cow, day) { continue }
+    if runs.last()?.last == day - 1 {
+      runs[runs.size - 1].last = day
+    } else {
+      runs.push(Span { first: day, last: day })
+    }
+  }
+
+  runs
+}

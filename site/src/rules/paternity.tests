@@ -1,0 +1,76 @@
+import ./fixture { Ranch, day, north, pen, small_ranch, south }
+
+fn fathers_of(ranch: Ranch, calf: Str) -> Text {
+  found = paternity_of(ranch.book, ranch.animal(calf))
+  var words = found.fathers.map(id => ranch.book.label(id))
+  if found.is_confirmed { words.push("confirmed") }
+  if found.is_open { words.push("open") }
+  words.join(" ")
+}
+
+test "each bull who was with the mother is a possible father, until a test says otherwise" {
+  var ranch = small_ranch()
+  expect fathers_of(ranch, "Alba") == "Tango Moro"
+  ranch.add_test("Alba", "Tango", :excluded)
+  expect fathers_of(ranch, "Alba") == "Moro"
+  ranch.add_test("Alba", "Moro", :excluded)
+  expect fathers_of(ranch, "Alba") == "open"
+}
+
+test "a test can confirm a bull who jumped the fence" {
+  var ranch = small_ranch()
+  ranch.add_test("Alba", "Nuevo", :confirmed)
+  expect fathers_of(ranch, "Alba") == "Nuevo confirmed"
+}
+
+test "one day at either end of the window counts, and the day beyond it doesn't" {
+  visits = [
+    ("2021-12-04", "2021-12-05", "Tango Moro"),
+    ("2021-12-05", "2021-12-06", "Tango Moro Nuevo"),
+    ("2022-01-09", "2022-01-10", "Tango Moro Nuevo"),
+    ("2022-01-10", "2022-01-11", "Tango Moro"),
+  ]
+  for (came, went, expected) in visits {
+    var ranch = small_ranch()
+    ranch.move(["Nuevo"], north, came)
+    ranch.move(["Nuevo"], pen, went)
+    expect fathers_of(ranch, "Alba") == expected
+  }
+}
+
+test "a steer is a possible father only up to the day of his castration" {
+  for (castrated, expected) in [("2021-12-31", "Tango"), ("2022-01-01", "Tango Moro")] {
+    var ranch = small_ranch()
+    ranch.apply(:add_castration(ranch.ids(["Moro"]), day(castrated)))
+    expect fathers_of(ranch, "Alba") == expected
+  }
+}
+
+test "a bull calf who's left with the cows counts from his 240th day" {
+  // He comes of age on 28 August 2024, which is 265 days before 20 May 2025.
+  for (born, expected) in [("2025-05-19", "open"), ("2025-05-20", "Chico")] {
+    var ranch = small_ranch()
+    ranch.calve("Luna", "Chico", :male, "2024-01-01")
+    ranch.calve("Sol", "Nena", :female, born)
+    expect fathers_of(ranch, "Nena") == expected
+  }
+}
+
+test "a cow who was bought during the window may have come in calf" {
+  var ranch = small_ranch()
+  ranch.buy("Rosa", :female, south, on: "2021-12-06")
+  ranch.calve("Rosa", "Flor", :female, "2022-10-01")
+  expect fathers_of(ranch, "Flor") == "Moro open"
+  expect fathers_of(ranch, "Rosa") == "open"
+}
+
+test "the days together are split by a time apart" {
+  var ranch = small_ranch()
+  ranch.move(["Luna"], pen, "2021-12-10")
+  ranch.move(["Luna"], north, "2021-12-20")
+  window = conception_window(day("2022-10-01"))
+  expect days_together(ranch.animal("Tango"), ranch.animal("Luna"), window) == [
+    Span { first: day("2021-12-05"), last: day("2021-12-09") },
+    Span { first: day("2021-12-20"), last: day("2022-01-09") },
+  ]
+}
