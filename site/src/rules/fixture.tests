@@ -74,3 +74,12 @@ pub fn small_ranch() -> Ranch {
   ranch.add_test("Brisa", "Moro", :confirmed)
   ranch
 }
+
+// The same, after Nuevo has had a summer in the South, where Alba has since had Cielo.
+pub fn three_generations() -> Ranch {
+  var ranch = small_ranch()
+  ranch.move(["Nuevo"], south, "2023-12-01")
+  ranch.move(["Nuevo"], pen, "2024-03-01")
+  ranch.calve("Alba", "Cielo", :female, "2024-10-01")
+  ranch
+}

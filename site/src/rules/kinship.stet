@@ -1,0 +1,91 @@
+// What the records say about how two animals are related.
+import ./animal { AnimalId }
+import ./lineage { Tie, closest_tie, descends, finds_every_ancestor }
+import ./pedigree { Ancestry, Pedigree, is_ancestry_of }
+
+// Counting from one animal up to a shared ancestor and down to the other, a father is one step
+// away, a brother two, an uncle three and a first cousin four.
+pub const most_steps_when_close = 4
+
+// There's no case for "unrelated". Every line ends in an unknown parent, so no book could show it.
+pub type Kinship =
+  // Two certain relatives may also have a possible tie that's closer still.
+  | certain(tie: Tie, closer: Tie?)
+  | possible(Tie)
+  | distant(Tie)
+  | no_recorded_tie(known_generations: Int)
+
+pub fn Kinship.is_close(self) -> Bool { self is :certain(_, _) | :possible(_) }
+
+pub fn Kinship.closest_tie(self) -> Tie? {
+  match self {
+    :certain(tie, closer) => closer else tie
+    :possible(tie) | :distant(tie) => tie
+    :no_recorded_tie(_) => none
+  }
+}
+
+pub fn kinship_of(one: Ancestry, other: Ancestry) -> Kinship {
+  closest = closest_tie(one.possible, other.possible)
+  if closest_tie(one.certain, other.certain) is some(sure)
+      and sure.steps() <= most_steps_when_close {
+    is_closer = closest is some(tie) and tie.steps() < sure.steps()
+    return :certain(sure, if is_closer { closest } else { none })
+  }
+
+  tie = closest else return :no_recorded_tie(min(one.known_generations, other.known_generations))
+  if tie.steps() <= most_steps_when_close { :possible(tie) } else { :distant(tie) }
+}
+
+// The rules below are about any two animals, with the ancestries that the pedigree gives them.
+pub spec data Couple { one: AnimalId, other: AnimalId, ones: Ancestry, others: Ancestry }
+
+pub spec fn is_from(couple: Couple, pedigree: Pedigree) -> Bool {
+  is_ancestry_of(couple.ones, pedigree, couple.one)
+    and is_ancestry_of(couple.others, pedigree, couple.other)
+}
+
+pub spec fn joins(tie: Tie, links: lineage.Links, couple: Couple) -> Bool {
+  descends(links, couple.one, tie.ancestor, tie.from_one)
+    and descends(links, couple.other, tie.ancestor, tie.from_other)
+}
+
+// If two animals may share an ancestor, however far back, they're never said to have no recorded
+// tie. If it's within four steps, they're called close.
+pub proof fn no_tie_is_missed(pedigree: Pedigree, couple: Couple, tie: Tie) {
+  require is_from(couple, pedigree) and joins(tie, pedigree.possible, couple)
+  claim kinship_of(couple.ones, couple.others) is not :no_recorded_tie(_)
+  claim if tie.from_one + tie.from_other <= 4 { kinship_of(couple.ones, couple.others).is_close() }
+
+  finds_every_ancestor(
+    couple.ones.possible, pedigree.possible, couple.one, tie.ancestor, tie.from_one,
+  )
+  finds_every_ancestor(
+    couple.others.possible, pedigree.possible, couple.other, tie.ancestor, tie.from_other,
+  )
+}
+
+// They're called certain relatives only through mothers and confirmed fathers, and possible ones
+// only through links that the pedigree has.
+pub proof fn no_tie_is_made_up(pedigree: Pedigree, couple: Couple) {
+  require is_from(couple, pedigree)
+  claim match kinship_of(couple.ones, couple.others) {
+    :certain(tie, _) => joins(tie, pedigree.certain, couple)
+    :possible(tie) | :distant(tie) => joins(tie, pedigree.possible, couple)
+    :no_recorded_tie(_) => true
+  }
+}
+
+// When no tie is found, the answer never says that the records reach past an unknown parent.
+pub proof fn no_gap_is_hidden(pedigree: Pedigree, couple: Couple, ancestor: AnimalId, back: Int) {
+  require is_from(couple, pedigree) and not pedigree.accounted_for.has(ancestor)
+  require descends(pedigree.possible, couple.one, ancestor, back)
+    or descends(pedigree.possible, couple.other, ancestor, back)
+  claim if kinship_of(couple.ones, couple.others) is :no_recorded_tie(known) { known <= back }
+
+  if descends(pedigree.possible, couple.one, ancestor, back) {
+    finds_every_ancestor(couple.ones.possible, pedigree.possible, couple.one, ancestor, back)
+  } else {
+    finds_every_ancestor(couple.others.possible, pedigree.possible, couple.other, ancestor, back)
+  }
+}
