@@ -32,10 +32,16 @@ pub fn Book.new(ranch: Str, take pastures: Pastures, take animals: Animals) -> B
     fail Refusal.damaged
   }
 
-  if ranch.is_blank() { fail Refusal.blank_name }
-  audit.check_pastures(pastures)
-  audit.check_animals(animals)
-  Book { ranch, pastures, animals }
+  book = Book { ranch, pastures, animals }
+  book.audit()
+  book
+}
+
+// Fails with a Refusal if the records contradict each other.
+pub fn Book.audit(self) {
+  if @ranch.is_blank() { fail Refusal.blank_name }
+  audit.check_pastures(@pastures)
+  audit.check_animals(@animals)
 }
 
 pub fn Book.label(self, id: AnimalId) -> Text { @animals.get(id)?.label() else "A removed animal" }

@@ -44,7 +44,7 @@ pub fn apply(book: Book, change: Change, today: Day) -> Book {
   if change.days().any(day => not days.believable.has(day)) { fail Refusal.unlikely_date }
   if change.days().any(day => day > today) { fail Refusal.future_date }
 
-  var ranch = book.ranch, pastures = book.pastures, animals = book.animals
+  var ranch = book.ranch, pastures = copy book.pastures, animals = copy book.animals
   match change {
     :rename_ranch(name) => ranch = unicode.trim(name)
     :add_pasture(name) => {

@@ -57,12 +57,12 @@ fn Story.tell(edit self) {
   @tell_this_summer(summers.size)
 }
 
-// Pampero has been put in with cows who may be his daughters, and the heifers still need a bull.
+// Moro has been put in with cows who may be his daughters, and the heifers still need a bull.
 fn Story.tell_this_summer(edit self, year: Int) {
   @record(:add_exit([@bull("Cacique", 0)], :sold, @day(2, -30)))
-  @move([@bull("Tango", year), @bull("Moro", year)], canada, @day(year, 0))
+  @move([@bull("Tango", year), @bull("Pampero", year)], canada, @day(year, 0))
   @move([@bull("Zorzal", year)], ombu, @day(year, 0))
-  @move([@bull("Pampero", year)], ombu, @day(year, 32))
+  @move([@bull("Moro", year)], ombu, @day(year, 32))
   _ = @bull("Lucero", year)
   @test_calves(@day(year, -150))
 }

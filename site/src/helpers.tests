@@ -1,0 +1,11 @@
+import json
+import test_tabs { BrowserTab, open_tab }
+import ./ranch { Saved }
+import ./rules/fixture { Ranch }
+
+pub fn open_ranch(example: Ranch, address: Str = "/") -> BrowserTab {
+  tab = open_tab("/nowhere")
+  tab.store(:unsent, "herd-book", json.encode(Saved { book: example.book, is_sample: false }))
+  tab.visit(address)
+  tab
+}

@@ -1,0 +1,98 @@
+// The ranch from above, today or on any earlier day.
+import icons { Icon }
+import ../layout { Layout }
+import ../parts/beast { AnimalLink, Beast }
+import ../parts/relatives { RelativeList, tally }
+import ../ranch
+import ../rules/animal { Animal }
+import ../rules/days { Day }
+import ../rules/mating { Comparison, risks_among }
+import ../rules/track { PastureId }
+import ../words
+
+const most_drawn = 60
+
+data Field { key id: PastureId, name: Text, animals: List<Animal>, risks: List<Comparison> }
+
+view Pastures() at "/" in Layout {
+  // The slider ends at today, so this is never above 0.
+  var offset = 0
+  live opened = ranch.book.animals.map((_, it) => it.track.entered).min() else ranch.today
+  live day = min(max(ranch.today + @offset, @opened), ranch.today)
+  live fields = ranch.book.pastures.map((id, name) => {
+    animals = ranch.book.in_pasture(id, @day)
+    Field { id, name, risks: risks_among(ranch.pedigree, animals, @day), animals }
+  })
+
+  <title>"{ranch.book.ranch} · Herd and Sire Book"</title>
+  <header>
+    <hgroup>
+      <h1>{ranch.book.ranch}</h1>
+      <p id="head-count">{words.head_count(ranch.book.on_ranch(@day), @day)}</p>
+    </hgroup>
+  </header>
+  if @opened < ranch.today {
+    <div class="row calendar">
+      <Icon name={icons.history}/>
+      <strong id="shown-day">{words.date(@day)}</strong>
+      <input
+        type="range"
+        aria-label="Look back to an earlier day"
+        aria-valuetext={words.date(@day)}
+        min={@opened - ranch.today}
+        max="0"
+        value={edit @offset}
+      />
+      <button class="small" disabled={@offset == 0} on.click={@offset = 0}>"Today"</button>
+    </div>
+  }
+  for field in @fields {
+    for risk in field.risks { <Warning pasture={field.name} risk={risk} day={@day}/> }
+  }
+  <div class="fields">
+    for field in @fields { <FieldPicture field={field} day={@day}/> }
+  </div>
+}
+
+view Warning(pasture: Str, risk: Comparison, day: Day) {
+  live verb = if day == ranch.today { "is" } else { "was" }
+
+  <details class="risk">
+    <summary>
+      <Icon name={icons.triangle_alert}/>
+      <span>"{ranch.book.label(risk.id)} {@verb} in {pasture} with {tally(risk.others)}."</span>
+    </summary>
+    <div class="stack">
+      <RelativeList id={risk.id} relatives={risk.others}/>
+    </div>
+  </details>
+}
+
+view FieldPicture(field: Field, day: Day) {
+  live at_risk = Set.of(field.risks.flat_map(risk => risk.others.map(it => it.id) + [risk.id]))
+  live in_order = field.animals.sorted_by(
+    it => (it.kind(day) != :bull, not @at_risk.has(it.id), Int(it.kind(day)))
+  )
+
+  <article class="field" aria-label={field.name}>
+    <header>
+      <hgroup><h2>{field.name}</h2><p>{words.head_count(field.animals, day)}</p></hgroup>
+    </header>
+    <div class="grazing">
+      for animal in @in_order[..min(@in_order.size, most_drawn)] {
+        is_at_risk = @at_risk.has(animal.id)
+        note = if is_at_risk { ", with a close relative" } else { "" }
+        <a
+          href="/herd/{Int(animal.id)}"
+          class="pose-{Int(animal.id) % 5}"
+          class.at-risk={is_at_risk}
+          data-tip="{animal.kind(day).label}, born {words.date(animal.born)}{note}"
+        >
+          <Beast kind={animal.kind(day)}/>
+          <span>{animal.label()}</span>
+        </a>
+      }
+      if @in_order.size > most_drawn { <small>"and {@in_order.size - most_drawn} more"</small> }
+    </div>
+  </article>
+}
