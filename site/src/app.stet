@@ -1,6 +1,7 @@
 // Each screen has its own address, and is part of the page because it's imported here.
 import calls { CallError }
 import ./layout { Layout }
+import ./screens/animal_page
 import ./screens/pastures
 
 view NotFound(error: CallError) at else in Layout {

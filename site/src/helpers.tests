@@ -9,3 +9,7 @@ pub fn open_ranch(example: Ranch, address: Str = "/") -> BrowserTab {
   tab.visit(address)
   tab
 }
+
+pub fn open_animal(example: Ranch, label: Str) -> BrowserTab {
+  open_ranch(example, address: "/herd/{Int(example.id(label))}")
+}

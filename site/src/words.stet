@@ -5,6 +5,7 @@ import ./rules/book { Book }
 import ./rules/days { Day, date_of }
 import ./rules/kinship { Kinship }
 import ./rules/lineage { Links, Tie, ancestors_of, is_parent, line_to }
+import ./rules/paternity { Paternity }
 import ./rules/pedigree { Pedigree }
 
 pub fn date(day: Day) -> Text { locale.date(date_of(day)) }
@@ -17,6 +18,14 @@ pub fn head_count(animals: [Animal], day: Day) -> Text {
   })
 
   if counts.is_empty() { "Empty" } else { counts.join(", ") }
+}
+
+// Gives "Tango, Moro or an unknown bull".
+pub fn alternatives(book: Book, found: Paternity) -> Text {
+  var names = found.fathers.map(id => book.label(id))
+  if found.is_open { names.push("an unknown bull") }
+  last = names.pop() else panic("a paternity with no fathers is open")
+  if names.is_empty() { last } else { "{names.join(", ")} or {last}" }
 }
 
 // Says what the other animal is to the first, as in "Possible daughter".

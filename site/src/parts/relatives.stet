@@ -5,7 +5,7 @@ import ../rules/mating { Relative }
 import ../words
 import ./beast { AnimalLink }
 
-const rows_at_first = 5
+const rows_at_first = 6
 
 pub view RelativeList(id: AnimalId, relatives: [Relative]) {
   var shows_all = false

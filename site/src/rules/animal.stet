@@ -70,6 +70,9 @@ pub fn Animal.is_fertile(self, day: Day) -> Bool {
 
 pub fn Animal.is_bull(self, day: Day) -> Bool { @sex == :male and @is_fertile(day) }
 
+// An animal that has left is remembered as it was on its last day.
+pub fn Animal.latest_kind(self, today: Day) -> Kind { @kind(@track.last_day else today) }
+
 pub fn Animal.kind(self, day: Day) -> Kind {
   if day < @of_age_from() { return :calf }
   match @sex {

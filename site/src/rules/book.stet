@@ -52,6 +52,10 @@ pub fn Book.on_ranch(self, day: Day) -> List<Animal> {
   @animals.values().filter(animal => animal.track.is_on_ranch(day))
 }
 
+pub fn Book.bulls(self, day: Day) -> List<AnimalId> {
+  @animals.keys().filter(id => @animals[id].track.is_on_ranch(day) and @animals[id].is_bull(day))
+}
+
 pub fn Book.in_pasture(self, pasture: PastureId, day: Day) -> List<Animal> {
   claim every animal in result {
     identical(@animals.get(animal.id), some(animal)) and animal.track.pasture_on(day) == pasture

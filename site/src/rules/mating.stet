@@ -49,12 +49,12 @@ pub fn compare(pedigree: Pedigree, ids: [AnimalId], others: [AnimalId]) -> List<
   })
 }
 
-fn only_close(comparisons: [Comparison]) -> List<Comparison> {
-  narrowed = comparisons.map(it => Comparison {
-    id: it.id,
-    others: it.close().sorted_by(other => other.kinship.closest_tie()?.steps() else 0),
-  })
+pub fn closest_first(relatives: [Relative]) -> List<Relative> {
+  relatives.sorted_by(it => it.kinship.closest_tie()?.steps() else Int.max_value())
+}
 
+fn only_close(comparisons: [Comparison]) -> List<Comparison> {
+  narrowed = comparisons.map(it => Comparison { id: it.id, others: closest_first(it.close()) })
   narrowed.filter(it => not it.others.is_empty())
 }
 
@@ -105,8 +105,7 @@ pub fn bulls_against(
   animals: [Animal],
   day: Day,
 ) -> List<Comparison> {
-  bulls = book.on_ranch(day).filter(it => it.is_bull(day)).map(it => it.id)
-  compare(pedigree, bulls, breeders(animals, :female, day))
+  compare(pedigree, book.bulls(day), breeders(animals, :female, day))
 }
 
 // Even a distant tie to a single cow keeps a bull from being suggested.

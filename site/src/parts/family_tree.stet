@@ -1,0 +1,66 @@
+// An animal's ancestors, with a branch for each possible father and a leaf for each gap.
+import icons { Icon }
+import router
+import extra/tree_view { Item }
+import ../ranch
+import ../rules/animal { AnimalId }
+
+const generations_shown = 4
+
+pub view FamilyTree(id: AnimalId) {
+  live items = parents_of(id, "", generations_shown)
+  var chosen_open: List<Text>? = none
+  live open = @chosen_open else @items.map(item => item.id)
+
+  <tree_view.Tree
+    items={@items}
+    label="Ancestors"
+    open={@open}
+    on.open={@chosen_open = value}
+    style.max-height="28rem"
+  >
+    view buttons(row) {
+      if row.id.cut_last('/').1?.to_int() is some(number) {
+        <button
+          class="ghost icon small"
+          aria-label="Open {row.label}"
+          on.click={router.push("/herd/{number}")}
+        >
+          <Icon name={icons.arrow_right}/>
+        </button>
+      }
+    }
+  </tree_view.Tree>
+}
+
+// One bull can turn up on several branches, so an item's id is the whole path to it.
+fn parents_of(id: AnimalId, path: Str, generations: Int) -> List<Item> {
+  calf = ranch.book.animals.get(id) else return []
+  found = ranch.pedigree.paternities.get(id) else return []
+
+  var items = List<Item>()
+  items.push(match calf.mother {
+    some(mother) => branch(mother, "mother", path, generations)
+    none => Item { id: "{path}/mother", label: "Unknown", detail: "mother" }
+  })
+
+  role = if found.is_confirmed { "confirmed father" } else { "possible father" }
+  for father in found.fathers { items.push(branch(father, role, path, generations)) }
+  if found.is_open {
+    detail = if found.fathers.is_empty() { "father" } else { role }
+    items.push(Item { id: "{path}/father", label: "Unknown", detail })
+  }
+
+  items
+}
+
+fn branch(parent: AnimalId, role: Str, path: Str, generations: Int) -> Item {
+  id = "{path}/{Int(parent)}"
+  label = ranch.book.label(parent)
+  if ranch.pedigree.possible[parent].is_empty() {
+    return Item { id, label, detail: "{role}, of unknown parents" }
+  }
+
+  children = if generations > 1 { parents_of(parent, id, generations - 1) } else { List<Item>() }
+  Item { id, label, detail: role, children }
+}

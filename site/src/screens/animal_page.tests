@@ -1,0 +1,63 @@
+import test_tabs { css, role }
+import ../helpers { open_animal, open_ranch }
+import ../rules/fixture { small_ranch, south, three_generations }
+
+with test_tabs
+
+test "the chart shows who was with the mother, and when" {
+  tab = open_animal(small_ranch(), "Alba")
+  expect tab.texts(css("#facts")) == ["Cow · Born here on Oct 1, 2022 · In South"]
+  expect tab.is_visible("The father may be Tango or Moro.")
+  expect tab.has_text(css("#window"), "between Dec 5, 2021 and Jan 9, 2022.")
+  expect tab.texts(css(".suitor small")) == ["With her 36 of 36 days", "With her 9 of 36 days"]
+  expect tab.attribute(css("li:nth-child(3) .bar"), "style") == "left: 75%; width: 25%;"
+  expect tab.texts(css(".stays li"))
+    == ["South Apr 1, 2023 to today", "North Oct 1, 2022 to Mar 31, 2023"]
+}
+
+test "the last bull standing is still only possible" {
+  var ranch = small_ranch()
+  ranch.add_test("Alba", "Tango", :excluded)
+  tab = open_animal(ranch, "Alba")
+  expect tab.is_visible("Moro is the only possible father on record. No test has confirmed him.")
+  expect tab.texts(css(".suitor .badge")) == ["Ruled out by test", "Possible"]
+}
+
+test "a mother who was bought during the window leaves room for an unknown bull" {
+  var ranch = small_ranch()
+  ranch.buy("Rosa", :female, south, on: "2021-12-08")
+  ranch.calve("Rosa", "Flor", :female, "2022-10-01")
+  tab = open_animal(ranch, "Flor")
+  expect tab.is_visible("The father may be Moro or an unknown bull.")
+  expect tab.is_visible("Not on record for 3 days")
+}
+
+test "the tree carries each doubt down" {
+  tab = open_animal(three_generations(), "Cielo")
+  expect tab.texts(role(:treeitem)) == [
+    "Alba mother",
+    "Luna mother, of unknown parents",
+    "Tango possible father, of unknown parents",
+    "Moro possible father, of unknown parents",
+    "Nuevo possible father, of unknown parents",
+  ]
+}
+
+test "a bull with no recorded tie isn't called unrelated" {
+  tab = open_animal(small_ranch(), "Brisa")
+  expect tab.texts(css(".relatives li")) == [
+    "Moro Certain father Brisa's father is Moro.",
+    "Tango No recorded tie A parent is unknown, so they could still be related.",
+    "Nuevo No recorded tie A parent is unknown, so they could still be related.",
+  ]
+}
+
+test "a bull's offspring are split into certain and possible" {
+  tab = open_animal(small_ranch(), "Moro")
+  expect tab.texts(css(".calves")) == ["1 certain: Brisa", "1 possible: Alba"]
+  expect tab.is_visible("The father is unknown, and could be any bull.")
+}
+
+test "an address with no animal says so" {
+  expect open_ranch(small_ranch(), address: "/herd/99").is_visible("That animal isn't in the book.")
+}
