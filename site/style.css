@@ -15,4 +15,5 @@
 
 main.flow { max-width: 76rem; }
 .brand, h2 { font-family: var(--font-heading); }
+.tools { flex-wrap: nowrap; gap: 0; }
 .brand svg { width: 2.1rem; height: auto; }

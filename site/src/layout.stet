@@ -1,8 +1,10 @@
 // The frame round every screen.
 import icons { Icon }
 import router
+import widgets/toasts
 import widgets/tooltips
 import ./parts/beast { Beast }
+import ./ranch
 
 pub view Layout(children: view()) {
   live section = router.segments().first() else ""
@@ -15,8 +17,29 @@ pub view Layout(children: view()) {
           <Icon name={icons.fence}/>"Pastures"
         </a>
       </nav>
+      <div class="row tools">
+        <button
+          class="ghost icon"
+          aria-label="Undo"
+          data-tip="Undo"
+          disabled={not ranch.can_undo}
+          on.click={ranch.step_back()}
+        >
+          <Icon name={icons.undo_2}/>
+        </button>
+        <button
+          class="ghost icon"
+          aria-label="Redo"
+          data-tip="Redo"
+          disabled={not ranch.can_redo}
+          on.click={ranch.step_forward()}
+        >
+          <Icon name={icons.redo_2}/>
+        </button>
+      </div>
     </header>
     <main class="flow">children()</main>
   </div>
+  <toasts.ToastList/>
   <tooltips.Tooltips/>
 }

@@ -3,7 +3,9 @@ import json { Json }
 import locale
 import storage
 import time
+import extra/undo
 import ./rules/book { Book }
+import ./rules/changes { Change }
 import ./rules/days { Day }
 import ./rules/pedigree { Pedigree }
 import ./rules/sample { sample_book }
@@ -14,10 +16,42 @@ pub Saved is Json
 
 pub var today = current_day()
 
-live saved = storage.slot("herd-book", Saved {}, from_text: read_saved, area: :unsent)
+var history = undo.History<Saved>.new(max_steps: 30)
+
+// An undo after another tab's change would erase that change too.
+live saved = storage.slot(
+  "herd-book",
+  Saved {},
+  from_text: read_saved,
+  area: :unsent,
+  on.outside_change: @history.clear(),
+)
 
 pub live book = @saved.value.book else sample_book(@today)
 pub live pedigree = Pedigree(@book)
+pub live can_undo = @history.can_undo()
+pub live can_redo = @history.can_redo()
+
+// Fails with a Refusal, and changes nothing, if the book can't accept it.
+pub fn record(change: Change) {
+  day = @today
+  before = @saved.change(it => {
+    changed = changes.apply(it.book else sample_book(day), change, day)
+    replace(edit it, Saved { book: changed, is_sample: it.is_sample })
+  })
+
+  @history.record(before)
+}
+
+pub fn step_back() {
+  var value = copy @saved.value
+  if @history.undo(edit value) { @saved.set(value) }
+}
+
+pub fn step_forward() {
+  var value = copy @saved.value
+  if @history.redo(edit value) { @saved.set(value) }
+}
 
 fn read_saved(text: Str) -> Saved? {
   found = try json.try_decode<Saved>(text)

@@ -1,5 +1,8 @@
 // The ranch from above, today or on any earlier day.
 import icons { Icon }
+import widgets/menus
+import ../forms/pasture_form { PastureForm }
+import ../forms/record_form { record_and_tell }
 import ../layout { Layout }
 import ../parts/beast { AnimalLink, Beast }
 import ../parts/relatives { RelativeList, tally }
@@ -17,6 +20,7 @@ data Field { key id: PastureId, name: Text, animals: List<Animal>, risks: List<C
 view Pastures() at "/" in Layout {
   // The slider ends at today, so this is never above 0.
   var offset = 0
+  var is_adding = false
   live opened = ranch.book.animals.map((_, it) => it.track.entered).min() else ranch.today
   live day = min(max(ranch.today + @offset, @opened), ranch.today)
   live fields = ranch.book.pastures.map((id, name) => {
@@ -52,6 +56,8 @@ view Pastures() at "/" in Layout {
   <div class="fields">
     for field in @fields { <FieldPicture field={field} day={@day}/> }
   </div>
+  <p><button on.click={@is_adding = true}><Icon name={icons.plus}/>"Add a pasture"</button></p>
+  if @is_adding { <PastureForm on.close={@is_adding = false}/> }
 }
 
 view Warning(pasture: Str, risk: Comparison, day: Day) {
@@ -77,6 +83,7 @@ view FieldPicture(field: Field, day: Day) {
   <article class="field" aria-label={field.name}>
     <header>
       <hgroup><h2>{field.name}</h2><p>{words.head_count(field.animals, day)}</p></hgroup>
+      <FieldMenu id={field.id} name={field.name}/>
     </header>
     <div class="grazing">
       for animal in @in_order[..min(@in_order.size, most_drawn)] {
@@ -95,4 +102,17 @@ view FieldPicture(field: Field, day: Day) {
       if @in_order.size > most_drawn { <small>"and {@in_order.size - most_drawn} more"</small> }
     </div>
   </article>
+}
+
+view FieldMenu(id: PastureId, name: Str) {
+  var is_renaming = false
+
+  <menus.Menu class="ghost icon small" aria-label="More for {name}">
+    view label() { <Icon name={icons.ellipsis}/> }
+    <menus.MenuItem on.click={@is_renaming = true}>"Rename"</menus.MenuItem>
+    <menus.MenuItem on.click={record_and_tell(:remove_pasture(id), "Removed {name}.")}>
+      "Remove"
+    </menus.MenuItem>
+  </menus.Menu>
+  if @is_renaming { <PastureForm id={id} on.close={@is_renaming = false}/> }
 }

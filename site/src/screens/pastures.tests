@@ -36,3 +36,20 @@ test "a bull who's with his relatives is pointed out, with the reasons" {
   ]
   expect tab.texts(css(".at-risk")) == ["Moro", "Alba", "Brisa", "Cielo"]
 }
+
+test "a pasture can be renamed, and removed only if it was never used" {
+  var ranch = three_generations()
+  ranch.apply(:add_pasture("Monte"))
+  tab = open_ranch(ranch)
+  tab.click("More for North")
+  tab.click("Rename")
+  tab.type("Name", "Norte")
+  tab.click("Save")
+  for name in ["Monte", "Norte"] {
+    tab.click("More for {name}")
+    tab.click("Remove")
+  }
+
+  expect tab.is_visible("Animals have been in Norte, so the book has to keep it.")
+  expect tab.texts(css(".field h2")) == ["Norte", "South", "Pen"]
+}
