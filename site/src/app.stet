@@ -3,6 +3,7 @@ import calls { CallError }
 import ./layout { Layout }
 import ./screens/animal_page
 import ./screens/pastures
+import ./screens/planner
 
 view NotFound(error: CallError) at else in Layout {
   <title>"Not found"</title>

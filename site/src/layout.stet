@@ -1,6 +1,7 @@
 // The frame round every screen.
 import icons { Icon }
 import router
+import widgets/dialog
 import widgets/toasts
 import widgets/tooltips
 import ./parts/beast { Beast }
@@ -15,6 +16,9 @@ pub view Layout(children: view()) {
       <nav>
         <a href="/" aria-current={if @section == "" { "page" }}>
           <Icon name={icons.fence}/>"Pastures"
+        </a>
+        <a href="/move" aria-current={if @section == "move" { "page" }}>
+          <Icon name={icons.arrow_right_left}/>"Move"
         </a>
       </nav>
       <div class="row tools">
@@ -40,6 +44,7 @@ pub view Layout(children: view()) {
     </header>
     <main class="flow">children()</main>
   </div>
+  <dialog.ConfirmDialog/>
   <toasts.ToastList/>
   <tooltips.Tooltips/>
 }

@@ -20,6 +20,15 @@ pub fn head_count(animals: [Animal], day: Day) -> Text {
   if counts.is_empty() { "Empty" } else { counts.join(", ") }
 }
 
+// Names one or two animals, and counts any more.
+pub fn group(book: Book, ids: [AnimalId]) -> Text {
+  if 1 <= ids.size <= 2 {
+    ids.map(id => book.label(id)).join(" and ")
+  } else {
+    "{ids.size} animals"
+  }
+}
+
 // Gives "Tango, Moro or an unknown bull".
 pub fn alternatives(book: Book, found: Paternity) -> Text {
   var names = found.fathers.map(id => book.label(id))

@@ -52,6 +52,10 @@ pub fn Book.on_ranch(self, day: Day) -> List<Animal> {
   @animals.values().filter(animal => animal.track.is_on_ranch(day))
 }
 
+pub fn Book.pasture_of(self, id: AnimalId, day: Day) -> PastureId? {
+  (try @animals.get(id)).track.pasture_on(day)
+}
+
 pub fn Book.bulls(self, day: Day) -> List<AnimalId> {
   @animals.keys().filter(id => @animals[id].track.is_on_ranch(day) and @animals[id].is_bull(day))
 }

@@ -73,6 +73,7 @@ pub fn company_after(book: Book, move: Move) -> List<Animal> {
 
 // A bull who travels with the group counts as much as one who's waiting there.
 pub fn risks_of(book: Book, pedigree: Pedigree, move: Move) -> List<Comparison> {
+  if move.group.is_empty() { return [] }
   var risks = risks_among(pedigree, company_after(book, move), move.day)
   for edit risk in risks {
     if not move.group.has(risk.id) { risk.others.retain(cow => move.group.has(cow.id)) }

@@ -70,6 +70,13 @@ view Warning(pasture: Str, risk: Comparison, day: Day) {
     </summary>
     <div class="stack">
       <RelativeList id={risk.id} relatives={risk.others}/>
+      if day == ranch.today {
+        <p>
+          <a class="button small" href="/move?animals={Int(risk.id)}">
+            "Move {ranch.book.label(risk.id)} out"
+          </a>
+        </p>
+      }
     </div>
   </details>
 }
@@ -83,6 +90,15 @@ view FieldPicture(field: Field, day: Day) {
   <article class="field" aria-label={field.name}>
     <header>
       <hgroup><h2>{field.name}</h2><p>{words.head_count(field.animals, day)}</p></hgroup>
+      if day == ranch.today and not field.animals.is_empty() {
+        <a
+          class="button small"
+          href="/move?from={Int(field.id)}"
+          aria-label="Move from {field.name}"
+        >
+          "Move"
+        </a>
+      }
       <FieldMenu id={field.id} name={field.name}/>
     </header>
     <div class="grazing">

@@ -1,0 +1,93 @@
+// What a move would bring about. Its buttons change the group that's being planned.
+import ../ranch
+import ../rules/animal { AnimalId }
+import ../rules/changes { Move }
+import ../rules/mating { Comparison, harmless_relatives, risks_of }
+import ../words
+import ./beast { AnimalLink, Beast }
+import ./relatives { RelativeList, tally }
+
+pub view MoveReview(move: Move, edit group: List<AnimalId>) {
+  live place = ranch.book.pasture_name(move.to)
+  live risks = risks_of(ranch.book, ranch.pedigree, move)
+
+  <h2>"{words.group(ranch.book, move.group)} to {@place}"</h2>
+  for note in notes(move, @group) { <p class="alert note">{note}</p> }
+  if move.group.is_empty() { return }
+  if @risks.is_empty() {
+    <p class="alert" id="all-clear">
+      "The records show no bull meeting a close female relative through this move. "
+      "Unknown parents could still hide one."
+    </p>
+  }
+  for risk in @risks { <Risk risk={risk} move={move} group={edit @group}/> }
+  <OtherRelatives move={move}/>
+}
+
+fn notes(move: Move, chosen: [AnimalId]) -> List<Text> {
+  book = ranch.book
+  cases = [
+    ("Already there", chosen.filter(id => book.pasture_of(id, move.day) == move.to)),
+    ("Not on the ranch that day", chosen.filter(id => book.pasture_of(id, move.day) is none)),
+    (
+      "This replaces that day's other move for",
+      move.group.filter(id => book.animals[id].track.moves.has(move.day)),
+    ),
+    (
+      "Later moves still stand for",
+      move.group.filter(id => book.animals[id].track.moves.any((day, _) => day > move.day)),
+    ),
+  ]
+  cases
+    .filter(((_, ids)) => not ids.is_empty())
+    .map(((what, ids)) => "{what}: {words.group(book, ids)}.")
+}
+
+view Risk(risk: Comparison, move: Move, edit group: List<AnimalId>) {
+  live is_coming = move.group.has(risk.id)
+  live to_leave: List<AnimalId> = if @is_coming { [risk.id] } else { risk.others.map(it => it.id) }
+
+  fn leave_behind() {
+    left = Set.of(@to_leave)
+    @group.retain(id => not left.has(id))
+  }
+
+  <div class="stack risk">
+    <div class="row">
+      <Beast kind={:bull}/>
+      <h3>
+        <AnimalLink id={risk.id}/>
+        if @is_coming { " would be with " } else { " is there, and would be joined by " }
+        {tally(risk.others)}
+      </h3>
+    </div>
+    <RelativeList id={risk.id} relatives={risk.others}/>
+    <p>
+      <button class="small" on.click={leave_behind()}>
+        "Leave {words.group(ranch.book, @to_leave)} behind"
+      </button>
+    </p>
+  </div>
+}
+
+// Comparing every animal with every other takes a while in a large herd, so it waits to be asked.
+view OtherRelatives(move: Move) {
+  var is_open = false
+
+  <p>
+    <button class="link" aria-expanded={@is_open} on.click={@is_open = not @is_open}>
+      "Other close relatives there"
+    </button>
+    <small class="muted">" · of the same sex, steers and young calves"</small>
+  </p>
+  if @is_open {
+    found = harmless_relatives(ranch.book, ranch.pedigree, move)
+    if found.is_empty() { <p class="muted">"None on record."</p> }
+    for mover in found {
+      <div class="stack harmless">
+        <h3><AnimalLink id={mover.id}/>" would meet {tally(mover.others)}"</h3>
+        <RelativeList id={mover.id} relatives={mover.others}/>
+      </div>
+    }
+  }
+}

@@ -1,0 +1,83 @@
+import test_tabs { BrowserTab, css, role }
+import ../helpers { open_ranch }
+import ../rules/fixture { north, south, three_generations }
+
+with test_tabs
+
+fn plan(tab: BrowserTab, labels: [Str], to: Str) {
+  for label in labels {
+    tab.type("Animals to move", label)
+    tab.click(role(:option, label))
+  }
+
+  tab.click("To {to}")
+}
+
+test "a bull's relatives are listed before he's moved, and the move has to be confirmed" {
+  tab = open_ranch(three_generations(), address: "/move")
+  plan(tab, ["Tango"], "South")
+  expect tab.texts(css(".risk h3")) == ["Tango would be with 2 possible close relatives"]
+  expect tab.texts(css(".risk .badge")) == ["Possible daughter", "Possible granddaughter"]
+  expect tab.texts(css(".destinations .badge")) == ["2 related pairs"]
+  expect not tab.is_visible(css("#all-clear"))
+
+  tab.click("Record the move")
+  tab.click("Cancel")
+  expect tab.is_disabled("Undo")
+  tab.click("Record the move")
+  tab.click("Move anyway")
+  expect tab.is_visible("Tango is in South with 2 possible close relatives.")
+}
+
+test "a pasture can be moved without the cows who'd meet their father" {
+  var ranch = three_generations()
+  ranch.move(["Tango"], north, "2027-01-01")
+  tab = open_ranch(ranch)
+  tab.click("Move from South")
+  tab.click("To North")
+  tab.click("Leave Alba and Cielo behind")
+  expect tab.is_visible("Brisa to North")
+  expect tab.has_text(css("#all-clear"), "Unknown parents could still hide one.")
+  tab.click("Other close relatives there")
+  expect tab.texts(css(".harmless li")) == ["Sol Certain mother Brisa's mother is Sol."]
+  tab.click("Record the move")
+  expect tab.texts(css("[aria-label=South] .grazing a")) == ["Alba", "Cielo"]
+}
+
+test "a group can be made up by kind, and nobody is in it twice" {
+  tab = open_ranch(three_generations(), address: "/move")
+  tab.type("Add from", "South")
+  tab.click("+ 2 cows")
+  tab.click("To North")
+  expect tab.is_visible("Alba and Brisa to North")
+  tab.click("+ All 3")
+  expect tab.is_visible("3 animals to North")
+  tab.click("To South")
+  expect tab.texts(css(".note")) == ["Already there: 3 animals."]
+  expect tab.is_disabled("Record the move")
+}
+
+test "a move in the past is checked against that day, and can change a calf's fathers" {
+  tab = open_ranch(three_generations(), address: "/move")
+  plan(tab, ["Nuevo", "Cielo"], "North")
+  tab.type("Day of the move", "2027-03-02")
+  expect tab.is_visible("Choose a day that's no later than today.")
+  tab.type("Day of the move", "2022-01-05")
+  expect tab.texts(css(".note"))
+    == ["Not on the ranch that day: Cielo.", "Later moves still stand for: Nuevo."]
+  tab.click("Record the move")
+  tab.click("Alba")
+  expect tab.is_visible("The father may be Tango, Moro or Nuevo.")
+}
+
+test "a warning leads to the move that clears it" {
+  var ranch = three_generations()
+  ranch.move(["Moro"], south, "2027-03-01")
+  tab = open_ranch(ranch)
+  tab.click(css("summary"))
+  tab.click("Move Moro out")
+  tab.click("To Pen")
+  expect tab.texts(css(".note")) == ["This replaces that day's other move for: Moro."]
+  tab.click("Record the move")
+  expect tab.count(css("summary")) == 0
+}
