@@ -4,6 +4,7 @@ import ./layout { Layout }
 import ./screens/animal_page
 import ./screens/pastures
 import ./screens/planner
+import ./screens/sires
 
 view NotFound(error: CallError) at else in Layout {
   <title>"Not found"</title>

@@ -20,6 +20,9 @@ pub view Layout(children: view()) {
         <a href="/move" aria-current={if @section == "move" { "page" }}>
           <Icon name={icons.arrow_right_left}/>"Move"
         </a>
+        <a href="/sires" aria-current={if @section == "sires" { "page" }}>
+          <Icon name={icons.dna}/>"Sires"
+        </a>
       </nav>
       <div class="row tools">
         <button

@@ -2,18 +2,26 @@
 import ../ranch
 import ../rules/animal { AnimalId }
 import ../rules/changes { Move }
-import ../rules/mating { Comparison, harmless_relatives, risks_of }
+import ../rules/mating { Comparison, calves_left_behind, harmless_relatives, risks_of }
 import ../words
 import ./beast { AnimalLink, Beast }
 import ./relatives { RelativeList, tally }
+import ./suggestions { Suggestions }
 
 pub view MoveReview(move: Move, edit group: List<AnimalId>) {
   live place = ranch.book.pasture_name(move.to)
   live risks = risks_of(ranch.book, ranch.pedigree, move)
+  live calves = calves_left_behind(ranch.book, move)
 
   <h2>"{words.group(ranch.book, move.group)} to {@place}"</h2>
   for note in notes(move, @group) { <p class="alert note">{note}</p> }
   if move.group.is_empty() { return }
+  if not @calves.is_empty() {
+    <div class="alert warning row">
+      <span>"Left without a mother at under six months: {words.group(ranch.book, @calves)}."</span>
+      <button class="small end" on.click={@group.append(copy @calves)}>"Bring along"</button>
+    </div>
+  }
   if @risks.is_empty() {
     <p class="alert" id="all-clear">
       "The records show no bull meeting a close female relative through this move. "
@@ -21,6 +29,7 @@ pub view MoveReview(move: Move, edit group: List<AnimalId>) {
     </p>
   }
   for risk in @risks { <Risk risk={risk} move={move} group={edit @group}/> }
+  <Suggestions move={move} on.add={@group.push(value)}/>
   <OtherRelatives move={move}/>
 }
 

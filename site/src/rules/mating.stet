@@ -1,7 +1,7 @@
 // Which bulls should be kept from which cows, in a pasture as it is or as a move would leave it.
 import ./animal { Animal, AnimalId, Sex }
 import ./book { Book }
-import ./changes { Move }
+import ./changes { Move, days_at_foot }
 import ./days { Day }
 import ./kinship { Kinship, kinship_of }
 import ./pedigree { Pedigree }
@@ -97,6 +97,17 @@ pub fn harmless_relatives(book: Book, pedigree: Pedigree, move: Move) -> List<Co
   }
 
   only_close(found)
+}
+
+pub fn calves_left_behind(book: Book, move: Move) -> List<AnimalId> {
+  young = book.on_ranch(move.day)
+    .filter(it => move.day - it.born <= days_at_foot and not move.group.has(it.id))
+  parted = young.filter(
+    calf => calf.mother is some(mother)
+      and move.group.has(mother)
+      and book.pasture_of(mother, move.day) == calf.track.pasture_on(move.day)
+  )
+  parted.map(calf => calf.id)
 }
 
 // Compares each bull on the ranch with the females among these animals.

@@ -81,3 +81,25 @@ test "a warning leads to the move that clears it" {
   tab.click("Record the move")
   expect tab.count(css("summary")) == 0
 }
+
+test "a bull is suggested with what isn't known about him, and can be sent along" {
+  tab = open_ranch(three_generations(), address: "/move")
+  plan(tab, ["Alba"], "North")
+  expect tab.has_text(css("#compared-with"), "the 3 females")
+  expect tab.texts(css(".suggestions a")) == ["Nuevo"]
+  expect tab.is_visible("A parent is unknown for him and for 2 of the females.")
+  tab.click("Send Nuevo")
+  expect tab.is_visible("Alba and Nuevo to North")
+  plan(tab, ["Cielo"], "North")
+  expect tab.is_visible("There's no such bull on the ranch.")
+}
+
+test "a calf isn't parted from its mother by mistake" {
+  var ranch = three_generations()
+  ranch.calve("Luna", "Chico", :male, "2026-12-01")
+  tab = open_ranch(ranch, address: "/move")
+  plan(tab, ["Luna", "Alba"], "Pen")
+  expect tab.is_visible("Left without a mother at under six months: Chico.")
+  tab.click("Bring along")
+  expect tab.is_visible("3 animals to Pen") and not tab.is_visible("Bring along")
+}

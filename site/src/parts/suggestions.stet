@@ -1,0 +1,57 @@
+// The bulls who have no recorded tie to the cows that a move would leave in its destination.
+import ../ranch
+import ../rules/animal { AnimalId }
+import ../rules/changes { Move }
+import ../rules/mating { Comparison, breeders, bulls_against, company_after, suggested }
+import ./beast { AnimalLink, Beast }
+
+pub view Suggestions(move: Move, on.add: AnimalId) {
+  live company = company_after(ranch.book, move)
+  live cow_count = breeders(@company, :female, move.day).size
+  live bulls = suggested(bulls_against(ranch.book, ranch.pedigree, @company, move.day))
+
+  if @cow_count == 0 { return }
+  <hgroup>
+    <h3>"Bulls with no recorded tie"</h3>
+    <p id="compared-with">
+      "Checked against the {@cow_count.with_noun("female", "females")} who could breed there. "
+      "This isn't proof that they're unrelated."
+    </p>
+  </hgroup>
+  if @bulls.is_empty() { <p>"There's no such bull on the ranch."</p> }
+  <ul class="list suggestions">
+    for bull in @bulls {
+      pasture = ranch.book.pasture_of(bull.id, move.day) else continue
+      <li>
+        <Beast kind={:bull}/>
+        <div>
+          <span><AnimalLink id={bull.id}/>" in {ranch.book.pasture_name(pasture)}"</span>
+          <small>{gaps(bull)}</small>
+        </div>
+        if pasture == move.to {
+          <span class="badge">"Already there"</span>
+        } else if move.group.has(bull.id) {
+          <span class="badge">"Going"</span>
+        } else {
+          <button class="small" on.click={on.add(bull.id)}>
+            "Send {ranch.book.label(bull.id)}"
+          </button>
+        }
+      </li>
+    }
+  </ul>
+}
+
+// Says where the records give out, since that's where a tie could be hiding.
+fn gaps(bull: Comparison) -> Text {
+  known = ranch.pedigree.accounted_for
+  cows = bull.others.count(cow => not known.has(cow.id))
+  var whose = List<Text>()
+  if not known.has(bull.id) { whose.push("him") }
+  if cows > 0 { whose.push("{cows} of the females") }
+  if whose.is_empty() {
+    return "The parents are on record, but some earlier ancestors are unknown."
+  }
+
+  "A parent is unknown for {whose.join(" and for ")}."
+}
