@@ -17,3 +17,5 @@ main.flow { max-width: 76rem; }
 .brand, h2 { font-family: var(--font-heading); }
 .tools { flex-wrap: nowrap; gap: 0; }
 .brand svg { width: 2.1rem; height: auto; }
+
+.pair { display: grid; grid-template-columns: repeat(auto-fit, minmax(10rem, 1fr)); gap: 1rem; }

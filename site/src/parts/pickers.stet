@@ -1,5 +1,6 @@
 // Fields for choosing animals.
 import text_search
+import unicode
 import widgets/combobox { Option }
 import ../ranch
 import ../rules/animal { Animal, AnimalId, Kind }
@@ -64,4 +65,32 @@ pub view GroupPicker(edit group: List<AnimalId>, day: Day, first_source: Int?) {
     on.search={@search = value}
     on.change={@group = value.filter_map(option => read_id(option.value))}
   />
+}
+
+// A field for one animal. `find_animal` says which one its text means.
+pub view AnimalPicker(label: Str, among: [Animal], edit text: Text) {
+  <label>
+    {label}
+    <combobox.Combobox
+      aria-label={label}
+      text={@text}
+      options={options_for(among, @text).map(option => option.label)}
+      on.input={@text = value}
+      on.pick={@text = value}
+    >
+      view row(option) { {option} }
+    </combobox.Combobox>
+  </label>
+}
+
+// Takes a tag, a full label, or a name that only one of them has.
+pub fn find_animal(among: [Animal], text: Str) -> AnimalId? {
+  wanted = unicode.name_key(text.trim())
+  if wanted.is_empty() { return none }
+  if among.first_where(it => unicode.name_key(it.tag) == wanted) is some(tagged) {
+    return tagged.id
+  }
+
+  named = among.filter(it => it.full_label() == text or unicode.name_key(it.name) == wanted)
+  if named.size == 1 { named[0].id } else { none }
 }

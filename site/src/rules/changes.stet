@@ -113,6 +113,10 @@ fn Details.entered(self) -> Day { @arrival?.day else @born }
 
 fn next_number(taken: [Int]) -> Int { (taken.max() else 0) + 1 }
 
+pub fn next_id(animals: Animals) -> AnimalId {
+  AnimalId(next_number(animals.map((taken, _) => Int(taken))))
+}
+
 fn change_each(edit animals: Animals, group: [AnimalId], change: fn(edit Animal)) {
   for id in group {
     edit animal = animals.get(id) else fail Refusal.missing
@@ -135,7 +139,7 @@ fn leave(edit animal: Animal, exit: Exit, day: Day) {
 }
 
 fn add_animal(edit animals: Animals, details: Details) {
-  id = AnimalId(next_number(animals.map((taken, _) => Int(taken))))
+  id = next_id(animals)
   var added = described(id, details, animals)
 
   // A birth may be written down after the mother has moved on, and her calf will have gone too.
@@ -161,7 +165,7 @@ fn correct_animal(edit animals: Animals, id: AnimalId, details: Details) {
   }
 }
 
-fn described(id: AnimalId, details: Details, animals: Animals) -> Animal {
+pub fn described(id: AnimalId, details: Details, animals: Animals) -> Animal {
   first_pasture = details.arrival?.pasture else birthplace(details, animals)
   Animal {
     id,

@@ -4,6 +4,7 @@ import widgets/menus
 import ../forms/pasture_form { PastureForm }
 import ../forms/record_form { record_and_tell }
 import ../layout { Layout }
+import ../parts/add_buttons { AddButtons }
 import ../parts/beast { AnimalLink, Beast }
 import ../parts/relatives { RelativeList, tally }
 import ../ranch
@@ -34,6 +35,7 @@ view Pastures() at "/" in Layout {
       <h1>{ranch.book.ranch}</h1>
       <p id="head-count">{words.head_count(ranch.book.on_ranch(@day), @day)}</p>
     </hgroup>
+    <AddButtons/>
   </header>
   if @opened < ranch.today {
     <div class="row calendar">

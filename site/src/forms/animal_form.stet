@@ -1,0 +1,127 @@
+import time
+import ../parts/pickers { AnimalPicker, find_animal }
+import ../ranch
+import ../rules/animal { Animal, Sex }
+import ../rules/changes { Arrival, Change, Details, described }
+import ../rules/days { date_of }
+import ../rules/paternity { paternity_of }
+import ../rules/track { PastureId }
+import ../words
+import ./record_form { DateField, RecordForm }
+
+// Records a birth or adds animals that weren't born in the book's time, or else corrects `was`.
+pub view AnimalForm(is_birth: Bool, was: Animal? = none, on.close) {
+  var tag = was?.tag else ""
+  var name = was?.name else ""
+  var sex = was?.sex else Sex.female
+  var born: time.Date? = if was is some(it) {
+    date_of(it.born)
+  } else if is_birth {
+    date_of(ranch.today)
+  } else {
+    none
+  }
+
+  var mother_text = mother_label(was) else ""
+  var arrived: time.Date? = date_of(was.map(it => it.track.entered) else ranch.today)
+  var pasture: Int? = was.map(it => Int(it.track.first_pasture))
+
+  live mothers =
+    ranch.book.animals.values().filter(it => it.sex == :female and it.is_fertile(ranch.today))
+  live mother = find_animal(@mothers, @mother_text)
+  live is_mother_lost = @mother is none and not @mother_text.is_blank()
+  live takes_several = not is_birth and was is none
+  live title = if was is not none {
+    "Correct the record"
+  } else if is_birth {
+    "Record a birth"
+  } else {
+    "Add animals"
+  }
+
+  fn details() -> Details? {
+    if @is_mother_lost or (is_birth and @mother is none) { return none }
+    arrival: Arrival? = if is_birth {
+      none
+    } else {
+      Arrival { day: (try @arrived).day_number(), pasture: PastureId(try @pasture) }
+    }
+
+    Details {
+      tag: @tag,
+      name: @name,
+      sex: @sex,
+      born: (try @born).day_number(),
+      mother: @mother,
+      arrival,
+    }
+  }
+
+  fn change() -> Change? {
+    entered = try details()
+    if was is some(it) { return :correct_animal(it.id, entered) }
+    :add_animals(if @takes_several { one_for_each_tag(entered) } else { [entered] })
+  }
+
+  <RecordForm title={@title} change={change()} done="Saved in the book." on.close={on.close()}>
+    <label>
+      if @takes_several { "Ear tags, with commas between them" } else { "Ear tag" }
+      <input required autocomplete="off" value={edit @tag}/>
+    </label>
+    <label>"Name (optional)" <input autocomplete="off" value={edit @name}/></label>
+    <AnimalPicker
+      label={if is_birth { "Mother" } else { "Mother (optional)" }}
+      among={@mothers}
+      text={edit @mother_text}
+    />
+    if @is_mother_lost {
+      <small class="warning">"Choose the mother from the list, or type her whole tag."</small>
+    }
+    <div class="pair">
+      <label>
+        "Sex"
+        <select value={edit @sex}>
+          <option value="female">"Female"</option><option value="male">"Male"</option>
+        </select>
+      </label>
+      <DateField
+        label={if is_birth { "Born" } else { "Born, or your best guess" }}
+        date={edit @born}
+      />
+      if not is_birth {
+        <label>
+          "First pasture"
+          <select required value={edit @pasture}>
+            <option value="">"Choose one"</option>
+            for id, place in ranch.book.pastures { <option value="{Int(id)}">{place}</option> }
+          </select>
+        </label>
+        <DateField label="There since" date={edit @arrived}/>
+      }
+    </div>
+    if is_birth
+        and was is none
+        and details() is some(calf)
+        and likely_fathers(calf) is some(names) {
+      <p class="alert" role="status">"Counting back, the father may be {names}."</p>
+    }
+  </RecordForm>
+}
+
+fn mother_label(calf: Animal?) -> Text? {
+  (try ranch.book.animals.get(try (try calf).mother)).full_label()
+}
+
+fn one_for_each_tag(entered: Details) -> List<Details> {
+  tags = entered.tag.split(',').list().filter(tag => not tag.is_blank())
+  if tags.is_empty() { return [Details { ..entered, tag: "" }] }
+  tags.map(tag => Details { ..entered, tag })
+}
+
+fn likely_fathers(details: Details) -> Text? {
+  calf = described(changes.next_id(ranch.book.animals), details, ranch.book.animals) catch _ {
+    return none
+  }
+
+  words.alternatives(ranch.book, paternity_of(ranch.book, calf))
+}

@@ -1,0 +1,22 @@
+import icons { Icon }
+import ../forms/animal_form { AnimalForm }
+import ../ranch
+
+type Adding = birth | animals
+
+pub view AddButtons() {
+  var adding: Adding? = none
+  live has_cows = ranch.book.animals.any((_, it) => it.sex == :female)
+
+  <div class="row">
+    <button disabled={ranch.book.pastures.is_empty()} on.click={@adding = :animals}>
+      "Add animals"
+    </button>
+    <button class="primary" disabled={not @has_cows} on.click={@adding = :birth}>
+      <Icon name={icons.plus}/>"Record a birth"
+    </button>
+  </div>
+  if @adding is some(what) {
+    <AnimalForm is_birth={what == :birth} on.close={@adding = none}/>
+  }
+}
