@@ -5,6 +5,7 @@ import widgets/dialog
 import widgets/toasts
 import widgets/tooltips
 import ./parts/beast { Beast }
+import ./parts/book_menu { BookMenu, BookNotice }
 import ./ranch
 
 pub view Layout(children: view()) {
@@ -43,9 +44,10 @@ pub view Layout(children: view()) {
         >
           <Icon name={icons.redo_2}/>
         </button>
+        <BookMenu/>
       </div>
     </header>
-    <main class="flow">children()</main>
+    <main class="flow"><BookNotice/> children()</main>
   </div>
   <dialog.ConfirmDialog/>
   <toasts.ToastList/>

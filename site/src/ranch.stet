@@ -29,6 +29,8 @@ live saved = storage.slot(
 
 pub live book = @saved.value.book else sample_book(@today)
 pub live pedigree = Pedigree(@book)
+pub live is_sample = @saved.value.is_sample
+pub live is_unreadable = @saved.is_unreadable
 pub live can_undo = @history.can_undo()
 pub live can_redo = @history.can_redo()
 
@@ -53,7 +55,15 @@ pub fn step_forward() {
   if @history.redo(edit value) { @saved.set(value) }
 }
 
-fn read_saved(text: Str) -> Saved? {
+// Puts another book in this one's place. That can be undone too.
+pub fn open(next: Saved) {
+  @history.record(copy @saved.value)
+  @saved.set(next)
+}
+
+pub fn backup() -> Text { json.encode(Saved { book: @book, is_sample: @is_sample }) }
+
+pub fn read_saved(text: Str) -> Saved? {
   found = try json.try_decode<Saved>(text)
   if found.book is some(kept) {
     kept.audit() catch _ { return none }

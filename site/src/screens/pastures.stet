@@ -37,6 +37,16 @@ view Pastures() at "/" in Layout {
     </hgroup>
     <AddButtons/>
   </header>
+  if ranch.book.animals.is_empty() {
+    <div class="empty">
+      <Beast kind={:cow}/>
+      <h2>"Opening the book"</h2>
+      <p>
+        "Add your pastures, and then the cows and bulls in each. Record every move and birth from "
+        "then on, and the book works out each calf's possible fathers."
+      </p>
+    </div>
+  }
   if @opened < ranch.today {
     <div class="row calendar">
       <Icon name={icons.history}/>

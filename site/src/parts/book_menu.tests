@@ -1,0 +1,48 @@
+import test_tabs { css, open_tab }
+import ../helpers { open_ranch }
+import ../rules/fixture { small_ranch }
+
+with test_tabs
+
+test "a new book takes the sample's place, and says how to begin" {
+  tab = open_tab("/")
+  tab.click("Start your own book")
+  tab.type("The ranch's name", "La Aurora")
+  tab.click("Start")
+  tab.reload()
+  expect tab.texts(css("h1")) == ["La Aurora"] and tab.is_visible("Opening the book")
+  expect tab.is_disabled("Add animals") and not tab.is_visible("Start your own book")
+}
+
+test "a backup opens in another browser, and a damaged one doesn't" {
+  tab = open_ranch(small_ranch())
+  tab.click("The book")
+  tab.click("Download a backup")
+  backup = tab.downloads()[0].text()
+
+  phone = open_tab("/", browser: "phone")
+  phone.click("The book")
+  phone.click("Open a backup")
+  damaged: List<Text> = [
+    `{}`,
+    backup.replace("Sol", "Luna"),
+    backup.replace(`"first_pasture":3`, `"first_pasture":9`),
+  ]
+  for i, text in damaged {
+    phone.add_file("{i}.json", "application/json", text.bytes)
+    phone.drop_files(css(".drop-zone"), ["{i}.json"])
+    expect phone.is_visible("That isn't a sound herd book, so nothing was changed.")
+  }
+
+  phone.add_file("good.json", "application/json", backup.bytes)
+  phone.drop_files(css(".drop-zone"), ["good.json"])
+  expect phone.stored(:unsent, "herd-book") == backup
+  expect phone.texts(css("#head-count")) == ["3 bulls, 4 cows"]
+}
+
+test "a saved book that can't be read isn't passed over in silence" {
+  tab = open_tab("/")
+  tab.store(:unsent, "herd-book", "rubbish")
+  tab.reload()
+  expect tab.has_text(css(".alert.danger"), "can't be read")
+}
