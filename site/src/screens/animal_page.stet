@@ -1,5 +1,6 @@
 // Everything about one animal.
 import ../layout { Layout }
+import ../parts/animal_actions { AnimalActions }
 import ../parts/beast { AnimalLink, Beast }
 import ../parts/family_tree { FamilyTree }
 import ../parts/fathers { Fathers }
@@ -19,9 +20,10 @@ view AnimalPage(number: Int) at "/herd/{number}" in Layout {
         <Beast kind={shown.latest_kind(ranch.today)}/>
         <hgroup><h1>{shown.full_label()}</h1><p id="facts">{facts(shown)}</p></hgroup>
       </div>
+      <AnimalActions key={shown.id} shown={shown}/>
     </header>
     <section>
-      <header><h2>"Father"</h2></header>
+      <h2>"Father"</h2>
       <Fathers calf={shown}/>
     </section>
     if shown.sex == :female and shown.exit is none {
@@ -30,7 +32,7 @@ view AnimalPage(number: Int) at "/herd/{number}" in Layout {
       </section>
     }
     <div class="columns">
-      <section class="wide"><h2>"Ancestors"</h2><FamilyTree id={shown.id}/></section>
+      <section><h2>"Ancestors"</h2><FamilyTree id={shown.id}/></section>
       <section><h2>"Offspring"</h2><Offspring parent={shown.id}/></section>
       <section><h2>"Whereabouts"</h2><Whereabouts shown={shown}/></section>
     </div>

@@ -1,0 +1,42 @@
+import test_tabs { css }
+import ../helpers { open_animal }
+import ../rules/fixture { small_ranch }
+
+with test_tabs
+
+test "a test settles the father" {
+  tab = open_animal(small_ranch(), "Alba")
+  tab.click("Record a test")
+  tab.type("Bull", "Moro")
+  tab.type("Result", "He is the father")
+  tab.click("Save")
+  expect tab.is_visible("A test has confirmed Moro.")
+  expect tab.texts(css(".suitor .badge")) == ["Ruled out by test", "Confirmed"]
+}
+
+test "a corrected birthday moves the window" {
+  tab = open_animal(small_ranch(), "Alba")
+  tab.click("More")
+  tab.click("Correct the record")
+  tab.type("Born", "2022-09-22")
+  tab.click("Save")
+  expect tab.is_visible("Tango is the only possible father on record. No test has confirmed him.")
+}
+
+test "a bull who has died is still a possible father" {
+  tab = open_animal(small_ranch(), "Tango")
+  tab.click("More")
+  tab.click("Record sale or death")
+  tab.type("What happened", "Died")
+  tab.click("Save")
+  expect tab.texts(css("#facts")) == ["Bull · Born on Oct 1, 2017 · Died on Mar 1, 2027"]
+  expect tab.texts(css(".calves")) == ["1 possible: Alba"]
+}
+
+test "an animal that was entered by mistake can be removed" {
+  tab = open_animal(small_ranch(), "Nuevo")
+  tab.click("More")
+  tab.click("Remove from the book")
+  tab.click("Remove")
+  expect tab.texts(css("#head-count")) == ["2 bulls, 4 cows"]
+}
