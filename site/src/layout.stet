@@ -24,6 +24,9 @@ pub view Layout(children: view()) {
         <a href="/sires" aria-current={if @section == "sires" { "page" }}>
           <Icon name={icons.dna}/>"Sires"
         </a>
+        <a href="/herd" aria-current={if @section == "herd" { "page" }}>
+          <Icon name={icons.tags}/>"Herd"
+        </a>
       </nav>
       <div class="row tools">
         <button
