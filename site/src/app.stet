@@ -2,6 +2,7 @@
 import calls { CallError }
 import ./layout { Layout }
 import ./screens/animal_page
+import ./screens/daybook
 import ./screens/herd
 import ./screens/pastures
 import ./screens/planner

@@ -27,6 +27,9 @@ pub view Layout(children: view()) {
         <a href="/herd" aria-current={if @section == "herd" { "page" }}>
           <Icon name={icons.tags}/>"Herd"
         </a>
+        <a href="/daybook" aria-current={if @section == "daybook" { "page" }}>
+          <Icon name={icons.notebook_pen}/>"Daybook"
+        </a>
       </nav>
       <div class="row tools">
         <button

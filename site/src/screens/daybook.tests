@@ -1,0 +1,30 @@
+import test_tabs { css, role }
+import ../helpers { open_ranch }
+import ../rules/fixture { small_ranch }
+
+with test_tabs
+
+test "the daybook has the newest first, and a group's move is one entry" {
+  tab = open_ranch(small_ranch(), address: "/daybook")
+  expect tab.count(css("tbody tr")) == 12
+  expect tab.texts(css("tbody tr"))[..6] == [
+    "Feb 1, 2027 Test Moro is the father Brisa",
+    "Apr 1, 2023 Move Moved to North Sol",
+    "Apr 1, 2023 Move Moved to South Alba",
+    "Oct 1, 2022 Birth Born to Luna Alba",
+    "Oct 1, 2022 Birth Born to Sol Brisa",
+    "Mar 1, 2022 Move Moved to Pen Tango, Moro",
+  ]
+}
+
+test "a test can be struck out, and so can one animal's part in a move" {
+  tab = open_ranch(small_ranch(), address: "/daybook")
+  tab.click("Strike out: Moved to Pen, 2022-03-01")
+  tab.click(role(:checkbox, "Moro"))
+  tab.click("Save")
+  tab.click("Strike out: Moro is the father, 2027-02-01")
+  tab.click("Save")
+  tab.visit("/sires")
+  expect tab.texts(css("tbody tr"))[..2]
+    == ["Tango North 0 1 No recorded tie 1 possible", "Moro Pen 0 2 No recorded tie 2 possible"]
+}
