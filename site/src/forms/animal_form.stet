@@ -68,7 +68,9 @@ pub view AnimalForm(is_birth: Bool, was: Animal? = none, on.close) {
       if @takes_several { "Ear tags, with commas between them" } else { "Ear tag" }
       <input required autocomplete="off" value={edit @tag}/>
     </label>
-    <label>"Name (optional)" <input autocomplete="off" value={edit @name}/></label>
+    if not @takes_several or tags_in(@tag).size <= 1 {
+      <label>"Name (optional)" <input autocomplete="off" value={edit @name}/></label>
+    }
     <AnimalPicker
       label={if is_birth { "Mother" } else { "Mother (optional)" }}
       among={@mothers}
@@ -112,10 +114,12 @@ fn mother_label(calf: Animal?) -> Text? {
   (try ranch.book.animals.get(try (try calf).mother)).full_label()
 }
 
+fn tags_in(text: Str) -> List<Str> { text.split(',').list().filter(tag => not tag.is_blank()) }
+
 fn one_for_each_tag(entered: Details) -> List<Details> {
-  tags = entered.tag.split(',').list().filter(tag => not tag.is_blank())
-  if tags.is_empty() { return [Details { ..entered, tag: "" }] }
-  tags.map(tag => Details { ..entered, tag })
+  tags = tags_in(entered.tag)
+  if tags.size <= 1 { return [Details { ..entered, tag: tags.first() else "" }] }
+  tags.map(tag => Details { ..entered, tag, name: "" })
 }
 
 fn likely_fathers(details: Details) -> Text? {

@@ -23,6 +23,7 @@ test "a birth shows its possible fathers as it's typed, and the calf joins its m
 test "several animals can be added at once, but not under a mother who isn't in the book" {
   tab = open_ranch(three_generations())
   tab.click("Add animals")
+  tab.type("Name (optional)", "Rosa")
   tab.type("Mother (optional)", "Lun")
   tab.type("Ear tags, with commas between them", "7, 8,")
   tab.type("Born, or your best guess", "2025-10-01")
@@ -30,7 +31,7 @@ test "several animals can be added at once, but not under a mother who isn't in 
   tab.click("Save")
   expect tab.is_visible("Choose the mother from the list, or type her whole tag.")
   tab.type("Mother (optional)", "luna")
-  tab.focus("Name (optional)")
+  tab.focus("Sex")
   tab.click("Save")
   expect tab.texts(css("[aria-label=North] .grazing a")) == ["Luna", "Sol", "7", "8"]
 }

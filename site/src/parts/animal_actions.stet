@@ -47,7 +47,8 @@ pub view AnimalActions(shown: Animal) {
     :parentage => <TestForm calf={shown} on.close={@form = :closed}/>
     :correction => <AnimalForm
       is_birth={shown.is_born_here}
-      was={shown}
+      key={shown.id}
+      was={copy shown}
       on.close={@form = :closed}
     />
     :castration => <CastrationForm group={[shown.id]} on.close={@form = :closed}/>

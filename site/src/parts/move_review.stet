@@ -10,10 +10,16 @@ import ./suggestions { Suggestions }
 
 pub view MoveReview(move: Move, edit group: List<AnimalId>) {
   live place = ranch.book.pasture_name(move.to)
+  live who = if move.group.is_empty() {
+    "Nobody to move"
+  } else {
+    words.group(ranch.book, move.group)
+  }
+
   live risks = risks_of(ranch.book, ranch.pedigree, move)
   live calves = calves_left_behind(ranch.book, move)
 
-  <h2>"{words.group(ranch.book, move.group)} to {@place}"</h2>
+  <h2>"{@who} to {@place}"</h2>
   for note in notes(move, @group) { <p class="alert note">{note}</p> }
   if move.group.is_empty() { return }
   if not @calves.is_empty() {
@@ -24,7 +30,7 @@ pub view MoveReview(move: Move, edit group: List<AnimalId>) {
   }
   if @risks.is_empty() {
     <p class="alert" id="all-clear">
-      "The records show no bull meeting a close female relative through this move. "
+      "The records show no bull meeting a close female relative on the day of this move. "
       "Unknown parents could still hide one."
     </p>
   }

@@ -34,6 +34,7 @@
 }
 .field header { display: flex; align-items: start; gap: 0.25rem; }
 .field hgroup { flex: 1; min-width: 0; overflow-wrap: anywhere; }
+.field header .button { flex: none; }
 .field h2 { margin: 0; font-size: 1.2rem; }
 .field hgroup p { margin: 0; color: inherit; font-size: 0.85rem; opacity: 0.8; }
 

@@ -15,20 +15,34 @@ import ../rules/track { PastureId }
 import ../words
 
 // A link can start the group off with all of a pasture, or with ids such as "4,7".
-view PlannerPage(from: Int? = none, animals: Text = "", to: Int? = none) at "/move" in Layout {
+view PlannerPage(
+  from: Int? = none,
+  animals: Text = "",
+  to: Int? = none,
+  date: time.Date? = none,
+) at "/move" in Layout {
   <title>"Move a group"</title>
   <header>
     <hgroup><h1>"Move a group"</h1><p>"See who's related before you open the gate."</p></hgroup>
   </header>
-  <Planner key={(from, animals, to)} from={from} animals={animals} to={to}/>
+  <Planner key="planner" from={from} animals={animals} to={to} first_date={date}/>
 }
 
-view Planner(from: Int?, animals: Str, to: Int?) {
+view Planner(from: Int?, animals: Str, to: Int?, first_date: time.Date?) {
   var group = first_group(from, animals)
   var destination = to.map(id => PastureId(id))
-  var date: time.Date? = date_of(ranch.today)
+  var date: time.Date? = first_date else date_of(ranch.today)
   live day = @date?.day_number() else ranch.today
   live has_good_day = @date is not none and days.believable.first <= @day <= ranch.today
+
+  // The plan is kept in the address, so that it's still there after a look at a relative's page.
+  task remember_plan {
+    restart on @group, @destination, @date
+
+    ids = @group.map(id => "{Int(id)}").join(",")
+    place = @destination.map(id => "{Int(id)}") else ""
+    router.replace("/move?animals={ids}&to={place}&date={date_of(@day)}")
+  }
 
   action record_move(move: Move) {
     skip if running
@@ -81,8 +95,11 @@ view Planner(from: Int?, animals: Str, to: Int?) {
 fn first_group(from: Int?, ids: Str) -> List<AnimalId> {
   named = Set.of(ids.split(',').list().filter_map(text => read_id(text)))
   pasture = from.map(id => PastureId(id))
-  ranch.book.on_ranch(ranch.today)
-    .filter(it => named.has(it.id) or it.track.pasture_on(ranch.today) == pasture)
+  ranch.book.animals.values()
+    .filter(
+      it => named.has(it.id)
+        or (pasture is not none and it.track.pasture_on(ranch.today) == pasture)
+    )
     .map(it => it.id)
 }
 

@@ -103,3 +103,13 @@ test "a calf isn't parted from its mother by mistake" {
   tab.click("Bring along")
   expect tab.is_visible("3 animals to Pen") and not tab.is_visible("Bring along")
 }
+
+test "a plan outlasts a reload, and a look at a relative's page" {
+  tab = open_ranch(three_generations(), address: "/move?from=3")
+  tab.type("Day of the move", "2027-02-01")
+  tab.reload()
+  tab.click("To South")
+  tab.click("Brisa")
+  tab.back()
+  expect tab.is_visible("3 animals to South") and tab.value("Day of the move") == "2027-02-01"
+}
