@@ -48,3 +48,10 @@ test "with no tie, the answer says how far back both sides are known" {
   expect between(ranch, "Alba", "Brisa") == :no_recorded_tie(1)
   expect between(ranch, "Nuevo", "Brisa") == :no_recorded_tie(0)
 }
+
+test "a known mother doesn't make up for a father who may be unknown" {
+  var ranch = small_ranch()
+  ranch.buy("Rosa", :female, pen, on: "2021-12-20")
+  ranch.calve("Rosa", "Flor", :female, "2022-10-01")
+  expect between(ranch, "Flor", "Brisa") == :no_recorded_tie(0)
+}
