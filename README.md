@@ -23,7 +23,9 @@ moves and births as they happen, or afterwards.
 - **Herd** is the register, and **Daybook** is where a wrong record is struck out.
 
 The book is kept only in the browser, which allows about 5 MB. The gear menu downloads and opens
-backups. The last 30 changes can be undone, until the page is reloaded or another tab saves.
+backups. The last 30 changes can be undone, until the page is reloaded or another tab saves. If
+the browser has no room for a change, the page says that it isn't saved, keeps it in the tab, offers
+a backup, and has the browser ask before a reload.
 
 ## Open questions
 

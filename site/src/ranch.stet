@@ -24,6 +24,7 @@ live saved = storage.slot(
   Saved {},
   from_text: read_saved,
   area: :unsent,
+  shows_notice: false,
   on.outside_change: @history.clear(),
 )
 
@@ -33,6 +34,9 @@ pub live is_sample = @saved.value.is_sample
 pub live is_unreadable = @saved.is_unreadable
 pub live can_undo = @history.can_undo()
 pub live can_redo = @history.can_redo()
+
+// A change that the browser had no room for stays in this tab, and goes out with the next save.
+pub live is_unsaved = @saved.has_failed
 
 // Fails with a Refusal, and changes nothing, if the book can't accept it.
 pub fn record(change: Change) {
@@ -47,19 +51,25 @@ pub fn record(change: Change) {
 
 pub fn step_back() {
   var value = copy @saved.value
-  if @history.undo(edit value) { @saved.set(value) }
+  if @history.undo(edit value) { save(value) }
 }
 
 pub fn step_forward() {
   var value = copy @saved.value
-  if @history.redo(edit value) { @saved.set(value) }
+  if @history.redo(edit value) { save(value) }
 }
 
 // Puts another book in this one's place. That can be undone too.
 pub fn open(next: Saved) {
   @history.record(copy @saved.value)
-  @saved.set(next)
+  save(next)
 }
+
+pub fn save_again() { save(copy @saved.value) }
+
+// While it has unsaved changes, this tab doesn't hear of other tabs'. `change` then declines to
+// write over their work, where `set` would erase it.
+fn save(value: Saved) { @saved.change(it => it = copy value) }
 
 pub fn backup() -> Text { json.encode(Saved { book: @book, is_sample: @is_sample }) }
 

@@ -10,6 +10,13 @@ fn add_pasture(tab: BrowserTab, name: Str) {
   tab.click("Save")
 }
 
+fn rename_ranch(tab: BrowserTab, name: Str) {
+  tab.click("The book")
+  tab.click("Rename the ranch")
+  tab.type("The ranch's name", name)
+  tab.click("Save")
+}
+
 test "a change can be undone and redone, and outlasts a reload" {
   tab = open_ranch(small_ranch())
   expect tab.is_disabled("Undo")
@@ -46,4 +53,87 @@ test "a page that's left open moves on to the next day" {
   tab = open_ranch(small_ranch())
   wait(24h)
   expect tab.texts(css("#shown-day")) == ["Mar 2, 2027"]
+}
+
+test "with the storage full, a change isn't called saved, and the page says what would be lost" {
+  tab = open_ranch(small_ranch())
+  add_pasture(tab, "Bajo")
+  expect tab.is_visible("Saved Bajo.") and not tab.is_visible(css("#unsaved"))
+
+  tab.set_storage_full(true)
+  add_pasture(tab, "Monte")
+  expect tab.is_visible("That isn't saved. See the top of the page.")
+    and not tab.is_visible("Saved Monte.")
+
+  wait(1m)
+  tab.click("Sires")
+  expect tab.address() == "/sires" and tab.browser_messages().is_empty()
+  expect tab.has_text(css("#unsaved"), "They'll be lost when this tab is closed or reloaded")
+  tab.click("Download them in a backup")
+  expect read_saved(tab.downloads()[0].text())?.book?.pastures.size == 5
+
+  tab.reload()
+  expect tab.browser_messages() == ["Leave site?"]
+  tab.click("Pastures")
+  expect tab.texts(css(".field h2")) == ["North", "South", "Pen", "Bajo"]
+}
+
+test "changes that found no room are saved once there is some" {
+  tab = open_ranch(small_ranch())
+  tab.set_storage_full(true)
+  add_pasture(tab, "Monte")
+  add_pasture(tab, "Bajo")
+  tab.click("Try saving again")
+  expect tab.is_visible(css("#unsaved"))
+
+  tab.set_storage_full(false)
+  if each(true, false) { tab.click("Try saving again") } else { rename_ranch(tab, "La Aurora") }
+  expect not tab.is_visible(css("#unsaved"))
+  tab.reload()
+  expect tab.browser_messages().is_empty()
+  expect tab.texts(css(".field h2")) == ["North", "South", "Pen", "Monte", "Bajo"]
+}
+
+test "a move, an undo or a new book that finds no room says so too" {
+  tab = open_ranch(small_ranch(), address: "/move?animals=5&to=1")
+  rename_ranch(tab, "La Aurora")
+  tab.set_storage_full(true)
+  step = each("Record the move", "Undo", "Start a new book")
+  if step == "Start a new book" { tab.click("The book") }
+  tab.click(step)
+  if step == "Start a new book" {
+    tab.type("The ranch's name", "El Alba")
+    tab.click("Start")
+  }
+
+  expect tab.is_visible(css("#unsaved")) and not tab.is_visible("Moved Nuevo to North.")
+  expect tab.is_visible("That isn't saved. See the top of the page.") == (step == "Record the move")
+}
+
+test "a tab with unsaved changes never writes over what another tab has saved since" {
+  first = open_ranch(small_ranch())
+  second = open_tab("/")
+  first.set_storage_full(true)
+  add_pasture(first, "Monte")
+  add_pasture(first, "Cerro")
+  first.set_storage_full(false)
+  add_pasture(second, "Bajo")
+
+  step = each("Try saving again", "Undo", "Add a pasture")
+  if step == "Add a pasture" { add_pasture(first, "Alto") } else { first.click(step) }
+  expect first.is_visible(css("#unsaved")) and not second.is_visible(css("#unsaved"))
+  first.reload()
+  expect first.texts(css(".field h2")) == ["North", "South", "Pen", "Bajo"]
+}
+
+test "undoing all that's unsaved brings back the saved book, with nothing to redo over it" {
+  first = open_ranch(small_ranch())
+  second = open_tab("/")
+  first.set_storage_full(true)
+  add_pasture(first, "Monte")
+  first.set_storage_full(false)
+  add_pasture(second, "Bajo")
+  first.click("Undo")
+  expect first.texts(css(".field h2")) == ["North", "South", "Pen", "Bajo"]
+  expect first.is_disabled("Redo") and not first.is_visible(css("#unsaved"))
 }

@@ -21,7 +21,7 @@ pub view RecordForm(title: Str, change: Change?, done: Str, on.close, children: 
       return
     }
 
-    toasts.show(done, kind: :success)
+    tell_outcome(done)
     on.close()
   }
 
@@ -51,6 +51,15 @@ pub fn record_and_tell(change: Change, done: Str) -> ignorable Bool {
     return false
   }
 
-  toasts.show(done, kind: :success)
+  tell_outcome(done)
   true
+}
+
+// A change isn't called done unless it would outlast a reload.
+pub fn tell_outcome(done: Str) {
+  if ranch.is_unsaved {
+    toasts.show("That isn't saved. See the top of the page.", kind: :error)
+  } else {
+    toasts.show(done, kind: :success)
+  }
 }

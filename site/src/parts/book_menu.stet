@@ -5,8 +5,7 @@ import router
 import uploads
 import widgets/dialog
 import widgets/menus
-import widgets/toasts
-import ../forms/record_form { RecordForm }
+import ../forms/record_form { RecordForm, tell_outcome }
 import ../ranch { Saved }
 import ../rules/book { Book }
 import ../rules/days { date_of }
@@ -29,6 +28,7 @@ pub view BookMenu() {
 }
 
 pub view BookNotice() {
+  if ranch.is_unsaved { <UnsavedNotice/> }
   if ranch.is_unreadable {
     <p class="alert danger">
       "The book that was saved here can't be read, so this is the sample. Open a backup, if you have one."
@@ -41,6 +41,27 @@ pub view BookNotice() {
       <button class="small end" on.click={@errand = :start}>"Start your own book"</button>
     </div>
   }
+}
+
+view UnsavedNotice() {
+  live leaving = router.hold_before_leaving(true, "Leave, and lose the changes that aren't saved?")
+
+  // The browser asks before a reload. Going to another screen loses nothing, so that's let through.
+  task allow_other_screens {
+    run while @leaving.is_held
+
+    @leaving.go_on()
+  }
+
+  <div class="alert danger row" role="alert" id="unsaved">
+    <span>
+      "The latest changes aren't saved, because this browser's storage is full or turned off. "
+      "They'll be lost when this tab is closed or reloaded, and can't be saved from here once "
+      "another tab has changed the book."
+    </span>
+    <button class="small end" on.click={download()}>"Download them in a backup"</button>
+    <button class="small" on.click={ranch.save_again()}>"Try saving again"</button>
+  </div>
 }
 
 fn download() {
@@ -102,8 +123,8 @@ view RestoreForm() {
     if await Files.read_text(file) is some(text)
         and ranch.read_saved(text) is some(found)
         and found.book is not none {
-      toasts.show("Opened the backup.", kind: :success)
       switch_to(found)
+      tell_outcome("Opened the backup.")
     } else {
       @was_refused = true
     }

@@ -1,3 +1,4 @@
+import json
 import test_tabs { css, open_tab }
 import ../helpers { open_ranch }
 import ../rules/fixture { small_ranch }
@@ -38,6 +39,20 @@ test "a backup opens in another browser, and a damaged one doesn't" {
   phone.drop_files(css(".drop-zone"), ["good.json"])
   expect phone.stored(:unsent, "herd-book") == backup
   expect phone.texts(css("#head-count")) == ["3 bulls, 4 cows"]
+}
+
+test "a backup that the browser has no room for isn't called opened" {
+  tab = open_tab("/")
+  backup = json.encode(Saved { book: small_ranch().book, is_sample: false })
+  is_full = each(false, true)
+  tab.set_storage_full(is_full)
+  tab.click("The book")
+  tab.click("Open a backup")
+  tab.add_file("book.json", "application/json", backup.bytes)
+  tab.type(css("input[type=file]"), "book.json")
+  expect tab.texts(css("h1")) == ["La Prueba"]
+  expect tab.is_visible("Opened the backup.") != is_full
+  expect tab.is_visible(css("#unsaved")) == is_full
 }
 
 test "a saved book that can't be read isn't passed over in silence" {
