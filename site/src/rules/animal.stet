@@ -68,7 +68,18 @@ pub fn Animal.is_fertile(self, day: Day) -> Bool {
   @of_age_from() <= day and day <= (@castrated else day)
 }
 
-pub fn Animal.is_bull(self, day: Day) -> Bool { @sex == :male and @is_fertile(day) }
+pub fn Animal.is_bull(self, day: Day) -> Bool {
+  claim result == counts_as_bull(self, day)
+
+  @sex == :male and @is_fertile(day)
+}
+
+// The README's rule, which shares nothing with the code that it judges.
+pub spec fn counts_as_bull(animal: Animal, day: Day) -> Bool {
+  animal.sex == :male
+    and day - animal.born >= 240
+    and not (animal.castrated is some(castrated) and castrated < day)
+}
 
 // An animal that has left is remembered as it was on its last day.
 pub fn Animal.latest_kind(self, today: Day) -> Kind { @kind(@track.last_day else today) }

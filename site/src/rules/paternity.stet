@@ -1,5 +1,5 @@
 // Counts back from a birth to find which bulls were with the mother.
-import ./animal { Animal, AnimalId, Outcome }
+import ./animal { Animal, AnimalId, Outcome, counts_as_bull }
 import ./book { Book }
 import ./days { Day, Span }
 import ./gestation { conception_window }
@@ -13,17 +13,47 @@ pub data Paternity {
 }
 
 // The brief's rule, in its own words.
-spec fn shared_her_pasture(book: Book, bull: Animal, calf: Animal) -> Bool {
+pub spec fn shared_her_pasture(book: Book, bull: Animal, calf: Animal) -> Bool {
   calf.mother is some(id) and book.animals.get(id) is some(mother) and any day: Day {
     calf.born - 300 <= day <= calf.born - 265
-      and bull.is_bull(day)
+      and counts_as_bull(bull, day)
       and mother.track.is_on_ranch(day)
       and bull.track.pasture_on(day) == mother.track.pasture_on(day)
   }
 }
 
-spec fn has_result(calf: Animal, bull: AnimalId, outcome: Outcome) -> Bool {
+pub spec fn has_result(calf: Animal, bull: AnimalId, outcome: Outcome) -> Bool {
   any test in calf.tests { test.bull == bull and test.outcome == outcome }
+}
+
+// The audit refuses a second one.
+pub spec fn confirmed_father(calf: Animal) -> AnimalId? {
+  calf.tests.first_where(test => test.outcome == :confirmed)?.bull
+}
+
+pub spec fn may_be_father(book: Book, calf: Animal, id: AnimalId) -> Bool {
+  if confirmed_father(calf) is some(father) { return id == father }
+  book.animals.get(id) is some(bull)
+    and shared_her_pasture(book, bull, calf)
+    and not has_result(calf, id, :excluded)
+}
+
+spec fn mother_was_on_record(book: Book, calf: Animal) -> Bool {
+  calf.mother is some(id) and book.animals.get(id) is some(mother) and every day: Day {
+    if calf.born - 300 <= day <= calf.born - 265 { mother.track.is_on_ranch(day) }
+  }
+}
+
+// Says that the father can't be a bull whom the book doesn't name.
+pub spec fn father_is_on_record(book: Book, calf: Animal) -> Bool {
+  confirmed_father(calf) is not none
+    or (mother_was_on_record(book, calf) and any id: AnimalId { may_be_father(book, calf, id) })
+}
+
+pub spec fn is_paternity_of(found: Paternity, book: Book, calf: Animal) -> Bool {
+  found.is_confirmed == (confirmed_father(calf) is not none)
+    and found.is_open != father_is_on_record(book, calf)
+    and every id: AnimalId { found.fathers.has(id) == may_be_father(book, calf, id) }
 }
 
 pub fn paternity_of(book: Book, calf: Animal) -> Paternity {
@@ -49,6 +79,9 @@ pub fn paternity_of(book: Book, calf: Animal) -> Paternity {
         if calf.born - 300 <= day <= calf.born - 265 { mother.track.is_on_ranch(day) }
       }
   }
+
+  // The same again with nothing left open, in the words that the pedigree's claims use.
+  claim is_paternity_of(result, book, calf)
 
   if calf.tests.first_where(test => test.outcome == :confirmed) is some(test) {
     return Paternity { fathers: [test.bull], is_confirmed: true }

@@ -18,7 +18,11 @@ pub Track is Json
 
 pub data Stay { pasture: PastureId, days: Span }
 
-pub fn Track.is_on_ranch(self, day: Day) -> Bool { @entered <= day and day <= (@last_day else day) }
+pub fn Track.is_on_ranch(self, day: Day) -> Bool {
+  claim result == not (day < @entered or (@last_day is some(last) and day > last))
+
+  @entered <= day and day <= (@last_day else day)
+}
 
 pub fn Track.has_been_in(self, pasture: PastureId) -> Bool {
   @first_pasture == pasture or @moves.any((_, to) => to == pasture)
@@ -43,6 +47,13 @@ pub fn Track.pasture_on(self, day: Day) -> PastureId? {
   if not @is_on_ranch(day) { return none }
   moved = @latest_move(day) else return @first_pasture
   @moves.get(moved)
+}
+
+// An animal begins in its first pasture, unless it was moved on the day that it came.
+pub proof fn starts_in_first_pasture(track: Track) {
+  require track.is_on_ranch(track.entered)
+    and every moved, _ in track.moves { moved >= track.entered }
+  claim track.pasture_on(track.entered) == (track.moves.get(track.entered) else track.first_pasture)
 }
 
 // An animal is where it was moved that day, and otherwise where it was the day before.
