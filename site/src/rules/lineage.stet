@@ -17,6 +17,12 @@ pub fn is_parent(links: Links, child: AnimalId, parent: AnimalId) -> Bool {
   links.get(child) is some(parents) and parents.has(parent)
 }
 
+pub spec fn is_part_of(fewer: Links, more: Links) -> Bool {
+  every child, parents in fewer {
+    every parent in parents { is_parent(more, child, parent) }
+  }
+}
+
 // Says that `ancestor` can be reached from `id` by exactly this many links.
 pub spec fn descends(links: Links, id: AnimalId, ancestor: AnimalId, generations: Int) -> Bool {
   decreases generations
