@@ -117,6 +117,27 @@ pub proof fn finds_every_ancestor(
   }
 }
 
+// A line that's there among fewer links is there among more.
+pub proof fn keeps_lines(
+  fewer: Links,
+  more: Links,
+  id: AnimalId,
+  ancestor: AnimalId,
+  generations: Int,
+) {
+  require is_part_of(fewer, more) and descends(fewer, id, ancestor, generations)
+  decreases generations
+  claim descends(more, id, ancestor, generations)
+
+  if generations > 0 {
+    prove every child, _ in fewer {
+      if descends(fewer, id, child, generations - 1) { descends(more, id, child, generations - 1) }
+    } by {
+      keeps_lines(fewer, more, id, child, generations - 1)
+    }
+  }
+}
+
 pub fn closest_tie(one: Ancestors, other: Ancestors) -> Tie? {
   claim if result is some(tie) {
     one.get(tie.ancestor) == tie.from_one and other.get(tie.ancestor) == tie.from_other
