@@ -49,6 +49,16 @@ pub fn Book.label(self, id: AnimalId) -> Text { @animals.get(id)?.label() else "
 pub fn Book.pasture_name(self, id: PastureId) -> Text { @pastures.get(id) else "a removed pasture" }
 
 pub fn Book.on_ranch(self, day: Day) -> List<Animal> {
+  claim every animal in result {
+    identical(@animals.get(animal.id), some(animal)) and animal.track.is_on_ranch(day)
+  }
+
+  claim every id, animal in @animals {
+    if animal.track.is_on_ranch(day) {
+      any listed in result { listed.id == id }
+    }
+  }
+
   @animals.values().filter(animal => animal.track.is_on_ranch(day))
 }
 

@@ -3,7 +3,7 @@ import ./animal { Animal, AnimalId, Sex }
 import ./book { Book }
 import ./changes { Move, days_at_foot }
 import ./days { Day }
-import ./kinship { Kinship, kinship_of }
+import ./kinship { Couple, Kinship, are_close, is_kinship_of, kinship_is_right, kinship_of }
 import ./pedigree { Pedigree }
 
 // A calf counts this long before it comes of age, which leaves time to move it.
@@ -20,59 +20,168 @@ pub fn Comparison.has_no_recorded_tie(self) -> Bool {
   @others.all(it => it.kinship is :no_recorded_tie(_))
 }
 
+pub spec fn lists(comparisons: [Comparison], one: AnimalId, other: AnimalId) -> Bool {
+  any row in comparisons {
+    row.id == one and any relative in row.others { relative.id == other }
+  }
+}
+
+spec fn has_entry(comparisons: [Comparison], one: AnimalId, relative: Relative) -> Bool {
+  any row in comparisons { row.id == one and row.others.has(relative) }
+}
+
+// Says that each pair is given the kinship that it has in the pedigree.
+pub spec fn are_judged(comparisons: [Comparison], pedigree: Pedigree) -> Bool {
+  every row in comparisons {
+    every relative in row.others {
+      is_kinship_of(relative.kinship, pedigree, row.id, relative.id)
+    }
+  }
+}
+
+// The README's rule: it's of age and whole on this day, or on one of the next 60.
+pub spec fn may_breed(animal: Animal, sex: Sex, day: Day) -> Bool {
+  animal.sex == sex and any later: Day {
+    day <= later <= day + 60
+      and later - animal.born >= 240
+      and not (animal.castrated is some(castrated) and castrated < later)
+  }
+}
+
+pub spec fn breeds_among(animals: [Animal], id: AnimalId, sex: Sex, day: Day) -> Bool {
+  any animal in animals { animal.id == id and may_breed(animal, sex, day) }
+}
+
 // Returns those of one sex that can breed on this day, or soon will.
 pub fn breeders(animals: [Animal], sex: Sex, day: Day) -> List<AnimalId> {
   claim every animal in animals {
     if animal.sex == sex and animal.is_fertile(day) { result.has(animal.id) }
   }
 
+  claim every id: AnimalId { result.has(id) == breeds_among(animals, id, sex, day) }
+
   animals.filter(it => it.sex == sex and breeds_soon(it, day)).map(it => it.id)
 }
 
 fn breeds_soon(animal: Animal, day: Day) -> Bool {
+  claim result == may_breed(animal, animal.sex, day)
+
   from = max(day, animal.of_age_from())
   from - day <= days_of_notice and animal.is_fertile(from)
 }
 
 pub fn compare(pedigree: Pedigree, ids: [AnimalId], others: [AnimalId]) -> List<Comparison> {
+  claim result.map(row => row.id) == ids
+  claim every row in result { row.others.map(relative => relative.id) == others }
+  claim every one: AnimalId {
+    every other: AnimalId {
+      lists(result, one, other) == (ids.has(one) and others.has(other))
+    }
+  }
+
+  claim are_judged(result, pedigree)
+
   if ids.is_empty() { return [] }
   theirs = others.map(other => (other, pedigree.ancestry(other)))
   ids.map(id => {
     own = pedigree.ancestry(id)
     Comparison {
       id,
-      others: theirs.map(((other, ancestry)) => Relative {
-        id: other,
-        kinship: kinship_of(own, ancestry),
+      others: theirs.map(((other, ancestry)) => {
+        proof kinship_is_right(pedigree, Couple { one: id, other, ones: own, others: ancestry })
+        Relative { id: other, kinship: kinship_of(own, ancestry) }
       }),
     }
   })
 }
 
 pub fn closest_first(relatives: [Relative]) -> List<Relative> {
+  claim is_permutation(result, relatives)
+
   relatives.sorted_by(it => it.kinship.closest_tie()?.steps() else Int.max_value())
 }
 
 fn only_close(comparisons: [Comparison]) -> List<Comparison> {
+  claim every row in result {
+    not row.others.is_empty() and every relative in row.others {
+      relative.kinship.is_close() and has_entry(comparisons, row.id, relative)
+    }
+  }
+
+  claim every row in comparisons {
+    every relative in row.others {
+      if relative.kinship.is_close() { lists(result, row.id, relative.id) }
+    }
+  }
+
   narrowed = comparisons.map(it => Comparison { id: it.id, others: closest_first(it.close()) })
   narrowed.filter(it => not it.others.is_empty())
 }
 
 // Returns each bull among these animals who has close female relatives among them.
 pub fn risks_among(pedigree: Pedigree, animals: [Animal], day: Day) -> List<Comparison> {
+  claim every bull: AnimalId {
+    every cow: AnimalId {
+      lists(result, bull, cow)
+        == (breeds_among(animals, bull, :male, day)
+          and breeds_among(animals, cow, :female, day)
+          and are_close(pedigree.possible, bull, cow))
+    }
+  }
+
+  claim are_judged(result, pedigree)
+
   only_close(compare(pedigree, breeders(animals, :male, day), breeders(animals, :female, day)))
 }
 
-pub fn count_pairs(comparisons: [Comparison]) -> Int { comparisons.sum(it => it.others.size) }
+pub fn count_pairs(comparisons: [Comparison]) -> Int {
+  claim (result > 0) == (any row in comparisons { not row.others.is_empty() })
+
+  comparisons.sum(it => it.others.size)
+}
+
+// Says that the animal is in the destination already, or is on the ranch and in the group.
+pub spec fn would_be_there(animal: Animal, move: Move) -> Bool {
+  animal.track.pasture_on(move.day) is some(pasture)
+    and (pasture == move.to or move.group.has(animal.id))
+}
+
+pub spec fn would_breed_there(book: Book, move: Move, id: AnimalId, sex: Sex) -> Bool {
+  book.animals.get(id) is some(animal)
+    and would_be_there(animal, move)
+    and may_breed(animal, sex, move.day)
+}
 
 // Returns everyone who'd be in the destination once the move was made.
 pub fn company_after(book: Book, move: Move) -> List<Animal> {
+  claim every animal in result {
+    identical(book.animals.get(animal.id), some(animal)) and would_be_there(animal, move)
+  }
+
+  claim every id, animal in book.animals {
+    if would_be_there(animal, move) {
+      any listed in result { listed.id == id }
+    }
+  }
+
   book.on_ranch(move.day)
     .filter(it => it.track.pasture_on(move.day) == move.to or move.group.has(it.id))
 }
 
 // A bull who travels with the group counts as much as one who's waiting there.
 pub fn risks_of(book: Book, pedigree: Pedigree, move: Move) -> List<Comparison> {
+  claim every bull: AnimalId {
+    every cow: AnimalId {
+      lists(result, bull, cow)
+        == (would_breed_there(book, move, bull, :male)
+          and would_breed_there(book, move, cow, :female)
+          and (move.group.has(bull) or move.group.has(cow))
+          and are_close(pedigree.possible, bull, cow))
+    }
+  }
+
+  claim are_judged(result, pedigree)
+
   if move.group.is_empty() { return [] }
   var risks = risks_among(pedigree, company_after(book, move), move.day)
   for edit risk in risks {
