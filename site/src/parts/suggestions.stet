@@ -2,13 +2,12 @@
 import ../ranch
 import ../rules/animal { AnimalId }
 import ../rules/changes { Move }
-import ../rules/mating { Comparison, breeders, bulls_against, company_after, suggested }
+import ../rules/mating { Comparison, breeders, company_after, suggestions_for }
 import ./beast { AnimalLink, Beast }
 
 pub view Suggestions(move: Move, on.add: AnimalId) {
-  live company = company_after(ranch.book, move)
-  live cow_count = breeders(@company, :female, move.day).size
-  live bulls = suggested(bulls_against(ranch.book, ranch.pedigree, @company, move.day))
+  live cow_count = breeders(company_after(ranch.book, move), :female, move.day).size
+  live bulls = suggestions_for(ranch.book, ranch.pedigree, move)
 
   if @cow_count == 0 { return }
   <hgroup>

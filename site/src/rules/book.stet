@@ -1,7 +1,7 @@
 // The herd book. It holds only what the foreman recorded. Fathers and relatives are always worked
 // out afresh, so a late or corrected record changes them too.
 import json { Json }
-import ./animal { Animal, AnimalId }
+import ./animal { Animal, AnimalId, counts_as_bull }
 import ./audit
 import ./days { Day }
 import ./refusal { Refusal }
@@ -66,7 +66,13 @@ pub fn Book.pasture_of(self, id: AnimalId, day: Day) -> PastureId? {
   (try @animals.get(id)).track.pasture_on(day)
 }
 
+pub spec fn Book.has_bull(self, id: AnimalId, day: Day) -> Bool {
+  @animals.get(id) is some(animal) and animal.track.is_on_ranch(day) and counts_as_bull(animal, day)
+}
+
 pub fn Book.bulls(self, day: Day) -> List<AnimalId> {
+  claim every id: AnimalId { result.has(id) == @has_bull(id, day) }
+
   @animals.keys().filter(id => @animals[id].track.is_on_ranch(day) and @animals[id].is_bull(day))
 }
 

@@ -3,8 +3,11 @@ import ./animal { Animal, AnimalId, Sex }
 import ./book { Book }
 import ./changes { Move, days_at_foot }
 import ./days { Day }
-import ./kinship { Couple, Kinship, are_close, is_kinship_of, kinship_is_right, kinship_of }
+import ./kinship {
+  Couple, Kinship, are_close, are_tied, is_kinship_of, kinship_is_right, kinship_of,
+}
 import ./pedigree { Pedigree }
+import ./track { PastureId }
 
 // A calf counts this long before it comes of age, which leaves time to move it.
 pub const days_of_notice = 60
@@ -20,10 +23,16 @@ pub fn Comparison.has_no_recorded_tie(self) -> Bool {
   @others.all(it => it.kinship is :no_recorded_tie(_))
 }
 
+pub spec fn Comparison.mentions(self, other: AnimalId) -> Bool {
+  any relative in @others { relative.id == other }
+}
+
+pub spec fn has_row(comparisons: [Comparison], id: AnimalId) -> Bool {
+  any row in comparisons { row.id == id }
+}
+
 pub spec fn lists(comparisons: [Comparison], one: AnimalId, other: AnimalId) -> Bool {
-  any row in comparisons {
-    row.id == one and any relative in row.others { relative.id == other }
-  }
+  any row in comparisons { row.id == one and row.mentions(other) }
 }
 
 spec fn has_entry(comparisons: [Comparison], one: AnimalId, relative: Relative) -> Bool {
@@ -152,6 +161,24 @@ pub spec fn would_breed_there(book: Book, move: Move, id: AnimalId, sex: Sex) ->
     and may_breed(animal, sex, move.day)
 }
 
+pub spec fn could_mate_there(book: Book, move: Move, bull: AnimalId, cow: AnimalId) -> Bool {
+  would_breed_there(book, move, bull, :male) and would_breed_there(book, move, cow, :female)
+}
+
+// Leaves out those who are there already, or aren't on the ranch that day.
+pub fn planned(book: Book, chosen: [AnimalId], to: PastureId, day: Day) -> Move {
+  claim result.to == to and result.day == day
+  claim every id: AnimalId {
+    result.group.has(id)
+      == (chosen.has(id)
+        and book.pasture_of(id, day) is not none
+        and book.pasture_of(id, day) != to)
+  }
+
+  walkers = chosen.filter(id => book.pasture_of(id, day) is some(pasture) and pasture != to)
+  Move { group: walkers, to, day }
+}
+
 // Returns everyone who'd be in the destination once the move was made.
 pub fn company_after(book: Book, move: Move) -> List<Animal> {
   claim every animal in result {
@@ -173,8 +200,7 @@ pub fn risks_of(book: Book, pedigree: Pedigree, move: Move) -> List<Comparison> 
   claim every bull: AnimalId {
     every cow: AnimalId {
       lists(result, bull, cow)
-        == (would_breed_there(book, move, bull, :male)
-          and would_breed_there(book, move, cow, :female)
+        == (could_mate_there(book, move, bull, cow)
           and (move.group.has(bull) or move.group.has(cow))
           and are_close(pedigree.possible, bull, cow))
     }
@@ -194,15 +220,46 @@ pub fn risks_of(book: Book, pedigree: Pedigree, move: Move) -> List<Comparison> 
 // Returns the close relatives that each of the group would meet but couldn't breed with, because
 // they're of one sex, or one is a steer or a young calf.
 pub fn harmless_relatives(book: Book, pedigree: Pedigree, move: Move) -> List<Comparison> {
+  claim every mover: AnimalId {
+    every resident: AnimalId {
+      lists(result, mover, resident)
+        == (move.group.has(mover)
+          and not move.group.has(resident)
+          and book.pasture_of(resident, move.day) == move.to
+          and not could_mate_there(book, move, mover, resident)
+          and not could_mate_there(book, move, resident, mover)
+          and are_close(pedigree.possible, mover, resident))
+    }
+  }
+
+  claim are_judged(result, pedigree)
+
   company = company_after(book, move)
   bulls = Set.of(breeders(company, :male, move.day))
   cows = Set.of(breeders(company, :female, move.day))
   residents = company.map(it => it.id).filter(id => not move.group.has(id))
 
+  prove every id: AnimalId { bulls.has(id) == would_breed_there(book, move, id, :male) }
+  prove every id: AnimalId { cows.has(id) == would_breed_there(book, move, id, :female) }
+  prove every id: AnimalId {
+    residents.has(id) == (not move.group.has(id) and book.pasture_of(id, move.day) == move.to)
+  }
+
   var found = compare(pedigree, move.group, residents)
   for edit mover in found {
     if bulls.has(mover.id) { mover.others.retain(it => not cows.has(it.id)) }
     if cows.has(mover.id) { mover.others.retain(it => not bulls.has(it.id)) }
+  }
+
+  prove are_judged(found, pedigree)
+  prove every mover: AnimalId {
+    every resident: AnimalId {
+      lists(found, mover, resident)
+        == (move.group.has(mover)
+          and residents.has(resident)
+          and not (bulls.has(mover) and cows.has(resident))
+          and not (cows.has(mover) and bulls.has(resident)))
+    }
   }
 
   only_close(found)
@@ -226,6 +283,15 @@ pub fn bulls_against(
   animals: [Animal],
   day: Day,
 ) -> List<Comparison> {
+  claim every bull: AnimalId { has_row(result, bull) == book.has_bull(bull, day) }
+  claim every row in result {
+    every cow: AnimalId {
+      row.mentions(cow) == breeds_among(animals, cow, :female, day)
+    }
+  }
+
+  claim are_judged(result, pedigree)
+
   compare(pedigree, book.bulls(day), breeders(animals, :female, day))
 }
 
@@ -235,5 +301,29 @@ pub fn suggested(bulls: [Comparison]) -> List<Comparison> {
     every cow in bull.others { cow.kinship is :no_recorded_tie(_) }
   }
 
+  claim every bull in result { bulls.has(bull) }
+  claim every bull in bulls {
+    result.has(bull) or any cow in bull.others { cow.kinship is not :no_recorded_tie(_) }
+  }
+
   bulls.filter(bull => bull.has_no_recorded_tie())
+}
+
+// Returns the bulls who have no recorded tie to any female that the move would leave there.
+pub fn suggestions_for(book: Book, pedigree: Pedigree, move: Move) -> List<Comparison> {
+  claim every bull: AnimalId {
+    has_row(result, bull)
+      == (book.has_bull(bull, move.day) and every cow: AnimalId {
+        not (would_breed_there(book, move, cow, :female) and are_tied(pedigree.possible, bull, cow))
+      })
+  }
+
+  // Each was compared with all of those females.
+  claim every row in result {
+    every cow: AnimalId {
+      row.mentions(cow) == would_breed_there(book, move, cow, :female)
+    }
+  }
+
+  suggested(bulls_against(book, pedigree, company_after(book, move), move.day))
 }

@@ -9,8 +9,8 @@ import ../parts/pickers { GroupPicker, read_id }
 import ../ranch
 import ../rules/animal { AnimalId }
 import ../rules/changes { Move }
-import ../rules/days { Day, date_of }
-import ../rules/mating { count_pairs, risks_of }
+import ../rules/days { date_of }
+import ../rules/mating { count_pairs, planned, risks_of }
 import ../rules/track { PastureId }
 import ../words
 
@@ -67,7 +67,7 @@ view Planner(from: Int?, animals: Str, to: Int?, first_date: time.Date?) {
       <div class="destinations" role="radiogroup" aria-label="Where to?">
         for id, _ in ranch.book.pastures {
           <Destination
-            move={planned(@group, id, @day)}
+            move={planned(ranch.book, @group, id, @day)}
             is_chosen={@destination == id}
             on.choose={@destination = id}
           />
@@ -78,7 +78,7 @@ view Planner(from: Int?, animals: Str, to: Int?, first_date: time.Date?) {
       if not @has_good_day {
         <p class="empty">"Choose a day that's no later than today."</p>
       } else if not @group.is_empty() and @destination is some(id) and ranch.book.pastures.has(id) {
-        move = planned(@group, id, @day)
+        move = planned(ranch.book, @group, id, @day)
         <MoveReview move={move} group={edit @group}/>
         <button class="primary" disabled={move.group.is_empty()} on.click={record_move(move)}>
           "Record the move"
@@ -101,12 +101,6 @@ fn first_group(from: Int?, ids: Str) -> List<AnimalId> {
         or (pasture is not none and it.track.pasture_on(ranch.today) == pasture)
     )
     .map(it => it.id)
-}
-
-// Leaves out those who are there already, or aren't on the ranch that day.
-fn planned(group: [AnimalId], to: PastureId, day: Day) -> Move {
-  walkers = group.filter(id => ranch.book.pasture_of(id, day) is some(pasture) and pasture != to)
-  Move { group: walkers, to, day }
 }
 
 view Destination(move: Move, is_chosen: Bool, on.choose) {
