@@ -157,6 +157,41 @@ pub spec fn is_kinship_of(
   (kinship is not :no_recorded_tie(_)) == are_tied(pedigree.possible, one, other)
     and (kinship is :certain(_, _) | :possible(_)) == are_close(pedigree.possible, one, other)
     and (kinship is :certain(_, _)) == are_close(pedigree.certain, one, other)
+    and shows_the_closest(kinship, pedigree, one, other)
+    and admits_every_gap(kinship, pedigree, one, other)
+}
+
+pub spec fn shows_the_closest(
+  kinship: Kinship,
+  pedigree: Pedigree,
+  one: AnimalId,
+  other: AnimalId,
+) -> Bool {
+  opaque
+
+  shown = kinship.closest_tie() else return true
+  meet_at(shown, pedigree.possible, one, other) and every tie: Tie {
+    if meet_at(tie, pedigree.possible, one, other) { length(shown) <= length(tie) }
+  }
+}
+
+pub spec fn admits_every_gap(
+  kinship: Kinship,
+  pedigree: Pedigree,
+  one: AnimalId,
+  other: AnimalId,
+) -> Bool {
+  opaque
+
+  :no_recorded_tie(known) = kinship else return true
+  every ancestor: AnimalId {
+    every back: Int {
+      if descends(pedigree.possible, one, ancestor, back)
+          or descends(pedigree.possible, other, ancestor, back) {
+        pedigree.accounted_for.has(ancestor) or known <= back
+      }
+    }
+  }
 }
 
 pub proof fn kinship_is_right(pedigree: Pedigree, couple: Couple) {
@@ -177,6 +212,26 @@ pub proof fn kinship_is_right(pedigree: Pedigree, couple: Couple) {
     if joins(tie, pedigree.certain, couple) and length(tie) <= 4 { found is :certain(_, _) }
   } by {
     no_certain_tie_is_doubted(pedigree, couple, tie)
+  }
+
+  prove every tie: Tie {
+    if joins(tie, pedigree.possible, couple) {
+      found.closest_tie() is some(shown) and length(shown) <= length(tie)
+    }
+  } by {
+    no_closer_tie_is_hidden(pedigree, couple, tie)
+  }
+
+  prove every ancestor: AnimalId {
+    every back: Int {
+      if not pedigree.accounted_for.has(ancestor)
+          and (descends(pedigree.possible, couple.one, ancestor, back)
+            or descends(pedigree.possible, couple.other, ancestor, back)) {
+        found is not :no_recorded_tie(_) or (found is :no_recorded_tie(known) and known <= back)
+      }
+    }
+  } by {
+    no_gap_is_hidden(pedigree, couple, ancestor, back)
   }
 
   if found is :certain(tie, _) {

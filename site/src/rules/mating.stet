@@ -51,10 +51,12 @@ pub spec fn are_judged(comparisons: [Comparison], pedigree: Pedigree) -> Bool {
 // The README's rule: it's of age and whole on this day, or on one of the next 60.
 pub spec fn may_breed(animal: Animal, sex: Sex, day: Day) -> Bool {
   animal.sex == sex and any later: Day {
-    day <= later <= day + 60
-      and later - animal.born >= 240
-      and not (animal.castrated is some(castrated) and castrated < later)
+    day <= later <= day + 60 and is_whole_and_of_age(animal, later)
   }
+}
+
+pub spec fn is_whole_and_of_age(animal: Animal, day: Day) -> Bool {
+  day - animal.born >= 240 and not (animal.castrated is some(castrated) and castrated < day)
 }
 
 pub spec fn breeds_among(animals: [Animal], id: AnimalId, sex: Sex, day: Day) -> Bool {
@@ -76,6 +78,7 @@ fn breeds_soon(animal: Animal, day: Day) -> Bool {
   claim result == may_breed(animal, animal.sex, day)
 
   from = max(day, animal.of_age_from())
+  prove is_whole_and_of_age(animal, from) == animal.is_fertile(from)
   from - day <= days_of_notice and animal.is_fertile(from)
 }
 

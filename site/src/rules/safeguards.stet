@@ -1,0 +1,139 @@
+// What must never happen on the ranch, proved all the way from the book's records to the lists that
+// the page draws. These are worded from the brief, and name none of the steps in between.
+import ./animal { Animal, AnimalId, counts_as_bull }
+import ./book { Book }
+import ./changes { Move }
+import ./days { Day, believable }
+import ./kinship { are_close, meet_at }
+import ./lineage { Tie, descends }
+import ./mating {
+  bulls_against, compare, count_pairs, has_row, lists, risks_among, risks_of, suggestions_for,
+  would_be_there, is_whole_and_of_age, would_breed_there, may_breed, breeds_among,
+}
+import ./paternity { father_is_on_record, has_result, shared_her_pasture }
+import ./pedigree { Pedigree, is_pedigree_of }
+import ./track { PastureId }
+
+spec fn is_in(book: Book, animal: Animal) -> Bool {
+  identical(book.animals.get(animal.id), some(animal))
+}
+
+// He was with her mother in the window, and no test has cleared him or named another bull.
+spec fn may_be_his_daughter(book: Book, bull: Animal, heifer: Animal) -> Bool {
+  is_in(book, bull)
+    and is_in(book, heifer)
+    and shared_her_pasture(book, bull, heifer)
+    and not has_result(heifer, bull.id, :excluded)
+    and every test in heifer.tests { test.outcome == :excluded or test.bull == bull.id }
+}
+
+// Only a male can be recorded as castrated, but it's the audit that sees to that. The limit on the
+// day is the book's own, and keeps the 60 days of notice within an Int.
+spec fn could_be_served(heifer: Animal, day: Day) -> Bool {
+  heifer.sex == :female
+    and heifer.castrated is none
+    and day - heifer.born >= 180
+    and day <= believable.last
+}
+
+// Whichever of the two is walking, the planner lists them, and has a pair to ask about.
+pub proof fn no_move_hides_a_daughter(book: Book, move: Move, bull: Animal, heifer: Animal) {
+  require may_be_his_daughter(book, bull, heifer)
+  require counts_as_bull(bull, move.day) and could_be_served(heifer, move.day)
+  require would_be_there(bull, move) and would_be_there(heifer, move)
+  require move.group.has(bull.id) or move.group.has(heifer.id)
+  claim lists(risks_of(book, Pedigree(book), move), bull.id, heifer.id)
+  claim count_pairs(risks_of(book, Pedigree(book), move)) > 0
+
+  prove would_breed_there(book, move, bull.id, :male) by { a_bull_may_breed(bull, move.day) }
+  prove would_breed_there(book, move, heifer.id, :female) by {
+    a_heifer_may_breed(heifer, move.day)
+  }
+
+  a_daughter_is_close(book, Pedigree(book), bull, heifer)
+}
+
+pub proof fn no_bull_is_suggested_for_a_daughter(
+  book: Book,
+  move: Move,
+  bull: Animal,
+  heifer: Animal,
+) {
+  require may_be_his_daughter(book, bull, heifer)
+  require could_be_served(heifer, move.day) and would_be_there(heifer, move)
+  claim not has_row(suggestions_for(book, Pedigree(book), move), bull.id)
+
+  prove would_breed_there(book, move, heifer.id, :female) by {
+    a_heifer_may_breed(heifer, move.day)
+  }
+
+  a_daughter_is_close(book, Pedigree(book), bull, heifer)
+}
+
+// If they're together already, their pasture has a warning.
+pub proof fn no_pasture_hides_a_daughter(
+  book: Book,
+  pasture: PastureId,
+  day: Day,
+  bull: Animal,
+  heifer: Animal,
+) {
+  require may_be_his_daughter(book, bull, heifer)
+  require counts_as_bull(bull, day) and could_be_served(heifer, day)
+  require bull.track.pasture_on(day) == pasture and heifer.track.pasture_on(day) == pasture
+  claim lists(risks_among(Pedigree(book), book.in_pasture(pasture, day), day), bull.id, heifer.id)
+
+  a_bull_may_breed(bull, day)
+  a_heifer_may_breed(heifer, day)
+  prove breeds_among(book.in_pasture(pasture, day), bull.id, :male, day)
+  prove breeds_among(book.in_pasture(pasture, day), heifer.id, :female, day)
+  a_daughter_is_close(book, Pedigree(book), bull, heifer)
+}
+
+// If either of two animals has an unknown parent, the records aren't said to go back any way at
+// all.
+pub proof fn no_unknown_parent_is_passed_over(
+  book: Book,
+  ids: [AnimalId],
+  others: [AnimalId],
+  orphan: Animal,
+) {
+  require is_in(book, orphan) and (orphan.mother is none or not father_is_on_record(book, orphan))
+  claim every row in compare(Pedigree(book), ids, others) {
+    every relative in row.others {
+      if (row.id == orphan.id or relative.id == orphan.id)
+          and relative.kinship is :no_recorded_tie(known) {
+        known <= 0
+      }
+    }
+  }
+
+  prove descends(Pedigree(book).possible, orphan.id, orphan.id, 0)
+}
+
+proof fn a_bull_may_breed(bull: Animal, day: Day) {
+  require counts_as_bull(bull, day)
+  claim may_breed(bull, :male, day)
+
+  prove is_whole_and_of_age(bull, day)
+}
+
+proof fn a_heifer_may_breed(heifer: Animal, day: Day) {
+  require could_be_served(heifer, day)
+  claim may_breed(heifer, :female, day)
+
+  prove is_whole_and_of_age(heifer, day + 60)
+}
+
+proof fn a_daughter_is_close(book: Book, pedigree: Pedigree, bull: Animal, heifer: Animal) {
+  require is_pedigree_of(pedigree, book) and may_be_his_daughter(book, bull, heifer)
+  claim are_close(pedigree.possible, bull.id, heifer.id)
+
+  prove descends(pedigree.possible, heifer.id, heifer.id, 0)
+  prove meet_at(
+    Tie { ancestor: bull.id, from_one: 0, from_other: 1 },
+    pedigree.possible,
+    bull.id,
+    heifer.id,
+  )
+}
