@@ -28,6 +28,10 @@ pub fn Book.empty(ranch: Str) -> Book { Book { ranch, pastures: Map(), animals: 
 
 // Every change makes its new book here, so none can skip the audit.
 pub fn Book.new(ranch: Str, take pastures: Pastures, take animals: Animals) -> Book {
+  claim if succeeds {
+    identical(result.animals, old animals) and identical(result.pastures, old pastures)
+  }
+
   if not animals.all((id, animal) => animal.id == id and keeps_to(animal.track, pastures)) {
     fail Refusal.damaged
   }

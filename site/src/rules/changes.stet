@@ -40,7 +40,92 @@ pub type Change =
   | add_exit(List<AnimalId>, Exit, Day)
   | remove_exit(List<AnimalId>)
 
+// Says that the change adds to this animal's history, or strikes from it.
+spec fn names(change: Change, id: AnimalId) -> Bool {
+  match change {
+    :add_move(move) => move.group.has(id)
+    :remove_move(group, _)
+      | :add_castration(group, _)
+      | :remove_castration(group)
+      | :add_exit(group, _, _)
+      | :remove_exit(group) => group.has(id)
+    :add_test(calf, _) | :remove_test(calf, _) => calf == id
+    else => false
+  }
+}
+
+// Where the animal is moved on `day`, once the change has been made.
+spec fn move_after(change: Change, was: Animal, day: Day) -> PastureId? {
+  match change {
+    :add_move(move) if move.group.has(was.id) and day == move.day => move.to
+    :remove_move(group, struck) if group.has(was.id) and day == struck => none
+    :add_exit(group, _, last) if group.has(was.id) and day > last => none
+    else => was.track.moves.get(day)
+  }
+}
+
+spec fn tests_after(change: Change, was: Animal) -> [Test] {
+  match change {
+    :add_test(calf, test) if calf == was.id => was.tests + [test]
+    :remove_test(calf, bull) if calf == was.id => was.tests.filter(test => test.bull != bull)
+    else => was.tests
+  }
+}
+
+spec fn castration_after(change: Change, was: Animal) -> Day? {
+  match change {
+    :add_castration(group, day) if group.has(was.id) and was.castrated is none => day
+    :remove_castration(group) if group.has(was.id) => none
+    else => was.castrated
+  }
+}
+
+spec fn exit_after(change: Change, was: Animal) -> (Exit?, Day?) {
+  match change {
+    :add_exit(group, exit, day) if group.has(was.id) => (exit, day)
+    :remove_exit(group) if group.has(was.id) => (none, none)
+    else => (was.exit, was.track.last_day)
+  }
+}
+
+// The first pasture of a calf that was born here is left out, since it follows the mother's.
+spec fn has_same_details(was: Animal, now: Animal) -> Bool {
+  (now.tag, now.name, now.sex) == (was.tag, was.name, was.sex)
+    and (now.born, now.mother, now.is_born_here) == (was.born, was.mother, was.is_born_here)
+    and now.track.entered == was.track.entered
+    and (was.is_born_here or now.track.first_pasture == was.track.first_pasture)
+}
+
+// Says that the change has done to this animal what it says, and nothing more.
+spec fn is_outcome(change: Change, was: Animal, now: Animal) -> Bool {
+  now.id == was.id
+    and (every day: Day { now.track.moves.get(day) == move_after(change, was, day) })
+    and now.tests == tests_after(change, was)
+    and now.castrated == castration_after(change, was)
+    and (now.exit, now.track.last_day) == exit_after(change, was)
+    and (has_same_details(was, now) or (change is :correct_animal(id, _) and id == was.id))
+}
+
 pub fn apply(book: Book, change: Change, today: Day) -> Book {
+  claim if succeeds {
+    every id, was in book.animals {
+      if change == :remove_animal(id) {
+        not result.animals.has(id)
+      } else {
+        result.animals.get(id) is some(now) and is_outcome(change, was, now)
+      }
+    }
+  }
+
+  claim if succeeds and change is not :add_animals(_) {
+    every id, _ in result.animals { book.animals.has(id) }
+  }
+
+  // A move leaves nobody of its group behind.
+  claim if succeeds and change is :add_move(move) {
+    every id in move.group { result.pasture_of(id, move.day) == move.to }
+  }
+
   if change.days().any(day => not days.believable.has(day)) { fail Refusal.unlikely_date }
   if change.days().any(day => day > today) { fail Refusal.future_date }
 
@@ -62,7 +147,11 @@ pub fn apply(book: Book, change: Change, today: Day) -> Book {
 
       pastures.retain((other, _) => other != id)
     }
-    :add_animals(all) => for details in all { add_animal(edit animals, details) }
+    :add_animals(all) => for details in all {
+      invariant every id, was in book.animals { identical(animals.get(id), some(was)) }
+
+      add_animal(edit animals, details)
+    }
     :correct_animal(id, details) => correct_animal(edit animals, id, details)
     :remove_animal(id) => {
       if animals.any((_, it) => it.mentions(id)) { fail Refusal.has_relatives(book.label(id)) }
@@ -71,29 +160,38 @@ pub fn apply(book: Book, change: Change, today: Day) -> Book {
     :add_move(move) => {
       if not pastures.has(move.to) { fail Refusal.missing }
       check_on_ranch(animals, move.group, move.day)
-      change_each(edit animals, move.group, it => it.track.moves[move.day] = move.to)
+      change_each(edit animals, move.group, change)
     }
-    :remove_move(group, day) =>
-      change_each(edit animals, group, it => it.track.moves.retain((moved, _) => moved != day))
-    :add_test(calf, test) => change_each(edit animals, [calf], it => it.tests.push(test))
-    :remove_test(calf, bull) =>
-      change_each(edit animals, [calf], it => it.tests.retain(test => test.bull != bull))
-    :add_castration(group, day) => {
+    :add_castration(group, day) | :add_exit(group, _, day) => {
       check_on_ranch(animals, group, day)
-      change_each(edit animals, group, it => it.castrated = it.castrated else day)
+      change_each(edit animals, group, change)
     }
-    :remove_castration(group) => change_each(edit animals, group, it => it.castrated = none)
-    :add_exit(group, exit, day) => {
-      check_on_ranch(animals, group, day)
-      change_each(edit animals, group, it => leave(edit it, exit, day))
+    :remove_move(group, _) | :remove_castration(group) | :remove_exit(group) =>
+      change_each(edit animals, group, change)
+    :add_test(calf, _) | :remove_test(calf, _) => change_each(edit animals, [calf], change)
+  }
+
+  prove every id, was in book.animals {
+    if change == :remove_animal(id) {
+      not animals.has(id)
+    } else {
+      animals.get(id) is some(now) and is_outcome(change, was, now)
     }
-    :remove_exit(group) => change_each(edit animals, group, it => {
-      it.exit = none
-      it.track.last_day = none
-    })
+  }
+
+  prove if change is not :add_animals(_) {
+    every id, _ in animals { book.animals.has(id) }
   }
 
   settle_birthplaces(edit animals)
+  prove if change is :add_move(move) {
+    every id in move.group {
+      animals.get(id) is some(now)
+        and now.track.is_on_ranch(move.day)
+        and now.track.moves.get(move.day) == move.to
+    }
+  }
+
   Book(ranch, pastures, animals)
 }
 
@@ -114,17 +212,55 @@ fn Details.entered(self) -> Day { @arrival?.day else @born }
 fn next_number(taken: [Int]) -> Int { (taken.max() else 0) + 1 }
 
 pub fn next_id(animals: Animals) -> AnimalId {
+  claim not animals.has(result)
+
   AnimalId(next_number(animals.map((taken, _) => Int(taken))))
 }
 
-fn change_each(edit animals: Animals, group: [AnimalId], change: fn(edit Animal)) {
-  for id in group {
-    edit animal = animals.get(id) else fail Refusal.missing
-    change(edit animal)
+fn change_each(edit animals: Animals, group: [AnimalId], change: Change) {
+  proved require every id, animal in animals {
+    animal.id == id and group.has(id) == names(change, id)
+  }
+
+  claim every id, _ in animals { (old animals).has(id) }
+  claim if succeeds {
+    every id, was in old animals {
+      animals.get(id) is some(now) and is_outcome(change, was, now)
+    }
+  }
+
+  if not group.all(id => animals.has(id)) { fail Refusal.missing }
+  members = Set.of(group)
+  for id, edit animal in animals {
+    if members.has(id) { change_one(edit animal, change) }
+  }
+}
+
+fn change_one(edit animal: Animal, change: Change) {
+  proved require names(change, animal.id)
+  claim is_outcome(change, old animal, animal)
+
+  match change {
+    :add_move(move) => animal.track.moves[move.day] = move.to
+    :remove_move(_, day) => animal.track.moves.retain((moved, _) => moved != day)
+    :add_test(_, test) => animal.tests.push(test)
+    :remove_test(_, bull) => animal.tests.retain(test => test.bull != bull)
+    :add_castration(_, day) => animal.castrated = animal.castrated else day
+    :remove_castration(_) => animal.castrated = none
+    :add_exit(_, exit, day) => leave(edit animal, exit, day)
+    :remove_exit(_) => {
+      animal.exit = none
+      animal.track.last_day = none
+    }
+    else => panic("no other change adds to an animal's history, or strikes from it")
   }
 }
 
 fn check_on_ranch(animals: Animals, group: [AnimalId], day: Day) {
+  claim succeeds == (every id in group {
+    animals.get(id) is some(animal) and animal.track.is_on_ranch(day)
+  })
+
   for id in group {
     animal = animals.get(id) else fail Refusal.missing
     if not animal.track.is_on_ranch(day) { fail Refusal.not_on_ranch(animal.label()) }
@@ -139,6 +275,8 @@ fn leave(edit animal: Animal, exit: Exit, day: Day) {
 }
 
 fn add_animal(edit animals: Animals, details: Details) {
+  claim every id, was in old animals { identical(animals.get(id), some(was)) }
+
   id = next_id(animals)
   var added = described(id, details, animals)
 
@@ -185,10 +323,26 @@ fn birthplace(calf: Details, animals: Animals) -> PastureId {
   mother.track.pasture_on(calf.born) else fail Refusal.mother_absent(mother.label(), calf.tag)
 }
 
+// Says that nothing has changed but the birthplaces of calves that were born here.
+spec fn are_settled(before: Animals, after: Animals) -> Bool {
+  (every id, _ in after { before.has(id) }) and every id, was in before {
+    after.get(id) is some(now)
+      and identical(now, Animal {
+        ..was,
+        track: Track { ..was.track, first_pasture: now.track.first_pasture },
+      })
+      and (was.is_born_here or now.track.first_pasture == was.track.first_pasture)
+  }
+}
+
 // A calf is born wherever its mother is, so a change to her past can change its birthplace. The
 // oldest go first, since their own calves follow from them.
 fn settle_birthplaces(edit animals: Animals) {
+  claim are_settled(old animals, animals)
+
   for id in animals.keys().sorted_by(id => animals[id].born) {
+    invariant are_settled(old animals, animals)
+
     if not animals[id].is_born_here { continue }
     mother = animals.get(animals[id].mother else continue) else continue
     pasture = mother.track.pasture_on(animals[id].born) else continue

@@ -43,6 +43,7 @@ fn Track.latest_move(self, day: Day) -> Day? {
 
 pub fn Track.pasture_on(self, day: Day) -> PastureId? {
   claim (result is not none) == @is_on_ranch(day)
+  claim if @is_on_ranch(day) and @moves.has(day) { result == @moves.get(day) }
 
   if not @is_on_ranch(day) { return none }
   moved = @latest_move(day) else return @first_pasture
