@@ -1,9 +1,15 @@
+import ./drawn { Dice }
 import ./fixture { Ranch, day, north, pen, south, three_generations, today }
+import ./model { Model }
 
 fn labels(ranch: Ranch, comparisons: [Comparison]) -> List<Text> {
   comparisons.flat_map(
     it => it.others.map(other => "{ranch.book.label(it.id)}+{ranch.book.label(other.id)}")
   )
+}
+
+fn pairs_in(comparisons: [Comparison]) -> Set<(AnimalId, AnimalId)> {
+  Set.of(comparisons.flat_map(it => it.others.map(other => (it.id, other.id))))
 }
 
 test "a move is checked whichever of the two is walking" {
@@ -40,4 +46,31 @@ test "a suggested bull has no tie to the cows who are there, or to those who are
   move = Move { group: ranch.ids(["Alba"]), to: north, day: today() }
   bulls = bulls_against(ranch.book, Pedigree(ranch.book), company_after(ranch.book, move), today())
   expect labels(ranch, suggested(bulls)) == ["Nuevo+Luna", "Nuevo+Sol", "Nuevo+Alba"]
+}
+
+test "a drawn move gets the model's warnings and suggestions" (seed: u16) {
+  var dice = Dice(seed)
+  book = dice.ranch().book
+  (pedigree, slow) = (Pedigree(book), Model(book))
+  for _ in 0..5 {
+    move = dice.move(book)
+    risks = risks_of(book, pedigree, move)
+    expect pairs_in(risks) == Set.of(slow.warnings(move))
+    expect count_pairs(risks) == slow.warnings(move).size
+    expect suggestions_for(book, pedigree, move).map(it => it.id) == slow.suggestions(move)
+  }
+}
+
+test "a move makes no warning on its day that the planner didn't give first" (seed: u16) {
+  var dice = Dice(seed)
+  var ranch = dice.ranch()
+  chosen = dice.move(ranch.book)
+  move = planned(ranch.book, chosen.group, chosen.to, chosen.day)
+  pedigree = Pedigree(ranch.book)
+  foretold = risks_of(ranch.book, pedigree, move)
+    + risks_among(pedigree, ranch.book.in_pasture(move.to, move.day), move.day)
+
+  ranch.apply(:add_move(move))
+  grazing = ranch.book.in_pasture(move.to, move.day)
+  expect pairs_in(risks_among(Pedigree(ranch.book), grazing, move.day)) == pairs_in(foretold)
 }

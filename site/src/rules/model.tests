@@ -1,0 +1,131 @@
+// The README's rules, worked out the slow and obvious way. It reads the book's records, and calls
+// none of the code that it checks.
+import ./animal { Animal, AnimalId, Sex }
+import ./book { Book }
+import ./changes { Move }
+import ./days { Day }
+import ./track { PastureId }
+
+pub fn whereabouts(animal: Animal, day: Day) -> PastureId? {
+  track = animal.track
+  if day < track.entered or (track.last_day is some(last) and last < day) { return none }
+  var pasture = track.first_pasture
+  for moved in track.moves.keys().sorted() {
+    if moved <= day { pasture = track.moves[moved] }
+  }
+
+  pasture
+}
+
+fn can_breed(animal: Animal, sex: Sex, day: Day) -> Bool {
+  if animal.castrated is some(castrated) and day > castrated { return false }
+  animal.sex == sex and day >= animal.born + 240
+}
+
+fn needs_watching(animal: Animal, sex: Sex, day: Day) -> Bool {
+  for ahead in 0..=60 {
+    if can_breed(animal, sex, day + ahead) { return true }
+  }
+
+  false
+}
+
+pub data Fathers { ids: List<AnimalId>, is_sure: Bool, may_be_unknown: Bool }
+
+pub fn fathers(book: Book, calf: Animal) -> Fathers {
+  for test in calf.tests {
+    if test.outcome == :confirmed {
+      return Fathers { ids: [test.bull], is_sure: true, may_be_unknown: false }
+    }
+  }
+
+  var met = Set<AnimalId>(), was_away = false
+  for back in 265..=300 {
+    day = calf.born - back
+    if calf.mother is some(mother) and whereabouts(book.animals[mother], day) is some(pasture) {
+      for id, bull in book.animals {
+        if can_breed(bull, :male, day) and whereabouts(bull, day) == pasture { met.add(id) }
+      }
+    } else {
+      was_away = true
+    }
+  }
+
+  ids = book.animals.keys().filter(id => met.has(id) and not calf.tests.any(it => it.bull == id))
+  Fathers { is_sure: false, may_be_unknown: was_away or ids.is_empty(), ids }
+}
+
+// One way up from an animal to an ancestor. `has_gap` says that the ancestor has an unknown parent.
+data Line { ancestor: AnimalId, steps: Int, is_sure: Bool, has_gap: Bool }
+
+pub type Model { book: Book, lines: Map<AnimalId, List<Line>> }
+
+// Parents are older than their calves, so their lines are there when the calves need them.
+pub fn Model.new(book: Book) -> Model {
+  var lines = Map<AnimalId, List<Line>>()
+  for calf in book.animals.values().sorted_by(it => it.born) {
+    found = fathers(book, calf)
+    var parents = found.ids.map(father => (father, found.is_sure))
+    if calf.mother is some(mother) { parents.push((mother, true)) }
+
+    has_gap = calf.mother is none or found.may_be_unknown
+    var own: List<Line> = [Line { ancestor: calf.id, steps: 0, is_sure: true, has_gap }]
+    for (parent, is_sure) in parents {
+      for line in lines[parent] {
+        own.push(Line { ..line, steps: line.steps + 1, is_sure: is_sure and line.is_sure })
+      }
+    }
+
+    lines[calf.id] = own
+  }
+
+  Model { book, lines }
+}
+
+// Returns the steps in the shortest tie between two animals.
+pub fn Model.distance(self, one: AnimalId, other: AnimalId, only_sure: Bool = false) -> Int? {
+  var lengths = List<Int>()
+  for up in @lines[one] {
+    for down in @lines[other] {
+      if up.ancestor == down.ancestor and (not only_sure or (up.is_sure and down.is_sure)) {
+        lengths.push(up.steps + down.steps)
+      }
+    }
+  }
+
+  lengths.min()
+}
+
+pub fn Model.first_gap(self, one: AnimalId, other: AnimalId) -> Int? {
+  (@lines[one] + @lines[other]).filter(it => it.has_gap).map(it => it.steps).min()
+}
+
+fn Model.breeders_after(self, move: Move, sex: Sex) -> List<AnimalId> {
+  @book.animals.values()
+    .filter(it => move.group.has(it.id) or whereabouts(it, move.day) == move.to)
+    .filter(it => needs_watching(it, sex, move.day))
+    .map(it => it.id)
+}
+
+// Returns each bull and close female relative that the move would bring together.
+pub fn Model.warnings(self, move: Move) -> List<(AnimalId, AnimalId)> {
+  var pairs = List<(AnimalId, AnimalId)>()
+  for bull in @breeders_after(move, :male) {
+    for cow in @breeders_after(move, :female) {
+      is_walking = move.group.has(bull) or move.group.has(cow)
+      if is_walking and @distance(bull, cow) is some(steps) and steps <= 4 {
+        pairs.push((bull, cow))
+      }
+    }
+  }
+
+  pairs
+}
+
+pub fn Model.suggestions(self, move: Move) -> List<AnimalId> {
+  cows = @breeders_after(move, :female)
+  @book.animals.values()
+    .filter(it => whereabouts(it, move.day) is not none and can_breed(it, :male, move.day))
+    .filter(bull => cows.all(cow => @distance(bull.id, cow) is none))
+    .map(it => it.id)
+}
