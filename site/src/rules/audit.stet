@@ -12,9 +12,14 @@ const least_days_between_generations = 365
 // A second twin is sometimes born, or found, a few days after the first.
 const most_days_between_twins = 3
 
+// The page counts its ids up from 1. A larger one was put in a backup by hand, and counting on from
+// it could overflow.
+const largest_id = 1_000_000_000
+
 pub fn check_pastures(pastures: Pastures) {
   var seen = Set<Text>()
-  for _, name in pastures {
+  for id, name in pastures {
+    if Int(id) > largest_id { fail Refusal.damaged }
     if name.is_blank() { fail Refusal.blank_name }
     if not seen.add(unicode.name_key(name)) { fail Refusal.name_taken(name) }
   }
@@ -23,6 +28,7 @@ pub fn check_pastures(pastures: Pastures) {
 pub fn check_animals(animals: Animals) {
   var seen = Set<Text>()
   for _, animal in animals {
+    if Int(animal.id) > largest_id { fail Refusal.damaged }
     if animal.tag.is_blank() { fail Refusal.blank_tag }
     if not seen.add(unicode.name_key(animal.tag)) { fail Refusal.tag_taken(animal.tag) }
     check_dates(animal)

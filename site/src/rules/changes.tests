@@ -1,4 +1,6 @@
-import ./fixture { day, north, pen, small_ranch, south }
+import ./drawn { Dice }
+import ./fixture { day, north, pen, small_ranch, south, today }
+import ./model { whereabouts }
 
 test "a second move on one day replaces the first" {
   var ranch = small_ranch()
@@ -77,4 +79,73 @@ test "nothing is removed while another record needs it" {
   ) fails Refusal.mother_absent("Luna", "Alba")
   ranch.apply(:remove_animal(ranch.id("Nuevo")))
   expect ranch.book.animals.size == 6
+}
+
+test "the ranch and each pasture need a name" {
+  var ranch = small_ranch()
+  expect ranch.apply(:rename_ranch(" ")) fails Refusal.blank_name
+  expect ranch.apply(:add_pasture(" ")) fails Refusal.blank_name
+  expect ranch.apply(:rename_pasture(pen, "SOUTH")) fails Refusal.name_taken("SOUTH")
+  expect ranch.apply(:rename_pasture(PastureId(9), "Monte")) fails Refusal.missing
+  expect ranch.move(["Luna"], PastureId(9), "2026-01-01") fails Refusal.missing
+}
+
+// The claims of `apply` would hold if it refused everything, so these tests say what it accepts.
+test "any move of animals that are on the ranch is accepted, and lasts until their next" (
+  seed: u16,
+) {
+  var dice = Dice(seed)
+  book = dice.ranch().book
+  move = dice.move(book)
+  after = apply(book, :add_move(move), today())
+  for id, was in book.animals {
+    // A calf that's born later begins wherever its mother then is.
+    if was.is_born_here and was.born >= move.day and not move.group.has(id) { continue }
+    for asked in was.track.moves.keys() + [move.day - 1, move.day, move.day + 1, today()] {
+      has_moved_on = was.track.moves.any((moved, _) => move.day < moved <= asked)
+      is_moved = move.group.has(id) and asked >= move.day and not has_moved_on
+      before = whereabouts(was, asked)
+      expect after.pasture_of(id, asked)
+        == if is_moved and before is not none { some(move.to) } else { before }
+    }
+  }
+}
+
+test "a birth is accepted just if it's possible, and the calf goes with its mother" (seed: u16) {
+  var dice = Dice(seed)
+  book = dice.ranch().book
+  birth = dice.birth(book, "New")
+  mother = book.animals[birth.mother else panic("a birth has a mother")]
+  is_too_soon = book.animals.any(
+    (_, it) => it.is_born_here and it.mother == mother.id and 3 < (it.born - birth.born).abs() < 265
+  )
+  is_possible = mother.sex == :female
+    and mother.born + 365 <= birth.born <= today()
+    and whereabouts(mother, birth.born) is not none
+    and not is_too_soon
+
+  after = apply(book, :add_animals([birth]), today()) catch _ {
+    expect not is_possible
+    return
+  }
+
+  expect is_possible and after.animals.size == book.animals.size + 1
+  calf = after.animals[next_id(book.animals)]
+  expect (calf.tag, calf.sex, calf.born, calf.mother)
+    == (birth.tag, birth.sex, birth.born, birth.mother)
+  for at_foot in birth.born..=birth.born + 180 {
+    if whereabouts(mother, at_foot) is some(pasture) {
+      expect whereabouts(calf, at_foot) == pasture
+    }
+  }
+}
+
+test "after any changes, a calf that was born here began where its mother was" (seed: u16) {
+  var dice = Dice(seed)
+  book = dice.ranch().book
+  for _, calf in book.animals {
+    if calf.is_born_here and calf.mother is some(mother) {
+      expect whereabouts(book.animals[mother], calf.born) == calf.track.first_pasture
+    }
+  }
 }
