@@ -1,6 +1,8 @@
 import test_tabs { BrowserTab, css, role }
 import ../helpers { open_ranch }
-import ../rules/fixture { north, south, three_generations }
+import ../rules/drawn { Dice }
+import ../rules/fixture { north, south, three_generations, today }
+import ../rules/model { Model }
 
 with test_tabs
 
@@ -86,6 +88,7 @@ test "a bull is suggested with what isn't known about him, and can be sent along
   tab = open_ranch(three_generations(), address: "/move")
   plan(tab, ["Alba"], "North")
   expect tab.has_text(css("#compared-with"), "the 3 females")
+  expect tab.has_text(css("#compared-with"), "This isn't proof that they're unrelated.")
   expect tab.texts(css(".suggestions a")) == ["Nuevo"]
   expect tab.is_visible("A parent is unknown for him and for 2 of the females.")
   tab.click("Send Nuevo")
@@ -112,4 +115,36 @@ test "a plan outlasts a reload, and a look at a relative's page" {
   tab.click("Brisa")
   tab.back()
   expect tab.is_visible("3 animals to South") and tab.value("Day of the move") == "2027-02-01"
+}
+
+// No claim says what a view draws, so this reads the proved lists back from the screen.
+test "the planner shows the model's warnings and suggestions for a drawn book" {
+  var dice = Dice(u16(each(0..8)))
+  drawn_ranch = dice.ranch()
+  book = drawn_ranch.book
+  to = dice.pasture(book)
+  walkers = book.on_ranch(today()).filter(it => book.pasture_of(it.id, today()) != to)
+  move = Move { group: walkers.map(it => it.id).filter(id => Int(id) % 3 == 0), to, day: today() }
+  slow = Model(book)
+  warnings = slow.warnings(move)
+
+  ids = move.group.map(id => "{Int(id)}").join(",")
+  tab = open_ranch(drawn_ranch, address: "/move?animals={ids}&to={Int(to)}")
+  var bulls = List<AnimalId>()
+  for (bull, _) in warnings {
+    if not bulls.has(bull) { bulls.push(bull) }
+  }
+
+  expect tab.texts(css(".risk h3 a")) == bulls.map(id => book.label(id))
+  for i, bull in bulls {
+    cows = warnings.filter(it => it.0 == bull).map(it => book.label(it.1))
+    list = ".review > div.risk:nth-child({i + 1} of .risk)"
+    if cows.size > 6 { tab.click(css("{list} button.link")) }
+    expect tab.texts(css("{list} li strong")).sorted() == cows.sorted()
+  }
+
+  expect tab.is_visible(css("#all-clear")) == warnings.is_empty()
+  expect tab.texts(css(".suggestions a")) == slow.suggestions(move).map(id => book.label(id))
+  tab.click("Record the move")
+  expect tab.is_visible("Move anyway") == not warnings.is_empty()
 }

@@ -12,6 +12,7 @@ test "each bull is set against each pasture of cows" {
     "Moro Pen 1 1 No recorded tie 1 certain 2 possible",
     "Nuevo Pen 0 1 No recorded tie 1 possible",
   ]
+  expect tab.has_text(css("main"), "“No recorded tie” isn't proof of being unrelated")
   tab.click(in_row("Tango", "2 possible"))
   expect tab.is_visible("Tango to South")
 }
