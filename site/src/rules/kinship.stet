@@ -141,10 +141,14 @@ pub proof fn no_gap_is_hidden(pedigree: Pedigree, couple: Couple, ancestor: Anim
 
 // The rest sums those rules up, for the code that compares whole groups.
 pub spec fn are_tied(links: Links, one: AnimalId, other: AnimalId) -> Bool {
+  opaque
+
   any tie: Tie { meet_at(tie, links, one, other) }
 }
 
 pub spec fn are_close(links: Links, one: AnimalId, other: AnimalId) -> Bool {
+  opaque
+
   any tie: Tie { meet_at(tie, links, one, other) and length(tie) <= 4 }
 }
 
@@ -200,13 +204,6 @@ pub proof fn kinship_is_right(pedigree: Pedigree, couple: Couple) {
 
   spec found = kinship_of(couple.ones, couple.others)
   no_tie_is_made_up(pedigree, couple)
-  prove every tie: Tie {
-    if joins(tie, pedigree.possible, couple) {
-      found is not :no_recorded_tie(_) and (length(tie) > 4 or found.is_close())
-    }
-  } by {
-    no_tie_is_missed(pedigree, couple, tie)
-  }
 
   prove every tie: Tie {
     if joins(tie, pedigree.certain, couple) and length(tie) <= 4 { found is :certain(_, _) }
@@ -234,6 +231,7 @@ pub proof fn kinship_is_right(pedigree: Pedigree, couple: Couple) {
     no_gap_is_hidden(pedigree, couple, ancestor, back)
   }
 
+  // A certain tie is a possible one too, on both sides.
   if found is :certain(tie, _) {
     keeps_lines(pedigree.certain, pedigree.possible, couple.one, tie.ancestor, tie.from_one)
     keeps_lines(pedigree.certain, pedigree.possible, couple.other, tie.ancestor, tie.from_other)

@@ -194,6 +194,12 @@ pub fn company_after(book: Book, move: Move) -> List<Animal> {
     }
   }
 
+  claim every id: AnimalId {
+    every sex: Sex {
+      breeds_among(result, id, sex, move.day) == would_breed_there(book, move, id, sex)
+    }
+  }
+
   book.on_ranch(move.day)
     .filter(it => it.track.pasture_on(move.day) == move.to or move.group.has(it.id))
 }
@@ -328,5 +334,18 @@ pub fn suggestions_for(book: Book, pedigree: Pedigree, move: Move) -> List<Compa
     }
   }
 
-  suggested(bulls_against(book, pedigree, company_after(book, move), move.day))
+  bulls = bulls_against(book, pedigree, company_after(book, move), move.day)
+  prove every row in bulls {
+    every cow: AnimalId {
+      row.mentions(cow) == would_breed_there(book, move, cow, :female)
+    }
+  }
+
+  prove every row in bulls {
+    every cow in row.others {
+      (cow.kinship is :no_recorded_tie(_)) != are_tied(pedigree.possible, row.id, cow.id)
+    }
+  }
+
+  suggested(bulls)
 }
