@@ -51,27 +51,60 @@ The brief leaves these open, and a vet or the foreman should check the answers.
    father may also be an unknown bull.
 3. **Unknown parentage is never presented as proof of being unrelated.** The most that the page says
    is "no recorded tie", and it says beside that why this isn't proof.
+4. **A bull is kept from his likely daughters.** Before a move, the page lists the certain and
+   possible close relatives that it would bring together, and suggests only bulls with no recorded
+   tie to the females who'd be there.
 
 ## What's proved
 
-The rules are in site/src/rules, which has no vars or views.
+The rules are in site/src/rules, which has no vars or views. The proofs end at the lists that those
+files give to the screens. They cover calls that return, and say nothing of one that panics.
 
-- A book lists each animal that's on the ranch in one of its pastures, and never in two. An animal
-  stays where it is until it's moved.
-- Until a test confirms a father, the possible ones are exactly the bulls who shared the mother's
-  pasture in the window and haven't been excluded. The list isn't taken as complete if it's empty or
-  she was away for a day of it. Which males count as bulls is only tested.
-- If two animals' family trees meet, however far back, the answer is never "no recorded tie", and if
-  they meet within four steps, it's that they're close. No tie is made up, and a certain one uses
-  only certain links. "No recorded tie" never claims that the trees are known past a gap that's
-  marked in them. Gathering the whole book's parents and gaps into those trees is only tested.
+- **From the book to the warning** (safeguards.stet). Say that a bull shared the pasture of a
+  heifer's mother in the window, no test has excluded him or confirmed another, and she's at least
+  180 days old. Then a move that brings the two together lists them, whichever is walking. He's never
+  suggested for a pasture that she'd be in, and if they're together already, that pasture lists them.
+- **Pastures.** A book lists each animal that's on the ranch in one of its pastures, and never in
+  two. An animal begins in its first pasture, and stays where it is until it's moved.
+- **Fathers.** Until a test confirms a father, the possible ones are exactly the bulls who shared the
+  mother's pasture in the window and haven't been excluded. The father may also be unknown exactly
+  when there's no such bull, or she was away for a day of it. The claims spell out the window and
+  who counts as a bull for themselves.
+- **Family trees** hold exactly the book's mothers and its confirmed and possible fathers, and mark
+  exactly the animals that have an unknown parent.
+- **Kinship.** Two animals have "no recorded tie" exactly when their trees never meet, however far
+  back. They're close exactly when the trees meet within four steps, and certainly so exactly when
+  that takes only mothers and confirmed fathers. The closest tie is always given, beside the certain
+  one if it's closer, and no tie is made up. "No recorded tie" never claims that the trees are known
+  past an unknown parent.
+- **Warnings and suggestions.** A move is warned about exactly the close pairs of a male and a female
+  who'd both be there and can breed within 60 days, where at least one is in the group. The group's
+  other close relatives there are in the second list. A pasture is warned about all such pairs in it.
+  The suggestions are exactly the ranch's bulls with no recorded tie to any of those females.
+- **Changes.** A move that's accepted puts all of its group in the destination on that day, and
+  changes no other move of anyone's. No change alters an animal's moves, tests, castration or exit
+  except as it says, and only a correction alters its details, apart from a calf's birthplace, which
+  follows its mother. Only a removal takes an animal out of the book, and only adding puts one in.
+
+## What's checked at run time
+
+An audit runs on every change, and on every saved book or backup that's opened. It refuses records
+that contradict each other, such as a repeated tag, two confirmed fathers, a castrated female, or a
+calf that wasn't born where its mother was. The audit itself is only tested. The proofs about fathers
+and heifers rely on it for there being one confirmed father, and no castrated female.
 
 ## What's only tested
 
-- Choosing whom to compare for a move or a pasture, and so the warnings and the suggestions.
-- What each change does to the book. An audit refuses records that contradict each other, such as a
-  repeated tag or two confirmed fathers, and it runs on every change and every backup that's opened.
-- All that the page draws and says, and saving, undo and backups.
+- That valid changes are accepted, what's recorded for a new or corrected animal, a late calf's
+  moves, and the changes to pastures and the ranch's name.
+- That "no recorded tie" doesn't say that less is known than is, the order of each list, the line of
+  descent that's given as a reason, and which calves a move would leave behind.
+- All that the page draws and says, including that it asks before a risky move, and that it never
+  offers "no recorded tie" as proof.
+- Saving, undo and backups, including with two tabs, and with the browser's storage full.
+
+Fathers, kinship, warnings and suggestions are also compared with a slow model (model.tests) on
+randomly drawn books (drawn.tests), and the planner's lists are read back from the screen.
 
 ## Stet's parts
 
