@@ -61,9 +61,10 @@ The rules are in site/src/rules, which has no vars or views. The proofs end at t
 files give to the screens. They cover calls that return, and say nothing of one that panics.
 
 - **From the book to the warning** (safeguards.stet). Say that a bull shared the pasture of a
-  heifer's mother in the window, no test has excluded him or confirmed another, and she's at least
-  180 days old. Then a move that brings the two together lists them, whichever is walking. He's never
-  suggested for a pasture that she'd be in, and if they're together already, that pasture lists them.
+  heifer's mother in the window, no test has excluded him or confirmed another, he's still a bull,
+  and she's at least 180 days old. Then a move that brings the two together lists them, whichever is
+  walking. He's never suggested for a pasture that she'd be in, and if they're together already,
+  that pasture lists them.
 - **Pastures.** A book lists each animal that's on the ranch in one of its pastures, and never in
   two. An animal begins in its first pasture, and stays where it is until it's moved.
 - **Fathers.** Until a test confirms a father, the possible ones are exactly the bulls who shared the
@@ -83,15 +84,16 @@ files give to the screens. They cover calls that return, and say nothing of one 
   The suggestions are exactly the ranch's bulls with no recorded tie to any of those females.
 - **Changes.** A move that's accepted puts all of its group in the destination on that day, and
   changes no other move of anyone's. No change alters an animal's moves, tests, castration or exit
-  except as it says, and only a correction alters its details, apart from a calf's birthplace, which
-  follows its mother. Only a removal takes an animal out of the book, and only adding puts one in.
+  except as it says, though an exit drops any later moves. Only a correction alters its details,
+  apart from a calf's birthplace. Only a removal takes an animal out, and only adding puts one in.
 
 ## What's checked at run time
 
 An audit runs on every change, and on every saved book or backup that's opened. It refuses records
 that contradict each other, such as a repeated tag, two confirmed fathers, a castrated female, or a
-calf that wasn't born where its mother was. The audit itself is only tested. The proofs about fathers
-and heifers rely on it for there being one confirmed father, and no castrated female.
+calf that wasn't born where its mother was. The audit itself is only tested. The proofs rely on it
+for there being no second confirmed father, no castrated female, no move before an animal's arrival,
+and no date after 2199.
 
 ## What's only tested
 
