@@ -32,7 +32,14 @@ const summers: List<(List<Text>, List<Text>)> = [
 type Story { book: Book, today: Day, rng: random.Rng }
 
 pub fn sample_book(today: Day) -> Book {
-  var story = Story { book: Book.empty("Estancia Los Ceibos"), today, rng: random.new(11) }
+  // A device's clock may be far out, and the story's ten years have to fit the book's calendar.
+  last_day = today.clamp(days.believable.first + 10 * 365, days.believable.last)
+  var story = Story {
+    book: Book.empty("Estancia Los Ceibos"),
+    today: last_day,
+    rng: random.new(11),
+  }
+
   story.tell() catch _ { panic("the sample's records are consistent") }
   story.book
 }
@@ -42,7 +49,7 @@ fn Story.tell(edit self) {
   for number in 1..=11 {
     arrival = Arrival { day: @day(0, -20), pasture: if number <= 9 { canada } else { ombu } }
     @record(:add_animals([
-      Details { tag: "{1700 + number}", sex: :female, born: @day(-3, -7 * number), arrival },
+      Details { tag: tag_for(0, number), sex: :female, born: @day(-3, -7 * number), arrival },
     ]))
   }
 
@@ -71,6 +78,9 @@ fn Story.tell_this_summer(edit self, year: Int) {
 fn Story.day(self, year: Int, days_in: Int) -> Day {
   @today - 35 + (year - summers.size) * 365 + days_in
 }
+
+// Each crop of calves has its own hundred, and the first cows are crop 0.
+fn tag_for(crop: Int, number: Int) -> Text { "{1000 + 100 * crop + number}" }
 
 fn Story.record(edit self, change: Change) { @book = changes.apply(@book, change, @today) }
 
@@ -121,8 +131,7 @@ fn Story.calve(edit self, year: Int) {
   }
 
   calves.sort_by(calf => calf.born)
-  prefix = (days.date_of(@day(year, 300)).year % 100).zero_pad(2)
-  for i in 0..calves.size { calves[i].tag = "{prefix}{(i + 1).zero_pad(2)}" }
+  for i in 0..calves.size { calves[i].tag = tag_for(year + 1, i + 1) }
   @record(:add_animals(calves))
 }
 
