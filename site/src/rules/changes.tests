@@ -1,6 +1,6 @@
 import ./drawn { Dice }
 import ./fixture { day, north, pen, small_ranch, south, today }
-import ./model { whereabouts }
+import ./model { fathers, whereabouts }
 
 test "a second move on one day replaces the first" {
   var ranch = small_ranch()
@@ -35,6 +35,14 @@ test "a death that's recorded late takes the animal out of later moves" {
   expect track.pasture_on(day("2022-02-02")) is none and track.moves.size == 1
   expect ranch.move(["Moro", "Tango"], south, "2026-01-01") fails Refusal.not_on_ranch("Tango")
   expect ranch.animal("Moro").track.pasture_on(day("2026-01-01")) == pen
+}
+
+test "a bull whose sale is struck out is a possible father again" {
+  var ranch = small_ranch()
+  ranch.apply(:add_exit(ranch.ids(["Tango"]), :sold, day("2021-03-01")))
+  expect fathers(ranch.book, ranch.animal("Alba")).ids == ranch.ids(["Moro"])
+  ranch.apply(:remove_exit(ranch.ids(["Tango"])))
+  expect fathers(ranch.book, ranch.animal("Alba")).ids == ranch.ids(["Tango", "Moro"])
 }
 
 test "a correction keeps the animal's moves and tests" {
