@@ -59,7 +59,6 @@ spec fn move_after(change: Change, was: Animal, day: Day) -> PastureId? {
   match change {
     :add_move(move) if move.group.has(was.id) and day == move.day => move.to
     :remove_move(group, struck) if group.has(was.id) and day == struck => none
-    :add_exit(group, _, last) if group.has(was.id) and day > last => none
     else => was.track.moves.get(day)
   }
 }

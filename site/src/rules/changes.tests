@@ -1,4 +1,5 @@
 import ./drawn { Dice }
+import ./entries { entries_of }
 import ./fixture { day, north, pen, small_ranch, south, today }
 import ./model { fathers, whereabouts }
 
@@ -155,5 +156,32 @@ test "after any changes, a calf that was born here began where its mother was" (
     if calf.is_born_here and calf.mother is some(mother) {
       expect whereabouts(book.animals[mother], calf.born) == calf.track.first_pasture
     }
+  }
+}
+
+test "a wrong record that's struck out of the daybook leaves the book as it was" (seed: u16) {
+  var dice = Dice(seed)
+  book = dice.ranch().book
+  entries = entries_of(book)
+  for _ in 0..10 {
+    one = dice.animal(book)
+    on = dice.day(book)
+
+    // The second move of a day is meant to replace the first.
+    if one.track.moves.has(on) { continue }
+    wrong = dice.pick([
+      Change.add_move(Move { group: [one.id], to: dice.pasture(book), day: on }),
+      :add_test(one.id, Test { bull: dice.animal(book).id, outcome: :excluded, day: on }),
+      :add_castration([one.id], on),
+      :add_exit([one.id], :died, on),
+    ])
+    if wrong is :add_exit(_, _, _) and one.exit is not none { continue }
+    if wrong is :add_castration(_, _) and one.castrated is not none { continue }
+
+    marred = apply(book, wrong, today()) catch _ { continue }
+    added = entries_of(marred).filter(it => it.group.has(one.id) and not entries.has(it))
+    expect added.size == 1
+    removal = added[0].removal([one.id]) else panic("these records can be struck out")
+    expect apply(marred, removal, today()) == book
   }
 }
