@@ -45,7 +45,8 @@ The brief leaves these open, and a vet or the foreman should check the answers.
 
 1. **Every animal is in exactly one pasture on any day,** from its birth or arrival to the day of its
    sale or death. A calf is born where its mother is. If its birth is recorded late, it's given her
-   moves from its first 180 days.
+   moves from its first 180 days. Moves after a sale or death count for nothing, unless that's
+   struck out.
 2. **A bull remains a possible father if he shared the mother's pasture during the window, unless a
    test settles it.** If no bull is left, or the mother wasn't on record for the whole window, the
    father may also be an unknown bull.
@@ -84,7 +85,7 @@ files give to the screens. They cover calls that return, and say nothing of one 
   The suggestions are exactly the ranch's bulls with no recorded tie to any of those females.
 - **Changes.** A move that's accepted puts all of its group in the destination on that day, and
   changes no other move of anyone's. No change alters an animal's moves, tests, castration or exit
-  except as it says, though an exit drops any later moves. Only a correction alters its details,
+  except as it says. Only a correction alters its details,
   apart from a calf's birthplace. Only a removal takes an animal out, and only adding puts one in.
 
 ## What's checked at run time

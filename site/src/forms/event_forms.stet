@@ -73,7 +73,7 @@ pub view ExitForm(group: List<AnimalId>, on.close) {
     </label>
     <DateField label="Last day on the ranch" date={edit @date}/>
     <p class="muted">
-      "The family history stays in the book. Any moves after that day are dropped."
+      "The family history stays in the book. Any moves after that day no longer count."
     </p>
   </RecordForm>
 }

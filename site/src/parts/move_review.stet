@@ -50,7 +50,7 @@ fn notes(move: Move, chosen: [AnimalId]) -> List<Text> {
     ),
     (
       "Later moves still stand for",
-      move.group.filter(id => book.animals[id].track.moves.any((day, _) => day > move.day)),
+      move.group.filter(id => book.animals[id].track.moves_made().any((day, _) => day > move.day)),
     ),
   ]
   cases

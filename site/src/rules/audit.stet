@@ -44,14 +44,19 @@ pub fn check_animals(animals: Animals) {
 
 fn check_dates(animal: Animal) {
   track = animal.track
-  var ranch_days = track.moves.keys()
+  move_days = track.moves.keys()
+  var ranch_days = List<Day>()
   if track.last_day is some(day) { ranch_days.push(day) }
   if animal.castrated is some(day) { ranch_days.push(day) }
 
-  all_days = ranch_days + [animal.born, track.entered] + animal.tests.map(test => test.day)
+  all_days =
+    move_days + ranch_days + [animal.born, track.entered] + animal.tests.map(test => test.day)
   if not all_days.all(day => days.believable.has(day)) { fail Refusal.unlikely_date }
   if track.entered < animal.born { fail Refusal.arrives_before_birth(animal.label()) }
-  if not ranch_days.all(day => track.is_on_ranch(day)) {
+
+  // A death may be found out late, so a move can come after it.
+  if move_days.any(day => day < track.entered)
+      or not ranch_days.all(day => track.is_on_ranch(day)) {
     fail Refusal.records_outside_stay(animal.label())
   }
 

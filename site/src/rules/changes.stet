@@ -246,7 +246,10 @@ fn change_one(edit animal: Animal, change: Change) {
     :remove_test(_, bull) => animal.tests.retain(test => test.bull != bull)
     :add_castration(_, day) => animal.castrated = animal.castrated else day
     :remove_castration(_) => animal.castrated = none
-    :add_exit(_, exit, day) => leave(edit animal, exit, day)
+    :add_exit(_, exit, day) => {
+      animal.exit = exit
+      animal.track.last_day = day
+    }
     :remove_exit(_) => {
       animal.exit = none
       animal.track.last_day = none
@@ -266,13 +269,6 @@ fn check_on_ranch(animals: Animals, group: [AnimalId], day: Day) {
   }
 }
 
-// A death may be found out late, after the animal has been counted in its group's moves.
-fn leave(edit animal: Animal, exit: Exit, day: Day) {
-  animal.exit = exit
-  animal.track.last_day = day
-  animal.track.moves.retain((moved, _) => moved <= day)
-}
-
 fn add_animal(edit animals: Animals, details: Details) {
   claim every id, was in old animals { identical(animals.get(id), some(was)) }
 
@@ -281,7 +277,7 @@ fn add_animal(edit animals: Animals, details: Details) {
 
   // A birth may be written down after the mother has moved on, and her calf will have gone too.
   if added.is_born_here and details.mother is some(mother) {
-    for day, to in animals[mother].track.moves {
+    for day, to in animals[mother].track.moves_made() {
       if 0 < day - added.born <= days_at_foot { added.track.moves[day] = to }
     }
   }

@@ -33,9 +33,18 @@ test "a death that's recorded late takes the animal out of later moves" {
   ranch.apply(:add_exit(ranch.ids(["Tango"]), :died, day("2022-02-01")))
   track = ranch.animal("Tango").track
   expect track.pasture_on(day("2022-02-01")) == north
-  expect track.pasture_on(day("2022-02-02")) is none and track.moves.size == 1
+  expect track.pasture_on(day("2022-02-02")) is none and track.moves_made().size == 1
   expect ranch.move(["Moro", "Tango"], south, "2026-01-01") fails Refusal.not_on_ranch("Tango")
   expect ranch.animal("Moro").track.pasture_on(day("2026-01-01")) == pen
+}
+
+test "a move after an animal's death is neither in the daybook nor given to her calf" {
+  var ranch = small_ranch()
+  ranch.move(["Luna"], south, "2026-03-01")
+  ranch.apply(:add_exit(ranch.ids(["Luna"]), :died, day("2026-02-01")))
+  ranch.calve("Luna", "Guacho", :male, "2026-01-01")
+  expect not entries_of(ranch.book).any(it => it.day == day("2026-03-01"))
+  expect ranch.book.pasture_of(ranch.id("Guacho"), today()) == north
 }
 
 test "a bull whose sale is struck out is a possible father again" {

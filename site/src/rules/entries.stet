@@ -36,7 +36,7 @@ fn events_of(animal: Animal) -> List<(Day, Event)> {
     events.push((track.entered, :arrival(track.first_pasture)))
   }
 
-  for day, to in track.moves { events.push((day, :move(to))) }
+  for day, to in track.moves_made() { events.push((day, :move(to))) }
   for test in animal.tests {
     events.push((test.day, :result(animal.id, test.bull, test.outcome)))
   }

@@ -8,7 +8,8 @@ pub type PastureId = distinct Int
 pub data Track {
   entered: Day,
   first_pasture: PastureId,
-  // The day of a move counts as a day in the new pasture.
+  // The day of a move counts as a day in the new pasture. Moves after `last_day` count for nothing,
+  // but are kept in case the exit is struck out.
   moves: Map<Day, PastureId> = Map(),
   // The animal's last day on the ranch, if it has left.
   last_day: Day? = none,
@@ -26,6 +27,12 @@ pub fn Track.is_on_ranch(self, day: Day) -> Bool {
 
 pub fn Track.has_been_in(self, pasture: PastureId) -> Bool {
   @first_pasture == pasture or @moves.any((_, to) => to == pasture)
+}
+
+pub fn Track.moves_made(self) -> Map<Day, PastureId> {
+  var made = copy @moves
+  made.retain((day, _) => @is_on_ranch(day))
+  made
 }
 
 // Returns the day of the latest move that had been made by `day`.
