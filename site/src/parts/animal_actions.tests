@@ -1,4 +1,4 @@
-import test_tabs { css }
+import test_tabs { css, open_tab }
 import ../helpers { open_animal }
 import ../rules/fixture { small_ranch }
 
@@ -39,4 +39,20 @@ test "an animal that was entered by mistake can be removed" {
   tab.click("Remove from the book")
   tab.click("Remove")
   expect tab.texts(css("#head-count")) == ["2 bulls, 4 cows"]
+}
+
+test "a castration isn't called recorded when another tab's is kept instead" {
+  first = open_animal(small_ranch(), "Tango")
+  second = open_tab(first.address())
+  for tab in [first, second] {
+    tab.click("More")
+    tab.click("Record castration")
+  }
+
+  first.click("Save")
+  second.type("Day", "2021-01-01")
+  second.click("Save")
+  expect first.is_visible("Recorded the castration.")
+    and not second.is_visible("Recorded the castration.")
+  expect second.is_visible("Tango is already castrated. Strike that out in the Daybook first.")
 }

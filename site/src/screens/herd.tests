@@ -1,6 +1,6 @@
 import test_tabs { css }
 import ../helpers { open_ranch }
-import ../rules/fixture { small_ranch }
+import ../rules/fixture { small_ranch, today }
 
 with test_tabs
 
@@ -32,4 +32,16 @@ test "the ticked animals can be taken to the planner" {
   tab.click("Plan a move")
   tab.click("To North")
   expect tab.is_visible("Nuevo and Alba to North")
+}
+
+test "a sale doesn't write over the death of an animal that's ticked with the rest" {
+  var ranch = small_ranch()
+  ranch.apply(:add_exit(ranch.ids(["Nuevo"]), :died, today()))
+  tab = open_ranch(ranch, address: "/herd")
+  tab.click("Include sold and dead")
+  for id in [5, 6] { tab.click(css("tr:has([href='/herd/{id}']) input")) }
+  tab.click("Sale or death")
+  tab.click("Save")
+  expect tab.count(css("td", text: "Died")) == 1
+  expect tab.is_visible("Nuevo has already left the ranch. Strike that out in the Daybook first.")
 }
