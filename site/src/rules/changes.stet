@@ -73,7 +73,7 @@ spec fn tests_after(change: Change, was: Animal) -> [Test] {
 
 spec fn castration_after(change: Change, was: Animal) -> Day? {
   match change {
-    :add_castration(group, day) if group.has(was.id) and was.castrated is none => day
+    :add_castration(group, day) if group.has(was.id) => day
     :remove_castration(group) if group.has(was.id) => none
     else => was.castrated
   }
@@ -95,6 +95,14 @@ spec fn has_same_details(was: Animal, now: Animal) -> Bool {
     and (was.is_born_here or now.track.first_pasture == was.track.first_pasture)
 }
 
+// Says that an exit or a castration is still there, unless it has been struck out.
+spec fn keeps_records(change: Change, was: Animal, now: Animal) -> Bool {
+  (was.castrated is none or now.castrated == was.castrated or change is :remove_castration(_))
+    and (was.exit is none
+      or (now.exit, now.track.last_day) == (was.exit, was.track.last_day)
+      or change is :remove_exit(_))
+}
+
 // Says that the change has done to this animal what it says, and nothing more.
 spec fn is_outcome(change: Change, was: Animal, now: Animal) -> Bool {
   now.id == was.id
@@ -102,6 +110,7 @@ spec fn is_outcome(change: Change, was: Animal, now: Animal) -> Bool {
     and now.tests == tests_after(change, was)
     and now.castrated == castration_after(change, was)
     and (now.exit, now.track.last_day) == exit_after(change, was)
+    and keeps_records(change, was, now)
     and (has_same_details(was, now) or (change is :correct_animal(id, _) and id == was.id))
 }
 

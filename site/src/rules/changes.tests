@@ -184,8 +184,6 @@ test "a wrong record that's struck out of the daybook leaves the book as it was"
       :add_castration([one.id], on),
       :add_exit([one.id], :died, on),
     ])
-    if wrong is :add_exit(_, _, _) and one.exit is not none { continue }
-    if wrong is :add_castration(_, _) and one.castrated is not none { continue }
 
     marred = apply(book, wrong, today()) catch _ { continue }
     added = entries_of(marred).filter(it => it.group.has(one.id) and not entries.has(it))
