@@ -85,7 +85,7 @@ files give to the screens. They cover calls that return, and say nothing of one 
   The suggestions are exactly the ranch's bulls with no recorded tie to any of those females.
 - **Changes.** A move that's accepted puts all of its group in the destination on that day, and
   changes no other move of anyone's. No change alters an animal's moves, tests, castration or exit
-  except as it says. Only a correction alters its details,
+  except as it says, and a castration or an exit stays until it's struck out. Only a correction alters its details,
   apart from a calf's birthplace. Only a removal takes an animal out, and only adding puts one in.
 
 ## What's checked at run time

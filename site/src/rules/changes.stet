@@ -246,16 +246,20 @@ fn change_each(edit animals: Animals, group: [AnimalId], change: Change) {
 
 fn change_one(edit animal: Animal, change: Change) {
   proved require names(change, animal.id)
-  claim is_outcome(change, old animal, animal)
+  claim if succeeds { is_outcome(change, old animal, animal) }
 
   match change {
     :add_move(move) => animal.track.moves[move.day] = move.to
     :remove_move(_, day) => animal.track.moves.retain((moved, _) => moved != day)
     :add_test(_, test) => animal.tests.push(test)
     :remove_test(_, bull) => animal.tests.retain(test => test.bull != bull)
-    :add_castration(_, day) => animal.castrated = animal.castrated else day
+    :add_castration(_, day) => {
+      if animal.castrated is not none { fail Refusal.already_castrated(animal.label()) }
+      animal.castrated = day
+    }
     :remove_castration(_) => animal.castrated = none
     :add_exit(_, exit, day) => {
+      if animal.exit is not none { fail Refusal.already_left(animal.label()) }
       animal.exit = exit
       animal.track.last_day = day
     }
