@@ -1,6 +1,6 @@
 import ./drawn { Dice }
 import ./entries { entries_of }
-import ./fixture { day, north, pen, small_ranch, south, today }
+import ./fixture { Ranch, day, north, pen, small_ranch, south, today }
 import ./model { fathers, whereabouts }
 
 test "a second move on one day replaces the first" {
@@ -66,6 +66,28 @@ test "a correction keeps the animal's moves and tests" {
     ..details,
     born: day("2024-02-01"),
   })) fails Refusal.records_outside_stay("Brisa")
+}
+
+fn correct_birth(edit ranch: Ranch, calf: Str, mother: Str, on: Str) {
+  details = Details { tag: calf, sex: :female, born: day(on), mother: ranch.id(mother) }
+  ranch.apply(:correct_animal(ranch.id(calf), details))
+}
+
+test "a calf whose birthday is put back isn't left where its mother was then" {
+  var ranch = small_ranch()
+  ranch.move(["Luna"], south, "2027-02-25")
+  ranch.calve("Luna", "Nena", :female, "2027-03-01")
+  correct_birth(edit ranch, "Nena", "Luna", "2027-02-20")
+  expect ranch.book.pasture_of(ranch.id("Nena"), day("2027-02-24")) == north
+  expect ranch.book.pasture_of(ranch.id("Nena"), today()) == south
+}
+
+test "a calf that was put to the wrong cow doesn't go on following her" {
+  var ranch = small_ranch()
+  ranch.move(["Luna"], pen, "2027-02-25")
+  ranch.calve("Luna", "Nena", :female, "2027-02-20")
+  correct_birth(edit ranch, "Nena", "Alba", "2027-02-20")
+  expect ranch.book.pasture_of(ranch.id("Nena"), today()) == south
 }
 
 test "a birth has to be possible" {
