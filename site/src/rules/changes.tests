@@ -180,6 +180,32 @@ test "a birth is accepted just if it's possible, and the calf goes with its moth
   }
 }
 
+test "a birth that's recorded wrongly and then corrected leaves the calf with its mother" (
+  seed: u16,
+) {
+  var dice = Dice(seed)
+  book = dice.ranch().book
+  id = next_id(book.animals)
+  for _ in 0..10 {
+    birth = dice.birth(book, "New")
+    _ = apply(book, :add_animals([birth]), today()) catch _ { continue }
+    slip = dice.pick([
+      dice.birth(book, "New"),
+      Details { ..birth, born: dice.day(book) },
+      Details { ..birth, born: birth.born + dice.pick([-365, -10, 10, 365]) },
+    ])
+    marred = apply(book, :add_animals([slip]), today()) catch _ { continue }
+
+    calf = apply(marred, :correct_animal(id, birth), today()).animals[id]
+    mother = book.animals[birth.mother else panic("a birth has a mother")]
+    for at_foot in birth.born..=birth.born + 180 {
+      if whereabouts(mother, at_foot) is some(pasture) {
+        expect whereabouts(calf, at_foot) == pasture
+      }
+    }
+  }
+}
+
 test "after any changes, a calf that was born here began where its mother was" (seed: u16) {
   var dice = Dice(seed)
   book = dice.ranch().book
