@@ -45,8 +45,9 @@ The brief leaves these open, and a vet or the foreman should check the answers.
 
 1. **Every animal is in exactly one pasture on any day,** from its birth or arrival to the day of its
    sale or death. A calf is born where its mother is. If its birth is recorded late, it's given her
-   moves from its first 180 days. Moves after a sale or death count for nothing, unless that's
-   struck out.
+   moves from its first 180 days. If its mother or birthday is corrected, those are worked out
+   again, up to the day that it first left her. Moves after a sale or death count for nothing,
+   unless that's struck out.
 2. **A bull remains a possible father if he shared the mother's pasture during the window, unless a
    test settles it.** If no bull is left, or the mother wasn't on record for the whole window, the
    father may also be an unknown bull.

@@ -101,6 +101,11 @@ pub view AnimalForm(is_birth: Bool, was: Animal? = none, on.close) {
         <DateField label="There since" date={edit @arrived}/>
       }
     </div>
+    if is_birth and was is not none {
+      <p class="muted">
+        "With another mother or birthday, the moves that it made at her foot are worked out again."
+      </p>
+    }
     if is_birth
         and was is none
         and details() is some(calf)

@@ -54,6 +54,28 @@ spec fn names(change: Change, id: AnimalId) -> Bool {
   }
 }
 
+// Says that the change gives a calf that was born here another mother or birthday.
+spec fn corrects_birth(change: Change, was: Animal) -> Bool {
+  change is :correct_animal(id, details)
+    and id == was.id
+    and was.is_born_here
+    and (details.born, details.mother) != (was.born, was.mother)
+}
+
+// Says that the calf still has each of its moves, but for those that it made at its mother's foot.
+spec fn keeps_own_moves(animals: Animals, was: Animal, now: Animal) -> Bool {
+  every day, to in was.track.moves {
+    now.track.moves.get(day) == to or is_at_foot(animals, was, day, to)
+  }
+}
+
+spec fn is_at_foot(animals: Animals, calf: Animal, day: Day, to: PastureId) -> Bool {
+  day - calf.born <= 180
+    and calf.mother is some(id)
+    and animals.get(id) is some(mother)
+    and mother.track.moves.get(day) == to
+}
+
 // Where the animal is moved on `day`, once the change has been made.
 spec fn move_after(change: Change, was: Animal, day: Day) -> PastureId? {
   match change {
@@ -106,7 +128,8 @@ spec fn keeps_records(change: Change, was: Animal, now: Animal) -> Bool {
 // Says that the change has done to this animal what it says, and nothing more.
 spec fn is_outcome(change: Change, was: Animal, now: Animal) -> Bool {
   now.id == was.id
-    and (every day: Day { now.track.moves.get(day) == move_after(change, was, day) })
+    and (corrects_birth(change, was)
+      or every day: Day { now.track.moves.get(day) == move_after(change, was, day) })
     and now.tests == tests_after(change, was)
     and now.castrated == castration_after(change, was)
     and (now.exit, now.track.last_day) == exit_after(change, was)
@@ -127,6 +150,10 @@ pub fn apply(book: Book, change: Change, today: Day) -> Book {
 
   claim if succeeds and change is not :add_animals(_) {
     every id, _ in result.animals { book.animals.has(id) }
+  }
+
+  claim if succeeds and change is :correct_animal(id, _) {
+    keeps_own_moves(book.animals, book.animals[id], result.animals[id])
   }
 
   // A move leaves nobody of its group behind.
@@ -287,21 +314,57 @@ fn add_animal(edit animals: Animals, details: Details) {
 
   id = next_id(animals)
   var added = described(id, details, animals)
+  added.track.moves = moves_at_foot(added, animals)
+  animals[id] = added
+}
 
-  // A birth may be written down after the mother has moved on, and her calf will have gone too.
-  if added.is_born_here and details.mother is some(mother) {
-    for day, to in animals[mother].track.moves_made() {
-      if 0 < day - added.born <= days_at_foot { added.track.moves[day] = to }
-    }
+// A birth may be written down after the mother has moved on, and her calf will have gone too.
+fn moves_at_foot(calf: Animal, animals: Animals) -> Map<Day, PastureId> {
+  claim every day, to in result { is_at_foot(animals, calf, day, to) }
+
+  if not calf.is_born_here { return Map() }
+  mother = calf.mother else panic("a calf that was born here has a mother")
+  var moves = animals[mother].track.moves_made()
+  moves.retain((day, _) => 0 < day - calf.born <= days_at_foot)
+  moves
+}
+
+// Up to the day that a calf first went its own way, its moves only follow from its birth. So if the
+// birth was wrong, those are worked out again.
+fn corrected_moves(was: Animal, now: Animal, animals: Animals) -> Map<Day, PastureId> {
+  claim every day, to in was.track.moves {
+    result.get(day) == to or is_at_foot(animals, was, day, to)
   }
 
-  animals[id] = added
+  var moves = copy was.track.moves
+  is_same_mother = now.mother == was.mother
+  if not (was.is_born_here and now.is_born_here) or (is_same_mother and now.born == was.born) {
+    return moves
+  }
+
+  followed = moves_at_foot(was, animals)
+  differences = (followed.keys() + moves.keys()).filter(day => followed.get(day) != moves.get(day))
+  parted = differences.min() else Int.max_value()
+
+  // A move with the right mother may have been recorded for the calf too, so it stays.
+  prove every day, to in moves { day >= parted or followed.get(day) == to }
+  moves.retain((day, _) => day >= parted or (is_same_mother and day > now.born))
+  for day, to in moves_at_foot(now, animals) {
+    if day < parted { moves[day] = to }
+  }
+
+  moves
 }
 
 fn correct_animal(edit animals: Animals, id: AnimalId, details: Details) {
   was = animals.get(id) else fail Refusal.missing
   now = described(id, details, animals)
-  track = Track { ..now.track, moves: copy was.track.moves, last_day: was.track.last_day }
+  track = Track {
+    ..now.track,
+    moves: corrected_moves(was, now, animals),
+    last_day: was.track.last_day,
+  }
+
   animals[id] = Animal {
     ..now,
     track,

@@ -90,6 +90,23 @@ test "a calf that was put to the wrong cow doesn't go on following her" {
   expect ranch.book.pasture_of(ranch.id("Nena"), today()) == south
 }
 
+test "a corrected birth leaves a calf as it was from the day that it left its mother" {
+  var ranch = small_ranch()
+  ranch.calve("Luna", "Nena", :female, "2026-12-01")
+  ranch.move(["Nena"], pen, "2027-01-01")
+  ranch.move(["Luna", "Alba"], each(north, south), "2027-02-01")
+  correct_birth(edit ranch, "Nena", each("Luna", "Alba"), "2026-11-20")
+  expect ranch.animal("Nena").track.moves.keys() == [day("2027-01-01")]
+}
+
+test "an earlier birthday loses no move that the calf made with its mother" {
+  var ranch = small_ranch()
+  ranch.calve("Luna", "Nena", :female, "2026-01-01")
+  ranch.move(["Luna", "Nena"], south, "2026-06-30")
+  correct_birth(edit ranch, "Nena", "Luna", "2025-12-20")
+  expect ranch.book.pasture_of(ranch.id("Nena"), today()) == south
+}
+
 test "a birth has to be possible" {
   var ranch = small_ranch()
   expect ranch.calve("Luna", "X", :male, "2027-03-02") fails Refusal.future_date

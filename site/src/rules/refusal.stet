@@ -38,8 +38,10 @@ pub fn Refusal.message(self) -> Text {
     :future_date => "That day hasn't come yet."
     :arrives_before_birth(animal) => "{animal} can't arrive before being born."
     :not_on_ranch(animal) => "{animal} wasn't on the ranch that day."
-    :already_left(animal) => "{animal} has already left the ranch. Strike that out in the Daybook first."
-    :already_castrated(animal) => "{animal} is already castrated. Strike that out in the Daybook first."
+    :already_left(animal) =>
+      "{animal} has already left the ranch. Strike that out in the Daybook first."
+    :already_castrated(animal) =>
+      "{animal} is already castrated. Strike that out in the Daybook first."
     :records_outside_stay(animal) => "{animal} would have a record from a day off the ranch."
     :not_female(animal) => "{animal} is recorded as a mother, and so has to be female."
     :not_male(animal) => "{animal} has a record that only a male can have."
