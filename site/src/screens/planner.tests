@@ -97,6 +97,16 @@ test "a bull is suggested with what isn't known about him, and can be sent along
   expect tab.is_visible("There's no such bull on the ranch.")
 }
 
+test "a bull who died or was castrated this morning isn't suggested" {
+  var ranch = three_generations()
+  ranch.apply(:add_exit(ranch.ids(["Nuevo"]), :died, today()))
+  ranch.apply(:add_castration(ranch.ids(["Tango"]), today()))
+  tab = open_ranch(ranch, address: "/move?animals=1&to=3")
+  expect tab.texts(css(".suggestions a")) == ["Moro"]
+  tab.click("Sires")
+  expect tab.texts(css(".sire")) == ["Moro"]
+}
+
 test "a calf isn't parted from its mother by mistake" {
   var ranch = three_generations()
   ranch.calve("Luna", "Chico", :male, "2026-12-01")
