@@ -126,6 +126,7 @@ pub fn Model.suggestions(self, move: Move) -> List<AnimalId> {
   cows = @breeders_after(move, :female)
   @book.animals.values()
     .filter(it => whereabouts(it, move.day) is not none and can_breed(it, :male, move.day))
+    .filter(it => whereabouts(it, move.day + 1) is not none and can_breed(it, :male, move.day + 1))
     .filter(bull => cows.all(cow => @distance(bull.id, cow) is none))
     .map(it => it.id)
 }

@@ -70,6 +70,14 @@ pub proof fn no_bull_is_suggested_for_a_daughter(
   a_daughter_is_close(book, Pedigree(book), bull, heifer)
 }
 
+// Only a bull who'll still be there, and whole, on the day after the move is any use.
+pub proof fn no_lost_bull_is_suggested(book: Book, move: Move, bull: Animal) {
+  require is_in(book, bull)
+  require (bull.track.last_day is some(last) and last <= move.day)
+    or (bull.castrated is some(castrated) and castrated <= move.day)
+  claim not has_row(suggestions_for(book, Pedigree(book), move), bull.id)
+}
+
 // If they're together already, their pasture has a warning.
 pub proof fn no_pasture_hides_a_daughter(
   book: Book,
