@@ -33,7 +33,8 @@ The brief leaves these open, and a vet or the foreman should check the answers.
 
 - **The conception window** is 265 to 300 days before the birth, with both ends included.
 - **A bull** is a male from 240 days old, up to and including any day of castration. Warnings about
-  a calf of either sex start 60 days before that age.
+  a calf of either sex start 60 days before that age. He isn't suggested on the day that he's
+  castrated, is sold or dies.
 - **A close relative** is a first cousin or nearer: four steps through a shared ancestor. Half
   relations count, and go by the same names. Any tie, however distant, stops a suggestion.
 - **Only a test makes a father certain,** even if he was the only bull there. A test may confirm a

@@ -72,12 +72,20 @@ pub fn Book.pasture_of(self, id: AnimalId, day: Day) -> PastureId? {
 
 pub spec fn Book.has_bull(self, id: AnimalId, day: Day) -> Bool {
   @animals.get(id) is some(animal) and animal.track.is_on_ranch(day) and counts_as_bull(animal, day)
+    and animal.track.last_day != day and animal.castrated != day
 }
 
+// Returns the bulls who could be put to work. One who leaves or is castrated on this day may still
+// have fathered a calf on it, but isn't among them.
 pub fn Book.bulls(self, day: Day) -> List<AnimalId> {
   claim every id: AnimalId { result.has(id) == @has_bull(id, day) }
 
-  @animals.keys().filter(id => @animals[id].track.is_on_ranch(day) and @animals[id].is_bull(day))
+  @animals.keys().filter(id => can_be_put_to_work(@animals[id], day))
+}
+
+fn can_be_put_to_work(animal: Animal, day: Day) -> Bool {
+  is_lost = animal.track.last_day == day or animal.castrated == day
+  animal.track.is_on_ranch(day) and animal.is_bull(day) and not is_lost
 }
 
 pub fn Book.in_pasture(self, pasture: PastureId, day: Day) -> List<Animal> {
