@@ -1,7 +1,7 @@
 import test_tabs { BrowserTab, css, role }
 import ../helpers { open_ranch }
 import ../rules/drawn { Dice }
-import ../rules/fixture { north, south, three_generations, today }
+import ../rules/fixture { north, small_ranch, south, three_generations, today }
 import ../rules/model { Model }
 
 with test_tabs
@@ -105,6 +105,18 @@ test "a bull who died or was castrated this morning isn't suggested" {
   expect tab.texts(css(".suggestions a")) == ["Moro"]
   tab.click("Sires")
   expect tab.texts(css(".sire")) == ["Moro"]
+}
+
+test "a bull isn't said to have no tie to a pasture that has his young daughter in it" {
+  var ranch = small_ranch()
+  ranch.calve("Luna", "Nena", :female, "2026-09-03")
+  ranch.add_test("Nena", "Nuevo", :confirmed)
+  tab = open_ranch(ranch, address: "/move?animals=5&to=1")
+  expect tab.texts(css(".suggestions a")) == ["Tango", "Moro"]
+  expect tab.has_text(css("#compared-with"), "the 3 females")
+  expect tab.has_text(css("#all-clear"), "a close female relative of six months or more")
+  tab.click("Sires")
+  expect tab.texts(css("tbody tr"))[2] == "Nuevo Pen 1 0 1 certain No recorded tie"
 }
 
 test "a calf isn't parted from its mother by mistake" {
