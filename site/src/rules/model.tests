@@ -100,9 +100,12 @@ pub fn Model.first_gap(self, one: AnimalId, other: AnimalId) -> Int? {
   (@lines[one] + @lines[other]).filter(it => it.has_gap).map(it => it.steps).min()
 }
 
+fn Model.company_after(self, move: Move) -> List<Animal> {
+  @book.animals.values().filter(it => move.group.has(it.id) or whereabouts(it, move.day) == move.to)
+}
+
 fn Model.breeders_after(self, move: Move, sex: Sex) -> List<AnimalId> {
-  @book.animals.values()
-    .filter(it => move.group.has(it.id) or whereabouts(it, move.day) == move.to)
+  @company_after(move)
     .filter(it => needs_watching(it, sex, move.day))
     .map(it => it.id)
 }
@@ -123,7 +126,7 @@ pub fn Model.warnings(self, move: Move) -> List<(AnimalId, AnimalId)> {
 }
 
 pub fn Model.suggestions(self, move: Move) -> List<AnimalId> {
-  cows = @breeders_after(move, :female)
+  cows = @company_after(move).filter(it => it.sex == :female).map(it => it.id)
   @book.animals.values()
     .filter(it => whereabouts(it, move.day) is not none and can_breed(it, :male, move.day))
     .filter(it => whereabouts(it, move.day + 1) is not none and can_breed(it, :male, move.day + 1))

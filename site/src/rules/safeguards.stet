@@ -53,6 +53,7 @@ pub proof fn no_move_hides_a_daughter(book: Book, move: Move, bull: Animal, heif
   a_daughter_is_close(book, Pedigree(book), bull, heifer)
 }
 
+// That holds however young she is, since he may stay until she's of age.
 pub proof fn no_bull_is_suggested_for_a_daughter(
   book: Book,
   move: Move,
@@ -60,12 +61,8 @@ pub proof fn no_bull_is_suggested_for_a_daughter(
   heifer: Animal,
 ) {
   require may_be_his_daughter(book, bull, heifer)
-  require could_be_served(heifer, move.day) and would_be_there(heifer, move)
+  require heifer.sex == :female and would_be_there(heifer, move)
   claim not has_row(suggestions_for(book, Pedigree(book), move), bull.id)
-
-  prove would_breed_there(book, move, heifer.id, :female) by {
-    a_heifer_may_breed(heifer, move.day)
-  }
 
   a_daughter_is_close(book, Pedigree(book), bull, heifer)
 }
