@@ -66,8 +66,8 @@ files give to the screens. They cover calls that return, and say nothing of one 
 - **From the book to the warning** (safeguards.stet). Say that a bull shared the pasture of a
   heifer's mother in the window, no test has excluded him or confirmed another, he's still a bull,
   and she's at least 180 days old. Then a move that brings the two together lists them, whichever is
-  walking. He's never suggested for a pasture that she'd be in, and if they're together already,
-  that pasture lists them.
+  walking, and if they're together already, that pasture lists them. However young she is, he's
+  never suggested for a pasture that she'd be in. Nor is a bull who's gone or castrated by that day.
 - **Pastures.** A book lists each animal that's on the ranch in one of its pastures, and never in
   two. An animal begins in its first pasture, and stays where it is until it's moved.
 - **Fathers.** Until a test confirms a father, the possible ones are exactly the bulls who shared the
@@ -84,7 +84,7 @@ files give to the screens. They cover calls that return, and say nothing of one 
 - **Warnings and suggestions.** A move is warned about exactly the close pairs of a male and a female
   who'd both be there and can breed within 60 days, where at least one is in the group. The group's
   other close relatives there are in the second list. A pasture is warned about all such pairs in it.
-  The suggestions are exactly the ranch's bulls with no recorded tie to any of those females.
+  The suggestions are exactly the ranch's bulls with no recorded tie to any female who'd be there.
 - **Changes.** A move that's accepted puts all of its group in the destination on that day, and
   changes no other move of anyone's. No change alters an animal's moves, tests, castration or exit
   except as it says, and a castration or an exit stays until it's struck out. Only a correction alters its details,

@@ -30,8 +30,8 @@ pub view MoveReview(move: Move, edit group: List<AnimalId>) {
   }
   if @risks.is_empty() {
     <p class="alert" id="all-clear">
-      "The records show no bull meeting a close female relative on the day of this move. "
-      "Unknown parents could still hide one."
+      "The records show no bull meeting a close female relative of six months or more on the day "
+      "of this move. Unknown parents could still hide one."
     </p>
   }
   for risk in @risks { <Risk risk={risk} move={move} group={edit @group}/> }

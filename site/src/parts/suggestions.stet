@@ -6,14 +6,15 @@ import ../rules/mating { Comparison, breeders, company_after, suggestions_for }
 import ./beast { AnimalLink, Beast }
 
 pub view Suggestions(move: Move, on.add: AnimalId) {
-  live cow_count = breeders(company_after(ranch.book, move), :female, move.day).size
+  live company = company_after(ranch.book, move)
+  live cow_count = @company.count(it => it.sex == :female)
   live bulls = suggestions_for(ranch.book, ranch.pedigree, move)
 
-  if @cow_count == 0 { return }
+  if breeders(@company, :female, move.day).is_empty() { return }
   <hgroup>
     <h3>"Bulls with no recorded tie"</h3>
     <p id="compared-with">
-      "Checked against the {@cow_count.with_noun("female", "females")} who could breed there. "
+      "Checked against the {@cow_count.with_noun("female", "females")} who'd be there. "
       "This isn't proof that they're unrelated."
     </p>
   </hgroup>

@@ -164,6 +164,10 @@ pub spec fn would_breed_there(book: Book, move: Move, id: AnimalId, sex: Sex) ->
     and may_breed(animal, sex, move.day)
 }
 
+pub spec fn would_be_a_female_there(book: Book, move: Move, id: AnimalId) -> Bool {
+  book.animals.get(id) is some(animal) and would_be_there(animal, move) and animal.sex == :female
+}
+
 pub spec fn could_mate_there(book: Book, move: Move, bull: AnimalId, cow: AnimalId) -> Bool {
   would_breed_there(book, move, bull, :male) and would_breed_there(book, move, cow, :female)
 }
@@ -285,7 +289,8 @@ pub fn calves_left_behind(book: Book, move: Move) -> List<AnimalId> {
   parted.map(calf => calf.id)
 }
 
-// Compares each bull on the ranch with the females among these animals.
+// Compares each bull on the ranch with the females among these animals. The youngest count too,
+// since "no recorded tie" would be untrue of a bull whose calf is among them.
 pub fn bulls_against(
   book: Book,
   pedigree: Pedigree,
@@ -295,13 +300,13 @@ pub fn bulls_against(
   claim every bull: AnimalId { has_row(result, bull) == book.has_bull(bull, day) }
   claim every row in result {
     every cow: AnimalId {
-      row.mentions(cow) == breeds_among(animals, cow, :female, day)
+      row.mentions(cow) == (any animal in animals { animal.id == cow and animal.sex == :female })
     }
   }
 
   claim are_judged(result, pedigree)
 
-  compare(pedigree, book.bulls(day), breeders(animals, :female, day))
+  compare(pedigree, book.bulls(day), animals.filter(it => it.sex == :female).map(it => it.id))
 }
 
 // Even a distant tie to a single cow keeps a bull from being suggested.
@@ -323,21 +328,21 @@ pub fn suggestions_for(book: Book, pedigree: Pedigree, move: Move) -> List<Compa
   claim every bull: AnimalId {
     has_row(result, bull)
       == (book.has_bull(bull, move.day) and every cow: AnimalId {
-        not (would_breed_there(book, move, cow, :female) and are_tied(pedigree.possible, bull, cow))
+        not (would_be_a_female_there(book, move, cow) and are_tied(pedigree.possible, bull, cow))
       })
   }
 
   // Each was compared with all of those females.
   claim every row in result {
     every cow: AnimalId {
-      row.mentions(cow) == would_breed_there(book, move, cow, :female)
+      row.mentions(cow) == would_be_a_female_there(book, move, cow)
     }
   }
 
   bulls = bulls_against(book, pedigree, company_after(book, move), move.day)
   prove every row in bulls {
     every cow: AnimalId {
-      row.mentions(cow) == would_breed_there(book, move, cow, :female)
+      row.mentions(cow) == would_be_a_female_there(book, move, cow)
     }
   }
 
