@@ -13,3 +13,10 @@ pub fn open_ranch(example: Ranch, address: Str = "/") -> BrowserTab {
 pub fn open_animal(example: Ranch, label: Str) -> BrowserTab {
   open_ranch(example, address: "/herd/{Int(example.id(label))}")
 }
+
+pub fn rename_ranch(tab: BrowserTab, name: Str) {
+  tab.click("The book")
+  tab.click("Rename the ranch")
+  tab.type("The ranch's name", name)
+  tab.click("Save")
+}

@@ -1,5 +1,5 @@
 import test_tabs { BrowserTab, css, open_tab, role, wait }
-import ./helpers { open_ranch }
+import ./helpers { open_ranch, rename_ranch }
 import ./rules/fixture { small_ranch }
 
 with test_tabs
@@ -7,13 +7,6 @@ with test_tabs
 fn add_pasture(tab: BrowserTab, name: Str) {
   tab.click("Add a pasture")
   tab.type("Name", name)
-  tab.click("Save")
-}
-
-fn rename_ranch(tab: BrowserTab, name: Str) {
-  tab.click("The book")
-  tab.click("Rename the ranch")
-  tab.type("The ranch's name", name)
   tab.click("Save")
 }
 

@@ -1,6 +1,6 @@
 import json
 import test_tabs { css, open_tab }
-import ../helpers { open_ranch }
+import ../helpers { open_ranch, rename_ranch }
 import ../rules/fixture { small_ranch }
 
 with test_tabs
@@ -60,4 +60,26 @@ test "a saved book that can't be read isn't passed over in silence" {
   tab.store(:unsent, "herd-book", "rubbish")
   tab.reload()
   expect tab.has_text(css(".alert.danger"), "can't be read")
+}
+
+test "a book that can't be read can still be downloaded, even after the sample is tried" {
+  tab = open_tab("/")
+  tab.store(:unsent, "herd-book", "years of records")
+  tab.reload()
+  tab.click("Download it as it is")
+  rename_ranch(tab, "La Aurora")
+  if each(false, true) { tab.reload() }
+  tab.click("The book")
+  tab.click("Download the unreadable book")
+  expect tab.downloads().map(file => file.text()) == ["years of records", "years of records"]
+}
+
+test "work that was done in the sample isn't replaced without a warning" {
+  tab = open_tab("/")
+  is_changed = each(false, true)
+  if is_changed { rename_ranch(tab, "La Aurora") }
+  tab.click("The book")
+  expect not tab.is_visible("Download the unreadable book")
+  tab.click(each("Start a new book", "Open a backup"))
+  expect tab.is_visible("Download it first") == is_changed
 }
