@@ -83,3 +83,34 @@ test "work that was done in the sample isn't replaced without a warning" {
   tab.click(each("Start a new book", "Open a backup"))
   expect tab.is_visible("Download it first") == is_changed
 }
+
+test "whatever is stored, it's offered as a download when it's replaced" {
+  book = small_ranch().book
+  kept: Text = each(
+    json.encode(Saved { book, is_sample: false }),
+    json.encode(Saved { book, is_sample: true }),
+    json.encode(Saved { book }).replace("Sol", "Luna"),
+    `{"book":`,
+  )
+  tab = open_tab("/nowhere")
+  tab.store(:unsent, "herd-book", kept)
+  tab.visit("/")
+
+  is_new = each(true, false)
+  tab.click("The book")
+  tab.click(if is_new { "Start a new book" } else { "Open a backup" })
+  if tab.is_visible("Download it first") { tab.click("Download it first") }
+  if is_new {
+    tab.type("The ranch's name", "El Alba")
+    tab.click("Start")
+  } else {
+    other = json.encode(Saved { book: Book.empty("El Alba"), is_sample: false })
+    tab.add_file("other.json", "application/json", other.bytes)
+    tab.type(css("input[type=file]"), "other.json")
+  }
+
+  expect tab.texts(css("h1")) == ["El Alba"]
+  tab.click("The book")
+  if tab.is_visible("Download the unreadable book") { tab.click("Download the unreadable book") }
+  expect tab.downloads().map(file => file.text()) == [kept]
+}
