@@ -25,7 +25,8 @@ moves and births as they happen, or afterwards.
 The book is kept only in the browser, which allows about 5 MB. The gear menu downloads and opens
 backups. The last 30 changes can be undone, until the page is reloaded or another tab saves. If
 the browser has no room for a change, the page says that it isn't saved, keeps it in the tab, offers
-a backup, and has the browser ask before a reload.
+a backup, and has the browser ask before a reload. A saved book that can't be read is set aside, and
+can be downloaded from the gear menu.
 
 ## Open questions
 

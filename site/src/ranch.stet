@@ -28,10 +28,15 @@ live saved = storage.slot(
   on.outside_change: @history.clear(),
 )
 
+// The slot above puts text that it can't read under this key, before it saves over it.
+live set_aside = storage.slot("herd-book.unread", Text(""), from_text: as_it_is, area: :unsent)
+
 pub live book = @saved.value.book else sample_book(@today)
 pub live pedigree = Pedigree(@book)
 pub live is_sample = @saved.value.is_sample
 pub live is_unreadable = @saved.is_unreadable
+pub live has_unreadable_text = @is_unreadable or @set_aside.found is not none
+pub live has_work = @saved.value.book is not none
 pub live can_undo = @history.can_undo()
 pub live can_redo = @history.can_redo()
 
@@ -72,6 +77,12 @@ pub fn save_again() { save(copy @saved.value) }
 fn save(value: Saved) { @saved.change(it => it = copy value) }
 
 pub fn backup() -> Text { json.encode(Saved { book: @book, is_sample: @is_sample }) }
+
+pub fn unreadable_text() -> Text? {
+  if @is_unreadable { Storage.get(:unsent, "herd-book") } else { copy @set_aside.found }
+}
+
+fn as_it_is(text: Str) -> Text? { text }
 
 pub fn read_saved(text: Str) -> Saved? {
   found = try json.try_decode<Saved>(text)

@@ -18,6 +18,11 @@ pub view BookMenu() {
   <menus.Menu class="ghost icon" aria-label="The book">
     view label() { <Icon name={icons.settings}/> }
     <menus.MenuItem on.click={download()}>"Download a backup"</menus.MenuItem>
+    if ranch.has_unreadable_text {
+      <menus.MenuItem on.click={download_unreadable()}>
+        "Download the unreadable book"
+      </menus.MenuItem>
+    }
     <menus.MenuItem on.click={@errand = :restore}>"Open a backup"</menus.MenuItem>
     <menus.MenuItem on.click={@errand = :rename}>"Rename the ranch"</menus.MenuItem>
     <menus.MenuItem on.click={@errand = :start}>"Start a new book"</menus.MenuItem>
@@ -30,9 +35,12 @@ pub view BookMenu() {
 pub view BookNotice() {
   if ranch.is_unsaved { <UnsavedNotice/> }
   if ranch.is_unreadable {
-    <p class="alert danger">
-      "The book that was saved here can't be read, so this is the sample. Open a backup, if you have one."
-    </p>
+    <div class="alert danger row">
+      <span>
+        "The book that was saved here can't be read, so this is the sample. Open a backup, if you have one."
+      </span>
+      <button class="small end" on.click={download_unreadable()}>"Download it as it is"</button>
+    </div>
   } else if ranch.is_sample {
     <div class="alert row">
       <span>
@@ -68,6 +76,11 @@ fn download() {
   Files.download(File([ranch.backup()], "herd-book-{date_of(ranch.today)}.json"))
 }
 
+fn download_unreadable() {
+  text = ranch.unreadable_text() else return
+  Files.download(File([text], "herd-book-unreadable.json"))
+}
+
 fn switch_to(next: Saved) {
   ranch.open(next)
   @errand = none
@@ -88,7 +101,7 @@ view RenameForm() {
 }
 
 view ReplaceWarning() {
-  if ranch.is_sample { return }
+  if not ranch.has_work { return }
   <p class="alert warning">
     <span>
       "This replaces the book of {ranch.book.ranch}. "
