@@ -1,4 +1,4 @@
-import test_tabs { BrowserTab, css, role }
+import test_tabs { BrowserTab, css, role, wait }
 import ../helpers { open_ranch }
 import ../rules/drawn { Dice }
 import ../rules/fixture { north, small_ranch, south, three_generations, today }
@@ -137,6 +137,14 @@ test "a plan outlasts a reload, and a look at a relative's page" {
   tab.click("Brisa")
   tab.back()
   expect tab.is_visible("3 animals to South") and tab.value("Day of the move") == "2027-02-01"
+}
+
+test "a planner that was left open, or bookmarked, plans for today" {
+  tab = open_ranch(three_generations(), address: "/move")
+  bookmark = tab.address()
+  wait(48h)
+  if each(false, true) { tab.visit(bookmark) }
+  expect tab.value("Day of the move") == "2027-03-03"
 }
 
 // No claim says what a view draws, so this reads the proved lists back from the screen.
