@@ -147,6 +147,28 @@ test "a planner that was left open, or bookmarked, plans for today" {
   expect tab.value("Day of the move") == "2027-03-03"
 }
 
+test "a move is recorded on the day that was typed, and otherwise on the day that it's recorded" {
+  tab = open_ranch(three_generations(), address: each("/move?animals=1", "/move?from=1"))
+  tab.click("To South")
+  typed: Str? = each(none, "2027-02-01")
+  if typed is some(date) { tab.type("Day of the move", date) }
+  for _ in 0..2 {
+    wait(24h)
+    match each(0, 1, 2) {
+      0 => tab.reload()
+      1 => {
+        tab.click("Herd")
+        tab.back()
+      }
+      else => {}
+    }
+  }
+
+  tab.click("Record the move")
+  tab.click("Daybook")
+  expect tab.is_visible("Strike out: Moved to South, {typed else "2027-03-03"}")
+}
+
 // No claim says what a view draws, so this reads the proved lists back from the screen.
 test "the planner shows the model's warnings and suggestions for a drawn book" {
   var dice = Dice(u16(each(0..8)))
