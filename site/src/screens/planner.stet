@@ -35,13 +35,24 @@ view Planner(from: Int?, animals: Str, to: Int?, first_date: time.Date?) {
   live day = @date?.day_number() else ranch.today
   live has_good_day = @date is not none and days.believable.first <= @day <= ranch.today
 
+  // A plan for today is still for today when the page has been left open overnight.
+  task follow_today {
+    loop {
+      was_today = ranch.today
+      await until ranch.today != was_today
+      if @date == date_of(was_today) { @date = date_of(ranch.today) }
+    }
+  }
+
   // The plan is kept in the address, so that it's still there after a look at a relative's page.
+  // Today's date is left out, since the address may be opened on another day.
   task remember_plan {
     restart on @group, @destination, @date
 
     ids = @group.map(id => "{Int(id)}").join(",")
     place = @destination.map(id => "{Int(id)}") else ""
-    router.replace("/move?animals={ids}&to={place}&date={date_of(@day)}")
+    other_day = if @day == ranch.today { "" } else { "{date_of(@day)}" }
+    router.replace("/move?animals={ids}&to={place}&date={other_day}")
   }
 
   action record_move(move: Move) {

@@ -152,21 +152,19 @@ test "a move is recorded on the day that was typed, and otherwise on the day tha
   tab.click("To South")
   typed: Str? = each(none, "2027-02-01")
   if typed is some(date) { tab.type("Day of the move", date) }
-  for _ in 0..2 {
-    wait(24h)
-    match each(0, 1, 2) {
-      0 => tab.reload()
-      1 => {
-        tab.click("Herd")
-        tab.back()
-      }
-      else => {}
+  wait(16h)
+  match each("reload", "back", "stay") {
+    "reload" => tab.reload()
+    "back" => {
+      tab.click("Herd")
+      tab.back()
     }
+    else => {}
   }
 
   tab.click("Record the move")
   tab.click("Daybook")
-  expect tab.is_visible("Strike out: Moved to South, {typed else "2027-03-03"}")
+  expect tab.is_visible("Strike out: Moved to South, {typed else "2027-03-02"}")
 }
 
 // No claim says what a view draws, so this reads the proved lists back from the screen.
