@@ -44,6 +44,12 @@ pub fn Ranch.calve(edit self, mother: Str, tag: Str, sex: Sex, on: Str) {
   @apply(:add_animals([Details { tag, sex, born: day(on), mother: @id(mother) }]))
 }
 
+pub fn Ranch.give_name(edit self, tag: Str, name: Str) {
+  was = @animal(tag)
+  arrival = Arrival { day: was.track.entered, pasture: was.track.first_pasture }
+  @apply(:correct_animal(was.id, Details { tag, name, sex: was.sex, born: was.born, arrival }))
+}
+
 pub fn Ranch.move(edit self, labels: [Str], to: PastureId, on: Str) {
   @apply(:add_move(Move { group: @ids(labels), to, day: day(on) }))
 }

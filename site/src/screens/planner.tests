@@ -119,6 +119,14 @@ test "a bull isn't said to have no tie to a pasture that has his young daughter 
   expect tab.texts(css("tbody tr"))[2] == "Nuevo Pen 1 0 1 certain No recorded tie"
 }
 
+test "a bull who's suggested can be told from a father of the same name" {
+  var ranch = small_ranch()
+  for bull in ["Moro", "Nuevo"] { ranch.give_name(bull, "Negro") }
+  tab = open_ranch(ranch, address: "/move?animals=6&to=1")
+  expect tab.texts(css(".suggestions span:has(a)")) == ["Negro (Nuevo) in Pen"]
+  expect tab.is_visible("Send Negro (Nuevo)")
+}
+
 test "a calf isn't parted from its mother by mistake" {
   var ranch = three_generations()
   ranch.calve("Luna", "Chico", :male, "2026-12-01")
