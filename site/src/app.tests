@@ -1,6 +1,6 @@
 import test_tabs { css, open_tab }
 import ./helpers { open_ranch }
-import ./rules/fixture { three_generations }
+import ./rules/fixture { south, three_generations }
 
 with test_tabs
 
@@ -21,4 +21,20 @@ test "clicking and typing at random breaks nothing" {
     address: each("/", "/move?from=3&to=2", "/herd/6", "/daybook"),
   )
   tab.run_random_steps(60)
+}
+
+test "wherever a bull is linked to or offered for a move, his tag is given" {
+  var ranch = three_generations()
+  ranch.move(["Moro"], south, "2027-01-01")
+  for bull in ["Tango", "Moro", "Nuevo"] { ranch.give_name(bull, "Negro") }
+  tab = open_ranch(
+    ranch,
+    address: each("/", "/sires", "/herd", "/herd/6", "/move?from=3&to=2", "/move?animals=7&to=1"),
+  )
+  for _ in tab.texts(css("summary")) { tab.click(css("summary")) }
+
+  // The pictures of the pastures have no room for it, and each leads to its own animal.
+  named = tab.texts(css("main a:not(.grazing a), main button, summary"))
+    .filter(it => it.contains("Negro"))
+  expect not named.is_empty() and named.filter(it => not it.contains("Negro (")).is_empty()
 }
