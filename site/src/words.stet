@@ -23,7 +23,7 @@ pub fn head_count(animals: [Animal], day: Day) -> Text {
 // Names one or two animals, and counts any more.
 pub fn group(book: Book, ids: [AnimalId]) -> Text {
   if 1 <= ids.size <= 2 {
-    ids.map(id => book.label(id)).join(" and ")
+    ids.map(id => book.full_label(id)).join(" and ")
   } else {
     "{ids.size} animals"
   }

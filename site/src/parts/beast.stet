@@ -19,5 +19,5 @@ pub view Beast(kind: Kind) {
 }
 
 pub view AnimalLink(id: AnimalId) {
-  <a href="/herd/{Int(id)}">{ranch.book.label(id)}</a>
+  <a href="/herd/{Int(id)}">{ranch.book.full_label(id)}</a>
 }

@@ -34,7 +34,7 @@ pub view Suggestions(move: Move, on.add: AnimalId) {
           <span class="badge">"Going"</span>
         } else {
           <button class="small" on.click={on.add(bull.id)}>
-            "Send {ranch.book.label(bull.id)}"
+            "Send {ranch.book.full_label(bull.id)}"
           </button>
         }
       </li>

@@ -50,6 +50,11 @@ pub fn Book.audit(self) {
 
 pub fn Book.label(self, id: AnimalId) -> Text { @animals.get(id)?.label() else "A removed animal" }
 
+// Two animals can share a name, so whatever a person acts on gives the tag too.
+pub fn Book.full_label(self, id: AnimalId) -> Text {
+  @animals.get(id)?.full_label() else @label(id)
+}
+
 pub fn Book.pasture_name(self, id: PastureId) -> Text { @pastures.get(id) else "a removed pasture" }
 
 pub fn Book.on_ranch(self, day: Day) -> List<Animal> {
@@ -71,8 +76,11 @@ pub fn Book.pasture_of(self, id: AnimalId, day: Day) -> PastureId? {
 }
 
 pub spec fn Book.has_bull(self, id: AnimalId, day: Day) -> Bool {
-  @animals.get(id) is some(animal) and animal.track.is_on_ranch(day) and counts_as_bull(animal, day)
-    and animal.track.last_day != day and animal.castrated != day
+  @animals.get(id) is some(animal)
+    and animal.track.is_on_ranch(day)
+    and counts_as_bull(animal, day)
+    and animal.track.last_day != day
+    and animal.castrated != day
 }
 
 // Returns the bulls who could be put to work. One who leaves or is castrated on this day may still

@@ -105,9 +105,7 @@ fn Model.company_after(self, move: Move) -> List<Animal> {
 }
 
 fn Model.breeders_after(self, move: Move, sex: Sex) -> List<AnimalId> {
-  @company_after(move)
-    .filter(it => needs_watching(it, sex, move.day))
-    .map(it => it.id)
+  @company_after(move).filter(it => needs_watching(it, sex, move.day)).map(it => it.id)
 }
 
 // Returns each bull and close female relative that the move would bring together.

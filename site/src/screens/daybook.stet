@@ -69,7 +69,7 @@ view StrikeForm(entry: Entry, on.close) {
       for id in entry.group key Int(id) {
         <label>
           <input type="checkbox" checked={@struck.has(id)} on.change={choose(id, checked)}/>
-          {ranch.book.label(id)}
+          {ranch.book.full_label(id)}
         </label>
       }
     </div>

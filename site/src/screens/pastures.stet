@@ -78,14 +78,16 @@ view Warning(pasture: Str, risk: Comparison, day: Day) {
   <details class="risk">
     <summary>
       <Icon name={icons.triangle_alert}/>
-      <span>"{ranch.book.label(risk.id)} {@verb} in {pasture} with {tally(risk.others)}."</span>
+      <span>
+        "{ranch.book.full_label(risk.id)} {@verb} in {pasture} with {tally(risk.others)}."
+      </span>
     </summary>
     <div class="stack">
       <RelativeList id={risk.id} relatives={risk.others}/>
       if day == ranch.today {
         <p>
           <a class="button small" href="/move?animals={Int(risk.id)}">
-            "Move {ranch.book.label(risk.id)} out"
+            "Move {ranch.book.full_label(risk.id)} out"
           </a>
         </p>
       }
