@@ -127,6 +127,15 @@ test "a bull who's suggested can be told from a father of the same name" {
   expect tab.is_visible("Send Negro (Nuevo)")
 }
 
+test "an animal with a short tag can be picked from a large herd" {
+  var ranch = small_ranch()
+  for number in 100..160 { ranch.buy("{number}", :female, north) }
+  ranch.buy("1", :female, north)
+  tab = open_ranch(ranch, address: "/move")
+  plan(tab, ["1"], "South")
+  expect tab.is_visible("1 to South")
+}
+
 test "a calf isn't parted from its mother by mistake" {
   var ranch = three_generations()
   ranch.calve("Luna", "Chico", :male, "2026-12-01")
