@@ -13,8 +13,13 @@ fn option_for(animal: Animal) -> Option {
   Option { value: "{Int(animal.id)}", label: animal.full_label() }
 }
 
+// A whole tag comes first, since a short one is also a part of many others.
 fn options_for(animals: [Animal], search: Str) -> List<Option> {
-  var options = animals.map(option_for).filter(it => text_search.contains(it.label, search.trim()))
+  wanted = unicode.name_key(search.trim())
+  var options = animals
+    .filter(it => text_search.contains(it.full_label(), search.trim()))
+    .sorted_by(it => unicode.name_key(it.tag) != wanted)
+    .map(option_for)
   options.truncate(most_offered)
   options
 }
