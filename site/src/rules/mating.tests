@@ -48,6 +48,15 @@ test "a suggested bull has no tie to the cows who are there, or to those who are
   expect labels(ranch, suggested(bulls)) == ["Nuevo+Luna", "Nuevo+Sol", "Nuevo+Alba"]
 }
 
+test "a calf that's born on the day of its mother's move isn't said to be left behind" {
+  var ranch = three_generations()
+  ranch.calve("Luna", "Nena", :female, "2027-03-01")
+  move = Move { group: ranch.ids(["Luna"]), to: south, day: today() }
+  expect calves_left_behind(ranch.book, move).is_empty()
+  ranch.apply(:add_move(move))
+  expect ranch.book.pasture_of(ranch.id("Nena"), today()) == south
+}
+
 test "a drawn move gets the model's warnings and suggestions" (seed: u16) {
   var dice = Dice(seed)
   book = dice.ranch().book
