@@ -1,6 +1,6 @@
 import ./drawn { Dice }
 import ./fixture { Ranch, day, north, pen, south, three_generations, today }
-import ./model { Model }
+import ./model { Model, whereabouts }
 
 fn labels(ranch: Ranch, comparisons: [Comparison]) -> List<Text> {
   comparisons.flat_map(
@@ -82,4 +82,24 @@ test "a move makes no warning on its day that the planner didn't give first" (se
   ranch.apply(:add_move(move))
   grazing = ranch.book.in_pasture(move.to, move.day)
   expect pairs_in(risks_among(Pedigree(ranch.book), grazing, move.day)) == pairs_in(foretold)
+}
+
+test "the calves that are said to be left behind are those that the move leaves behind" (
+  seed: u16,
+) {
+  var dice = Dice(seed)
+  book = dice.ranch().book
+  for _ in 0..5 {
+    chosen = dice.move(book)
+    move = planned(book, chosen.group, chosen.to, chosen.day)
+    after = changes.apply(book, :add_move(move), today())
+    left = book.animals.values().filter(
+      calf => calf.mother is some(mother)
+        and move.group.has(mother)
+        and move.day - calf.born <= 180
+        and whereabouts(calf, move.day) == whereabouts(book.animals[mother], move.day)
+        and whereabouts(after.animals[calf.id], move.day) != move.to
+    )
+    expect calves_left_behind(book, move) == left.map(calf => calf.id)
+  }
 }
