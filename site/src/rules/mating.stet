@@ -286,7 +286,12 @@ pub fn calves_left_behind(book: Book, move: Move) -> List<AnimalId> {
       and move.group.has(mother)
       and book.pasture_of(mother, move.day) == calf.track.pasture_on(move.day)
   )
-  parted.map(calf => calf.id)
+  parted.filter(calf => not is_wherever_its_mother_is(calf, move.day)).map(calf => calf.id)
+}
+
+// A calf is born where its mother is, so on that day it goes with her unasked.
+fn is_wherever_its_mother_is(calf: Animal, day: Day) -> Bool {
+  calf.is_born_here and calf.born == day and not calf.track.moves.has(day)
 }
 
 // Compares each bull on the ranch with the females among these animals. The youngest count too,
