@@ -26,7 +26,11 @@ The book is kept only in the browser, which allows about 5 MB. The gear menu dow
 backups. The last 30 changes can be undone, until the page is reloaded or another tab saves. If
 the browser has no room for a change, the page says that it isn't saved, keeps it in the tab, offers
 a backup, and has the browser ask before a reload. A saved book that can't be read is set aside, and
-can be downloaded from the gear menu.
+can be downloaded from the gear menu. If it fills over half of the storage, it can't be set aside, so
+nothing more is saved until it's been downloaded and the site's data has been cleared.
+
+With a move each month, eight years of a 500-cow herd take 1.2 MB, and a change takes half a second
+in Chromium. Ten years of 1,500 cows take 4.5 MB, and a change takes four seconds.
 
 ## Open questions
 
@@ -41,7 +45,15 @@ The brief leaves these open, and a vet or the foreman should check the answers.
 - **Only a test makes a father certain,** even if he was the only bull there. A test may confirm a
   bull who was never recorded in the mother's pasture.
 - **The day of a move** counts for the new pasture, so a second move that day replaces the first. A
-  move in the past is checked only against who was there on that day.
+  bull who's put in and taken out on one day is therefore no possible father. The alternative is to
+  keep both moves, and count both pastures for that day.
+- **A move in the past** is checked only against who was there on that day. If his daughter has come
+  in since, the planner doesn't say so, and the Pastures warn once it's recorded. The alternative is
+  to check every day up to the group's next move.
+- **A daughter under 180 days** stops a suggestion, but raises no warning, so last season's bull can
+  go back to the cows unasked. A male is suggested from 240 days, which a breeder may find too young.
+- **A castration or an exit is accepted** even if it's dated before a confirmed calf was conceived,
+  which may be a slip or may be stored semen. The alternative is to refuse it.
 
 ## The rules
 
@@ -85,11 +97,14 @@ files give to the screens. They cover calls that return, and say nothing of one 
 - **Warnings and suggestions.** A move is warned about exactly the close pairs of a male and a female
   who'd both be there and can breed within 60 days, where at least one is in the group. The group's
   other close relatives there are in the second list. A pasture is warned about all such pairs in it.
-  The suggestions are exactly the ranch's bulls with no recorded tie to any female who'd be there.
+  The suggestions are exactly the ranch's bulls with no recorded tie to any female who'd be there,
+  apart from any who leave or are castrated that day.
 - **Changes.** A move that's accepted puts all of its group in the destination on that day, and
   changes no other move of anyone's. No change alters an animal's moves, tests, castration or exit
-  except as it says, and a castration or an exit stays until it's struck out. Only a correction alters its details,
-  apart from a calf's birthplace. Only a removal takes an animal out, and only adding puts one in.
+  except as it says, and a castration or an exit stays until it's struck out. The exception is a
+  correction of a calf's mother or birthday, which may add moves, and loses none but those that it
+  shared with its mother in its first 180 days. Only a correction alters an animal's details, apart
+  from a calf's birthplace. Only a removal takes an animal out, and only adding puts one in.
 
 ## What's checked at run time
 
@@ -101,13 +116,15 @@ and no date after 2199.
 
 ## What's only tested
 
-- That valid changes are accepted, what's recorded for a new or corrected animal, a late calf's
-  moves, and the changes to pastures and the ranch's name.
+- That valid changes are accepted, what's recorded for a new or corrected animal, the moves that a
+  late or corrected calf is given, that striking out a record restores the book, and the changes to
+  pastures and the ranch's name.
 - That "no recorded tie" doesn't say that less is known than is, the order of each list, the line of
   descent that's given as a reason, and which calves a move would leave behind.
 - All that the page draws and says, including that it asks before a risky move, and that it never
   offers "no recorded tie" as proof.
-- Saving, undo and backups, including with two tabs, and with the browser's storage full.
+- Saving, undo and backups, including with two tabs, with the browser's storage full, and with a
+  saved book that can't be read.
 
 Fathers, kinship, warnings and suggestions are also compared with a slow model (model.tests) on
 randomly drawn books (drawn.tests), and the planner's lists are read back from the screen.

@@ -345,9 +345,9 @@ fn corrected_moves(was: Animal, now: Animal, animals: Animals) -> Map<Day, Pastu
   followed = moves_at_foot(was, animals)
   differences = (followed.keys() + moves.keys()).filter(day => followed.get(day) != moves.get(day))
   parted = differences.min() else Int.max_value()
+  prove every day, to in moves { day >= parted or followed.get(day) == to }
 
   // A move with the right mother may have been recorded for the calf too, so it stays.
-  prove every day, to in moves { day >= parted or followed.get(day) == to }
   moves.retain((day, _) => day >= parted or (is_same_mother and day > now.born))
   for day, to in moves_at_foot(now, animals) {
     if day < parted { moves[day] = to }

@@ -29,6 +29,7 @@ pub fn Track.has_been_in(self, pasture: PastureId) -> Bool {
   @first_pasture == pasture or @moves.any((_, to) => to == pasture)
 }
 
+// Leaves out the moves that come after its exit.
 pub fn Track.moves_made(self) -> Map<Day, PastureId> {
   var made = copy @moves
   made.retain((day, _) => @is_on_ranch(day))
