@@ -11,6 +11,7 @@ test "every screen fits a phone" {
   for address in ["/", "/move?from=3&to=1", "/sires", "/herd", "/herd/60", "/daybook"] {
     tab.visit(address)
     expect not tab.overflows_horizontally(css("html"))
+    expect not tab.overflows_horizontally(css("h1, main p, main small"))
   }
 }
 
