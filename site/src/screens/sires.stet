@@ -24,7 +24,8 @@ view Sires() at "/sires" in Layout {
     <hgroup>
       <h1>"Sires"</h1>
       <p>
-        "Each bull's close relatives among the females in each pasture. Choose one to plan that move."
+        "Each bull's close relatives among the females in each pasture, calves included. "
+        "Choose one to plan that move."
       </p>
     </hgroup>
   </header>
