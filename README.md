@@ -36,22 +36,12 @@ in Chromium. Ten years of 1,500 cows take 4.5 MB, and a change takes four second
 
 The brief leaves these open, and a vet or the foreman should check the answers.
 
-- **The conception window** is 265 to 300 days before the birth, with both ends included.
-- **A bull** is a male from 240 days old, up to and including any day of castration. Warnings about
-  a calf of either sex start 60 days before that age. He isn't suggested on the day that he's
-  castrated, is sold or dies.
-- **A close relative** is a first cousin or nearer: four steps through a shared ancestor. Half
-  relations count, and go by the same names. Any tie, however distant, stops a suggestion.
-- **Only a test makes a father certain,** even if he was the only bull there. A test may confirm a
-  bull who was never recorded in the mother's pasture.
 - **The day of a move** counts for the new pasture, so a second move that day replaces the first. A
   bull who's put in and taken out on one day is therefore no possible father. The alternative is to
   keep both moves, and count both pastures for that day.
 - **A move in the past** is checked only against who was there on that day. If his daughter has come
   in since, the planner doesn't say so, and the Pastures warn once it's recorded. The alternative is
   to check every day up to the group's next move.
-- **A daughter under 180 days** stops a suggestion, but raises no warning, so last season's bull can
-  go back to the cows unasked. A male is suggested from 240 days, which a breeder may find too young.
 - **A castration or an exit is accepted** even if it's dated before a confirmed calf was conceived,
   which may be a slip or may be stored semen. The alternative is to refuse it.
 
@@ -70,6 +60,15 @@ The brief leaves these open, and a vet or the foreman should check the answers.
 4. **A bull is kept from his likely daughters.** Before a move, the page lists the certain and
    possible close relatives that it would bring together, and suggests only bulls with no recorded
    tie to the females who'd be there.
+5. **The conception window** is 265 to 300 days before the birth, with both ends included.
+6. **A bull** is a male from 240 days old, up to and including any day of castration. He's suggested
+   from that age, but not on the day that he's castrated, is sold or dies.
+7. **Warnings about a calf** of either sex start at 180 days. A younger daughter stops a suggestion,
+   but raises no warning.
+8. **A close relative** is a first cousin or nearer: four steps through a shared ancestor. Half
+   relations count, and go by the same names. Any tie, however distant, stops a suggestion.
+9. **Only a test makes a father certain,** even if he was the only bull there. A test may confirm a
+   bull who was never recorded in the mother's pasture.
 
 ## What's proved
 
