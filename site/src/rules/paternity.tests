@@ -38,6 +38,15 @@ test "one day at either end of the window counts, and the day beyond it doesn't"
   }
 }
 
+test "a cow who's taken through the bulls' pen for part of a day may have been served there" {
+  var ranch = small_ranch()
+  ranch.move(["Luna"], pen, "2021-12-20")
+  ranch.move(["Luna"], north, "2021-12-20")
+  expect fathers_of(ranch, "Alba") == "Tango Moro Nuevo"
+  window = conception_window(day("2022-10-01"))
+  expect days_together(ranch.animal("Tango"), ranch.animal("Luna"), window) == [window]
+}
+
 test "a steer is a possible father only up to the day of his castration" {
   for (castrated, expected) in [("2021-12-31", "Tango"), ("2022-01-01", "Tango Moro")] {
     var ranch = small_ranch()

@@ -1,6 +1,6 @@
 import test_tabs { css, role }
 import ../helpers { open_ranch }
-import ../rules/fixture { small_ranch }
+import ../rules/fixture { north, pen, small_ranch }
 
 with test_tabs
 
@@ -27,4 +27,26 @@ test "a test can be struck out, and so can one animal's part in a move" {
   tab.visit("/sires")
   expect tab.texts(css("tbody tr"))[..2]
     == ["Tango North 0 1 No recorded tie 1 possible", "Moro Pen 0 2 No recorded tie 2 possible"]
+}
+
+test "either of a day's two moves can be struck out alone" {
+  var ranch = small_ranch()
+  ranch.move(["Nuevo"], north, "2021-12-20")
+  ranch.move(["Nuevo"], pen, "2021-12-20")
+  tab = open_ranch(ranch, address: "/daybook")
+  struck = each("North", "Pen")
+  tab.click("Strike out: Moved to {struck}, 2021-12-20")
+  tab.click("Save")
+  kept = if struck == "North" { "Pen" } else { "North" }
+  expect tab.texts(css("tbody tr", showing: "Dec 20"))
+    == ["Dec 20, 2021 Move Moved to {kept} Nuevo"]
+
+  tab.visit("/herd/6")
+  if struck == "North" {
+    expect tab.is_visible("The father may be Tango or Moro.")
+  } else {
+    expect tab.texts(css(".suitor small"))[2] == "With her 21 of 36 days"
+    tab.click("Nuevo")
+    expect tab.texts(css(".stays li"))[0] == "North Dec 20, 2021 to today"
+  }
 }

@@ -1,7 +1,7 @@
 import test_tabs { BrowserTab, css, role, wait }
 import ../helpers { open_ranch }
 import ../rules/drawn { Dice }
-import ../rules/fixture { north, small_ranch, south, three_generations, today }
+import ../rules/fixture { day, north, pen, small_ranch, south, three_generations, today }
 import ../rules/model { Model }
 
 with test_tabs
@@ -70,6 +70,27 @@ test "a move in the past is checked against that day, and can change a calf's fa
   tab.click("Record the move")
   tab.click("Alba")
   expect tab.is_visible("The father may be Tango, Moro or Nuevo.")
+}
+
+test "a bull who's put in and taken out on one day is a possible father" {
+  tab = open_ranch(small_ranch())
+  for to in [north, pen] {
+    tab.visit("/move?animals=5&to={Int(to)}&date=2021-12-20")
+    tab.click("Record the move")
+  }
+
+  if each(false, true) { tab.reload() }
+  tab.type("Look back to an earlier day", "{day("2021-12-20") - today()}")
+  expect tab.texts(css("[aria-label=Pen] .grazing a")) == ["Nuevo"]
+  expect tab.count(css(".grazing a", text: "Nuevo")) == 1
+  tab.visit("/herd/6")
+  expect tab.is_visible("The father may be Tango, Moro or Nuevo.")
+  expect tab.texts(css(".suitor small"))[2] == "With her 1 of 36 days"
+  tab.click("Daybook")
+  expect tab.texts(css("tbody tr", showing: "Dec 20"))
+    == ["Dec 20, 2021 Move Moved to Pen Nuevo", "Dec 20, 2021 Move Moved to North Nuevo"]
+  tab.visit("/move?animals=3&to=2")
+  expect tab.is_visible("There's no such bull on the ranch.")
 }
 
 test "a warning leads to the move that clears it" {
