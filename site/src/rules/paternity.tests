@@ -1,4 +1,5 @@
 import ./fixture { Ranch, day, north, pen, small_ranch, south }
+import ./track { PastureId }
 
 fn fathers_of(ranch: Ranch, calf: Str) -> Text {
   found = paternity_of(ranch.book, ranch.animal(calf))
@@ -82,4 +83,37 @@ test "the days together are split by a time apart" {
     Span { first: day("2021-12-05"), last: day("2021-12-09") },
     Span { first: day("2021-12-20"), last: day("2022-01-09") },
   ]
+}
+
+type Walker = cow | bull
+type Gate = Int where 1 <= it <= 3
+type DayInWindow = Int where -1 <= it <= 2
+data Walk { who: Walker, to: Gate, on: DayInWindow }
+
+// Returns the pastures that count for one day. The animal begins in `first`.
+fn gates_on(diary: [Walk], who: Walker, first: Gate, on: Int) -> List<Gate> {
+  own = diary.filter(it => it.who == who and it.on <= on).sorted_by(it => it.on)
+  that_day = own.filter(it => it.on == on).map(it => it.to)
+  if that_day.is_empty() { [own.last()?.to else first] } else { that_day }
+}
+
+// This goes by what the foreman wrote down, and not by the book, which might have lost some of it.
+test "a bull is with the mother on just the days that the recorded moves say" (diary: List<Walk>) {
+  var ranch = Ranch()
+  ranch.buy("cow", :female, PastureId(1))
+  ranch.buy("bull", :male, PastureId(2))
+  ranch.calve("cow", "calf", :female, "2022-10-01")
+  window = conception_window(day("2022-10-01"))
+  for walk in diary {
+    ranch.move([walk.who.name], PastureId(walk.to), "{days.date_of(window.first + walk.on)}")
+  }
+
+  runs = days_together(ranch.animal("bull"), ranch.animal("cow"), window)
+  for on in 0..36 {
+    hers = gates_on(diary, :cow, 1, on)
+    have_met = gates_on(diary, :bull, 2, on).any(gate => hers.has(gate))
+    expect runs.any(run => run.has(window.first + on)) == have_met
+  }
+
+  expect fathers_of(ranch, "calf") == if runs.is_empty() { "open" } else { "bull" }
 }
