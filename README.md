@@ -36,9 +36,10 @@ in Chromium. Ten years of 1,500 cows take 4.5 MB, and a change takes four second
 
 The brief leaves these open, and a vet or the foreman should check the answers.
 
-- **The day of a move** counts for the new pasture, so a second move that day replaces the first. A
-  bull who's put in and taken out on one day is therefore no possible father. The alternative is to
-  keep both moves, and count both pastures for that day.
+- **An arrival isn't counted as a move.** So if a bull arrives in one pasture and is moved on that
+  same day, only the pastures that he was moved into count for fathers, and likewise for a cow.
+  Counting the first one too would be safer, but would change the fathers in books that are already
+  saved.
 - **A move in the past** is checked only against who was there on that day. If his daughter has come
   in since, the planner doesn't say so, and the Pastures warn once it's recorded. The alternative is
   to check every day up to the group's next move.
@@ -51,10 +52,12 @@ The brief leaves these open, and a vet or the foreman should check the answers.
    sale or death. A calf is born where its mother is. If its birth is recorded late, it's given her
    moves from its first 180 days. If its mother or birthday is corrected, those are worked out
    again, up to the day that it first left her. Moves after a sale or death count for nothing,
-   unless that's struck out.
+   unless that's struck out. All of an animal's moves on one day are kept, in the order recorded,
+   and each can be struck out alone. It's in the last one's pasture for that day.
 2. **A bull remains a possible father if he shared the mother's pasture during the window, unless a
    test settles it.** If no bull is left, or the mother wasn't on record for the whole window, the
-   father may also be an unknown bull.
+   father may also be an unknown bull. For this rule alone, each pasture that a bull or a cow was
+   moved into counts for that day. The one that was left that morning doesn't.
 3. **Unknown parentage is never presented as proof of being unrelated.** The most that the page says
    is "no recorded tie", and it says beside that why this isn't proof.
 4. **A bull is kept from his likely daughters.** Before a move, the page lists the certain and
@@ -83,9 +86,9 @@ files give to the screens. They cover calls that return, and say nothing of one 
 - **Pastures.** A book lists each animal that's on the ranch in one of its pastures, and never in
   two. An animal begins in its first pasture, and stays where it is until it's moved.
 - **Fathers.** Until a test confirms a father, the possible ones are exactly the bulls who shared the
-  mother's pasture in the window and haven't been excluded. The father may also be unknown exactly
-  when there's no such bull, or she was away for a day of it. The claims spell out the window and
-  who counts as a bull for themselves.
+  mother's pasture in the window, if only by being moved through it, and haven't been excluded. The
+  father may also be unknown exactly when there's no such bull, or she was away for a day of it. The
+  claims spell out the window and who counts as a bull for themselves.
 - **Family trees** hold exactly the book's mothers and its confirmed and possible fathers, and mark
   exactly the animals that have an unknown parent.
 - **Kinship.** Two animals have "no recorded tie" exactly when their trees never meet, however far
@@ -99,7 +102,8 @@ files give to the screens. They cover calls that return, and say nothing of one 
   The suggestions are exactly the ranch's bulls with no recorded tie to any female who'd be there,
   apart from any who leave or are castrated that day.
 - **Changes.** A move that's accepted puts all of its group in the destination on that day, and
-  changes no other move of anyone's. No change alters an animal's moves, tests, castration or exit
+  changes no other move of anyone's, even on that day. Striking one out removes only that one.
+  No change alters an animal's moves, tests, castration or exit
   except as it says, and a castration or an exit stays until it's struck out. The exception is a
   correction of a calf's mother or birthday, which may add moves, and loses none but those that it
   shared with its mother in its first 180 days. Only a correction alters an animal's details, apart

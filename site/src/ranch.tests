@@ -130,3 +130,15 @@ test "undoing all that's unsaved brings back the saved book, with nothing to red
   expect first.texts(css(".field h2")) == ["North", "South", "Pen", "Bajo"]
   expect first.is_disabled("Redo") and not first.is_visible(css("#unsaved"))
 }
+
+// This is the small ranch as the page saved it when a day had room for one move. Rayo arrived in
+// the North in Alba's window, and was moved to the Pen that day.
+const older_book: [u8] = embed "older_book.json"
+
+test "a book that an older page saved opens with the same fathers" {
+  tab = open_tab("/")
+  tab.store(:unsent, "herd-book", older_book.utf8() else panic("it's JSON"))
+  tab.visit("/herd/6")
+  expect tab.is_visible("The father may be Tango or Moro.")
+  expect tab.texts(css(".suitor small")) == ["With her 36 of 36 days", "With her 9 of 36 days"]
+}

@@ -42,20 +42,22 @@ pub view MoveReview(move: Move, edit group: List<AnimalId>) {
 fn notes(move: Move, chosen: [AnimalId]) -> List<Text> {
   book = ranch.book
   cases = [
-    ("Already there", chosen.filter(id => book.pasture_of(id, move.day) == move.to)),
-    ("Not on the ranch that day", chosen.filter(id => book.pasture_of(id, move.day) is none)),
+    ("Already there", chosen.filter(id => book.pasture_of(id, move.day) == move.to), ""),
+    ("Not on the ranch that day", chosen.filter(id => book.pasture_of(id, move.day) is none), ""),
     (
-      "This replaces that day's other move for",
+      "That day's earlier move stays for",
       move.group.filter(id => book.animals[id].track.moves.has(move.day)),
+      " If it's wrong, strike it out in the Daybook.",
     ),
     (
       "Later moves still stand for",
       move.group.filter(id => book.animals[id].track.moves_made().any((day, _) => day > move.day)),
+      "",
     ),
   ]
   cases
-    .filter(((_, ids)) => not ids.is_empty())
-    .map(((what, ids)) => "{what}: {words.group(book, ids)}.")
+    .filter(((_, ids, _)) => not ids.is_empty())
+    .map(((what, ids, advice)) => "{what}: {words.group(book, ids)}.{advice}")
 }
 
 view Risk(risk: Comparison, move: Move, edit group: List<AnimalId>) {

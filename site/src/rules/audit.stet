@@ -62,6 +62,7 @@ fn check_dates(animal: Animal) {
 
   if animal.castrated is not none and animal.sex != :male { fail Refusal.not_male(animal.label()) }
   if (animal.exit is none) != (track.last_day is none) { fail Refusal.damaged }
+  if track.earlier_moves.any((day, _) => not track.moves.has(day)) { fail Refusal.damaged }
 }
 
 fn check_mother(calf: Animal, animals: Animals) {

@@ -24,6 +24,11 @@ test "records that no form would make are refused too" {
   expect altered("Alba", it => it.exit = Exit.sold) fails Refusal.damaged
   expect altered("Alba", it => it.track.last_day = it.born + 900) fails Refusal.damaged
   expect altered("Alba", it => it.castrated = it.born) fails Refusal.not_male("Alba")
+  expect altered("Nuevo", it => it.track.earlier_moves[19_000] = [pen]) fails Refusal.damaged
+  expect altered("Alba", it => it.track.set_moves_on(20_000, [
+    PastureId(9),
+    pen,
+  ])) fails Refusal.damaged
   expect altered("Brisa", it => it.tests[0].bull = nobody) fails Refusal.missing
   expect altered("Brisa", it => it.tests[0].day = it.born - 1) fails Refusal.tested_before_birth(
     "Brisa"

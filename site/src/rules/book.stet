@@ -21,7 +21,9 @@ pub type Book {
 pub Book is Json
 
 pub fn keeps_to(track: Track, pastures: Pastures) -> Bool {
-  pastures.has(track.first_pasture) and track.moves.all((_, to) => pastures.has(to))
+  pastures.has(track.first_pasture)
+    and track.moves.all((_, to) => pastures.has(to))
+    and track.earlier_moves.all((_, earlier) => earlier.all(to => pastures.has(to)))
 }
 
 pub fn Book.empty(ranch: Str) -> Book { Book { ranch, pastures: Map(), animals: Map() } }

@@ -5,7 +5,7 @@ import ./animal { Animal, AnimalId, Exit, Sex, Test }
 import ./book { Animals, Book }
 import ./days { Day }
 import ./refusal { Refusal }
-import ./track { PastureId, Track }
+import ./track { MovesByDay, PastureId, Track }
 
 pub const days_at_foot = 180
 
@@ -32,7 +32,8 @@ pub type Change =
   | correct_animal(AnimalId, Details)
   | remove_animal(AnimalId)
   | add_move(Move)
-  | remove_move(List<AnimalId>, Day)
+  // An animal can be put in one pasture several times in a day. `repeat` counts those from 0.
+  | remove_move(move: Move, repeat: Int)
   | add_test(calf: AnimalId, test: Test)
   | remove_test(calf: AnimalId, bull: AnimalId)
   | add_castration(List<AnimalId>, Day)
@@ -43,9 +44,8 @@ pub type Change =
 // Says that the change adds to this animal's history, or strikes from it.
 spec fn names(change: Change, id: AnimalId) -> Bool {
   match change {
-    :add_move(move) => move.group.has(id)
-    :remove_move(group, _)
-      | :add_castration(group, _)
+    :add_move(move) | :remove_move(move, _) => move.group.has(id)
+    :add_castration(group, _)
       | :remove_castration(group)
       | :add_exit(group, _, _)
       | :remove_exit(group) => group.has(id)
@@ -64,24 +64,29 @@ spec fn corrects_birth(change: Change, was: Animal) -> Bool {
 
 // Says that the calf still has each of its moves, but for those that it made at its mother's foot.
 spec fn keeps_own_moves(animals: Animals, was: Animal, now: Animal) -> Bool {
-  every day, to in was.track.moves {
-    now.track.moves.get(day) == to or is_at_foot(animals, was, day, to)
+  every day, _ in was.track.moves {
+    now.track.moves_on(day) == was.track.moves_on(day)
+      or is_at_foot(animals, was, day, was.track.moves_on(day))
   }
 }
 
-spec fn is_at_foot(animals: Animals, calf: Animal, day: Day, to: PastureId) -> Bool {
+spec fn is_at_foot(animals: Animals, calf: Animal, day: Day, moves: [PastureId]) -> Bool {
   day - calf.born <= 180
     and calf.mother is some(id)
     and animals.get(id) is some(mother)
-    and mother.track.moves.get(day) == to
+    and mother.track.moves_on(day) == moves
 }
 
 // Where the animal is moved on `day`, once the change has been made.
-spec fn move_after(change: Change, was: Animal, day: Day) -> PastureId? {
+spec fn moves_after(change: Change, was: Animal, day: Day) -> [PastureId] {
+  moves = was.track.moves_on(day)
   match change {
-    :add_move(move) if move.group.has(was.id) and day == move.day => move.to
-    :remove_move(group, struck) if group.has(was.id) and day == struck => none
-    else => was.track.moves.get(day)
+    :add_move(move) if move.group.has(was.id) and day == move.day => moves + [move.to]
+    :remove_move(move, repeat) if move.group.has(was.id) and day == move.day => {
+      turn = find_move(moves, move.to, repeat) else return moves
+      moves[..turn] + moves[turn + 1..]
+    }
+    else => moves
   }
 }
 
@@ -129,7 +134,7 @@ spec fn keeps_records(change: Change, was: Animal, now: Animal) -> Bool {
 spec fn is_outcome(change: Change, was: Animal, now: Animal) -> Bool {
   now.id == was.id
     and (corrects_birth(change, was)
-      or every day: Day { now.track.moves.get(day) == move_after(change, was, day) })
+      or every day: Day { now.track.moves_on(day) == moves_after(change, was, day) })
     and now.tests == tests_after(change, was)
     and now.castrated == castration_after(change, was)
     and (now.exit, now.track.last_day) == exit_after(change, was)
@@ -201,8 +206,8 @@ pub fn apply(book: Book, change: Change, today: Day) -> Book {
       check_on_ranch(animals, group, day)
       change_each(edit animals, group, change)
     }
-    :remove_move(group, _) | :remove_castration(group) | :remove_exit(group) =>
-      change_each(edit animals, group, change)
+    :remove_move(move, _) => change_each(edit animals, move.group, change)
+    :remove_castration(group) | :remove_exit(group) => change_each(edit animals, group, change)
     :add_test(calf, _) | :remove_test(calf, _) => change_each(edit animals, [calf], change)
   }
 
@@ -276,8 +281,13 @@ fn change_one(edit animal: Animal, change: Change) {
   claim if succeeds { is_outcome(change, old animal, animal) }
 
   match change {
-    :add_move(move) => animal.track.moves[move.day] = move.to
-    :remove_move(_, day) => animal.track.moves.retain((moved, _) => moved != day)
+    :add_move(move) =>
+      animal.track.set_moves_on(move.day, animal.track.moves_on(move.day) + [move.to])
+    :remove_move(move, repeat) => {
+      var moves = animal.track.moves_on(move.day)
+      if find_move(moves, move.to, repeat) is some(turn) { moves.remove(turn) }
+      animal.track.set_moves_on(move.day, moves)
+    }
     :add_test(_, test) => animal.tests.push(test)
     :remove_test(_, bull) => animal.tests.retain(test => test.bull != bull)
     :add_castration(_, day) => {
@@ -298,6 +308,23 @@ fn change_one(edit animal: Animal, change: Change) {
   }
 }
 
+// Returns its place among one day's moves.
+pub fn find_move(moves: [PastureId], to: PastureId, repeat: Int) -> Int? {
+  claim if result is some(turn) {
+    0 <= turn < moves.size and moves[turn] == to and moves[..turn].count(it => it == to) == repeat
+  } else {
+    every turn in 0..moves.size {
+      moves[turn] != to or moves[..turn].count(it => it == to) != repeat
+    }
+  }
+
+  for turn in 0..moves.size {
+    if moves[turn] == to and moves[..turn].count(it => it == to) == repeat { return turn }
+  }
+
+  none
+}
+
 fn check_on_ranch(animals: Animals, group: [AnimalId], day: Day) {
   claim succeeds == (every id in group {
     animals.get(id) is some(animal) and animal.track.is_on_ranch(day)
@@ -314,12 +341,12 @@ fn add_animal(edit animals: Animals, details: Details) {
 
   id = next_id(animals)
   var added = described(id, details, animals)
-  added.track.moves = moves_at_foot(added, animals)
+  added.track.set_all_moves(moves_at_foot(added, animals))
   animals[id] = added
 }
 
 // A birth may be written down after the mother has moved on, and her calf will have gone too.
-fn moves_at_foot(calf: Animal, animals: Animals) -> Map<Day, PastureId> {
+fn moves_at_foot(calf: Animal, animals: Animals) -> MovesByDay {
   claim every day, to in result { is_at_foot(animals, calf, day, to) }
 
   if not calf.is_born_here { return Map() }
@@ -331,12 +358,12 @@ fn moves_at_foot(calf: Animal, animals: Animals) -> Map<Day, PastureId> {
 
 // Up to the day that a calf first went its own way, its moves only follow from its birth. So if the
 // birth was wrong, those are worked out again.
-fn corrected_moves(was: Animal, now: Animal, animals: Animals) -> Map<Day, PastureId> {
-  claim every day, to in was.track.moves {
+fn corrected_moves(was: Animal, now: Animal, animals: Animals) -> MovesByDay {
+  claim every day, to in was.track.all_moves() {
     result.get(day) == to or is_at_foot(animals, was, day, to)
   }
 
-  var moves = copy was.track.moves
+  var moves = was.track.all_moves()
   is_same_mother = now.mother == was.mother
   if not (was.is_born_here and now.is_born_here) or (is_same_mother and now.born == was.born) {
     return moves
@@ -357,12 +384,29 @@ fn corrected_moves(was: Animal, now: Animal, animals: Animals) -> Map<Day, Pastu
 }
 
 fn correct_animal(edit animals: Animals, id: AnimalId, details: Details) {
+  proved require every other, animal in animals { animal.id == other }
+  claim every other: AnimalId {
+    other == id or identical(animals.get(other), (old animals).get(other))
+  }
+
+  claim if succeeds {
+    (old animals).get(id) is some(before)
+      and animals.get(id) is some(after)
+      and is_outcome(:correct_animal(id, details), before, after)
+      and keeps_own_moves(old animals, before, after)
+  }
+
   was = animals.get(id) else fail Refusal.missing
   now = described(id, details, animals)
-  track = Track {
-    ..now.track,
-    moves: corrected_moves(was, now, animals),
-    last_day: was.track.last_day,
+  var track = Track { ..now.track, last_day: was.track.last_day }
+  moves = corrected_moves(was, now, animals)
+  track.set_all_moves(moves)
+  prove every day, _ in was.track.moves {
+    was.track.all_moves().get(day) == was.track.moves_on(day)
+  }
+
+  prove if not corrects_birth(:correct_animal(id, details), was) {
+    identical(moves, was.track.all_moves())
   }
 
   animals[id] = Animal {

@@ -3,14 +3,34 @@ import ./entries { entries_of }
 import ./fixture { Ranch, day, north, pen, small_ranch, south, today }
 import ./model { fathers, whereabouts }
 
-test "a second move on one day replaces the first" {
+test "an animal that's moved twice in a day is listed in the last pasture alone" {
   var ranch = small_ranch()
   ranch.move(["Tango"], north, "2026-12-01")
   ranch.move(["Tango"], south, "2026-12-01")
   expect ranch.book.in_pasture(north, day("2026-12-01")).map(it => it.tag) == ["Luna", "Sol"]
   expect ranch.animal("Tango").track.pasture_on(day("2026-12-01")) == south
-  ranch.apply(:remove_move(ranch.ids(["Tango"]), day("2026-12-01")))
+  for to in [north, south] {
+    ranch.apply(:remove_move(Move { group: ranch.ids(["Tango"]), to, day: day("2026-12-01") }, 0))
+  }
+
   expect ranch.book == small_ranch().book
+}
+
+test "a pasture that was only passed through is still in use" {
+  var ranch = small_ranch()
+  ranch.apply(:add_pasture("Yard"))
+  for to in [PastureId(4), pen] { ranch.move(["Tango"], to, "2026-12-01") }
+  expect ranch.apply(:remove_pasture(PastureId(4))) fails Refusal.pasture_in_use("Yard")
+}
+
+test "a calf at foot is given all of its mother's moves of one day, and keeps its own" {
+  var ranch = small_ranch()
+  for to in [pen, south] { ranch.move(["Luna"], to, "2026-02-01") }
+  ranch.calve("Luna", "Nena", :female, "2026-01-01")
+  expect ranch.animal("Nena").track.moves_on(day("2026-02-01")) == [pen, south]
+  for to in [north, south] { ranch.move(["Nena"], to, "2026-03-01") }
+  correct_birth(edit ranch, "Nena", "Alba", "2026-01-01")
+  expect ranch.animal("Nena").track.all_moves().into_list() == [(day("2026-03-01"), [north, south])]
 }
 
 test "a calf's birthplace follows a late record of its mother's move" {
@@ -240,9 +260,6 @@ test "a wrong record that's struck out of the daybook leaves the book as it was"
   for _ in 0..10 {
     one = dice.animal(book)
     on = dice.day(book)
-
-    // The second move of a day is meant to replace the first.
-    if one.track.moves.has(on) { continue }
     wrong = dice.pick([
       Change.add_move(Move { group: [one.id], to: dice.pasture(book), day: on }),
       :add_test(one.id, Test { bull: dice.animal(book).id, outcome: :excluded, day: on }),

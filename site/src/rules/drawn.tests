@@ -44,6 +44,17 @@ pub fn Dice.move(edit self, book: Book) -> Move {
   Move { group, to: @pasture(book), day: moved }
 }
 
+// Some of those who were moved on one day are moved again on it.
+fn Dice.second_move(edit self, book: Book) -> Move {
+  moved = @animal(book).track.moves.keys().last() else return @move(book)
+  var group = List<AnimalId>()
+  for animal in book.on_ranch(moved) {
+    if animal.track.moves.has(moved) and @rng.below(3) > 0 { group.push(animal.id) }
+  }
+
+  Move { group, to: @pasture(book), day: moved }
+}
+
 // The mother is any female, so the birth may well be impossible.
 pub fn Dice.birth(edit self, book: Book, tag: Str) -> Details {
   mother = @animal_of(book, :female)
@@ -64,13 +75,14 @@ pub fn Dice.change(edit self, book: Book, tag: Str) -> Change {
   match @rng.below(32) {
     0..=9 => :add_animals([@birth(book, tag)])
     10 => :add_animals([@purchase(book, tag)])
-    11..=15 => :add_move(@move(book))
+    11..=13 => :add_move(@move(book))
+    14..=15 => :add_move(@second_move(book))
     16..=24 => :add_test(one.id, Test { bull, outcome: @pick(Outcome.all), day: today() })
     25 => :add_castration([one.id], @day(book))
     26 => :add_exit([one.id], :sold, @day(book))
     27 => :correct_animal(one.id, @birth(book, one.tag))
     28 => :correct_animal(one.id, @purchase(book, one.tag))
-    29 => :remove_move([one.id], one.track.moves.keys().last() else today())
+    29 => :remove_move(@second_move(book), @pick([0, 0, 1]))
     else => @pick([
       Change.remove_test(one.id, one.tests.first()?.bull else bull),
       :remove_castration([one.id]),

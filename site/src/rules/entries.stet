@@ -1,14 +1,15 @@
 // The book's records in order of time. What happened to several animals on one day is one entry.
 import ./animal { Animal, AnimalId, Exit, Outcome }
 import ./book { Book }
-import ./changes { Change }
+import ./changes { Change, Move, find_move }
 import ./days { Day }
 import ./track { PastureId }
 
 pub type Event =
   | birth(mother: AnimalId)
   | arrival(PastureId)
-  | move(PastureId)
+  // `repeat` is how often it had already been put there that day.
+  | move(to: PastureId, repeat: Int)
   | result(calf: AnimalId, bull: AnimalId, outcome: Outcome)
   | castration
   | exit(Exit)
@@ -24,7 +25,15 @@ pub fn entries_of(book: Book) -> List<Entry> {
 
   groups
     .map((dated, group) => Entry { day: dated.0, event: dated.1, group })
-    .sorted_by(it => -it.day)
+    .sorted_by(it => (-it.day, -moves_before(book, it)))
+}
+
+// Returns the most moves that any of a move's group had already made that day.
+fn moves_before(book: Book, entry: Entry) -> Int {
+  :move(to, repeat) = entry.event else return 0
+  turns =
+    entry.group.filter_map(id => find_move(book.animals[id].track.moves_on(entry.day), to, repeat))
+  turns.max() else panic("each of the group made the move")
 }
 
 fn events_of(animal: Animal) -> List<(Day, Event)> {
@@ -36,7 +45,12 @@ fn events_of(animal: Animal) -> List<(Day, Event)> {
     events.push((track.entered, :arrival(track.first_pasture)))
   }
 
-  for day, to in track.moves_made() { events.push((day, :move(to))) }
+  for day, moves in track.moves_made() {
+    for turn, to in moves {
+      events.push((day, :move(to, moves[..turn].count(it => it == to))))
+    }
+  }
+
   for test in animal.tests {
     events.push((test.day, :result(animal.id, test.bull, test.outcome)))
   }
@@ -51,7 +65,7 @@ fn events_of(animal: Animal) -> List<(Day, Event)> {
 pub fn Entry.removal(self, group: List<AnimalId>) -> Change? {
   match @event {
     :birth(_) | :arrival(_) => none
-    :move(_) => :remove_move(group, @day)
+    :move(to, repeat) => :remove_move(Move { group, to, day: @day }, repeat)
     :result(calf, bull, _) => :remove_test(calf, bull)
     :castration => :remove_castration(group)
     :exit(_) => :remove_exit(group)

@@ -17,6 +17,11 @@ pub fn whereabouts(animal: Animal, day: Day) -> PastureId? {
   pasture
 }
 
+fn set_foot_in(animal: Animal, pasture: PastureId, day: Day) -> Bool {
+  last = whereabouts(animal, day) else return false
+  last == pasture or (animal.track.earlier_moves.get(day) is some(earlier) and earlier.has(pasture))
+}
+
 fn can_breed(animal: Animal, sex: Sex, day: Day) -> Bool {
   if animal.castrated is some(castrated) and day > castrated { return false }
   animal.sex == sex and day >= animal.born + 240
@@ -42,9 +47,11 @@ pub fn fathers(book: Book, calf: Animal) -> Fathers {
   var met = Set<AnimalId>(), was_away = false
   for back in 265..=300 {
     day = calf.born - back
-    if calf.mother is some(mother) and whereabouts(book.animals[mother], day) is some(pasture) {
-      for id, bull in book.animals {
-        if can_breed(bull, :male, day) and whereabouts(bull, day) == pasture { met.add(id) }
+    if calf.mother is some(mother) and whereabouts(book.animals[mother], day) is not none {
+      for pasture in book.pastures.keys().filter(it => set_foot_in(book.animals[mother], it, day)) {
+        for id, bull in book.animals {
+          if can_breed(bull, :male, day) and set_foot_in(bull, pasture, day) { met.add(id) }
+        }
       }
     } else {
       was_away = true

@@ -15,11 +15,12 @@ pub data Paternity {
 // The brief's rule, in its own words.
 pub spec fn shared_her_pasture(book: Book, bull: Animal, calf: Animal) -> Bool {
   calf.mother is some(id) and book.animals.get(id) is some(mother) and any day: Day {
-    calf.born - 300 <= day <= calf.born - 265
-      and counts_as_bull(bull, day)
-      and mother.track.is_on_ranch(day)
-      and bull.track.pasture_on(day) == mother.track.pasture_on(day)
+    calf.born - 300 <= day <= calf.born - 265 and was_with(bull, mother, day)
   }
+}
+
+spec fn was_with(bull: Animal, cow: Animal, day: Day) -> Bool {
+  counts_as_bull(bull, day) and bull.track.met(cow.track, day)
 }
 
 pub spec fn has_result(calf: Animal, bull: AnimalId, outcome: Outcome) -> Bool {
@@ -101,13 +102,13 @@ pub fn paternity_of(book: Book, calf: Animal) -> Paternity {
 }
 
 fn could_serve(bull: Animal, cow: Animal, day: Day) -> Bool {
-  bull.is_bull(day)
-    and bull.track.pasture_on(day) is some(pasture)
-    and cow.track.pasture_on(day) == pasture
+  claim result == was_with(bull, cow, day)
+
+  bull.is_bull(day) and bull.track.shares_a_pasture(cow.track, day)
 }
 
 pub fn were_together(bull: Animal, cow: Animal, span: Span) -> Bool {
-  claim result == (any day in span.first..=span.last { could_serve(bull, cow, day) })
+  claim result == (any day: Day { span.has(day) and was_with(bull, cow, day) })
 
   // Few of a herd are bulls, so most can be passed over without a look at each day.
   if bull.sex != :male or bull.of_age_from() > span.last { return false }

@@ -1,5 +1,5 @@
-// Where one animal has been. A track records arrivals and no departures, and has room for just one
-// arrival a day. So there's no way to write down a gap, or two pastures at once.
+// Where one animal has been. A track records arrivals and no departures, and just one of a day's
+// arrivals is its last. So there's no way to write down a gap, or two pastures at once.
 import json { Json }
 import ./days { Day, Span }
 
@@ -8,14 +8,20 @@ pub type PastureId = distinct Int
 pub data Track {
   entered: Day,
   first_pasture: PastureId,
-  // The day of a move counts as a day in the new pasture. Moves after `last_day` count for nothing,
-  // but are kept in case the exit is struck out.
+  // Each day's last move. That day counts as one in the new pasture. Moves after `last_day` count
+  // for nothing, but are kept in case the exit is struck out.
   moves: Map<Day, PastureId> = Map(),
+  // The moves that came before the last on the same day, in order. Few days have any, so they're
+  // kept apart, where they cost the others no storage.
+  earlier_moves: Map<Day, List<PastureId>> = Map(),
   // The animal's last day on the ranch, if it has left.
   last_day: Day? = none,
 }
 
-pub Track is Json
+pub Track is Json { omits_defaults = true }
+
+// All of the moves of each day that has any, in the order that they were recorded.
+pub type MovesByDay = Map<Day, List<PastureId>>
 
 pub data Stay { pasture: PastureId, days: Span }
 
@@ -26,15 +32,49 @@ pub fn Track.is_on_ranch(self, day: Day) -> Bool {
 }
 
 pub fn Track.has_been_in(self, pasture: PastureId) -> Bool {
-  @first_pasture == pasture or @moves.any((_, to) => to == pasture)
+  @first_pasture == pasture
+    or @moves.any((_, to) => to == pasture)
+    or @earlier_moves.any((_, earlier) => earlier.has(pasture))
+}
+
+pub fn Track.moves_on(self, day: Day) -> List<PastureId> {
+  claim result.last() == @moves.get(day)
+
+  last = @moves.get(day) else return []
+  (@earlier_moves.get(day) else []) + [last]
+}
+
+pub fn Track.set_moves_on(edit self, day: Day, moves: [PastureId]) {
+  claim every asked: Day {
+    @moves_on(asked) == if asked == day { moves } else { (old self).moves_on(asked) }
+  }
+
+  if moves.last() is some(last) { @moves[day] = last } else { @moves.swap_remove(day) }
+  if moves.size > 1 {
+    @earlier_moves[day] = moves[..moves.size - 1]
+  } else {
+    @earlier_moves.swap_remove(day)
+  }
+}
+
+pub fn Track.all_moves(self) -> MovesByDay {
+  claim every day: Day {
+    if @moves.has(day) { result.get(day) == @moves_on(day) } else { not result.has(day) }
+  }
+
+  Map.of(@moves.keys(), day => (day, @moves_on(day)))
+}
+
+pub fn Track.set_all_moves(edit self, all: MovesByDay) {
+  claim every day: Day { @moves_on(day) == (all.get(day) else []) }
+
+  @moves.clear()
+  @earlier_moves.clear()
+  for day, moves in all { @set_moves_on(day, moves) }
 }
 
 // Leaves out the moves that come after its exit.
-pub fn Track.moves_made(self) -> Map<Day, PastureId> {
-  var made = copy @moves
-  made.retain((day, _) => @is_on_ranch(day))
-  made
-}
+pub fn Track.moves_made(self) -> MovesByDay { @all_moves().filter((day, _) => @is_on_ranch(day)) }
 
 // Returns the day of the latest move that had been made by `day`.
 fn Track.latest_move(self, day: Day) -> Day? {
@@ -56,6 +96,33 @@ pub fn Track.pasture_on(self, day: Day) -> PastureId? {
   if not @is_on_ranch(day) { return none }
   moved = @latest_move(day) else return @first_pasture
   @moves.get(moved)
+}
+
+// The README's rule for fathers: each pasture that it was moved into counts for that day.
+pub spec fn Track.was_in(self, pasture: PastureId, day: Day) -> Bool {
+  @is_on_ranch(day) and (@pasture_on(day) == pasture or @moves_on(day).has(pasture))
+}
+
+pub spec fn Track.met(self, other: Track, day: Day) -> Bool {
+  opaque
+
+  claim if result { @is_on_ranch(day) and other.is_on_ranch(day) }
+
+  any pasture: PastureId { @was_in(pasture, day) and other.was_in(pasture, day) }
+}
+
+pub fn Track.shares_a_pasture(self, other: Track, day: Day) -> Bool {
+  claim result == @met(other, day)
+
+  theirs = other.pastures_on(day)
+  @pastures_on(day).any(pasture => theirs.has(pasture))
+}
+
+fn Track.pastures_on(self, day: Day) -> List<PastureId> {
+  claim every pasture: PastureId { result.has(pasture) == @was_in(pasture, day) }
+
+  last = @pasture_on(day) else return []
+  if @moves.has(day) { @moves_on(day) } else { [last] }
 }
 
 // An animal begins in its first pasture, unless it was moved on the day that it came.

@@ -87,7 +87,7 @@ fn describe(event: Event) -> (Text, Text) {
   match event {
     :birth(mother) => ("Birth", "Born to {book.label(mother)}")
     :arrival(pasture) => ("Arrival", "Arrived in {book.pasture_name(pasture)}")
-    :move(to) => ("Move", "Moved to {book.pasture_name(to)}")
+    :move(to, _) => ("Move", "Moved to {book.pasture_name(to)}")
     :result(_, bull, :confirmed) => ("Test", "{book.label(bull)} is the father")
     :result(_, bull, :excluded) => ("Test", "{book.label(bull)} is not the father")
     :castration => ("Castration", "Castrated")

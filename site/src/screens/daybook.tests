@@ -46,7 +46,27 @@ test "either of a day's two moves can be struck out alone" {
     expect tab.is_visible("The father may be Tango or Moro.")
   } else {
     expect tab.texts(css(".suitor small"))[2] == "With her 21 of 36 days"
-    tab.click("Nuevo")
+    tab.visit("/herd/5")
     expect tab.texts(css(".stays li"))[0] == "North Dec 20, 2021 to today"
   }
+}
+
+test "a group's move is one entry, even if some had moved that day, and a repeat is another" {
+  var ranch = small_ranch()
+  ranch.move(["Nuevo"], north, "2021-12-20")
+  ranch.move(["Tango", "Nuevo"], pen, "2021-12-20")
+  ranch.move(["Nuevo"], north, "2021-12-20")
+  tab = open_ranch(ranch, address: "/daybook")
+  rows = css("tbody tr", showing: "Dec 20")
+  shown = tab.texts(rows)
+  expect shown == [
+    "Dec 20, 2021 Move Moved to North Nuevo",
+    "Dec 20, 2021 Move Moved to Pen Tango, Nuevo",
+    "Dec 20, 2021 Move Moved to North Nuevo",
+  ]
+
+  is_last_struck = each(true, false)
+  tab.click(css("tbody tr:nth-child({if is_last_struck { 8 } else { 10 }}) button"))
+  tab.click("Save")
+  expect tab.texts(rows) == if is_last_struck { shown[1..] } else { shown[..2] }
 }

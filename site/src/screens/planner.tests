@@ -100,7 +100,8 @@ test "a warning leads to the move that clears it" {
   tab.click(css("summary"))
   tab.click("Move Moro out")
   tab.click("To Pen")
-  expect tab.texts(css(".note")) == ["This replaces that day's other move for: Moro."]
+  expect tab.texts(css(".note"))
+    == ["That day's earlier move stays for: Moro. If it's wrong, strike it out in the Daybook."]
   tab.click("Record the move")
   expect tab.count(css("summary")) == 0
 }
