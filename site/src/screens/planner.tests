@@ -93,6 +93,42 @@ test "a bull who's put in and taken out on one day is a possible father" {
   expect tab.is_visible("There's no such bull on the ranch.")
 }
 
+test "a move that's written up late is warned about a father who has come since" {
+  var ranch = small_ranch()
+  ranch.move(["Tango"], north, "2026-10-01")
+  tab = open_ranch(ranch, address: "/move?animals=6&to=1&date=2026-09-28")
+  expect tab.texts(css(".risk li"))
+    == ["Alba Possible daughter from Oct 1, 2026 Alba's father may be Tango."]
+  expect tab.texts(css(".risk h3"))
+    == ["Tango would be there later, with 1 possible close relative"]
+  expect tab.texts(css("label:has([aria-label='To North']) .badge")) == ["1 related pair"]
+  expect not tab.is_visible(css("#all-clear"))
+  tab.click("Record the move")
+  expect tab.is_visible("Put 1 related pair in North?")
+}
+
+test "a late move is checked up to the day before the bull is moved out" {
+  var ranch = small_ranch()
+  has_left = each(true, false)
+  ranch.move(["Alba"], north, "2026-10-01")
+  ranch.move(["Tango"], south, if has_left { "2026-10-01" } else { "2026-10-02" })
+  tab = open_ranch(ranch, address: "/move?animals=3&to=1&date=2026-09-28")
+  expect tab.is_visible(css("#all-clear")) == has_left
+  expect tab.texts(css(".risk li")).join("")
+    == if has_left {
+      ""
+    } else {
+      "Alba Possible daughter from Oct 1, 2026 Alba's father may be Tango."
+    }
+}
+
+test "a bull isn't suggested for a late move if his daughter would have joined him since" {
+  var ranch = small_ranch()
+  ranch.move(["Alba"], north, "2026-10-01")
+  tab = open_ranch(ranch, address: "/move?animals=5&to=1&date=2026-09-28")
+  expect tab.texts(css(".suggestions a")) == ["Nuevo"]
+}
+
 test "a warning leads to the move that clears it" {
   var ranch = three_generations()
   ranch.move(["Moro"], south, "2027-03-01")
