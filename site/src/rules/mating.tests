@@ -84,6 +84,47 @@ test "a move makes no warning on its day that the planner didn't give first" (se
   expect pairs_in(risks_among(Pedigree(ranch.book), grazing, move.day)) == pairs_in(foretold)
 }
 
+// Returns the days since the move on which two animals could have come together, or come of age.
+fn eventful_days(book: Book, move: Move) -> List<Day> {
+  all = book.animals.values()
+    .flat_map(it => it.track.moves.keys() + [it.track.entered, it.born + 180])
+  Set.of((all + [move.day]).filter(it => move.day <= it <= today())).keys().sorted()
+}
+
+test "a move makes no warning, on any day since, that the planner didn't give first" (seed: u16) {
+  var dice = Dice(seed)
+  book = dice.ranch().book
+  pedigree = Pedigree(book)
+  for _ in 0..3 {
+    chosen = dice.move(book)
+    move = planned(book, chosen.group, chosen.to, chosen.day)
+    foretold = pairs_in(risks_of(book, pedigree, move))
+    after = changes.apply(book, :add_move(move), today())
+    for on in eventful_days(after, move) {
+      for pasture, _ in book.pastures {
+        known = pairs_in(risks_among(pedigree, book.in_pasture(pasture, on), on))
+        for pair in pairs_in(risks_among(pedigree, after.in_pasture(pasture, on), on)) {
+          expect foretold.has(pair) or known.has(pair)
+        }
+      }
+    }
+  }
+}
+
+test "a suggested bull who's sent along meets no relative until he's moved out" (seed: u16) {
+  var dice = Dice(seed)
+  book = dice.ranch().book
+  (move, slow) = (dice.move(book), Model(book))
+  for bull in suggestions_for(book, Pedigree(book), move) {
+    after = changes.apply(book, :add_move(Move { ..move, group: move.group + [bull.id] }), today())
+    for on in eventful_days(after, move) {
+      if after.pasture_of(bull.id, on) != move.to { break }
+      females = after.in_pasture(move.to, on).filter(it => it.sex == :female)
+      expect females.all(cow => slow.distance(bull.id, cow.id) is none)
+    }
+  }
+}
+
 test "the calves that are said to be left behind are those that the move leaves behind" (
   seed: u16,
 ) {
