@@ -40,9 +40,6 @@ The brief leaves these open, and a vet or the foreman should check the answers.
   same day, only the pastures that he was moved into count for fathers, and likewise for a cow.
   Counting the first one too would be safer, but would change the fathers in books that are already
   saved.
-- **A move in the past** is checked only against who was there on that day. If his daughter has come
-  in since, the planner doesn't say so, and the Pastures warn once it's recorded. The alternative is
-  to check every day up to the group's next move.
 - **A castration or an exit is accepted** even if it's dated before a confirmed calf was conceived,
   which may be a slip or may be stored semen. The alternative is to refuse it.
 
@@ -63,6 +60,14 @@ The brief leaves these open, and a vet or the foreman should check the answers.
 4. **A bull is kept from his likely daughters.** Before a move, the page lists the certain and
    possible close relatives that it would bring together, and suggests only bulls with no recorded
    tie to the females who'd be there.
+   - A past move is checked on every day that each of the group would stay there: until it's next
+     moved out or leaves the ranch, or else through today. Ages count as on each day. Each pair is
+     listed once, with its first day if that's after the move's.
+   - A calf that would be born there because of its mother's move is checked as one of the group.
+   - A bull is suggested only if he has no recorded tie to any female who'd be there during his own
+     stay. The other close relatives are those of the move's day.
+   - **Kinship is judged by the book as it stands before the move.** So if a past move would itself
+     make a bull a calf's possible father, that tie shows only once the move is recorded.
 5. **The conception window** is 265 to 300 days before the birth, with both ends included.
 6. **A bull** is a male from 240 days old, up to and including any day of castration. He's suggested
    from that age, but not on the day that he's castrated, is sold or dies.
@@ -81,8 +86,9 @@ files give to the screens. They cover calls that return, and say nothing of one 
 - **From the book to the warning** (safeguards.stet). Say that a bull shared the pasture of a
   heifer's mother in the window, no test has excluded him or confirmed another, he's still a bull,
   and she's at least 180 days old. Then a move that brings the two together lists them, whichever is
-  walking, and if they're together already, that pasture lists them. However young she is, he's
-  never suggested for a pasture that she'd be in. Nor is a bull who's gone or castrated by that day.
+  walking, and on whichever day of that one's stay they meet. If they're together already, that
+  pasture lists them. However young she is, he's never suggested for a pasture that she'd be in
+  during his stay. Nor is a bull who's gone or castrated by the move's day.
 - **Pastures.** A book lists each animal that's on the ranch in one of its pastures, and never in
   two. An animal begins in its first pasture, and stays where it is until it's moved.
 - **Fathers.** Until a test confirms a father, the possible ones are exactly the bulls who shared the
@@ -97,10 +103,13 @@ files give to the screens. They cover calls that return, and say nothing of one 
   one if it's closer, and no tie is made up. "No recorded tie" never claims that the trees are known
   past an unknown parent.
 - **Warnings and suggestions.** A move is warned about exactly the close pairs of a male and a female
-  who'd both be there and can breed within 60 days, where at least one is in the group. The group's
-  other close relatives there are in the second list. A pasture is warned about all such pairs in it.
-  The suggestions are exactly the ranch's bulls with no recorded tie to any female who'd be there,
-  apart from any who leave or are castrated that day.
+  who'd both be there on some day and can breed within 60 days of it, where at least one is there
+  because of the move. Each pair is given its first such day. The group's close relatives there who
+  couldn't breed with them on the move's day are in the second list. A pasture is warned about all
+  such pairs in it. The suggestions are exactly the ranch's bulls with no recorded tie to any female
+  who'd be there during their own stay, apart from any who leave or are castrated on the move's day.
+  How long each of the group stays is proved, but finding the calves who'd be born there is only
+  tested.
 - **Changes.** A move that's accepted puts all of its group in the destination on that day, and
   changes no other move of anyone's, even on that day. Striking one out removes only that one.
   No change alters an animal's moves, tests, castration or exit
@@ -122,8 +131,9 @@ and no date after 2199.
 - That valid changes are accepted, what's recorded for a new or corrected animal, the moves that a
   late or corrected calf is given, that striking out a record restores the book, and the changes to
   pastures and the ranch's name.
-- That "no recorded tie" doesn't say that less is known than is, the order of each list, the line of
-  descent that's given as a reason, and which calves a move would leave behind.
+- That "no recorded tie" doesn't say that less is known than is, the order of each list, that no
+  pair is listed twice, the line of descent that's given as a reason, and which calves a move would
+  leave behind.
 - All that the page draws and says, including that it asks before a risky move, and that it never
   offers "no recorded tie" as proof.
 - Saving, undo and backups, including with two tabs, with the browser's storage full, and with a

@@ -3,6 +3,7 @@ import ../ranch
 import ../rules/animal { AnimalId }
 import ../rules/changes { Move }
 import ../rules/mating { Comparison, calves_left_behind, harmless_relatives, risks_of }
+import ../rules/visits { Visits, visits_of }
 import ../words
 import ./beast { AnimalLink, Beast }
 import ./relatives { RelativeList, tally }
@@ -16,7 +17,8 @@ pub view MoveReview(move: Move, edit group: List<AnimalId>) {
     words.group(ranch.book, move.group)
   }
 
-  live risks = risks_of(ranch.book, ranch.pedigree, move)
+  live risks = risks_of(ranch.book, ranch.pedigree, move, ranch.today)
+  live visits = visits_of(ranch.book, move, ranch.today)
   live calves = calves_left_behind(ranch.book, move)
 
   <h2>"{@who} to {@place}"</h2>
@@ -29,13 +31,20 @@ pub view MoveReview(move: Move, edit group: List<AnimalId>) {
     </div>
   }
   if @risks.is_empty() {
+    days = if move.day < ranch.today {
+      "on any day of this stay"
+    } else {
+      "on the day of this move"
+    }
     <p class="alert" id="all-clear">
-      "The records show no bull meeting a close female relative of six months or more on the day "
-      "of this move. Unknown parents could still hide one."
+      "The records show no bull meeting a close female relative of six months or more {days}. "
+      "Unknown parents could still hide one."
     </p>
   }
-  for risk in @risks { <Risk risk={risk} move={move} group={edit @group}/> }
-  <Suggestions move={move} on.add={@group.push(value)}/>
+  for risk in @risks {
+    <Risk risk={risk} move={move} visits={@visits} group={edit @group}/>
+  }
+  <Suggestions move={move} visits={@visits} on.add={@group.push(value)}/>
   <OtherRelatives move={move}/>
 }
 
@@ -60,9 +69,12 @@ fn notes(move: Move, chosen: [AnimalId]) -> List<Text> {
     .map(((what, ids, advice)) => "{what}: {words.group(book, ids)}.{advice}")
 }
 
-view Risk(risk: Comparison, move: Move, edit group: List<AnimalId>) {
-  live is_coming = move.group.has(risk.id)
-  live to_leave: List<AnimalId> = if @is_coming { [risk.id] } else { risk.others.map(it => it.id) }
+view Risk(risk: Comparison, move: Move, visits: Visits, edit group: List<AnimalId>) {
+  live to_leave: List<AnimalId> = if visits.of.get(risk.id) is some(his) {
+    [his.walker]
+  } else {
+    Set.of(risk.others.filter_map(it => visits.of.get(it.id)?.walker)).keys()
+  }
 
   fn leave_behind() {
     left = Set.of(@to_leave)
@@ -74,7 +86,13 @@ view Risk(risk: Comparison, move: Move, edit group: List<AnimalId>) {
       <Beast kind={:bull}/>
       <h3>
         <AnimalLink id={risk.id}/>
-        if @is_coming { " would be with " } else { " is there, and would be joined by " }
+        if move.group.has(risk.id) {
+          " would be with "
+        } else if ranch.book.pasture_of(risk.id, move.day) == move.to {
+          " is there, and would be joined by "
+        } else {
+          " would be there later, with "
+        }
         {tally(risk.others)}
       </h3>
     </div>

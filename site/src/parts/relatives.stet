@@ -25,6 +25,7 @@ pub view RelativeList(id: AnimalId, relatives: [Relative]) {
           {words.kinship(relative.kinship, other.sex)}
         </span>
         " "
+        if relative.from is some(day) { <span>"from {words.date(day)}"</span> " " }
         <small class="muted">
           {words.reason(ranch.book, ranch.pedigree, [other.id, id], relative.kinship)}
         </small>

@@ -2,19 +2,23 @@
 import ../ranch
 import ../rules/animal { AnimalId }
 import ../rules/changes { Move }
-import ../rules/mating { Comparison, breeders, company_after, suggestions_for }
+import ../rules/mating { Comparison, breeders_during, company_after, suggestions_for }
+import ../rules/visits { Visits }
 import ./beast { AnimalLink, Beast }
 
-pub view Suggestions(move: Move, on.add: AnimalId) {
-  live company = company_after(ranch.book, move)
-  live cow_count = @company.count(it => it.sex == :female)
-  live bulls = suggestions_for(ranch.book, ranch.pedigree, move)
+pub view Suggestions(move: Move, visits: Visits, on.add: AnimalId) {
+  live cow_count = company_after(ranch.book, move).count(it => it.sex == :female)
+  live bulls = suggestions_for(ranch.book, ranch.pedigree, move, ranch.today)
 
-  if breeders(@company, :female, move.day).is_empty() { return }
+  if breeders_during(ranch.book, visits, :female).is_empty() { return }
   <hgroup>
     <h3>"Bulls with no recorded tie"</h3>
     <p id="compared-with">
-      "Checked against the {@cow_count.with_noun("female", "females")} who'd be there. "
+      if move.day < ranch.today {
+        "Each was checked against the females who'd be there during his own stay. "
+      } else {
+        "Checked against the {@cow_count.with_noun("female", "females")} who'd be there. "
+      }
       "This isn't proof that they're unrelated."
     </p>
   </hgroup>

@@ -2,17 +2,23 @@
 import ./animal { Animal, AnimalId, Sex }
 import ./book { Book }
 import ./changes { Move, days_at_foot }
-import ./days { Day }
+import ./days { Day, Span, earliest }
 import ./kinship {
   Couple, Kinship, are_close, are_tied, is_kinship_of, kinship_is_right, kinship_of,
 }
 import ./pedigree { Pedigree }
 import ./track { PastureId }
+import ./visits { Visits, visits_of }
 
 // A calf counts this long before it comes of age, which leaves time to move it.
 pub const days_of_notice = 60
 
-pub data Relative { key id: AnimalId, kinship: Kinship }
+pub data Relative {
+  key id: AnimalId,
+  kinship: Kinship,
+  // In a move's warning, it's the pair's first day, if that's after the move's.
+  from: Day? = none,
+}
 
 // One animal, and how it stands with each of some others.
 pub data Comparison { key id: AnimalId, others: List<Relative> }
@@ -71,15 +77,20 @@ pub fn breeders(animals: [Animal], sex: Sex, day: Day) -> List<AnimalId> {
 
   claim every id: AnimalId { result.has(id) == breeds_among(animals, id, sex, day) }
 
-  animals.filter(it => it.sex == sex and breeds_soon(it, day)).map(it => it.id)
+  animals.filter(it => it.sex == sex and breeding_days(it).has(day)).map(it => it.id)
 }
 
-fn breeds_soon(animal: Animal, day: Day) -> Bool {
-  claim result == may_breed(animal, animal.sex, day)
+// Returns the days on which it can breed, or soon will.
+fn breeding_days(animal: Animal) -> Span {
+  claim every day: Day { result.has(day) == may_breed(animal, animal.sex, day) }
 
-  from = max(day, animal.of_age_from())
-  prove is_whole_and_of_age(animal, from) == animal.is_fertile(from)
-  from - day <= days_of_notice and animal.is_fertile(from)
+  of_age = animal.of_age_from()
+  last = animal.castrated else Int.max_value()
+  prove every day: Day {
+    is_whole_and_of_age(animal, max(day, of_age)) == (max(day, of_age) <= last)
+  }
+
+  Span { first: of_age - days_of_notice, last: if last < of_age { Int.min_value() } else { last } }
 }
 
 pub fn compare(pedigree: Pedigree, ids: [AnimalId], others: [AnimalId]) -> List<Comparison> {
@@ -164,10 +175,6 @@ pub spec fn would_breed_there(book: Book, move: Move, id: AnimalId, sex: Sex) ->
     and may_breed(animal, sex, move.day)
 }
 
-pub spec fn would_be_a_female_there(book: Book, move: Move, id: AnimalId) -> Bool {
-  book.animals.get(id) is some(animal) and would_be_there(animal, move) and animal.sex == :female
-}
-
 pub spec fn could_mate_there(book: Book, move: Move, bull: AnimalId, cow: AnimalId) -> Bool {
   would_breed_there(book, move, bull, :male) and would_breed_there(book, move, cow, :female)
 }
@@ -208,26 +215,121 @@ pub fn company_after(book: Book, move: Move) -> List<Animal> {
     .filter(it => it.track.pasture_on(move.day) == move.to or move.group.has(it.id))
 }
 
-// A bull who travels with the group counts as much as one who's waiting there.
-pub fn risks_of(book: Book, pedigree: Pedigree, move: Move) -> List<Comparison> {
+// Says that both would be there and able to breed on this day, and at least one because of the
+// move.
+pub spec fn could_mate_on(visits: Visits, bull: Animal, cow: Animal, day: Day) -> Bool {
+  visits.is_there(bull, day)
+    and visits.is_there(cow, day)
+    and (visits.is_brought(bull, day) or visits.is_brought(cow, day))
+    and may_breed(bull, :male, day)
+    and may_breed(cow, :female, day)
+}
+
+fn first_meeting(visits: Visits, bull: Animal, cow: Animal) -> Day? {
+  claim if result is some(first) { could_mate_on(visits, bull, cow, first) }
+  claim every day: Day {
+    if could_mate_on(visits, bull, cow, day) { result is some(first) and first <= day }
+  }
+
+  if bull.sex != :male or cow.sex != :female { return none }
+  days = breeding_days(bull).within(breeding_days(cow))
+  earliest(first_day_with(visits, bull, cow, days), first_day_with(visits, cow, bull, days))
+}
+
+fn first_day_with(visits: Visits, visitor: Animal, other: Animal, span: Span) -> Day? {
+  visit = try visits.of.get(visitor.id)
+  visits.first_day_there(other, visit.days.within(span))
+}
+
+// Returns those of one sex who'd be there, and able to breed, while the visits last.
+pub fn breeders_during(book: Book, visits: Visits, sex: Sex) -> List<AnimalId> {
+  claim every id in result { book.animals.has(id) }
+  claim every id, animal in book.animals {
+    every day: Day {
+      if visits.days().has(day) and visits.is_there(animal, day) and may_breed(animal, sex, day) {
+        result.has(id)
+      }
+    }
+  }
+
+  days = visits.days()
+  var found = List<AnimalId>()
+  for id, animal in book.animals {
+    if animal.sex != sex { continue }
+    if visits.first_day_there(animal, breeding_days(animal).within(days)) is not none {
+      found.push(id)
+    }
+  }
+
+  found
+}
+
+pub spec fn first_day_of(book: Book, visits: Visits, bull: AnimalId, cow: AnimalId) -> Day? {
+  first_meeting(visits, try book.animals.get(bull), try book.animals.get(cow))
+}
+
+// Keeps the cows that the bull would meet, and says from when.
+fn met_by(book: Book, visits: Visits, moved: Day, bull: Comparison) -> Comparison {
+  claim result.id == bull.id
+  claim every cow: AnimalId {
+    result.mentions(cow)
+      == (bull.mentions(cow) and first_day_of(book, visits, bull.id, cow) is not none)
+  }
+
+  claim every cow in result.others {
+    cow.from != moved
+      and first_day_of(book, visits, bull.id, cow.id) == (cow.from else moved)
+      and any was in bull.others { was.id == cow.id and was.kinship == cow.kinship }
+  }
+
+  var others = List<Relative>()
+  for cow in bull.others {
+    first = first_meeting(visits, book.animals[bull.id], book.animals[cow.id]) else continue
+    others.push(Relative { ..cow, from: if first == moved { none } else { first } })
+  }
+
+  Comparison { id: bull.id, others }
+}
+
+// A bull who travels with the group counts as much as one who's waiting there, or who comes later.
+pub fn risks_of(book: Book, pedigree: Pedigree, move: Move, today: Day) -> List<Comparison> {
   claim every bull: AnimalId {
     every cow: AnimalId {
       lists(result, bull, cow)
-        == (could_mate_there(book, move, bull, cow)
-          and (move.group.has(bull) or move.group.has(cow))
+        == (first_day_of(book, visits_of(book, move, today), bull, cow) is not none
           and are_close(pedigree.possible, bull, cow))
+    }
+  }
+
+  claim every row in result {
+    every cow in row.others {
+      cow.from != move.day
+        and first_day_of(book, visits_of(book, move, today), row.id, cow.id)
+          == (cow.from else move.day)
     }
   }
 
   claim are_judged(result, pedigree)
 
-  if move.group.is_empty() { return [] }
-  var risks = risks_among(pedigree, company_after(book, move), move.day)
-  for edit risk in risks {
-    if not move.group.has(risk.id) { risk.others.retain(cow => move.group.has(cow.id)) }
+  visits = visits_of(book, move, today)
+  bulls = breeders_during(book, visits, :male)
+  cows = breeders_during(book, visits, :female)
+  prove every bull: AnimalId {
+    every cow: AnimalId {
+      if first_day_of(book, visits, bull, cow) is not none { bulls.has(bull) and cows.has(cow) }
+    }
   }
 
-  risks.filter(risk => not risk.others.is_empty())
+  close = only_close(compare(pedigree, bulls, cows))
+  prove are_judged(close, pedigree)
+  prove every bull: AnimalId {
+    every cow: AnimalId {
+      lists(close, bull, cow)
+        == (bulls.has(bull) and cows.has(cow) and are_close(pedigree.possible, bull, cow))
+    }
+  }
+
+  close.map(bull => met_by(book, visits, move.day, bull)).filter(risk => not risk.others.is_empty())
 }
 
 // Returns the close relatives that each of the group would meet but couldn't breed with, because
@@ -328,26 +430,57 @@ pub fn suggested(bulls: [Comparison]) -> List<Comparison> {
   bulls.filter(bull => bull.has_no_recorded_tie())
 }
 
-// Returns the bulls who have no recorded tie to any female that the move would leave there.
-pub fn suggestions_for(book: Book, pedigree: Pedigree, move: Move) -> List<Comparison> {
+// Says that she'd be there on a day of the stay that he'd have if he went with the move.
+pub spec fn would_join(book: Book, move: Move, today: Day, bull: AnimalId, cow: AnimalId) -> Bool {
+  opaque
+
+  book.animals.get(bull) is some(male)
+    and book.animals.get(cow) is some(female)
+    and female.sex == :female
+    and any day: Day {
+      male.track.would_stay(move.to, move.day, today, day)
+        and visits_of(book, move, today).is_there(female, day)
+    }
+}
+
+// Returns the bulls who have no recorded tie to any female who'd be there during their own stay.
+pub fn suggestions_for(book: Book, pedigree: Pedigree, move: Move, today: Day) -> List<Comparison> {
   claim every bull: AnimalId {
     has_row(result, bull)
       == (book.has_bull(bull, move.day) and every cow: AnimalId {
-        not (would_be_a_female_there(book, move, cow) and are_tied(pedigree.possible, bull, cow))
+        not (would_join(book, move, today, bull, cow) and are_tied(pedigree.possible, bull, cow))
       })
   }
 
   // Each was compared with all of those females.
   claim every row in result {
     every cow: AnimalId {
-      row.mentions(cow) == would_be_a_female_there(book, move, cow)
+      row.mentions(cow) == would_join(book, move, today, row.id, cow)
     }
   }
 
-  bulls = bulls_against(book, pedigree, company_after(book, move), move.day)
+  since = Span { first: move.day, last: max(move.day, today) }
+  arrivals = females_during(book, visits_of(book, move, today), since)
+  prove every bull, male in book.animals {
+    every cow: AnimalId {
+      if male.track.is_on_ranch(move.day) {
+        would_join(book, move, today, bull, cow)
+          == (arrivals.get(cow) is some(first)
+            and male.track.stay_from(move.to, move.day, today).has(first))
+      }
+    }
+  }
+
+  compared = compare(pedigree, book.bulls(move.day), arrivals.keys())
+  bulls = compared.map(bull => {
+    stay = book.animals[bull.id].track.stay_from(move.to, move.day, today)
+    joined_by(bull, arrivals, stay)
+  })
+
+  prove every bull: AnimalId { has_row(bulls, bull) == book.has_bull(bull, move.day) }
   prove every row in bulls {
     every cow: AnimalId {
-      row.mentions(cow) == would_be_a_female_there(book, move, cow)
+      row.mentions(cow) == would_join(book, move, today, row.id, cow)
     }
   }
 
@@ -358,4 +491,42 @@ pub fn suggestions_for(book: Book, pedigree: Pedigree, move: Move) -> List<Compa
   }
 
   suggested(bulls)
+}
+
+// Keeps the females who'd come during his stay.
+fn joined_by(bull: Comparison, arrivals: Map<AnimalId, Day>, stay: Span) -> Comparison {
+  claim result.id == bull.id and every cow in result.others { bull.others.has(cow) }
+  claim every cow: AnimalId {
+    result.mentions(cow)
+      == (bull.mentions(cow) and arrivals.get(cow) is some(first) and stay.has(first))
+  }
+
+  Comparison { ..bull, others: bull.others.filter(cow => stay.has(arrivals[cow.id])) }
+}
+
+// Returns each female who'd be there during the span, with her first day.
+fn females_during(book: Book, visits: Visits, span: Span) -> Map<AnimalId, Day> {
+  claim every id, first in result {
+    book.animals.get(id) is some(cow)
+      and cow.sex == :female
+      and span.has(first)
+      and visits.is_there(cow, first)
+  }
+
+  claim every id, cow in book.animals {
+    every day: Day {
+      if cow.sex == :female and span.has(day) and visits.is_there(cow, day) {
+        result.get(id) is some(first) and first <= day
+      }
+    }
+  }
+
+  var arrivals = Map<AnimalId, Day>()
+  for id, animal in book.animals {
+    if animal.sex == :female and visits.first_day_there(animal, span) is some(first) {
+      arrivals[id] = first
+    }
+  }
+
+  arrivals
 }

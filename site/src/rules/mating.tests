@@ -1,6 +1,6 @@
 import ./drawn { Dice }
-import ./fixture { Ranch, day, north, pen, south, three_generations, today }
-import ./model { Model, whereabouts }
+import ./fixture { Ranch, day, north, pen, small_ranch, south, three_generations, today }
+import ./model { Model, eventful_days, whereabouts }
 
 fn labels(ranch: Ranch, comparisons: [Comparison]) -> List<Text> {
   comparisons.flat_map(
@@ -12,15 +12,50 @@ fn pairs_in(comparisons: [Comparison]) -> Set<(AnimalId, AnimalId)> {
   Set.of(comparisons.flat_map(it => it.others.map(other => (it.id, other.id))))
 }
 
+fn first_days(risks: [Comparison], move: Move) -> Map<(AnimalId, AnimalId), Day> {
+  Map.of_pairs(
+    risks.flat_map(it => it.others.map(cow => ((it.id, cow.id), cow.from else move.day)))
+  )
+}
+
+// Gives "Tango+Alba 2026-10-01" for each pair that's warned about.
+fn warnings_for(ranch: Ranch, group: [Str], to: PastureId, on: Str) -> List<Text> {
+  move = Move { group: ranch.ids(group), to, day: day(on) }
+  first_days(risks_of(ranch.book, Pedigree(ranch.book), move, today()), move).map(
+    (pair, first) => "{ranch.book.label(pair.0)}+{ranch.book.label(pair.1)} {days.date_of(first)}"
+  )
+}
+
+test "a late move lasts through a move to the same pasture, and ends with a sale" {
+  var ranch = small_ranch()
+  ranch.move(["Tango"], north, "2026-10-01")
+  for to in [pen, north] { ranch.move(["Alba"], to, "2026-09-30") }
+  expect warnings_for(ranch, ["Alba"], north, "2026-09-28") == ["Tango+Alba 2026-10-01"]
+  last_day = each("2026-09-30", "2026-10-01")
+  ranch.apply(:add_exit(ranch.ids(["Alba"]), :sold, day(last_day)))
+  expect warnings_for(ranch, ["Alba"], north, "2026-09-28").is_empty() == (last_day == "2026-09-30")
+}
+
+test "a calf who comes of age during a late move's stay is warned about from its 180th day" {
+  var ranch = small_ranch()
+  ranch.move(["Tango"], north, "2022-11-01")
+  ranch.move(["Moro"], pen, "2023-03-30")
+  expect warnings_for(ranch, ["Moro"], north, "2022-11-01").is_empty()
+  expect warnings_for(ranch, ["Moro"], north, "2023-03-31") == ["Moro+Alba 2023-03-31"]
+  expect warnings_for(ranch, ["Tango"], south, "2022-12-01") == ["Tango+Alba 2023-04-01"]
+  expect warnings_for(ranch, ["Tango"], north, "2022-10-15") == ["Tango+Alba 2023-03-30"]
+}
+
 test "a move is checked whichever of the two is walking" {
   ranch = three_generations()
   pedigree = Pedigree(ranch.book)
   bull_in = Move { group: ranch.ids(["Tango"]), to: south, day: today() }
-  expect labels(ranch, risks_of(ranch.book, pedigree, bull_in)) == ["Tango+Alba", "Tango+Cielo"]
+  expect labels(ranch, risks_of(ranch.book, pedigree, bull_in, today()))
+    == ["Tango+Alba", "Tango+Cielo"]
   cow_in = Move { group: ranch.ids(["Brisa"]), to: pen, day: today() }
-  expect labels(ranch, risks_of(ranch.book, pedigree, cow_in)) == ["Moro+Brisa"]
+  expect labels(ranch, risks_of(ranch.book, pedigree, cow_in, today())) == ["Moro+Brisa"]
   both = Move { group: ranch.ids(["Brisa", "Moro"]), to: north, day: today() }
-  expect labels(ranch, risks_of(ranch.book, pedigree, both)) == ["Moro+Brisa"]
+  expect labels(ranch, risks_of(ranch.book, pedigree, both, today())) == ["Moro+Brisa"]
 }
 
 test "relatives who can't breed with each other are listed apart" {
@@ -63,10 +98,11 @@ test "a drawn move gets the model's warnings and suggestions" (seed: u16) {
   (pedigree, slow) = (Pedigree(book), Model(book))
   for _ in 0..5 {
     move = dice.move(book)
-    risks = risks_of(book, pedigree, move)
-    expect pairs_in(risks) == Set.of(slow.warnings(move))
-    expect count_pairs(risks) == slow.warnings(move).size
-    expect suggestions_for(book, pedigree, move).map(it => it.id) == slow.suggestions(move)
+    risks = risks_of(book, pedigree, move, today())
+    warnings = slow.warnings(move, today())
+    expect first_days(risks, move) == warnings and count_pairs(risks) == warnings.size
+    expect suggestions_for(book, pedigree, move, today()).map(it => it.id)
+      == slow.suggestions(move, today())
   }
 }
 
@@ -76,19 +112,13 @@ test "a move makes no warning on its day that the planner didn't give first" (se
   chosen = dice.move(ranch.book)
   move = planned(ranch.book, chosen.group, chosen.to, chosen.day)
   pedigree = Pedigree(ranch.book)
-  foretold = risks_of(ranch.book, pedigree, move)
+  foretold = risks_of(ranch.book, pedigree, move, today())
+      .map(it => Comparison { ..it, others: it.others.filter(cow => cow.from is none) })
     + risks_among(pedigree, ranch.book.in_pasture(move.to, move.day), move.day)
 
   ranch.apply(:add_move(move))
   grazing = ranch.book.in_pasture(move.to, move.day)
   expect pairs_in(risks_among(Pedigree(ranch.book), grazing, move.day)) == pairs_in(foretold)
-}
-
-// Returns the days since the move on which two animals could have come together, or come of age.
-fn eventful_days(book: Book, move: Move) -> List<Day> {
-  all = book.animals.values()
-    .flat_map(it => it.track.moves.keys() + [it.track.entered, it.born + 180])
-  Set.of((all + [move.day]).filter(it => move.day <= it <= today())).keys().sorted()
 }
 
 test "a move makes no warning, on any day since, that the planner didn't give first" (seed: u16) {
@@ -98,9 +128,9 @@ test "a move makes no warning, on any day since, that the planner didn't give fi
   for _ in 0..3 {
     chosen = dice.move(book)
     move = planned(book, chosen.group, chosen.to, chosen.day)
-    foretold = pairs_in(risks_of(book, pedigree, move))
+    foretold = pairs_in(risks_of(book, pedigree, move, today()))
     after = changes.apply(book, :add_move(move), today())
-    for on in eventful_days(after, move) {
+    for on in eventful_days(after, move, today()) {
       for pasture, _ in book.pastures {
         known = pairs_in(risks_among(pedigree, book.in_pasture(pasture, on), on))
         for pair in pairs_in(risks_among(pedigree, after.in_pasture(pasture, on), on)) {
@@ -115,9 +145,9 @@ test "a suggested bull who's sent along meets no relative until he's moved out" 
   var dice = Dice(seed)
   book = dice.ranch().book
   (move, slow) = (dice.move(book), Model(book))
-  for bull in suggestions_for(book, Pedigree(book), move) {
+  for bull in suggestions_for(book, Pedigree(book), move, today()) {
     after = changes.apply(book, :add_move(Move { ..move, group: move.group + [bull.id] }), today())
-    for on in eventful_days(after, move) {
+    for on in eventful_days(after, move, today()) {
       if after.pasture_of(bull.id, on) != move.to { break }
       females = after.in_pasture(move.to, on).filter(it => it.sex == :female)
       expect females.all(cow => slow.distance(bull.id, cow.id) is none)

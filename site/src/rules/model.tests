@@ -107,22 +107,52 @@ pub fn Model.first_gap(self, one: AnimalId, other: AnimalId) -> Int? {
   (@lines[one] + @lines[other]).filter(it => it.has_gap).map(it => it.steps).min()
 }
 
-fn Model.company_after(self, move: Move) -> List<Animal> {
-  @book.animals.values().filter(it => move.group.has(it.id) or whereabouts(it, move.day) == move.to)
+// Returns the days since the move on which two animals could have come together, or come of age.
+pub fn eventful_days(book: Book, move: Move, today: Day) -> List<Day> {
+  all = book.animals.values()
+    .flat_map(it => it.track.moves.keys() + [it.track.entered, it.born + 180])
+  Set.of((all + [move.day]).filter(it => move.day <= it <= today)).keys().sorted()
 }
 
-fn Model.breeders_after(self, move: Move, sex: Sex) -> List<AnimalId> {
-  @company_after(move).filter(it => needs_watching(it, sex, move.day)).map(it => it.id)
+// Returns the animals as they'd be with the move written in, and each calf born where its mother
+// is.
+fn Model.after(self, move: Move) -> List<Animal> {
+  var animals = copy @book.animals
+  for id in move.group { animals[id].track.moves[move.day] = move.to }
+  for calf in @book.animals.values().sorted_by(it => it.born) {
+    if calf.is_born_here and calf.mother is some(mother) {
+      birthplace = whereabouts(animals[mother], calf.born) else panic("she was on the ranch")
+      animals[calf.id].track.first_pasture = birthplace
+    }
+  }
+
+  animals.values()
 }
 
-// Returns each bull and close female relative that the move would bring together.
-pub fn Model.warnings(self, move: Move) -> List<(AnimalId, AnimalId)> {
-  var pairs = List<(AnimalId, AnimalId)>()
-  for bull in @breeders_after(move, :male) {
-    for cow in @breeders_after(move, :female) {
-      is_walking = move.group.has(bull) or move.group.has(cow)
-      if is_walking and @distance(bull, cow) is some(steps) and steps <= 4 {
-        pairs.push((bull, cow))
+// Returns each bull and close female relative that the move would bring together, with their first
+// day.
+pub fn Model.warnings(self, move: Move, today: Day) -> Map<(AnimalId, AnimalId), Day> {
+  animals = @after(move)
+  var pairs = Map<(AnimalId, AnimalId), Day>(), staying = move.group
+  for day in eventful_days(@book, move, today) {
+    there = animals.filter(it => whereabouts(it, day) == move.to)
+    staying.retain(id => there.any(it => it.id == id))
+    for calf in there {
+      if calf.born == day and whereabouts(@book.animals[calf.id], day) != move.to {
+        staying.push(calf.id)
+      }
+    }
+
+    cows = there.filter(it => needs_watching(it, :female, day))
+    for bull in there.filter(it => needs_watching(it, :male, day)) {
+      for cow in cows {
+        if pairs.has((bull.id, cow.id)) or not (staying.has(bull.id) or staying.has(cow.id)) {
+          continue
+        }
+
+        if @distance(bull.id, cow.id) is some(steps) and steps <= 4 {
+          pairs[(bull.id, cow.id)] = day
+        }
       }
     }
   }
@@ -130,11 +160,23 @@ pub fn Model.warnings(self, move: Move) -> List<(AnimalId, AnimalId)> {
   pairs
 }
 
-pub fn Model.suggestions(self, move: Move) -> List<AnimalId> {
-  cows = @company_after(move).filter(it => it.sex == :female).map(it => it.id)
+// Returns the females that a bull would meet there if he went too.
+fn Model.females_met(self, move: Move, today: Day, bull: AnimalId) -> Set<AnimalId> {
+  animals = @after(Move { ..move, group: move.group + [bull] })
+  var met = Set<AnimalId>()
+  for day in eventful_days(@book, move, today) {
+    there = animals.filter(it => whereabouts(it, day) == move.to)
+    if not there.any(it => it.id == bull) { break }
+    for cow in there.filter(it => it.sex == :female) { met.add(cow.id) }
+  }
+
+  met
+}
+
+pub fn Model.suggestions(self, move: Move, today: Day) -> List<AnimalId> {
   @book.animals.values()
     .filter(it => whereabouts(it, move.day) is not none and can_breed(it, :male, move.day))
     .filter(it => whereabouts(it, move.day + 1) is not none and can_breed(it, :male, move.day + 1))
-    .filter(bull => cows.all(cow => @distance(bull.id, cow) is none))
     .map(it => it.id)
+    .filter(bull => @females_met(move, today, bull).all(cow => @distance(bull, cow) is none))
 }

@@ -8,11 +8,12 @@ import ./kinship { are_close, meet_at }
 import ./lineage { Tie, descends }
 import ./mating {
   bulls_against, compare, count_pairs, has_row, lists, risks_among, risks_of, suggestions_for,
-  would_be_there, is_whole_and_of_age, would_breed_there, may_breed, breeds_among,
+  could_mate_on, is_whole_and_of_age, may_breed, breeds_among,
 }
 import ./paternity { father_is_on_record, has_result, shared_her_pasture }
 import ./pedigree { Pedigree, is_pedigree_of }
 import ./track { PastureId }
+import ./visits { visits_of }
 
 spec fn is_in(book: Book, animal: Animal) -> Bool {
   identical(book.animals.get(animal.id), some(animal))
@@ -36,20 +37,42 @@ spec fn could_be_served(heifer: Animal, day: Day) -> Bool {
     and day <= believable.last
 }
 
-// Whichever of the two is walking, the planner lists them, and has a pair to ask about.
-pub proof fn no_move_hides_a_daughter(book: Book, move: Move, bull: Animal, heifer: Animal) {
-  require may_be_his_daughter(book, bull, heifer)
-  require counts_as_bull(bull, move.day) and could_be_served(heifer, move.day)
-  require would_be_there(bull, move) and would_be_there(heifer, move)
-  require move.group.has(bull.id) or move.group.has(heifer.id)
-  claim lists(risks_of(book, Pedigree(book), move), bull.id, heifer.id)
-  claim count_pairs(risks_of(book, Pedigree(book), move)) > 0
+// It's in the group, and has neither been moved out again nor left the ranch by this day.
+spec fn is_left_there(animal: Animal, move: Move, day: Day) -> Bool {
+  move.group.has(animal.id) and animal.track.is_on_ranch(move.day) and has_stayed(animal, move, day)
+}
 
-  prove would_breed_there(book, move, bull.id, :male) by { a_bull_may_breed(bull, move.day) }
-  prove would_breed_there(book, move, heifer.id, :female) by {
-    a_heifer_may_breed(heifer, move.day)
+spec fn has_stayed(animal: Animal, move: Move, day: Day) -> Bool {
+  animal.track.is_on_ranch(day) and every moved, to in animal.track.moves {
+    if move.day < moved <= day { to == move.to }
   }
+}
 
+spec fn is_there(animal: Animal, move: Move, day: Day) -> Bool {
+  is_left_there(animal, move, day) or animal.track.pasture_on(day) == move.to
+}
+
+// Whichever of the two is walking, and however long after the move they meet, the planner lists
+// them, and has a pair to ask about.
+pub proof fn no_move_hides_a_daughter(
+  book: Book,
+  move: Move,
+  today: Day,
+  day: Day,
+  bull: Animal,
+  heifer: Animal,
+) {
+  require may_be_his_daughter(book, bull, heifer)
+  require day == move.day or move.day < day <= today
+  require counts_as_bull(bull, day) and could_be_served(heifer, day)
+  require is_there(bull, move, day) and is_there(heifer, move, day)
+  require is_left_there(bull, move, day) or is_left_there(heifer, move, day)
+  claim lists(risks_of(book, Pedigree(book), move, today), bull.id, heifer.id)
+  claim count_pairs(risks_of(book, Pedigree(book), move, today)) > 0
+
+  a_bull_may_breed(bull, day)
+  a_heifer_may_breed(heifer, day)
+  prove could_mate_on(visits_of(book, move, today), bull, heifer, day)
   a_daughter_is_close(book, Pedigree(book), bull, heifer)
 }
 
@@ -57,22 +80,27 @@ pub proof fn no_move_hides_a_daughter(book: Book, move: Move, bull: Animal, heif
 pub proof fn no_bull_is_suggested_for_a_daughter(
   book: Book,
   move: Move,
+  today: Day,
+  day: Day,
   bull: Animal,
   heifer: Animal,
 ) {
   require may_be_his_daughter(book, bull, heifer)
-  require heifer.sex == :female and would_be_there(heifer, move)
-  claim not has_row(suggestions_for(book, Pedigree(book), move), bull.id)
+  require day == move.day or (move.day < day <= today and has_stayed(bull, move, day))
+  require heifer.sex == :female and is_there(heifer, move, day)
+  claim not has_row(suggestions_for(book, Pedigree(book), move, today), bull.id)
+
+  prove visits_of(book, move, today).is_there(heifer, day)
 
   a_daughter_is_close(book, Pedigree(book), bull, heifer)
 }
 
 // Only a bull who'll still be there, and whole, on the day after the move is any use.
-pub proof fn no_lost_bull_is_suggested(book: Book, move: Move, bull: Animal) {
+pub proof fn no_lost_bull_is_suggested(book: Book, move: Move, today: Day, bull: Animal) {
   require is_in(book, bull)
   require (bull.track.last_day is some(last) and last <= move.day)
     or (bull.castrated is some(castrated) and castrated <= move.day)
-  claim not has_row(suggestions_for(book, Pedigree(book), move), bull.id)
+  claim not has_row(suggestions_for(book, Pedigree(book), move, today), bull.id)
 }
 
 // If they're together already, their pasture has a warning.

@@ -142,6 +142,62 @@ pub proof fn stays_until_moved(track: Track, yesterday: Day, today: Day) {
   }
 }
 
+// The README's rule: if it's put in a pasture on the day `from`, it stays until it's next moved out
+// or leaves the ranch, or else through today.
+pub spec fn Track.would_stay(self, pasture: PastureId, from: Day, today: Day, day: Day) -> Bool {
+  (day == from or from < day <= today)
+    and @is_on_ranch(day)
+    and every moved, to in @moves { to == pasture or not (from < moved <= day) }
+}
+
+pub fn Track.stay_from(self, pasture: PastureId, from: Day, today: Day) -> Span {
+  claim result.first >= from
+  claim every day: Day { result.has(day) == @would_stay(pasture, from, today, day) }
+
+  var stay = @days_on_ranch().within(Span { first: from, last: max(from, today) })
+  for moved, to in @moves {
+    if moved > from and to != pasture { stay.last = min(stay.last, moved - 1) }
+  }
+
+  stay
+}
+
+pub fn Track.first_day_in(self, pasture: PastureId, span: Span) -> Day? {
+  claim if result is some(first) { span.has(first) and @pasture_on(first) == pasture }
+  claim every day: Day {
+    if span.has(day) and @pasture_on(day) == pasture { result is some(first) and first <= day }
+  }
+
+  days = @days_on_ranch().within(span)
+  if days.is_empty() { return none }
+  if @pasture_on(days.first) == pasture { return days.first }
+  if days.first == days.last { return none }
+
+  // On any later day that it's there, it has been moved in since the first.
+  prove every day: Day {
+    if days.has(day) and @pasture_on(day) == pasture {
+      @latest_move(day) is some(moved)
+        and days.first < moved <= day
+        and @moves.get(moved) == pasture
+    }
+  }
+
+  var first: Day? = none
+  for moved, to in @moves {
+    if to == pasture and days.has(moved) and moved <= (first else moved) { first = moved }
+  }
+
+  prove every moved, to in @moves {
+    if to == pasture and days.has(moved) { first is some(found) and found <= moved }
+  }
+
+  first
+}
+
+fn Track.days_on_ranch(self) -> Span {
+  Span { first: @entered, last: @last_day else Int.max_value() }
+}
+
 // Returns the stays that fall within `span`, in order, each cut to fit it.
 pub fn Track.stays(self, span: Span) -> List<Stay> {
   first = max(span.first, @entered)

@@ -59,7 +59,7 @@ view Planner(from: Int?, animals: Str, to: Int?, first_date: time.Date?) {
     skip if running
 
     place = ranch.book.pasture_name(move.to)
-    pairs = count_pairs(risks_of(ranch.book, ranch.pedigree, move))
+    pairs = count_pairs(risks_of(ranch.book, ranch.pedigree, move, ranch.today))
     if pairs > 0 {
       question = "Put {pairs.with_noun("related pair", "related pairs")} in {place}?"
       if not await dialog.confirm(question, accept: "Move anyway", is_destructive: true) { return }
@@ -116,7 +116,7 @@ fn first_group(from: Int?, ids: Str) -> List<AnimalId> {
 
 view Destination(move: Move, is_chosen: Bool, on.choose) {
   live name = ranch.book.pasture_name(move.to)
-  live pairs = count_pairs(risks_of(ranch.book, ranch.pedigree, move))
+  live pairs = count_pairs(risks_of(ranch.book, ranch.pedigree, move, ranch.today))
 
   <label>
     <input

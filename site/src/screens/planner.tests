@@ -129,6 +129,16 @@ test "a bull isn't suggested for a late move if his daughter would have joined h
   expect tab.texts(css(".suggestions a")) == ["Nuevo"]
 }
 
+test "a calf that a late move would have had born among the bulls is warned about too" {
+  tab = open_ranch(small_ranch(), address: "/move?animals=1&to=3&date=2022-09-01")
+  expect tab.texts(css(".risk li")) == [
+    "Alba Possible daughter from Mar 30, 2023 Alba's father may be Tango.",
+    "Alba Possible daughter from Mar 30, 2023 Alba's father may be Moro.",
+  ]
+  expect tab.texts(css(".risk button")) == ["Leave Luna behind", "Leave Luna behind"]
+  expect tab.texts(css(".suggestions a")) == ["Nuevo"]
+}
+
 test "a warning leads to the move that clears it" {
   var ranch = three_generations()
   ranch.move(["Moro"], south, "2027-03-01")
@@ -251,7 +261,7 @@ test "the planner shows the model's warnings and suggestions for a drawn book" {
   walkers = book.on_ranch(today()).filter(it => book.pasture_of(it.id, today()) != to)
   move = Move { group: walkers.map(it => it.id).filter(id => Int(id) % 3 == 0), to, day: today() }
   slow = Model(book)
-  warnings = slow.warnings(move)
+  warnings = slow.warnings(move, today()).keys()
 
   ids = move.group.map(id => "{Int(id)}").join(",")
   tab = open_ranch(drawn_ranch, address: "/move?animals={ids}&to={Int(to)}")
@@ -269,7 +279,8 @@ test "the planner shows the model's warnings and suggestions for a drawn book" {
   }
 
   expect tab.is_visible(css("#all-clear")) == warnings.is_empty()
-  expect tab.texts(css(".suggestions a")) == slow.suggestions(move).map(id => book.label(id))
+  expect tab.texts(css(".suggestions a"))
+    == slow.suggestions(move, today()).map(id => book.label(id))
   tab.click("Record the move")
   expect tab.is_visible("Move anyway") == not warnings.is_empty()
 }
