@@ -56,3 +56,20 @@ test "a castration isn't called recorded when another tab's is kept instead" {
     and not second.is_visible("Recorded the castration.")
   expect second.is_visible("Tango is already castrated. Strike that out in the Daybook first.")
 }
+
+test "a confirmed father can't be castrated before his calf's window" {
+  tab = open_animal(small_ranch(), "Moro")
+  saved = tab.stored(:unsent, "herd-book")
+  tab.click("More")
+  tab.click("Record castration")
+  tab.type("Day", "2021-12-04")
+  tab.click("Save")
+  expect tab.is_visible(
+    "Moro would be the confirmed father of Brisa, but castrated before that calf was conceived."
+  )
+  expect tab.stored(:unsent, "herd-book") == saved
+
+  tab.type("Day", "2021-12-05")
+  tab.click("Save")
+  expect tab.is_visible("Recorded the castration.")
+}

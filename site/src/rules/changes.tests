@@ -146,6 +146,21 @@ test "tests can't contradict each other" {
   expect ranch.add_test("Moro", "Moro", :confirmed) fails Refusal.parent_too_young("Moro", "Moro")
 }
 
+test "neither a test nor a birthday can put a confirmed father's castration before the window" {
+  var ranch = small_ranch()
+  ranch.apply(:add_castration(ranch.ids(["Moro"]), day("2021-12-05")))
+  ranch.apply(:add_castration(ranch.ids(["Tango"]), day("2021-12-04")))
+  expect correct_birth(edit ranch, "Brisa", "Sol", "2022-10-02") fails _
+  expect ranch.add_test("Alba", "Tango", :confirmed) fails _
+  ranch.add_test("Alba", "Tango", :excluded)
+}
+
+test "a confirmed father may have been sold, or have died, before the window" {
+  var ranch = small_ranch()
+  ranch.apply(:add_exit(ranch.ids(["Moro"]), each(Exit.sold, :died), day("2021-12-04")))
+  expect fathers(ranch.book, ranch.animal("Brisa")).ids == ranch.ids(["Moro"])
+}
+
 test "nothing is removed while another record needs it" {
   var ranch = small_ranch()
   expect ranch.apply(:remove_pasture(south)) fails Refusal.pasture_in_use("South")
