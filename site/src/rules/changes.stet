@@ -4,6 +4,7 @@ import unicode
 import ./animal { Animal, AnimalId, Exit, Sex, Test }
 import ./book { Animals, Book }
 import ./days { Day }
+import ./paternity { has_result }
 import ./refusal { Refusal }
 import ./track { MovesByDay, PastureId, Track }
 
@@ -142,6 +143,14 @@ spec fn is_outcome(change: Change, was: Animal, now: Animal) -> Bool {
     and (has_same_details(was, now) or (change is :correct_animal(id, _) and id == was.id))
 }
 
+// Says that a test confirms him as the calf's father, though he was castrated before its window.
+spec fn is_castrated_too_soon(book: Book, bull: AnimalId, calf: AnimalId) -> Bool {
+  book.animals.get(calf) is some(child)
+    and has_result(child, bull, :confirmed)
+    and book.animals.get(bull)?.castrated is some(day)
+    and day < child.born - 300
+}
+
 pub fn apply(book: Book, change: Change, today: Day) -> Book {
   claim if succeeds {
     every id, was in book.animals {
@@ -159,6 +168,14 @@ pub fn apply(book: Book, change: Change, today: Day) -> Book {
 
   claim if succeeds and change is :correct_animal(id, _) {
     keeps_own_moves(book.animals, book.animals[id], result.animals[id])
+  }
+
+  claim if succeeds {
+    every bull: AnimalId {
+      every calf: AnimalId {
+        if is_castrated_too_soon(result, bull, calf) { is_castrated_too_soon(book, bull, calf) }
+      }
+    }
   }
 
   // A move leaves nobody of its group behind.
