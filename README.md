@@ -40,8 +40,6 @@ The brief leaves these open, and a vet or the foreman should check the answers.
   same day, only the pastures that he was moved into count for fathers, and likewise for a cow.
   Counting the first one too would be safer, but would change the fathers in books that are already
   saved.
-- **A castration or an exit is accepted** even if it's dated before a confirmed calf was conceived,
-  which may be a slip or may be stored semen. The alternative is to refuse it.
 
 ## The rules
 
@@ -77,6 +75,10 @@ The brief leaves these open, and a vet or the foreman should check the answers.
    relations count, and go by the same names. Any tie, however distant, stops a suggestion.
 9. **Only a test makes a father certain,** even if he was the only bull there. A test may confirm a
    bull who was never recorded in the mother's pasture.
+10. **A confirmed father can't be castrated before his calf's window.** A castration, a test or a
+    corrected birthday that would newly make it so is refused. A saved book that already has this
+    still opens and takes other changes. His sale or death before the window is accepted, since he
+    may be next door or his semen stored.
 
 ## What's proved
 
@@ -117,6 +119,8 @@ files give to the screens. They cover calls that return, and say nothing of one 
   correction of a calf's mother or birthday, which may add moves, and loses none but those that it
   shared with its mother in its first 180 days. Only a correction alters an animal's details, apart
   from a calf's birthplace. Only a removal takes an animal out, and only adding puts one in.
+- **Castrations.** No change that's accepted newly puts a confirmed father's castration before the
+  calf's window. That's checked on every change, and the check is proved to refuse nothing else.
 
 ## What's checked at run time
 

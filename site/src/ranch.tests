@@ -1,6 +1,8 @@
 import test_tabs { BrowserTab, css, open_tab, role, wait }
 import ./helpers { open_ranch, rename_ranch }
-import ./rules/fixture { small_ranch }
+import ./rules/book { Book }
+import ./rules/fixture { day, small_ranch }
+import ./rules/refusal { Refusal }
 
 with test_tabs
 
@@ -141,4 +143,20 @@ test "a book that an older page saved opens with the same fathers" {
   tab.visit("/herd/6")
   expect tab.is_visible("The father may be Tango or Moro.")
   expect tab.texts(css(".suitor small")) == ["With her 36 of 36 days", "With her 9 of 36 days"]
+}
+
+test "a saved book with a father who was castrated too soon takes any change but another like it" {
+  var example = small_ranch(), animals = copy example.book.animals
+  animals[example.id("Moro")].castrated = day("2021-12-04")
+  example.book = Book(example.book.ranch, copy example.book.pastures, animals)
+  tab = open_ranch(example)
+  add_pasture(tab, "Monte")
+  expect tab.texts(css(".field h2")) == ["North", "South", "Pen", "Monte"]
+
+  expect example.add_test("Brisa", "Tango", :excluded) succeeds
+  expect example.add_test("Alba", "Moro", :confirmed) fails Refusal.castrated_too_soon(
+    "Moro",
+    "Alba",
+  )
+  expect example.apply(:remove_castration(example.ids(["Moro"]))) succeeds
 }

@@ -4,6 +4,7 @@ import unicode
 import ./animal { Animal, AnimalId, Exit, Sex, Test }
 import ./book { Animals, Book }
 import ./days { Day }
+import ./gestation { conception_window }
 import ./paternity { has_result }
 import ./refusal { Refusal }
 import ./track { MovesByDay, PastureId, Track }
@@ -151,6 +152,14 @@ spec fn is_castrated_too_soon(book: Book, bull: AnimalId, calf: AnimalId) -> Boo
     and day < child.born - 300
 }
 
+spec fn adds_no_early_castration(before: Book, after: Book) -> Bool {
+  every bull: AnimalId {
+    every calf: AnimalId {
+      if is_castrated_too_soon(after, bull, calf) { is_castrated_too_soon(before, bull, calf) }
+    }
+  }
+}
+
 pub fn apply(book: Book, change: Change, today: Day) -> Book {
   claim if succeeds {
     every id, was in book.animals {
@@ -170,13 +179,7 @@ pub fn apply(book: Book, change: Change, today: Day) -> Book {
     keeps_own_moves(book.animals, book.animals[id], result.animals[id])
   }
 
-  claim if succeeds {
-    every bull: AnimalId {
-      every calf: AnimalId {
-        if is_castrated_too_soon(result, bull, calf) { is_castrated_too_soon(book, bull, calf) }
-      }
-    }
-  }
+  claim if succeeds { adds_no_early_castration(book, result) }
 
   // A move leaves nobody of its group behind.
   claim if succeeds and change is :add_move(move) {
@@ -249,7 +252,44 @@ pub fn apply(book: Book, change: Change, today: Day) -> Book {
     }
   }
 
-  Book(ranch, pastures, animals)
+  changed = Book(ranch, pastures, animals)
+  check_castrations(book, changed)
+  changed
+}
+
+// This isn't left to the audit, since a saved book that already has the slip has to stay usable.
+fn check_castrations(before: Book, after: Book) {
+  claim succeeds == adds_no_early_castration(before, after)
+
+  for id, calf in after.animals {
+    invariant every bull: AnimalId {
+      every done: AnimalId {
+        if not _rest.has(done) and is_castrated_too_soon(after, bull, done) {
+          is_castrated_too_soon(before, bull, done)
+        }
+      }
+    }
+
+    for test in calf.tests {
+      if has_early_castration(after, test.bull, id)
+          and not has_early_castration(before, test.bull, id) {
+        fail Refusal.castrated_too_soon(after.full_label(test.bull), calf.full_label())
+      }
+    }
+
+    prove every bull: AnimalId {
+      if is_castrated_too_soon(after, bull, id) { is_castrated_too_soon(before, bull, id) }
+    }
+  }
+}
+
+fn has_early_castration(book: Book, bull: AnimalId, calf: AnimalId) -> Bool {
+  claim result == is_castrated_too_soon(book, bull, calf)
+
+  castrated = book.animals.get(bull)?.castrated else return false
+  child = book.animals.get(calf) else return false
+  castrated < conception_window(child.born).first
+    and child.tests.any(test => test.bull == bull and test.outcome == :confirmed)
 }
 
 // Returns the days that a change would put in the book.

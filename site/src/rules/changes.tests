@@ -150,8 +150,14 @@ test "neither a test nor a birthday can put a confirmed father's castration befo
   var ranch = small_ranch()
   ranch.apply(:add_castration(ranch.ids(["Moro"]), day("2021-12-05")))
   ranch.apply(:add_castration(ranch.ids(["Tango"]), day("2021-12-04")))
-  expect correct_birth(edit ranch, "Brisa", "Sol", "2022-10-02") fails _
-  expect ranch.add_test("Alba", "Tango", :confirmed) fails _
+  expect correct_birth(edit ranch, "Brisa", "Sol", "2022-10-02") fails Refusal.castrated_too_soon(
+    "Moro",
+    "Brisa",
+  )
+  expect ranch.add_test("Alba", "Tango", :confirmed) fails Refusal.castrated_too_soon(
+    "Tango",
+    "Alba",
+  )
   ranch.add_test("Alba", "Tango", :excluded)
 }
 

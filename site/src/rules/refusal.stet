@@ -23,6 +23,7 @@ pub type Refusal =
   | tested_before_birth(Text)
   | tested_twice(calf: Text, bull: Text)
   | two_fathers(Text)
+  | castrated_too_soon(bull: Text, calf: Text)
 
 pub fn Refusal.message(self) -> Text {
   match self {
@@ -52,5 +53,6 @@ pub fn Refusal.message(self) -> Text {
     :tested_twice(calf, bull) => "{calf} already has a result for {bull}. Remove that one first."
     :two_fathers(calf) =>
       "A test has already confirmed the father of {calf}. Remove that one first."
+    :castrated_too_soon(bull, calf) => "{bull} would be the confirmed father of {calf}, but castrated before that calf was conceived."
   }
 }
