@@ -1,4 +1,4 @@
-import test_tabs { css, role }
+import test_tabs { css, open_tab, role }
 import ../helpers { open_animal, open_ranch }
 import ../rules/fixture { small_ranch, south, three_generations }
 
@@ -41,6 +41,13 @@ test "the tree carries each doubt down" {
     "Moro possible father, of unknown parents",
     "Nuevo possible father, of unknown parents",
   ]
+}
+
+test "the tree shows all of its words, on a phone too" {
+  tab = open_tab("/herd/60")
+  tab.resize(each(1280, 390), 800)
+  expect tab.texts(role(:treeitem)).has("Tango possible father, of unknown parents")
+  expect not tab.overflows_horizontally(css("[role=tree], [role=tree] *"))
 }
 
 test "a bull with no recorded tie isn't called unrelated" {
