@@ -4,14 +4,17 @@ import ./rules/fixture { south, three_generations }
 
 with test_tabs
 
-test "every screen fits a phone" {
+// A bar in the window's chart may be one day wide, and has its words in a tooltip.
+const worded = "h1, h2, h3, p, a, button, small, strong, summary, td, span:not(.bar, .sr-only)"
+
+test "every screen fits a phone and a laptop, with no words cut off" {
   set_time_limit(120s)
   tab = open_tab("/")
-  tab.resize(390, 800)
+  tab.resize(each(390, 1280), 800)
   for address in ["/", "/move?from=3&to=1", "/sires", "/herd", "/herd/60", "/daybook"] {
     tab.visit(address)
     expect not tab.overflows_horizontally(css("html"))
-    expect not tab.overflows_horizontally(css("h1, main p, main small"))
+    expect not tab.overflows_horizontally(css("main :is({worded})"))
   }
 }
 
