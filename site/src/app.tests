@@ -4,8 +4,10 @@ import ./rules/fixture { south, three_generations }
 
 with test_tabs
 
-// A bar in the window's chart may be one day wide, and has its words in a tooltip.
-const worded = "h1, h2, h3, p, a, button, small, strong, summary, td, span:not(.bar, .sr-only)"
+// A bar in the window's chart may be one day wide, and has its words in a tooltip. A cell with an
+// icon has no words, and hangs it in the margin.
+const worded =
+  "h1, h2, h3, p, a, button, small, strong, summary, td:not(:has(.icon)), span:not(.bar, .sr-only)"
 
 test "every screen fits a phone and a laptop, with no words cut off" {
   set_time_limit(120s)

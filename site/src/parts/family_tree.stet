@@ -15,10 +15,14 @@ pub view FamilyTree(id: AnimalId) {
   <tree_view.Tree
     items={@items}
     label="Ancestors"
+    class="ancestors"
     open={@open}
     on.open={@chosen_open = value}
     style.max-height="28rem"
   >
+    view text(row) {
+      <span class="words">{row.label} " " <small class="muted">{row.detail}</small></span>
+    }
     view buttons(row) {
       if row.id.cut_last('/').1?.to_int() is some(number) {
         <button

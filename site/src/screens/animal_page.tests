@@ -1,6 +1,6 @@
 import test_tabs { css, open_tab, role }
 import ../helpers { open_animal, open_ranch }
-import ../rules/fixture { small_ranch, south, three_generations }
+import ../rules/fixture { north, small_ranch, south, three_generations }
 
 with test_tabs
 
@@ -48,6 +48,23 @@ test "the tree shows all of its words, on a phone too" {
   tab.resize(each(1280, 390), 800)
   expect tab.texts(role(:treeitem)).has("Tango possible father, of unknown parents")
   expect not tab.overflows_horizontally(css("[role=tree], [role=tree] *"))
+}
+
+test "a row of the tree grows to hold a long name, and the last of many can be reached" {
+  var ranch = small_ranch()
+  for number in 1..=40 {
+    ranch.buy("Toro {number} de la Estancia Los Ceibos del Norte", :male, north)
+  }
+
+  tab = open_animal(ranch, "Alba")
+  tab.resize(390, 800)
+  tab.press_in(css("[role=tree]"), "end")
+  last = css("[role=treeitem]", showing: "Toro 40 ")
+  (tree, row) = (tab.bounding_box(css("[role=tree]")), tab.bounding_box(last))
+  expect tree.y <= row.y and row.y + row.height <= tree.y + tree.height + 1.0
+  expect not tab.overflows_horizontally(css("[role=tree], [role=tree] *"))
+  words = tab.bounding_boxes(css("[role=treeitem] .words"))
+  for i in 1..words.size { expect words[i - 1].y + words[i - 1].height <= words[i].y }
 }
 
 test "a bull with no recorded tie isn't called unrelated" {
