@@ -127,6 +127,16 @@ test "an earlier birthday loses no move that the calf made with its mother" {
   expect ranch.book.pasture_of(ranch.id("Nena"), today()) == south
 }
 
+test "a corrected birth gives a calf no move that its mother made after its first 180 days" {
+  for (moved, expected) in [("2026-07-01", south), ("2026-07-02", north), ("2026-09-01", north)] {
+    var ranch = small_ranch()
+    ranch.calve("Luna", "Nena", :female, "2026-01-01")
+    ranch.move(["Luna"], south, moved)
+    correct_birth(edit ranch, "Nena", "Luna", "2026-01-02")
+    expect ranch.book.pasture_of(ranch.id("Nena"), today()) == expected
+  }
+}
+
 test "a birth has to be possible" {
   var ranch = small_ranch()
   expect ranch.calve("Luna", "X", :male, "2027-03-02") fails Refusal.future_date
