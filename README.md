@@ -113,12 +113,13 @@ files give to the screens. They cover calls that return, and say nothing of one 
   How long each of the group stays is proved, but finding the calves who'd be born there is only
   tested.
 - **Changes.** A move that's accepted puts all of its group in the destination on that day, and
-  changes no other move of anyone's, even on that day. Striking one out removes only that one.
-  No change alters an animal's moves, tests, castration or exit
-  except as it says, and a castration or an exit stays until it's struck out. The exception is a
-  correction of a calf's mother or birthday, which may add moves, and loses none but those that it
-  shared with its mother in its first 180 days. Only a correction alters an animal's details, apart
-  from a calf's birthplace. Only a removal takes an animal out, and only adding puts one in.
+  changes no other move of anyone's, even on that day. Striking one out removes only that one. No
+  change alters an animal's moves, tests, castration or exit except as it says, and a castration or
+  an exit stays until it's struck out. The exception is a correction of a calf's mother or birthday.
+  That adds only moves that the corrected mother made in the calf's first 180 days, and loses none
+  but those that it shared with the former one in its first 180 days. Only a correction alters an
+  animal's details, apart from a calf's birthplace. Only a removal takes an animal out, and only
+  adding puts one in.
 - **Castrations.** No change that's accepted newly puts a confirmed father's castration before the
   calf's window. That's checked on every change, and the check is proved to refuse nothing else.
 
@@ -133,8 +134,8 @@ and no date after 2199.
 ## What's only tested
 
 - That valid changes are accepted, what's recorded for a new or corrected animal, the moves that a
-  late or corrected calf is given, that striking out a record restores the book, and the changes to
-  pastures and the ranch's name.
+  late calf is given, that a corrected one gets all that it should, that striking out a record
+  restores the book, and the changes to pastures and the ranch's name.
 - That "no recorded tie" doesn't say that less is known than is, the order of each list, that no
   pair is listed twice, the line of descent that's given as a reason, and which calves a move would
   leave behind.

@@ -67,29 +67,49 @@ spec fn corrects_birth(change: Change, was: Animal) -> Bool {
 // Says that the calf still has each of its moves, but for those that it made at its mother's foot.
 spec fn keeps_own_moves(animals: Animals, was: Animal, now: Animal) -> Bool {
   every day, _ in was.track.moves {
-    now.track.moves_on(day) == was.track.moves_on(day)
-      or is_at_foot(animals, was, day, was.track.moves_on(day))
+    now.track.route(day) == was.track.route(day)
+      or is_at_foot(animals, was, day, was.track.route(day))
+  }
+}
+
+// Says that the calf has no new move, but for those that its mother made in its first 180 days.
+spec fn gains_only_moves_at_foot(animals: Animals, was: Animal, now: Animal) -> Bool {
+  every day, _ in now.track.moves {
+    now.track.route(day) == was.track.route(day)
+      or is_at_foot(animals, now, day, now.track.route(day))
   }
 }
 
 spec fn is_at_foot(animals: Animals, calf: Animal, day: Day, moves: [PastureId]) -> Bool {
-  day - calf.born <= 180
+  0 < day - calf.born <= 180
     and calf.mother is some(id)
     and animals.get(id) is some(mother)
-    and mother.track.moves_on(day) == moves
+    and mother.track.is_on_ranch(day)
+    and mother.track.route(day) == moves
 }
 
-// Where the animal is moved on `day`, once the change has been made.
-spec fn moves_after(change: Change, was: Animal, day: Day) -> [PastureId] {
-  moves = was.track.moves_on(day)
+// Says that `now` is where the animal is moved on `day`, once the change has been made.
+spec fn are_moves_after(change: Change, was: Animal, day: Day, now: [PastureId]) -> Bool {
+  moves = was.track.route(day)
   match change {
-    :add_move(move) if move.group.has(was.id) and day == move.day => moves + [move.to]
-    :remove_move(move, repeat) if move.group.has(was.id) and day == move.day => {
-      turn = find_move(moves, move.to, repeat) else return moves
-      moves[..turn] + moves[turn + 1..]
-    }
-    else => moves
+    :add_move(move) if move.group.has(was.id) and day == move.day => now == moves + [move.to]
+    :remove_move(move, repeat) if move.group.has(was.id) and day == move.day =>
+      is_struck_out(moves, move.to, repeat, now)
+    else => now == moves
   }
+}
+
+// Says that just that move has gone, if there was one.
+spec fn is_struck_out(was: [PastureId], to: PastureId, repeat: Int, now: [PastureId]) -> Bool {
+  opaque
+
+  (any turn in 0..was.size {
+    is_move_at(was, turn, to, repeat) and now == was[..turn] + was[turn + 1..]
+  }) or (now == was and every turn in 0..was.size { not is_move_at(was, turn, to, repeat) })
+}
+
+spec fn is_move_at(moves: [PastureId], turn: Int, to: PastureId, repeat: Int) -> Bool {
+  0 <= turn < moves.size and moves[turn] == to and moves[..turn].count(it => it == to) == repeat
 }
 
 spec fn tests_after(change: Change, was: Animal) -> [Test] {
@@ -136,7 +156,7 @@ spec fn keeps_records(change: Change, was: Animal, now: Animal) -> Bool {
 spec fn is_outcome(change: Change, was: Animal, now: Animal) -> Bool {
   now.id == was.id
     and (corrects_birth(change, was)
-      or every day: Day { now.track.moves_on(day) == moves_after(change, was, day) })
+      or every day: Day { are_moves_after(change, was, day, now.track.route(day)) })
     and now.tests == tests_after(change, was)
     and now.castrated == castration_after(change, was)
     and (now.exit, now.track.last_day) == exit_after(change, was)
@@ -177,6 +197,7 @@ pub fn apply(book: Book, change: Change, today: Day) -> Book {
 
   claim if succeeds and change is :correct_animal(id, _) {
     keeps_own_moves(book.animals, book.animals[id], result.animals[id])
+      and gains_only_moves_at_foot(book.animals, book.animals[id], result.animals[id])
   }
 
   claim if succeeds { adds_no_early_castration(book, result) }
@@ -341,9 +362,8 @@ fn change_one(edit animal: Animal, change: Change) {
     :add_move(move) =>
       animal.track.set_moves_on(move.day, animal.track.moves_on(move.day) + [move.to])
     :remove_move(move, repeat) => {
-      var moves = animal.track.moves_on(move.day)
-      if find_move(moves, move.to, repeat) is some(turn) { moves.remove(turn) }
-      animal.track.set_moves_on(move.day, moves)
+      moves = animal.track.moves_on(move.day)
+      animal.track.set_moves_on(move.day, struck_out(moves, move.to, repeat))
     }
     :add_test(_, test) => animal.tests.push(test)
     :remove_test(_, bull) => animal.tests.retain(test => test.bull != bull)
@@ -365,21 +385,16 @@ fn change_one(edit animal: Animal, change: Change) {
   }
 }
 
-// Returns its place among one day's moves.
-pub fn find_move(moves: [PastureId], to: PastureId, repeat: Int) -> Int? {
-  claim if result is some(turn) {
-    0 <= turn < moves.size and moves[turn] == to and moves[..turn].count(it => it == to) == repeat
-  } else {
-    every turn in 0..moves.size {
-      moves[turn] != to or moves[..turn].count(it => it == to) != repeat
+fn struck_out(moves: [PastureId], to: PastureId, repeat: Int) -> List<PastureId> {
+  claim is_struck_out(moves, to, repeat, result)
+
+  for turn in 0..moves.size {
+    if moves[turn] == to and moves[..turn].count(it => it == to) == repeat {
+      return moves[..turn] + moves[turn + 1..]
     }
   }
 
-  for turn in 0..moves.size {
-    if moves[turn] == to and moves[..turn].count(it => it == to) == repeat { return turn }
-  }
-
-  none
+  moves
 }
 
 fn check_on_ranch(animals: Animals, group: [AnimalId], day: Day) {
@@ -420,6 +435,10 @@ fn corrected_moves(was: Animal, now: Animal, animals: Animals) -> MovesByDay {
     result.get(day) == to or is_at_foot(animals, was, day, to)
   }
 
+  claim every day, to in result {
+    was.track.route(day) == to or is_at_foot(animals, now, day, to)
+  }
+
   var moves = was.track.all_moves()
   is_same_mother = now.mother == was.mother
   if not (was.is_born_here and now.is_born_here) or (is_same_mother and now.born == was.born) {
@@ -441,38 +460,36 @@ fn corrected_moves(was: Animal, now: Animal, animals: Animals) -> MovesByDay {
 }
 
 fn correct_animal(edit animals: Animals, id: AnimalId, details: Details) {
-  proved require every other, animal in animals { animal.id == other }
   claim every other: AnimalId {
     other == id or identical(animals.get(other), (old animals).get(other))
   }
 
   claim if succeeds {
     (old animals).get(id) is some(before)
-      and animals.get(id) is some(after)
-      and is_outcome(:correct_animal(id, details), before, after)
-      and keeps_own_moves(old animals, before, after)
+      and identical(
+        animals.get(id),
+        some(corrected(before, described(id, details, old animals), old animals)),
+      )
   }
 
   was = animals.get(id) else fail Refusal.missing
-  now = described(id, details, animals)
+  animals[id] = corrected(was, described(id, details, animals), animals)
+}
+
+// Gives `now`, which has only what a form says, the history of `was`.
+fn corrected(was: Animal, now: Animal, animals: Animals) -> Animal {
+  claim keeps_own_moves(animals, was, result)
+  claim gains_only_moves_at_foot(animals, was, result)
+  claim if not was.is_born_here or (now.born, now.mother) == (was.born, was.mother) {
+    every day: Day { result.track.route(day) == was.track.route(day) }
+  }
+
   var track = Track { ..now.track, last_day: was.track.last_day }
   moves = corrected_moves(was, now, animals)
   track.set_all_moves(moves)
-  prove every day, _ in was.track.moves {
-    was.track.all_moves().get(day) == was.track.moves_on(day)
-  }
+  prove every day, _ in was.track.moves { was.track.all_moves().get(day) == was.track.route(day) }
 
-  prove if not corrects_birth(:correct_animal(id, details), was) {
-    identical(moves, was.track.all_moves())
-  }
-
-  animals[id] = Animal {
-    ..now,
-    track,
-    castrated: was.castrated,
-    exit: was.exit,
-    tests: copy was.tests,
-  }
+  Animal { ..now, track, castrated: was.castrated, exit: was.exit, tests: copy was.tests }
 }
 
 pub fn described(id: AnimalId, details: Details, animals: Animals) -> Animal {

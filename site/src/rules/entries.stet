@@ -1,9 +1,9 @@
 // The book's records in order of time. What happened to several animals on one day is one entry.
 import ./animal { Animal, AnimalId, Exit, Outcome }
 import ./book { Book }
-import ./changes { Change, Move, find_move }
+import ./changes { Change, Move }
 import ./days { Day }
-import ./track { PastureId }
+import ./track { PastureId, Track }
 
 pub type Event =
   | birth(mother: AnimalId)
@@ -16,24 +16,31 @@ pub type Event =
 
 pub data Entry { day: Day, event: Event, group: List<AnimalId> }
 
-// The newest comes first.
+// The newest comes first, so a day's second move is above its first.
 pub fn entries_of(book: Book) -> List<Entry> {
-  var groups = Map<(Day, Event), List<AnimalId>>()
+  var groups = Map<(Day, Event), List<AnimalId>>(), turns = Map<(Day, Event), Int>()
   for id, animal in book.animals {
     for dated in events_of(animal) { groups.get_or_insert(dated, []).push(id) }
+    for day, _ in animal.track.earlier_moves {
+      for turn, event in moves_of(animal.track, day) {
+        turns[(day, event)] = max(turn, turns.get((day, event)) else 0)
+      }
+    }
   }
 
   groups
     .map((dated, group) => Entry { day: dated.0, event: dated.1, group })
-    .sorted_by(it => (-it.day, -moves_before(book, it)))
+    .sorted_by(it => (-it.day, -(turns.get((it.day, it.event)) else 0)))
 }
 
-// Returns the most moves that any of a move's group had already made that day.
-fn moves_before(book: Book, entry: Entry) -> Int {
-  :move(to, repeat) = entry.event else return 0
-  turns =
-    entry.group.filter_map(id => find_move(book.animals[id].track.moves_on(entry.day), to, repeat))
-  turns.max() else panic("each of the group made the move")
+// Moves after an exit count for nothing.
+fn moves_of(track: Track, day: Day) -> List<Event> {
+  if not track.is_on_ranch(day) { return [] }
+  moves = track.moves_on(day)
+  List.filled_by(
+    moves.size,
+    turn => :move(moves[turn], moves[..turn].count(it => it == moves[turn])),
+  )
 }
 
 fn events_of(animal: Animal) -> List<(Day, Event)> {
@@ -45,10 +52,8 @@ fn events_of(animal: Animal) -> List<(Day, Event)> {
     events.push((track.entered, :arrival(track.first_pasture)))
   }
 
-  for day, moves in track.moves_made() {
-    for turn, to in moves {
-      events.push((day, :move(to, moves[..turn].count(it => it == to))))
-    }
+  for day, _ in track.moves {
+    for event in moves_of(track, day) { events.push((day, event)) }
   }
 
   for test in animal.tests {

@@ -37,8 +37,15 @@ pub fn Track.has_been_in(self, pasture: PastureId) -> Bool {
     or @earlier_moves.any((_, earlier) => earlier.has(pasture))
 }
 
-pub fn Track.moves_on(self, day: Day) -> List<PastureId> {
+// Claims use this in place of `moves_on`, since a proof can't suppose that a list gets built.
+pub spec fn Track.route(self, day: Day) -> [PastureId] {
   claim result.last() == @moves.get(day)
+
+  if @moves.get(day) is some(last) { (@earlier_moves.get(day) else []) + [last] } else { [] }
+}
+
+pub fn Track.moves_on(self, day: Day) -> List<PastureId> {
+  claim result == @route(day)
 
   last = @moves.get(day) else return []
   (@earlier_moves.get(day) else []) + [last]
@@ -46,7 +53,7 @@ pub fn Track.moves_on(self, day: Day) -> List<PastureId> {
 
 pub fn Track.set_moves_on(edit self, day: Day, moves: [PastureId]) {
   claim every asked: Day {
-    @moves_on(asked) == if asked == day { moves } else { (old self).moves_on(asked) }
+    @route(asked) == if asked == day { moves } else { (old self).route(asked) }
   }
 
   if moves.last() is some(last) { @moves[day] = last } else { @moves.swap_remove(day) }
@@ -59,14 +66,17 @@ pub fn Track.set_moves_on(edit self, day: Day, moves: [PastureId]) {
 
 pub fn Track.all_moves(self) -> MovesByDay {
   claim every day: Day {
-    if @moves.has(day) { result.get(day) == @moves_on(day) } else { not result.has(day) }
+    if @moves.has(day) { result.get(day) == @route(day) } else { not result.has(day) }
   }
 
-  Map.of(@moves.keys(), day => (day, @moves_on(day)))
+  var all = MovesByDay()
+  for day, _ in @moves { all[day] = @moves_on(day) }
+  all
 }
 
 pub fn Track.set_all_moves(edit self, all: MovesByDay) {
-  claim every day: Day { @moves_on(day) == (all.get(day) else []) }
+  claim every day: Day { @route(day) == (all.get(day) else []) }
+  claim (@entered, @first_pasture, @last_day) == old (@entered, @first_pasture, @last_day)
 
   @moves.clear()
   @earlier_moves.clear()
@@ -100,7 +110,7 @@ pub fn Track.pasture_on(self, day: Day) -> PastureId? {
 
 // The README's rule for fathers: each pasture that it was moved into counts for that day.
 pub spec fn Track.was_in(self, pasture: PastureId, day: Day) -> Bool {
-  @is_on_ranch(day) and (@pasture_on(day) == pasture or @moves_on(day).has(pasture))
+  @is_on_ranch(day) and (@pasture_on(day) == pasture or @route(day).has(pasture))
 }
 
 pub spec fn Track.met(self, other: Track, day: Day) -> Bool {
