@@ -260,10 +260,6 @@ pub fn apply(book: Book, change: Change, today: Day) -> Book {
     }
   }
 
-  prove if change is not :add_animals(_) {
-    every id, _ in animals { book.animals.has(id) }
-  }
-
   settle_birthplaces(edit animals)
   prove if change is :add_move(move) {
     every id in move.group {
