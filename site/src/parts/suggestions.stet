@@ -2,12 +2,13 @@
 import ../ranch
 import ../rules/animal { AnimalId }
 import ../rules/changes { Move }
-import ../rules/mating { Comparison, breeders_during, company_after, suggestions_for }
+import ../rules/days { Span }
+import ../rules/mating { Comparison, breeders_during, females_during, suggestions_for }
 import ../rules/visits { Visits }
 import ./beast { AnimalLink, Beast }
 
 pub view Suggestions(move: Move, visits: Visits, on.add: AnimalId) {
-  live cow_count = company_after(ranch.book, move).count(it => it.sex == :female)
+  live cow_count = females_during(ranch.book, visits, Span { first: move.day, last: move.day }).size
   live bulls = suggestions_for(ranch.book, ranch.pedigree, move, ranch.today)
 
   if breeders_during(ranch.book, visits, :female).is_empty() { return }

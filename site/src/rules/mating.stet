@@ -505,7 +505,7 @@ fn joined_by(bull: Comparison, arrivals: Map<AnimalId, Day>, stay: Span) -> Comp
 }
 
 // Returns each female who'd be there during the span, with her first day.
-fn females_during(book: Book, visits: Visits, span: Span) -> Map<AnimalId, Day> {
+pub fn females_during(book: Book, visits: Visits, span: Span) -> Map<AnimalId, Day> {
   claim every id, first in result {
     book.animals.get(id) is some(cow)
       and cow.sex == :female

@@ -1,5 +1,6 @@
 import test_tabs { BrowserTab, css, role, wait }
 import ../helpers { open_ranch }
+import ../rules/animal { Test }
 import ../rules/drawn { Dice }
 import ../rules/fixture { day, north, pen, small_ranch, south, three_generations, today }
 import ../rules/model { Model }
@@ -185,6 +186,21 @@ test "a bull isn't said to have no tie to a pasture that has his young daughter 
   expect tab.has_text(css("#all-clear"), "a close female relative of six months or more")
   tab.click("Sires")
   expect tab.texts(css("tbody tr"))[2] == "Nuevo Pen 1 0 1 certain No recorded tie"
+}
+
+test "a calf that's born today goes with its mother, and is among the females who are checked" {
+  var ranch = small_ranch()
+  ranch.calve("Luna", "Nena", :female, "2027-03-01")
+  ranch.add_test("Alba", "Tango", :excluded)
+  ranch.apply(:add_test(ranch.id("Nena"), Test {
+    bull: ranch.id("Nuevo"),
+    outcome: :confirmed,
+    day: today(),
+  }))
+
+  tab = open_ranch(ranch, address: "/move?animals=1&to=2")
+  expect tab.texts(css(".suggestions a")) == ["Tango"]
+  expect tab.has_text(css("#compared-with"), "the 4 females")
 }
 
 test "a bull who's suggested can be told from a father of the same name" {
