@@ -30,7 +30,8 @@ can be downloaded from the gear menu. If it fills over half of the storage, it c
 nothing more is saved until it's been downloaded and the site's data has been cleared.
 
 With a move each month, eight years of a 500-cow herd take 1.2 MB, and a change takes half a second
-in Chromium. Ten years of 1,500 cows take 4.5 MB, and a change takes four seconds.
+in Chromium. Ten years of 1,500 cows take 4.5 MB, and a change takes four seconds. At that size,
+planning a move that's months in the past can take a second.
 
 ## Open questions
 

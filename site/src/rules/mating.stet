@@ -264,6 +264,7 @@ pub fn breeders_during(book: Book, visits: Visits, sex: Sex) -> List<AnimalId> {
   found
 }
 
+// A pair's first such day, if it has one.
 pub spec fn first_day_of(book: Book, visits: Visits, bull: AnimalId, cow: AnimalId) -> Day? {
   first_meeting(visits, try book.animals.get(bull), try book.animals.get(cow))
 }

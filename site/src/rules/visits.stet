@@ -11,14 +11,10 @@ pub data Visit { walker: AnimalId, days: Span }
 
 pub data Visits { to: PastureId, of: Map<AnimalId, Visit> }
 
-pub spec fn is_walking(move: Move, animal: Animal) -> Bool {
-  move.group.has(animal.id) and animal.track.is_on_ranch(move.day)
-}
-
 pub fn visits_of(book: Book, move: Move, today: Day) -> Visits {
   claim result.to == move.to
   claim every id, animal in book.animals {
-    if is_walking(move, animal) {
+    if move.group.has(id) and animal.track.is_on_ranch(move.day) {
       result.of.get(id)?.days == animal.track.stay_from(move.to, move.day, today)
     } else {
       not result.of.has(id) or (animal.is_born_here and animal.born >= move.day)
@@ -28,28 +24,15 @@ pub fn visits_of(book: Book, move: Move, today: Day) -> Visits {
   claim every _, visit in result.of { visit.days.first >= move.day }
 
   var of = Map<AnimalId, Visit>()
-  group = Set.of(move.group)
-  for id, animal in book.animals {
-    invariant every other: AnimalId {
-      of.get(other)
-        == if book.animals.get(other) is some(done)
-            and not _rest.has(other)
-            and is_walking(move, done) {
-              some(walk(move, today, done))
-            } else {
-              none
-            }
+  for id in move.group {
+    track = book.animals.get(id)?.track else continue
+    if track.is_on_ranch(move.day) {
+      of[id] = Visit { walker: id, days: track.stay_from(move.to, move.day, today) }
     }
-
-    if group.has(id) and animal.track.is_on_ranch(move.day) { of[id] = walk(move, today, animal) }
   }
 
   add_calves(edit of, book, move, today)
   Visits { to: move.to, of }
-}
-
-fn walk(move: Move, today: Day, animal: Animal) -> Visit {
-  Visit { walker: animal.id, days: animal.track.stay_from(move.to, move.day, today) }
 }
 
 // A calf is born wherever its mother is, so her move can change where it begins. The oldest go
