@@ -132,6 +132,9 @@ calf that wasn't born where its mother was. The audit itself is only tested. The
 for there being no second confirmed father, no castrated female, no move before an animal's arrival,
 and no date after 2199.
 
+It also refuses a calving that's under 265 days from the cow's last or next one. Twins may be up to
+three days apart, and a third calf's days are counted from the second.
+
 ## What's only tested
 
 - That valid changes are accepted, what's recorded for a new or corrected animal, the moves that a

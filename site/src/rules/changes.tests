@@ -146,6 +146,10 @@ test "a birth has to be possible" {
   expect ranch.calve("Luna", "X", :male, "2019-12-31") fails Refusal.mother_absent("Luna", "X")
   expect ranch.calve("Luna", "X", :male, "2022-11-01") fails Refusal.calved_too_soon("Luna")
   ranch.calve("Luna", "Twin", :male, "2022-10-02")
+
+  // A third calf's three days are counted from the second.
+  expect ranch.calve("Luna", "X", :male, "2022-10-06") fails Refusal.calved_too_soon("Luna")
+  ranch.calve("Luna", "Triplet", :male, "2022-10-05")
 }
 
 test "tests can't contradict each other" {
@@ -224,9 +228,11 @@ test "a birth is accepted just if it's possible, and the calf goes with its moth
   book = dice.ranch().book
   birth = dice.birth(book, "New")
   mother = book.animals[birth.mother else panic("a birth has a mother")]
-  is_too_soon = book.animals.any(
-    (_, it) => it.is_born_here and it.mother == mother.id and 3 < (it.born - birth.born).abs() < 265
-  )
+  gaps = book.animals.values()
+    .filter(it => it.is_born_here and it.mother == mother.id)
+    .map(it => it.born - birth.born)
+  nearest = [gaps.filter(gap => gap <= 0).max(), gaps.filter(gap => gap >= 0).min()]
+  is_too_soon = nearest.any(it => it is some(gap) and 3 < gap.abs() < 265)
   is_possible = mother.sex == :female
     and mother.born + 365 <= birth.born <= today()
     and whereabouts(mother, birth.born) is not none
