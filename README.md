@@ -35,12 +35,12 @@ planning a move that's months in the past can take a second.
 
 ## Open questions
 
-The brief leaves these open, and a vet or the foreman should check the answers.
+The ticket on spreadsheets leaves these open, and the foreman should check the answers.
 
-- **An arrival isn't counted as a move.** So if a bull arrives in one pasture and is moved on that
-  same day, only the pastures that he was moved into count for fathers, and likewise for a cow.
-  Counting the first one too would be safer, but would change the fathers in books that are already
-  saved.
+- **A row that moves an animal to where it already is gets recorded,** though Move leaves such an
+  animal out of its group. Dropping the row would put the animal in the wrong pasture once an
+  earlier move was added.
+- **A calf that's back in its mother's pasture follows her again,** within its 180 days.
 
 ## The rules
 
@@ -52,8 +52,9 @@ The brief leaves these open, and a vet or the foreman should check the answers.
    and each can be struck out alone. It's in the last one's pasture for that day.
 2. **A bull remains a possible father if he shared the mother's pasture during the window, unless a
    test settles it.** If no bull is left, or the mother wasn't on record for the whole window, the
-   father may also be an unknown bull. For this rule alone, each pasture that a bull or a cow was
-   moved into counts for that day. The one that was left that morning doesn't.
+   father may also be an unknown bull. For this rule alone, each pasture that a bull or a cow
+   arrived in or was moved into counts for that day. One that it had been in since the day before,
+   and left that morning, doesn't.
 3. **Unknown parentage is never presented as proof of being unrelated.** The most that the page says
    is "no recorded tie", and it says beside that why this isn't proof.
 4. **A bull is kept from his likely daughters.** Before a move, the page lists the certain and
@@ -80,6 +81,33 @@ The brief leaves these open, and a vet or the foreman should check the answers.
     corrected birthday that would newly make it so is refused. A saved book that already has this
     still opens and takes other changes. His sale or death before the window is accepted, since he
     may be next door or his semen stored.
+11. **No two of a cow's calves, born here, are 4 to 264 days apart.** A change that would newly make
+    it so is refused. A saved book that already has this still opens and takes other changes.
+
+## Loading a spreadsheet
+
+The page explains the columns, and has an example to download.
+
+1. **A file is recorded whole or not at all,** as one step to undo. It never removes or rewrites a
+   record, and can't record what would be refused by hand. Loading it again changes nothing.
+2. **Rows count as if entered by hand in date order,** and may name an animal from any other row. A
+   test can't name a bull who was under 240 days old throughout the window, whom its form doesn't
+   offer. A cell that a record has no use for is ignored, but a birth's `born` can't differ from its
+   `date`. A row with more cells than the first is bad, since a comma may have split one.
+3. **A row that the book already has is skipped,** and so is one that repeats another. A known tag
+   with other details is a bad row. A blank name or mother contradicts nothing.
+4. **One animal's moves on one day keep the file's order,** and those in the book keep theirs. A new
+   one goes after the book's, unless the file puts it before one of them. Of two in a row to the
+   same pasture, the second is a repeat.
+5. **Through its first 180 days, a calf that's in its mother's pasture goes wherever the file moves
+   her,** unless it has a row of its own that day. One born in the file follows her moves in the
+   book too. A skipped row takes along no calf that's already in the book.
+6. **Each bad row is listed** with its number in the spreadsheet. A row that names an animal whose
+   own row is bad can't be fully checked until that's mended.
+7. **The preview lists each related pair that Pastures would newly point out,** on any day from 300
+   days ago through today, by the book as it would be after loading. A pair is new on a day if
+   Pastures doesn't point it out on that day now. **Earlier days aren't checked,** and unknown
+   parents could hide a pair.
 
 ## What's proved
 
