@@ -123,9 +123,9 @@ files give to the screens. They cover calls that return, and say nothing of one 
 - **Pastures.** A book lists each animal that's on the ranch in one of its pastures, and never in
   two. An animal begins in its first pasture, and stays where it is until it's moved.
 - **Fathers.** Until a test confirms a father, the possible ones are exactly the bulls who shared the
-  mother's pasture in the window, if only by being moved through it, and haven't been excluded. The
-  father may also be unknown exactly when there's no such bull, or she was away for a day of it. The
-  claims spell out the window and who counts as a bull for themselves.
+  mother's pasture in the window, if only by arriving in it or being moved through it, and haven't
+  been excluded. The father may also be unknown exactly when there's no such bull, or she was away
+  for a day of it. The claims spell out the window and who counts as a bull for themselves.
 - **Family trees** hold exactly the book's mothers and its confirmed and possible fathers, and mark
   exactly the animals that have an unknown parent.
 - **Kinship.** Two animals have "no recorded tie" exactly when their trees never meet, however far

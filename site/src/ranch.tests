@@ -1,7 +1,7 @@
 import test_tabs { BrowserTab, css, open_tab, role, wait }
 import ./helpers { open_ranch, rename_ranch }
 import ./rules/book { Book }
-import ./rules/fixture { day, small_ranch }
+import ./rules/fixture { day, small_ranch, today }
 import ./rules/refusal { Refusal }
 
 with test_tabs
@@ -137,12 +137,18 @@ test "undoing all that's unsaved brings back the saved book, with nothing to red
 // the North in Alba's window, and was moved to the Pen that day.
 const older_book: [u8] = embed "older_book.json"
 
-test "a book that an older page saved opens with the same fathers" {
+test "a book that an older page saved opens, and counts an arrival's pasture for fathers" {
   tab = open_tab("/")
   tab.store(:unsent, "herd-book", older_book.utf8() else panic("it's JSON"))
   tab.visit("/herd/6")
-  expect tab.is_visible("The father may be Tango or Moro.")
-  expect tab.texts(css(".suitor small")) == ["With her 36 of 36 days", "With her 9 of 36 days"]
+  expect tab.is_visible("The father may be Tango, Moro or Rayo.")
+  expect tab.texts(css(".suitor small"))
+    == ["With her 36 of 36 days", "With her 9 of 36 days", "With her 1 of 36 days"]
+
+  tab.visit("/")
+  tab.type("Look back to an earlier day", "{day("2021-12-20") - today()}")
+  expect tab.texts(css("[aria-label=North] .grazing a")) == ["Tango", "Luna"]
+  expect tab.texts(css("[aria-label=Pen] .grazing a")) == ["Nuevo", "Rayo"]
 }
 
 test "a saved book with a father who was castrated too soon takes any change but another like it" {

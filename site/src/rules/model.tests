@@ -19,6 +19,7 @@ pub fn whereabouts(animal: Animal, day: Day) -> PastureId? {
 
 fn set_foot_in(animal: Animal, pasture: PastureId, day: Day) -> Bool {
   last = whereabouts(animal, day) else return false
+  if (day, pasture) == (animal.track.entered, animal.track.first_pasture) { return true }
   last == pasture or (animal.track.earlier_moves.get(day) is some(earlier) and earlier.has(pasture))
 }
 

@@ -48,6 +48,28 @@ test "a cow who's taken through the bulls' pen for part of a day may have been s
   expect days_together(ranch.animal("Tango"), ranch.animal("Luna"), window) == [window]
 }
 
+test "the pasture that a bull arrives in counts for that day, even if he's moved on" {
+  var ranch = small_ranch()
+  ranch.buy("Recien", :male, north, on: "2021-12-20")
+  ranch.move(["Recien"], pen, "2021-12-20")
+  arrived = day("2021-12-20")
+  expect fathers_of(ranch, "Alba") == "Tango Moro Recien"
+  expect days_together(ranch.animal("Recien"), ranch.animal("Luna"), days.believable)
+    == [Span { first: arrived, last: arrived }]
+  listed_in = [north, south, pen].filter(
+    pasture => ranch.book.in_pasture(pasture, arrived).any(it => it.tag == "Recien")
+  )
+  expect listed_in == [pen]
+}
+
+test "so does the pasture that a cow arrives in" {
+  var ranch = small_ranch()
+  ranch.buy("Rosa", :female, pen, on: "2021-12-05")
+  ranch.move(["Rosa"], south, "2021-12-05")
+  ranch.calve("Rosa", "Flor", :female, "2022-10-01")
+  expect fathers_of(ranch, "Flor") == "Moro Nuevo"
+}
+
 test "a steer is a possible father only up to the day of his castration" {
   for (castrated, expected) in [("2021-12-31", "Tango"), ("2022-01-01", "Tango Moro")] {
     var ranch = small_ranch()
