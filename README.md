@@ -151,6 +151,8 @@ files give to the screens. They cover calls that return, and say nothing of one 
   adding puts one in.
 - **Castrations.** No change that's accepted newly puts a confirmed father's castration before the
   calf's window. That's checked on every change, and the check is proved to refuse nothing else.
+- **Twins.** No change that's accepted newly puts two of a cow's calves 4 to 264 days apart. That's
+  checked in the same way.
 
 ## What's checked at run time
 
@@ -159,9 +161,6 @@ that contradict each other, such as a repeated tag, two confirmed fathers, a cas
 calf that wasn't born where its mother was. The audit itself is only tested. The proofs rely on it
 for there being no second confirmed father, no castrated female, no move before an animal's arrival,
 and no date after 2199.
-
-It also refuses a calving that's under 265 days from the cow's last or next one. Twins may be up to
-three days apart, and a third calf's days are counted from the second.
 
 ## What's only tested
 

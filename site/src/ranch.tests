@@ -166,3 +166,22 @@ test "a saved book with a father who was castrated too soon takes any change but
   )
   expect example.apply(:remove_castration(example.ids(["Moro"]))) succeeds
 }
+
+test "a saved book with calves that are too close takes any change but another like it" {
+  var example = small_ranch()
+  for (tag, on) in [("A", "2026-10-01"), ("B", "2026-10-04"), ("C", "2026-10-04")] {
+    example.calve("Luna", tag, :female, on)
+  }
+
+  var animals = copy example.book.animals
+  animals[example.id("C")].born = day("2026-10-07")
+  animals[example.id("C")].track.entered = day("2026-10-07")
+  example.book = Book(example.book.ranch, copy example.book.pastures, animals)
+  tab = open_ranch(example, address: "/move?animals=5&to=2")
+  tab.click("Record the move")
+  expect tab.texts(css("[aria-label=South] .grazing a")) == ["Nuevo", "Alba", "Brisa"]
+
+  expect example.calve("Luna", "D", :male, "2026-10-05") fails Refusal.calved_too_soon("Luna")
+  example.apply(:remove_animal(example.id("B")))
+  expect open_ranch(example).texts(css("h1")) == ["La Prueba"]
+}

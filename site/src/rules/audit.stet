@@ -1,16 +1,12 @@
 // Finds records that can't all be true. The whole book is audited after every change, since
 // correcting one animal can contradict the records of another.
 import unicode
-import ./animal { Animal, AnimalId }
+import ./animal { Animal }
 import ./book { Animals, Pastures }
 import ./days { Day }
-import ./gestation
 import ./refusal { Refusal }
 
 const least_days_between_generations = 365
-
-// A second twin is sometimes born, or found, a few days after the first.
-const most_days_between_twins = 3
 
 // The page counts its ids up from 1. A larger one was put in a backup by hand, and counting on from
 // it could overflow.
@@ -38,8 +34,6 @@ pub fn check_animals(animals: Animals) {
     check_mother(animal, animals)
     check_tests(animal, animals)
   }
-
-  check_calvings(animals)
 }
 
 fn check_dates(animal: Animal) {
@@ -103,24 +97,5 @@ fn check_tests(calf: Animal, animals: Animals) {
 fn check_ages(parent: Animal, calf: Animal) {
   if calf.born - parent.born < least_days_between_generations {
     fail Refusal.parent_too_young(parent.label(), calf.label())
-  }
-}
-
-// Two calvings that are too close together usually mean that a calf was put to the wrong cow.
-fn check_calvings(animals: Animals) {
-  var calvings = Map<AnimalId, List<Day>>()
-  for _, calf in animals {
-    if calf.is_born_here and calf.mother is some(mother) {
-      calvings.get_or_insert(mother, []).push(calf.born)
-    }
-  }
-
-  for mother, births in calvings {
-    in_order = births.sorted()
-    for i in 1..in_order.size {
-      if most_days_between_twins < in_order[i] - in_order[i - 1] < gestation.shortest {
-        fail Refusal.calved_too_soon(animals[mother].label())
-      }
-    }
   }
 }

@@ -3,6 +3,7 @@
 import unicode
 import ./animal { Animal, AnimalId, Exit, Sex, Test }
 import ./book { Animals, Book }
+import ./calvings { adds_no_close_calving, check_calvings }
 import ./days { Day }
 import ./gestation { conception_window }
 import ./paternity { has_result }
@@ -201,6 +202,7 @@ pub fn apply(book: Book, change: Change, today: Day) -> Book {
   }
 
   claim if succeeds { adds_no_early_castration(book, result) }
+  claim if succeeds { adds_no_close_calving(book.animals, result.animals) }
 
   // A move leaves nobody of its group behind.
   claim if succeeds and change is :add_move(move) {
@@ -271,6 +273,7 @@ pub fn apply(book: Book, change: Change, today: Day) -> Book {
 
   changed = Book(ranch, pastures, animals)
   check_castrations(book, changed)
+  check_calvings(book.animals, changed.animals)
   changed
 }
 

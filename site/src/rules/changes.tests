@@ -145,11 +145,25 @@ test "a birth has to be possible" {
   expect ranch.calve("Alba", "X", :male, "2023-09-30") fails Refusal.parent_too_young("Alba", "X")
   expect ranch.calve("Luna", "X", :male, "2019-12-31") fails Refusal.mother_absent("Luna", "X")
   expect ranch.calve("Luna", "X", :male, "2022-11-01") fails Refusal.calved_too_soon("Luna")
-  ranch.calve("Luna", "Twin", :male, "2022-10-02")
+}
 
-  // A third calf's three days are counted from the second.
-  expect ranch.calve("Luna", "X", :male, "2022-10-06") fails Refusal.calved_too_soon("Luna")
-  ranch.calve("Luna", "Triplet", :male, "2022-10-05")
+test "no two of a cow's calves are 4 to 264 days apart" {
+  var ranch = small_ranch()
+  ranch.calve("Luna", "A", :male, "2026-01-01")
+  ranch.calve("Luna", "B", :male, "2026-01-04")
+  for on in ["2025-04-12", "2025-12-31", "2026-01-05", "2026-01-07", "2026-09-25"] {
+    expect ranch.calve("Luna", "X", :male, on) fails Refusal.calved_too_soon("Luna")
+  }
+
+  ranch.calve("Luna", "C", :female, "2026-01-03")
+  ranch.calve("Luna", "Before", :male, "2025-04-11")
+  ranch.calve("Luna", "After", :male, "2026-09-26")
+  ranch.calve("Sol", "D", :female, "2026-01-07")
+  for calf in ["C", "D"] {
+    expect correct_birth(edit ranch, calf, "Luna", "2026-01-07") fails Refusal.calved_too_soon(
+      "Luna"
+    )
+  }
 }
 
 test "tests can't contradict each other" {
@@ -231,8 +245,7 @@ test "a birth is accepted just if it's possible, and the calf goes with its moth
   gaps = book.animals.values()
     .filter(it => it.is_born_here and it.mother == mother.id)
     .map(it => it.born - birth.born)
-  nearest = [gaps.filter(gap => gap <= 0).max(), gaps.filter(gap => gap >= 0).min()]
-  is_too_soon = nearest.any(it => it is some(gap) and 3 < gap.abs() < 265)
+  is_too_soon = gaps.any(gap => 3 < gap.abs() < 265)
   is_possible = mother.sex == :female
     and mother.born + 365 <= birth.born <= today()
     and whereabouts(mother, birth.born) is not none
