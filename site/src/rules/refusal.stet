@@ -24,6 +24,16 @@ pub type Refusal =
   | tested_twice(calf: Text, bull: Text)
   | two_fathers(Text)
   | castrated_too_soon(bull: Text, calf: Text)
+  // The rest are for a spreadsheet's rows, and may name a column or quote a cell.
+  | unreadable_row(Text)
+  | missing_column(Text)
+  | repeated_column(Text)
+  | extra_cells
+  | blank_cell(Text)
+  | unknown_record(Text)
+  | unknown_sex(Text)
+  | unreadable_date(Text)
+  | two_birthdays
 
 pub fn Refusal.message(self) -> Text {
   match self {
@@ -54,5 +64,14 @@ pub fn Refusal.message(self) -> Text {
     :two_fathers(calf) =>
       "A test has already confirmed the father of {calf}. Remove that one first."
     :castrated_too_soon(bull, calf) => "{bull} would be the confirmed father of {calf}, but castrated before that calf was conceived."
+    :unreadable_row(why) => "The file can't be read past here, since {why}."
+    :missing_column(column) => "The first row has to name the columns, and has no “{column}”. Is this a CSV file?"
+    :repeated_column(column) => "Two columns are called “{column}”."
+    :extra_cells => "It has more cells than the first row. A cell with a comma or a semicolon in it needs quotes."
+    :blank_cell(column) => "It needs something under “{column}”."
+    :unknown_record(cell) => "“{cell}” isn't one of the kinds of record."
+    :unknown_sex(cell) => "The sex has to be female, male, F or M, and not “{cell}”."
+    :unreadable_date(cell) => "“{cell}” isn't a date such as 2027-02-03 or 3/2/2027, with all four digits of its year."
+    :two_birthdays => "A birth's date is the birthday, but “born” gives another day."
   }
 }
