@@ -36,7 +36,7 @@ pub fn check_animals(animals: Animals) {
   }
 }
 
-fn check_dates(animal: Animal) {
+pub fn check_dates(animal: Animal) {
   track = animal.track
   move_days = track.moves.keys()
   var ranch_days = List<Day>()
@@ -59,7 +59,7 @@ fn check_dates(animal: Animal) {
   if track.earlier_moves.any((day, _) => not track.moves.has(day)) { fail Refusal.damaged }
 }
 
-fn check_mother(calf: Animal, animals: Animals) {
+pub fn check_mother(calf: Animal, animals: Animals) {
   id = calf.mother else {
     if calf.is_born_here { fail Refusal.damaged }
     return
@@ -77,7 +77,7 @@ fn check_mother(calf: Animal, animals: Animals) {
   }
 }
 
-fn check_tests(calf: Animal, animals: Animals) {
+pub fn check_tests(calf: Animal, animals: Animals) {
   for test in calf.tests {
     bull = animals.get(test.bull) else fail Refusal.missing
     if bull.sex != :male { fail Refusal.not_male(bull.label()) }

@@ -2,7 +2,7 @@
 // Refusal, so it's never half made.
 import unicode
 import ./animal { Animal, AnimalId, Exit, Sex, Test }
-import ./book { Animals, Book }
+import ./book { Animals, Book, Pastures }
 import ./calvings { adds_no_close_calving, check_calvings }
 import ./days { Day }
 import ./gestation { conception_window }
@@ -209,8 +209,7 @@ pub fn apply(book: Book, change: Change, today: Day) -> Book {
     every id in move.group { result.pasture_of(id, move.day) == move.to }
   }
 
-  if change.days().any(day => not days.believable.has(day)) { fail Refusal.unlikely_date }
-  if change.days().any(day => day > today) { fail Refusal.future_date }
+  check_days(change.days(), today)
 
   var ranch = book.ranch, pastures = copy book.pastures, animals = copy book.animals
   match change {
@@ -271,9 +270,24 @@ pub fn apply(book: Book, change: Change, today: Day) -> Book {
     }
   }
 
+  checked_book(book, ranch, pastures, animals)
+}
+
+pub fn check_days(recorded: [Day], today: Day) {
+  if recorded.any(day => not days.believable.has(day)) { fail Refusal.unlikely_date }
+  if recorded.any(day => day > today) { fail Refusal.future_date }
+}
+
+// Every change ends here, and so does a spreadsheet.
+pub fn checked_book(
+  before: Book,
+  ranch: Str,
+  take pastures: Pastures,
+  take animals: Animals,
+) -> Book {
   changed = Book(ranch, pastures, animals)
-  check_castrations(book, changed)
-  check_calvings(book.animals, changed.animals)
+  check_castrations(before, changed)
+  check_calvings(before.animals, changed.animals)
   changed
 }
 
@@ -306,14 +320,18 @@ fn check_castrations(before: Book, after: Book) {
 fn has_early_castration(book: Book, bull: AnimalId, calf: AnimalId) -> Bool {
   claim result == is_castrated_too_soon(book, bull, calf)
 
-  castrated = book.animals.get(bull)?.castrated else return false
-  child = book.animals.get(calf) else return false
-  castrated < conception_window(child.born).first
-    and child.tests.any(test => test.bull == bull and test.outcome == :confirmed)
+  was_a_steer(book.animals.get(bull) else return false, book.animals.get(calf) else return false)
+}
+
+// Says whether he's the calf's confirmed father, though he was castrated before its window.
+pub fn was_a_steer(bull: Animal, calf: Animal) -> Bool {
+  bull.castrated is some(castrated)
+    and castrated < conception_window(calf.born).first
+    and calf.tests.any(test => test.bull == bull.id and test.outcome == :confirmed)
 }
 
 // Returns the days that a change would put in the book.
-fn Change.days(self) -> List<Day> {
+pub fn Change.days(self) -> List<Day> {
   match self {
     :add_animals(all) => all.flat_map(details => [details.born, details.entered()])
     :correct_animal(_, details) => [details.born, details.entered()]
@@ -324,7 +342,7 @@ fn Change.days(self) -> List<Day> {
   }
 }
 
-fn Details.entered(self) -> Day { @arrival?.day else @born }
+pub fn Details.entered(self) -> Day { @arrival?.day else @born }
 
 fn next_number(taken: [Int]) -> Int { (taken.max() else 0) + 1 }
 
@@ -353,7 +371,7 @@ fn change_each(edit animals: Animals, group: [AnimalId], change: Change) {
   }
 }
 
-fn change_one(edit animal: Animal, change: Change) {
+pub fn change_one(edit animal: Animal, change: Change) {
   proved require names(change, animal.id)
   claim if succeeds { is_outcome(change, old animal, animal) }
 
@@ -396,7 +414,7 @@ fn struck_out(moves: [PastureId], to: PastureId, repeat: Int) -> List<PastureId>
   moves
 }
 
-fn check_on_ranch(animals: Animals, group: [AnimalId], day: Day) {
+pub fn check_on_ranch(animals: Animals, group: [AnimalId], day: Day) {
   claim succeeds == (every id in group {
     animals.get(id) is some(animal) and animal.track.is_on_ranch(day)
   })

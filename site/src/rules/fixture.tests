@@ -4,6 +4,8 @@ import ./animal { Animal, AnimalId, Outcome, Sex, Test }
 import ./book { Book }
 import ./changes { Arrival, Change, Details, Move }
 import ./days { Day }
+import ./loading { Tally }
+import ./sheet { read_sheet }
 import ./track { PastureId }
 
 pub const north = PastureId(1)
@@ -56,6 +58,14 @@ pub fn Ranch.move(edit self, labels: [Str], to: PastureId, on: Str) {
 
 pub fn Ranch.add_test(edit self, calf: Str, bull: Str, outcome: Outcome) {
   @apply(:add_test(@id(calf), Test { bull: @id(bull), outcome, day: day("2027-02-01") }))
+}
+
+pub const headings = "record,date,tag,sex,born,mother,pasture,bull"
+
+pub fn Ranch.load(edit self, rows: Str, first_row: Str = headings) -> Tally {
+  loaded = loading.load(@book, read_sheet("{first_row}\n{rows}"), today())
+  @book = loaded.book
+  loaded.tally
 }
 
 // Alba was conceived between 5 December 2021 and 9 January 2022. Tango was with her mother for all

@@ -34,6 +34,10 @@ pub type Refusal =
   | unknown_sex(Text)
   | unreadable_date(Text)
   | two_birthdays
+  | unknown_tag(Text)
+  | unknown_pasture(Text)
+  | other_details(tag: Text, what: Text)
+  | other_row(Text)
 
 pub fn Refusal.message(self) -> Text {
   match self {
@@ -73,5 +77,9 @@ pub fn Refusal.message(self) -> Text {
     :unknown_sex(cell) => "The sex has to be female, male, F or M, and not “{cell}”."
     :unreadable_date(cell) => "“{cell}” isn't a date such as 2027-02-03 or 3/2/2027, with all four digits of its year."
     :two_birthdays => "A birth's date is the birthday, but “born” gives another day."
+    :unknown_tag(tag) => "No animal has the tag {tag}, in the book or in the file."
+    :unknown_pasture(name) => "There's no pasture called {name}. Add it in Pastures first."
+    :other_details(tag, what) => "The {what} of {tag} isn't the same in the book, or in another row. A file never corrects a record."
+    :other_row(animal) => "Another row about {animal} contradicts this one."
   }
 }

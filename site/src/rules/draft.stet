@@ -1,0 +1,72 @@
+// A book that many records are being added to. A change audits the whole book, which would take
+// minutes for a spreadsheet. So each record is checked here against just the animals that it
+// concerns, and the book is audited once, at the end. A record that's refused changes nothing.
+import ./animal { Animal, AnimalId }
+import ./audit
+import ./book { Animals, Book }
+import ./calvings { check_calving }
+import ./changes { Change, Details }
+import ./days { Day }
+import ./gestation { conception_window }
+import ./refusal { Refusal }
+
+pub type Draft { pub readonly before: Book, pub readonly animals: Animals, pub readonly today: Day }
+
+pub fn Draft.new(book: Book, today: Day) -> Draft {
+  Draft { before: book, animals: book.animals, today }
+}
+
+pub fn Draft.add_animal(edit self, details: Details) -> AnimalId {
+  changes.check_days([details.born, details.entered()], @today)
+  id = changes.next_id(@animals)
+  added = changes.described(id, details, @animals)
+  audit.check_dates(added)
+  audit.check_mother(added, @animals)
+  check_calving(@before.animals, @animals, id, added)
+  @animals[id] = added
+  id
+}
+
+// An event is a test, a castration or an exit.
+pub fn Draft.add_event(edit self, id: AnimalId, change: Change) {
+  changes.check_days(change.days(), @today)
+  if change is :add_castration(_, day) | :add_exit(_, _, day) {
+    changes.check_on_ranch(@animals, [id], day)
+  }
+
+  var changed = @animals[id]
+  changes.change_one(edit changed, change)
+  audit.check_dates(changed)
+  audit.check_tests(changed, @animals)
+  if change is :add_test(_, test) {
+    check_tested_bull(@animals[test.bull], changed)
+  } else {
+    for _, calf in @animals {
+      if change is :add_castration(_, _) { check_father(changed, calf) }
+      if calf.is_born_here and calf.mother == id and not changed.track.is_on_ranch(calf.born) {
+        fail Refusal.mother_absent(changed.label(), calf.label())
+      }
+    }
+  }
+
+  @animals[id] = changed
+}
+
+// The form for a test offers no bull who was too young.
+fn check_tested_bull(bull: Animal, calf: Animal) {
+  if bull.of_age_from() > conception_window(calf.born).last {
+    fail Refusal.parent_too_young(bull.label(), calf.label())
+  }
+
+  check_father(bull, calf)
+}
+
+fn check_father(bull: Animal, calf: Animal) {
+  if changes.was_a_steer(bull, calf) {
+    fail Refusal.castrated_too_soon(bull.full_label(), calf.full_label())
+  }
+}
+
+pub fn Draft.finish(self) -> Book {
+  changes.checked_book(@before, @before.ranch, copy @before.pastures, copy @animals)
+}

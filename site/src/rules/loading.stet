@@ -1,0 +1,190 @@
+// Works out what a spreadsheet's rows would make of the book. Any row may name an animal from any
+// other, so the animals go in first, and then what happened to them.
+import unicode { name_key }
+import ./animal { Animal, AnimalId, Test }
+import ./book { Book }
+import ./changes { Arrival, Change, Details, check_days }
+import ./days { Day }
+import ./draft { Draft }
+import ./refusal { Refusal }
+import ./sheet { BadRow, Newcomer, Record, Row, Sheet }
+import ./track { PastureId }
+
+pub type RecordKind = arrival | birth | move | test | castration | sale | death
+
+pub data Tally { added: Map<RecordKind, Int> = Map(), skipped: Int = 0 }
+
+pub data Load { book: Book, tally: Tally }
+pub data BadRows { rows: List<BadRow> }
+
+// Tags and pastures are kept by their `name_key`.
+type Loader {
+  draft: Draft,
+  ids: Map<Text, AnimalId>,
+  pastures: Map<Text, PastureId>,
+  tally: Tally = Tally {},
+  bad_rows: List<BadRow>,
+  // The tags of the animals whose own rows are bad.
+  doubtful: Set<Text>,
+}
+
+// Gives a new book, or fails with the rows that stand in its way, so a file is never half loaded.
+pub fn load(book: Book, sheet: Sheet, today: Day) -> Load fails BadRows {
+  var loader = Loader {
+    draft: Draft(book, today),
+    ids: Map.of(book.animals.keys(), id => (name_key(book.animals[id].tag), id)),
+    pastures: Map.of(book.pastures.keys(), id => (name_key(book.pastures[id]), id)),
+    bad_rows: sheet.bad_rows,
+    doubtful: Set.of(sheet.unread_tags.map(tag => name_key(tag))),
+  }
+
+  loader.add_newcomers(sheet.rows)
+  loader.add_events(sheet.rows)
+  if not loader.bad_rows.is_empty() { fail BadRows { rows: loader.rows_to_mend() } }
+
+  // If it's only the whole that's refused, there's no row to blame but the first.
+  loaded = loader.draft.finish() catch reason {
+    fail BadRows { rows: [BadRow { number: 1, reason }] }
+  }
+
+  Load { book: loaded, tally: loader.tally }
+}
+
+// One slip in an arrival would otherwise be buried under all of that animal's other rows.
+fn Loader.rows_to_mend(self) -> List<BadRow> {
+  @bad_rows
+    .filter(it => not (it.reason is :unknown_tag(tag) and @doubtful.has(name_key(tag))))
+    .sorted_by(it => it.number)
+}
+
+fn Loader.refuse(edit self, row: Row, reason: Refusal) {
+  @bad_rows.push(BadRow { number: row.number, reason })
+}
+
+fn Loader.id_of(self, tag: Str) -> AnimalId {
+  @ids.get(name_key(tag)) else fail Refusal.unknown_tag(tag)
+}
+
+fn Loader.pasture_called(self, name: Str) -> PastureId {
+  @pastures.get(name_key(name)) else fail Refusal.unknown_pasture(name)
+}
+
+fn Tally.count(edit self, record: Record, is_new: Bool) {
+  if is_new { @added.get_or_insert(kind_of(record), 0) += 1 } else { @skipped += 1 }
+}
+
+fn kind_of(record: Record) -> RecordKind {
+  match record {
+    :newcomer(it) => if it.pasture is none { :birth } else { :arrival }
+    :move(_) => :move
+    :result(_, _) => :test
+    :castration => :castration
+    :exit(:sold) => :sale
+    :exit(:died) => :death
+  }
+}
+
+// Mothers are older than their calves, so the oldest go first. Of two rows for one animal, the
+// fuller goes first, and the other then repeats it.
+fn Loader.add_newcomers(edit self, rows: [Row]) {
+  var newcomers = List<(Row, Newcomer)>()
+  for row in rows {
+    if row.record is :newcomer(it) { newcomers.push((row, it)) }
+  }
+
+  newcomers.sort_by(((_, it)) => (it.born, it.name is none, it.mother is none))
+  var to_come = Set.of(newcomers.map(((row, _)) => name_key(row.tag)))
+  for (row, newcomer) in newcomers {
+    @add_newcomer(row, newcomer) catch reason {
+      is_younger = reason is :unknown_tag(tag) and to_come.has(name_key(tag))
+      @refuse(
+        row,
+        if is_younger and newcomer.mother is some(mother) {
+          :parent_too_young(mother, row.tag)
+        } else {
+          reason
+        },
+      )
+      @doubtful.add(name_key(row.tag))
+    }
+
+    to_come.swap_remove(name_key(row.tag))
+  }
+}
+
+fn Loader.add_newcomer(edit self, row: Row, newcomer: Newcomer) {
+  check_days([newcomer.born, row.day], @draft.today)
+  details = Details {
+    tag: row.tag,
+    name: newcomer.name else "",
+    sex: newcomer.sex,
+    born: newcomer.born,
+    arrival: newcomer.pasture.map(name => Arrival { day: row.day, pasture: @pasture_called(name) }),
+    mother: newcomer.mother.map(tag => @id_of(tag)),
+  }
+
+  known = @ids.get(name_key(row.tag))
+  if known is some(id) {
+    animal = @draft.animals[id]
+    if difference(animal, details) is some(what) { fail Refusal.other_details(animal.tag, what) }
+  } else {
+    @ids[name_key(row.tag)] = @draft.add_animal(details)
+  }
+
+  @tally.count(row.record, known is none)
+}
+
+// A name or a mother that's left blank contradicts nothing.
+fn difference(known: Animal, row: Details) -> Str? {
+  arrival = Arrival { day: known.track.entered, pasture: known.track.first_pasture }
+  if row.sex != known.sex { return "sex" }
+  if row.born != known.born { return "birthday" }
+  if row.arrival != (if known.is_born_here { none } else { some(arrival) }) { return "arrival" }
+  if row.mother is not none and row.mother != known.mother { return "mother" }
+  if not row.name.is_empty() and name_key(row.name) != name_key(known.name) { return "name" }
+  none
+}
+
+fn Loader.add_events(edit self, rows: [Row]) {
+  events = rows.filter(row => row.record is :result(_, _) | :castration | :exit(_))
+  for row in events.sorted_by(row => row.day) {
+    @add_event(row) catch reason { @refuse(row, reason) }
+  }
+}
+
+fn Loader.add_event(edit self, row: Row) {
+  check_days([row.day], @draft.today)
+  id = @id_of(row.tag)
+  change: Change = match row.record {
+    :result(outcome, bull) => :add_test(id, Test { bull: @id_of(bull), outcome, day: row.day })
+    :castration => :add_castration([id], row.day)
+    :exit(exit) => :add_exit([id], exit, row.day)
+    else => panic("no other record is an event")
+  }
+
+  is_new = not has_event(@draft.animals[id], change)
+  if is_new {
+    @draft.add_event(id, change) catch reason { fail @blaming_the_file(id, reason) }
+  }
+
+  @tally.count(row.record, is_new)
+}
+
+fn has_event(animal: Animal, change: Change) -> Bool {
+  match change {
+    :add_test(_, test) => animal.tests.has(test)
+    :add_castration(_, day) => animal.castrated == day
+    :add_exit(_, exit, day) => animal.exit == exit and animal.track.last_day == day
+    else => false
+  }
+}
+
+// These two send the foreman to the Daybook, which is no use if the other record is in the file.
+fn Loader.blaming_the_file(self, id: AnimalId, reason: Refusal) -> Refusal {
+  was: read Animal? = @draft.before.animals.get(id)
+  match reason {
+    :already_left(animal) if was?.exit is none => :other_row(animal)
+    :already_castrated(animal) if was?.castrated is none => :other_row(animal)
+    else => reason
+  }
+}
