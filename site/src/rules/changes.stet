@@ -331,7 +331,7 @@ pub fn was_a_steer(bull: Animal, calf: Animal) -> Bool {
 }
 
 // Returns the days that a change would put in the book.
-pub fn Change.days(self) -> List<Day> {
+fn Change.days(self) -> List<Day> {
   match self {
     :add_animals(all) => all.flat_map(details => [details.born, details.entered()])
     :correct_animal(_, details) => [details.born, details.entered()]
@@ -342,7 +342,7 @@ pub fn Change.days(self) -> List<Day> {
   }
 }
 
-pub fn Details.entered(self) -> Day { @arrival?.day else @born }
+fn Details.entered(self) -> Day { @arrival?.day else @born }
 
 fn next_number(taken: [Int]) -> Int { (taken.max() else 0) + 1 }
 
@@ -543,7 +543,7 @@ spec fn are_settled(before: Animals, after: Animals) -> Bool {
 
 // A calf is born wherever its mother is, so a change to her past can change its birthplace. The
 // oldest go first, since their own calves follow from them.
-fn settle_birthplaces(edit animals: Animals) {
+pub fn settle_birthplaces(edit animals: Animals) {
   claim are_settled(old animals, animals)
 
   for id in animals.keys().sorted_by(id => animals[id].born) {

@@ -9,15 +9,13 @@ import ./changes { Change, Details }
 import ./days { Day }
 import ./gestation { conception_window }
 import ./refusal { Refusal }
+import ./track { PastureId }
 
-pub type Draft { pub readonly before: Book, pub readonly animals: Animals, pub readonly today: Day }
+pub type Draft { pub readonly before: Book, pub readonly animals: Animals }
 
-pub fn Draft.new(book: Book, today: Day) -> Draft {
-  Draft { before: book, animals: book.animals, today }
-}
+pub fn Draft.new(book: Book) -> Draft { Draft { before: book, animals: book.animals } }
 
 pub fn Draft.add_animal(edit self, details: Details) -> AnimalId {
-  changes.check_days([details.born, details.entered()], @today)
   id = changes.next_id(@animals)
   added = changes.described(id, details, @animals)
   audit.check_dates(added)
@@ -29,12 +27,11 @@ pub fn Draft.add_animal(edit self, details: Details) -> AnimalId {
 
 // An event is a test, a castration or an exit.
 pub fn Draft.add_event(edit self, id: AnimalId, change: Change) {
-  changes.check_days(change.days(), @today)
   if change is :add_castration(_, day) | :add_exit(_, _, day) {
     changes.check_on_ranch(@animals, [id], day)
   }
 
-  var changed = @animals[id]
+  var changed = copy @animals[id]
   changes.change_one(edit changed, change)
   audit.check_dates(changed)
   audit.check_tests(changed, @animals)
@@ -67,6 +64,39 @@ fn check_father(bull: Animal, calf: Animal) {
   }
 }
 
+// Gives the animal those of this day's moves that it doesn't have yet, and returns how many.
+pub fn Draft.add_moves(edit self, id: AnimalId, day: Day, wanted: [PastureId]) -> Int {
+  had = @animals[id].track.moves_on(day)
+  moves = merged(had, wanted)
+  if moves.size == had.size { return 0 }
+  changes.check_on_ranch(@animals, [id], day)
+  @animals[id].track.set_moves_on(day, moves)
+  moves.size - had.size
+}
+
+// Puts the wanted moves that are missing among the others. Each goes as late as `wanted` allows.
+fn merged(had: [PastureId], wanted: [PastureId]) -> List<PastureId> {
+  var moves = List<PastureId>(), next = 0
+  for turn, to in wanted {
+    while next < had.size and not wanted[turn..].has(had[next]) {
+      moves.push(had[next])
+      next += 1
+    }
+
+    held = moves.count(it => it == to) + had[next..].count(it => it == to)
+    if had.get(next) == to {
+      moves.push(to)
+      next += 1
+    } else if held < wanted.count(it => it == to) {
+      moves.push(to)
+    }
+  }
+
+  moves + had[next..]
+}
+
 pub fn Draft.finish(self) -> Book {
-  changes.checked_book(@before, @before.ranch, copy @before.pastures, copy @animals)
+  var animals = copy @animals
+  changes.settle_birthplaces(edit animals)
+  changes.checked_book(@before, @before.ranch, copy @before.pastures, animals)
 }

@@ -68,6 +68,28 @@ pub fn Ranch.load(edit self, rows: Str, first_row: Str = headings) -> Tally {
   loaded.tally
 }
 
+// The ticket's first case, for a book with no animals.
+pub const first_sheet = """
+  excluded,2023-01-10,007,,,,,T1
+  birth,2022-10-01,007,F,,C1,,
+  move,2022-03-01,T1,,,,Pen,
+  move,2022-01-01,T2,,,,North,
+  move,2021-12-01,T1,,,,North,
+  arrival,2020-01-01,C1,female,2017-10-01,,North,
+  arrival,2020-01-01,T1,male,2017-10-01,,Pen,
+  arrival,2020-01-01,T2,M,2017-10-01,,Pen,
+  """
+
+// The ticket's fifth case, for the small ranch. Only its first row is sound.
+pub const bad_sheet = """
+  move,2027-02-01,Luna,,,,South,
+  move,2027-02-01,Lunna,,,,South,
+  move,2027-02-01,Sol,,,,Norte,
+  birth,2027-03-02,X1,female,,Alba,,
+  birth,2022-10-02,Alba,female,,Luna,,
+  castration,2021-12-04,Moro,,,,,
+  """
+
 // Alba was conceived between 5 December 2021 and 9 January 2022. Tango was with her mother for all
 // 36 of those days, and Moro for the last 9. Brisa's window is the same, and only Moro was with her
 // mother, for its first 27 days. A test has confirmed him. Nuevo has never left the pen.

@@ -17,9 +17,15 @@ pub data Tally { added: Map<RecordKind, Int> = Map(), skipped: Int = 0 }
 pub data Load { book: Book, tally: Tally }
 pub data BadRows { rows: List<BadRow> }
 
+data MoveRow { number: Int, to: PastureId }
+
+// Each animal's moves on each day, in the file's order.
+type MoveRows = Map<(AnimalId, Day), List<MoveRow>>
+
 // Tags and pastures are kept by their `name_key`.
 type Loader {
   draft: Draft,
+  today: Day,
   ids: Map<Text, AnimalId>,
   pastures: Map<Text, PastureId>,
   tally: Tally = Tally {},
@@ -31,7 +37,8 @@ type Loader {
 // Gives a new book, or fails with the rows that stand in its way, so a file is never half loaded.
 pub fn load(book: Book, sheet: Sheet, today: Day) -> Load fails BadRows {
   var loader = Loader {
-    draft: Draft(book, today),
+    draft: Draft(book),
+    today,
     ids: Map.of(book.animals.keys(), id => (name_key(book.animals[id].tag), id)),
     pastures: Map.of(book.pastures.keys(), id => (name_key(book.pastures[id]), id)),
     bad_rows: sheet.bad_rows,
@@ -40,6 +47,7 @@ pub fn load(book: Book, sheet: Sheet, today: Day) -> Load fails BadRows {
 
   loader.add_newcomers(sheet.rows)
   loader.add_events(sheet.rows)
+  for (id, day), moves in loader.moves_by_day(sheet.rows) { loader.add_moves(id, day, moves) }
   if not loader.bad_rows.is_empty() { fail BadRows { rows: loader.rows_to_mend() } }
 
   // If it's only the whole that's refused, there's no row to blame but the first.
@@ -57,8 +65,8 @@ fn Loader.rows_to_mend(self) -> List<BadRow> {
     .sorted_by(it => it.number)
 }
 
-fn Loader.refuse(edit self, row: Row, reason: Refusal) {
-  @bad_rows.push(BadRow { number: row.number, reason })
+fn Loader.refuse(edit self, number: Int, reason: Refusal) {
+  @bad_rows.push(BadRow { number, reason })
 }
 
 fn Loader.id_of(self, tag: Str) -> AnimalId {
@@ -69,8 +77,9 @@ fn Loader.pasture_called(self, name: Str) -> PastureId {
   @pastures.get(name_key(name)) else fail Refusal.unknown_pasture(name)
 }
 
-fn Tally.count(edit self, record: Record, is_new: Bool) {
-  if is_new { @added.get_or_insert(kind_of(record), 0) += 1 } else { @skipped += 1 }
+fn Tally.count(edit self, kind: RecordKind, new: Int, rows: Int = 1) {
+  if new > 0 { @added.get_or_insert(kind, 0) += new }
+  @skipped += rows - new
 }
 
 fn kind_of(record: Record) -> RecordKind {
@@ -96,15 +105,12 @@ fn Loader.add_newcomers(edit self, rows: [Row]) {
   var to_come = Set.of(newcomers.map(((row, _)) => name_key(row.tag)))
   for (row, newcomer) in newcomers {
     @add_newcomer(row, newcomer) catch reason {
-      is_younger = reason is :unknown_tag(tag) and to_come.has(name_key(tag))
-      @refuse(
-        row,
-        if is_younger and newcomer.mother is some(mother) {
-          :parent_too_young(mother, row.tag)
-        } else {
-          reason
-        },
-      )
+      if reason is :unknown_tag(mother) and to_come.has(name_key(mother)) {
+        @refuse(row.number, :parent_too_young(mother, row.tag))
+      } else {
+        @refuse(row.number, reason)
+      }
+
       @doubtful.add(name_key(row.tag))
     }
 
@@ -113,7 +119,7 @@ fn Loader.add_newcomers(edit self, rows: [Row]) {
 }
 
 fn Loader.add_newcomer(edit self, row: Row, newcomer: Newcomer) {
-  check_days([newcomer.born, row.day], @draft.today)
+  check_days([newcomer.born, row.day], @today)
   details = Details {
     tag: row.tag,
     name: newcomer.name else "",
@@ -131,7 +137,7 @@ fn Loader.add_newcomer(edit self, row: Row, newcomer: Newcomer) {
     @ids[name_key(row.tag)] = @draft.add_animal(details)
   }
 
-  @tally.count(row.record, known is none)
+  @tally.count(kind_of(row.record), if known is none { 1 } else { 0 })
 }
 
 // A name or a mother that's left blank contradicts nothing.
@@ -148,12 +154,12 @@ fn difference(known: Animal, row: Details) -> Str? {
 fn Loader.add_events(edit self, rows: [Row]) {
   events = rows.filter(row => row.record is :result(_, _) | :castration | :exit(_))
   for row in events.sorted_by(row => row.day) {
-    @add_event(row) catch reason { @refuse(row, reason) }
+    @add_event(row) catch reason { @refuse(row.number, reason) }
   }
 }
 
 fn Loader.add_event(edit self, row: Row) {
-  check_days([row.day], @draft.today)
+  check_days([row.day], @today)
   id = @id_of(row.tag)
   change: Change = match row.record {
     :result(outcome, bull) => :add_test(id, Test { bull: @id_of(bull), outcome, day: row.day })
@@ -167,7 +173,7 @@ fn Loader.add_event(edit self, row: Row) {
     @draft.add_event(id, change) catch reason { fail @blaming_the_file(id, reason) }
   }
 
-  @tally.count(row.record, is_new)
+  @tally.count(kind_of(row.record), if is_new { 1 } else { 0 })
 }
 
 fn has_event(animal: Animal, change: Change) -> Bool {
@@ -187,4 +193,41 @@ fn Loader.blaming_the_file(self, id: AnimalId, reason: Refusal) -> Refusal {
     :already_castrated(animal) if was?.castrated is none => :other_row(animal)
     else => reason
   }
+}
+
+fn Loader.moves_by_day(edit self, rows: [Row]) -> MoveRows {
+  var found = MoveRows()
+  for row in rows {
+    :move(pasture) = row.record else continue
+    {
+      check_days([row.day], @today)
+      move = MoveRow { number: row.number, to: @pasture_called(pasture) }
+      found.get_or_insert((@id_of(row.tag), row.day), []).push(move)
+    } catch reason {
+      @refuse(row.number, reason)
+    }
+  }
+
+  found
+}
+
+fn Loader.add_moves(edit self, id: AnimalId, day: Day, rows: [MoveRow]) {
+  // A second move to where the last one went only repeats it.
+  var wanted = List<PastureId>()
+  for row in rows {
+    if wanted.last() != row.to { wanted.push(row.to) }
+  }
+
+  new = @draft.add_moves(id, day, wanted) catch reason {
+    had = @draft.animals[id].track.moves_on(day)
+    for row in rows {
+      if had.count(to => to == row.to) < wanted.count(to => to == row.to) {
+        @refuse(row.number, reason)
+      }
+    }
+
+    return
+  }
+
+  @tally.count(:move, new, rows: rows.size)
 }

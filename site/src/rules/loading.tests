@@ -1,4 +1,6 @@
-import ./fixture { Ranch, day, headings, north, pen, small_ranch, south, today }
+import ./fixture {
+  Ranch, bad_sheet, day, first_sheet, headings, north, pen, small_ranch, south, today,
+}
 import ./paternity { paternity_of }
 import ./sheet { read_sheet }
 
@@ -146,4 +148,66 @@ test "a bad arrival is listed, and not the sound rows that depend on it" {
     """
   expect faults(small_ranch(), rows)
     == [(2, :unknown_pasture("Norte")), (3, :unreadable_date("1/1/20")), (7, :future_date)]
+}
+
+fn fathers_of(ranch: Ranch, calf: Str) -> List<Text> {
+  paternity_of(ranch.book, ranch.animal(calf)).fathers.map(id => ranch.book.label(id))
+}
+
+test "a sheet opens a book, and only its new rows count when it's loaded again" {
+  var ranch = Ranch()
+  expect counts(ranch.load(first_sheet)) == "3 arrival, 1 birth, 3 move, 1 test, 0 skipped"
+  expect fathers_of(ranch, "007") == ["T2"]
+  loaded = copy ranch.book
+  expect counts(ranch.load(first_sheet)) == "8 skipped" and ranch.book == loaded
+  expect counts(ranch.load("{first_sheet}\nsale,2026-12-01,T2,,,,,")) == "1 sale, 8 skipped"
+}
+
+test "each bad row is listed, and no sound one" {
+  expect faults(small_ranch(), bad_sheet) == [
+    (3, :unknown_tag("Lunna")),
+    (4, :unknown_pasture("Norte")),
+    (5, :future_date),
+    (6, :other_details("Alba", "birthday")),
+    (7, :castrated_too_soon("Moro", "Brisa")),
+  ]
+}
+
+test "one day's moves keep the file's order, and the book's keep theirs" {
+  cases: List<(List<PastureId>, Text, List<PastureId>, Text)> = [
+    ([], "North Pen North", [north, pen, north], "3 move, 0 skipped"),
+    ([], "North North", [north], "1 move, 1 skipped"),
+    ([], "Pen", [pen], "1 move, 0 skipped"),
+    ([south], "North", [south, north], "1 move, 0 skipped"),
+    ([north], "North Pen North", [north, pen, north], "2 move, 1 skipped"),
+    ([pen, north], "North Pen North", [north, pen, north], "1 move, 2 skipped"),
+    ([south, pen], "North Pen", [south, north, pen], "1 move, 1 skipped"),
+    ([north, pen], "Pen North", [north, pen], "2 skipped"),
+  ]
+  for (had, written, expected, tally) in cases {
+    var ranch = small_ranch()
+    for to in had { ranch.move(["Nuevo"], to, "2021-12-20") }
+    rows = written.words().list().map(to => "move,2021-12-20,Nuevo,,,,{to}")
+    expect counts(ranch.load(rows.join("\n"))) == tally
+    expect counts(ranch.load(rows.join("\n"))) == "{rows.size} skipped"
+    expect ranch.animal("Nuevo").track.moves_on(day("2021-12-20")) == expected
+  }
+}
+
+test "a bull who arrives and is moved on in one day counts for both pastures" {
+  var ranch = small_ranch()
+  _ = ranch.load("move,2021-12-20,Recien,,,,Pen\narrival,2021-12-20,Recien,M,2017-10-01,,North")
+  expect fathers_of(ranch, "Alba") == ["Tango", "Moro", "Recien"]
+  expect ranch.book.pasture_of(ranch.id("Recien"), day("2021-12-20")) == pen
+}
+
+test "an animal can't be moved after it has left, but a death may be found out late" {
+  var ranch = small_ranch()
+  moves = "move,2027-01-01,Nuevo,,,,North\nmove,2027-01-02,Nuevo,,,,South"
+  death = "death,2027-01-01,Nuevo"
+  expect faults(ranch, "{moves}\n{death}") == [(3, :not_on_ranch("Nuevo"))]
+  expect faults(ranch, "move,2019-12-31,Nuevo,,,,North") == [(2, :not_on_ranch("Nuevo"))]
+  _ = ranch.load(moves)
+  expect counts(ranch.load("{moves}\n{death}")) == "1 death, 2 skipped"
+  expect faults(ranch, "{moves}\nmove,2027-01-02,Nuevo,,,,Pen") == [(4, :not_on_ranch("Nuevo"))]
 }
