@@ -543,15 +543,19 @@ spec fn are_settled(before: Animals, after: Animals) -> Bool {
 
 // A calf is born wherever its mother is, so a change to her past can change its birthplace. The
 // oldest go first, since their own calves follow from them.
-pub fn settle_birthplaces(edit animals: Animals) {
+fn settle_birthplaces(edit animals: Animals) {
   claim are_settled(old animals, animals)
 
   for id in animals.keys().sorted_by(id => animals[id].born) {
     invariant are_settled(old animals, animals)
 
-    if not animals[id].is_born_here { continue }
-    mother = animals.get(animals[id].mother else continue) else continue
-    pasture = mother.track.pasture_on(animals[id].born) else continue
-    animals[id].track.first_pasture = pasture
+    settle_birthplace(edit animals, id)
   }
+}
+
+pub fn settle_birthplace(edit animals: Animals, id: AnimalId) {
+  if not animals[id].is_born_here { return }
+  mother = animals.get(animals[id].mother else return) else return
+  pasture = mother.track.pasture_on(animals[id].born) else return
+  animals[id].track.first_pasture = pasture
 }

@@ -95,8 +95,8 @@ fn merged(had: [PastureId], wanted: [PastureId]) -> List<PastureId> {
   moves + had[next..]
 }
 
+pub fn Draft.settle_birthplace(edit self, id: AnimalId) { changes.settle_birthplace(edit @animals, id) }
+
 pub fn Draft.finish(self) -> Book {
-  var animals = copy @animals
-  changes.settle_birthplaces(edit animals)
-  changes.checked_book(@before, @before.ranch, copy @before.pastures, animals)
+  changes.checked_book(@before, @before.ranch, copy @before.pastures, copy @animals)
 }

@@ -6,13 +6,15 @@ import ./book { Book }
 import ./changes { Arrival, Change, Details, check_days }
 import ./days { Day }
 import ./draft { Draft }
+import ./following { days_to_follow, moves_with }
 import ./refusal { Refusal }
 import ./sheet { BadRow, Newcomer, Record, Row, Sheet }
 import ./track { PastureId }
 
 pub type RecordKind = arrival | birth | move | test | castration | sale | death
 
-pub data Tally { added: Map<RecordKind, Int> = Map(), skipped: Int = 0 }
+// `calves` is how many go with their mothers.
+pub data Tally { added: Map<RecordKind, Int> = Map(), skipped: Int = 0, calves: Int = 0 }
 
 pub data Load { book: Book, tally: Tally }
 pub data BadRows { rows: List<BadRow> }
@@ -47,8 +49,10 @@ pub fn load(book: Book, sheet: Sheet, today: Day) -> Load fails BadRows {
 
   loader.add_newcomers(sheet.rows)
   loader.add_events(sheet.rows)
-  for (id, day), moves in loader.moves_by_day(sheet.rows) { loader.add_moves(id, day, moves) }
+  move_rows = loader.moves_by_day(sheet.rows)
+  for (id, day), rows in move_rows { loader.add_moves(id, day, rows) }
   if not loader.bad_rows.is_empty() { fail BadRows { rows: loader.rows_to_mend() } }
+  loader.bring_calves(move_rows)
 
   // If it's only the whole that's refused, there's no row to blame but the first.
   loaded = loader.draft.finish() catch reason {
@@ -230,4 +234,36 @@ fn Loader.add_moves(edit self, id: AnimalId, day: Day, rows: [MoveRow]) {
   }
 
   @tally.count(:move, new, rows: rows.size)
+}
+
+// The oldest go first, since where a heifer was led decides where her own calf is born.
+fn Loader.bring_calves(edit self, rows: MoveRows) {
+  for id in @draft.animals.keys().sorted_by(id => @draft.animals[id].born) {
+    mother = @draft.animals[id].mother else continue
+    @draft.settle_birthplace(id)
+    var has_followed = false
+    for day in days_to_follow(@draft.animals[id], @draft.animals[mother]) {
+      if rows.has((id, day)) { continue }
+      settled = @settled_moves(id, mother, day, rows)
+      moves = moves_with(@draft.animals[id].track, @draft.animals[mother].track, day, settled)
+      new = @draft.add_moves(id, day, moves) catch _ { panic("it's on the ranch that day") }
+      if new > 0 { has_followed = true }
+    }
+
+    if has_followed { @tally.calves += 1 }
+  }
+}
+
+// Returns the mother's moves that this load doesn't ask the calf to follow. A new calf follows all
+// that the file lists, and one that's born in it follows all that the book has too.
+fn Loader.settled_moves(
+  self,
+  calf: AnimalId,
+  mother: AnimalId,
+  day: Day,
+  rows: MoveRows,
+) -> List<PastureId> {
+  is_new = not @draft.before.animals.has(calf)
+  if is_new and (@draft.animals[calf].is_born_here or rows.has((mother, day))) { return [] }
+  (@draft.before.animals.get(mother) else return []).track.moves_on(day)
 }

@@ -1,0 +1,39 @@
+// A ranch's lists name only the cows, so a young calf is taken to have gone with its mother.
+import ./animal { Animal }
+import ./changes { days_at_foot }
+import ./days { Day }
+import ./track { PastureId, Track }
+
+// Returns the days of her moves that it may have made too, in order. On its birthday it needs none,
+// since it's born wherever she ends that day.
+pub fn days_to_follow(calf: Animal, mother: Animal) -> List<Day> {
+  mother.track.moves.keys()
+    .filter(day => day - calf.born <= days_at_foot and not (calf.is_born_here and day == calf.born))
+    .filter(day => calf.track.is_on_ranch(day) and mother.track.is_on_ranch(day))
+    .sorted()
+}
+
+// Returns all of the calf's moves for the day. `settled` are those of its mother's that the book
+// already had, which it has either made or been left behind by.
+pub fn moves_with(calf: Track, mother: Track, day: Day, settled: [PastureId]) -> List<PastureId> {
+  own = calf.moves_on(day)
+  hers = mother.moves_on(day)
+  if own == settled and morning(calf, day) == morning(mother, day) { return hers }
+  is_with_her = calf.pasture_on(day) == (settled.last() else morning(mother, day))
+  if is_with_her { own + moves_after(settled, hers) } else { own }
+}
+
+fn morning(track: Track, day: Day) -> PastureId {
+  track.pasture_on(day - 1) else track.first_pasture
+}
+
+// Returns the moves that come after the last of the settled ones.
+fn moves_after(settled: [PastureId], moves: [PastureId]) -> List<PastureId> {
+  var passed = 0
+  for turn, to in moves {
+    if passed == settled.size { return moves[turn..] }
+    if to == settled[passed] { passed += 1 }
+  }
+
+  []
+}
