@@ -81,7 +81,7 @@ pub fn breeders(animals: [Animal], sex: Sex, day: Day) -> List<AnimalId> {
 }
 
 // Returns the days on which it can breed, or soon will.
-fn breeding_days(animal: Animal) -> Span {
+pub fn breeding_days(animal: Animal) -> Span {
   claim every day: Day { result.has(day) == may_breed(animal, animal.sex, day) }
 
   of_age = animal.of_age_from()
