@@ -7,6 +7,7 @@ import ./screens/herd
 import ./screens/pastures
 import ./screens/planner
 import ./screens/sires
+import ./screens/spreadsheet
 
 view NotFound(error: CallError) at else in Layout {
   <title>"Not found"</title>

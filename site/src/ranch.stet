@@ -8,6 +8,7 @@ import ./rules/book { Book }
 import ./rules/changes { Change }
 import ./rules/days { Day }
 import ./rules/pedigree { Pedigree }
+import ./rules/refusal { Refusal }
 import ./rules/sample { sample_book }
 
 // Until something has been saved there's no book, and the page shows the sample.
@@ -49,6 +50,18 @@ pub fn record(change: Change) {
   before = @saved.change(it => {
     changed = changes.apply(it.book else sample_book(day), change, day)
     replace(edit it, Saved { book: changed, is_sample: it.is_sample })
+  })
+
+  @history.record(before)
+}
+
+// Puts `loaded` in the place of the book that it was worked out from. If that's no longer the book,
+// its preview doesn't hold, so this fails with a Refusal and changes nothing.
+pub fn record_load(seen: Book, loaded: Book) {
+  day = @today
+  before = @saved.change(it => {
+    if (it.book else sample_book(day)) != seen { fail Refusal.book_changed }
+    replace(edit it, Saved { book: loaded, is_sample: it.is_sample })
   })
 
   @history.record(before)

@@ -2,7 +2,6 @@ import test_tabs { BrowserTab, css, open_tab, role, wait }
 import ./helpers { open_ranch, rename_ranch }
 import ./rules/book { Book }
 import ./rules/fixture { day, small_ranch, today }
-import ./rules/refusal { Refusal }
 
 with test_tabs
 

@@ -17,6 +17,7 @@ var errand: Errand? = none
 pub view BookMenu() {
   <menus.Menu class="ghost icon" aria-label="The book">
     view label() { <Icon name={icons.settings}/> }
+    <menus.MenuItem on.click={router.push("/load")}>"Load a spreadsheet"</menus.MenuItem>
     <menus.MenuItem on.click={download()}>"Download a backup"</menus.MenuItem>
     if ranch.has_unreadable_text {
       <menus.MenuItem on.click={download_unreadable()}>

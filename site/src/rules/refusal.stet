@@ -38,6 +38,7 @@ pub type Refusal =
   | unknown_pasture(Text)
   | other_details(tag: Text, what: Text)
   | other_row(Text)
+  | book_changed
 
 pub fn Refusal.message(self) -> Text {
   match self {
@@ -81,5 +82,6 @@ pub fn Refusal.message(self) -> Text {
     :unknown_pasture(name) => "There's no pasture called {name}. Add it in Pastures first."
     :other_details(tag, what) => "The {what} of {tag} isn't the same in the book, or in another row. A file never corrects a record."
     :other_row(animal) => "Another row about {animal} contradicts this one."
+    :book_changed => "The book has changed, so nothing was recorded. Look at the preview again."
   }
 }

@@ -53,7 +53,10 @@ view Herd() at "/herd" in Layout {
   )
 
   <title>"Herd"</title>
-  <header><h1>"Herd"</h1><AddButtons/></header>
+  <header>
+    <h1>"Herd"</h1>
+    <div class="row"><a class="button" href="/load">"Load a spreadsheet"</a><AddButtons/></div>
+  </header>
   <DataTable table={@table} label="Herd" empty="There are no animals in the book yet.">
     view filters() {
       <label><input type="checkbox" checked={edit @shows_gone}/>"Include sold and dead"</label>

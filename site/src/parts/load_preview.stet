@@ -1,0 +1,177 @@
+// What a spreadsheet would do to the book, or why it can't be loaded.
+import fields
+import router
+import time
+import extra/data_table
+import widgets/dialog
+import widgets/toasts
+import ../forms/record_form { tell_outcome }
+import ../ranch
+import ../rules/book { Book }
+import ../rules/days { Day, date_of }
+import ../rules/loading { Load, RecordKind, Tally, load }
+import ../rules/new_pairs { Herd, NewPair, days_checked, new_pairs }
+import ../rules/pedigree { Pedigree }
+import ../rules/sheet { BadRow, Sheet }
+import ../words
+
+data Plan { load: Load, pedigree: Pedigree, pairs: List<NewPair> }
+type Preview = refused(List<BadRow>) | ready(Plan)
+
+pub data FaultRow { number: Int, reason: Text }
+pub FaultRow is fields.Fields
+
+pub data PairRow { position: Int, bull: Text, female: Text, tie: Text, from: time.Date, pasture: Text }
+pub PairRow is fields.Fields
+
+// It follows the book, so it's worked out again after an undo, or a change in another tab.
+pub view LoadPreview(name: Str, sheet: Sheet, on.close) {
+  live preview = preview_of(sheet)
+
+  action record() {
+    skip if running
+
+    :ready(plan) = @preview else return
+    (seen, loaded, pairs) = (copy ranch.book, copy plan.load.book, plan.pairs.size)
+    done = "Recorded {added(plan.load.tally)}."
+    if pairs > 0 {
+      question = "Record this file, with {pairs.with_noun("related pair", "related pairs")}?"
+      if not await dialog.confirm(question, accept: "Record anyway", is_destructive: true) { return }
+    }
+
+    ranch.record_load(seen, loaded) catch refusal {
+      toasts.show(refusal.message(), kind: :error)
+      return
+    }
+
+    tell_outcome(done)
+    router.push("/herd")
+    await on.close()
+  }
+
+  <div class="card stack" id="preview">
+    <h2>"Preview of {name}"</h2>
+    if not sheet.ignored_columns.is_empty() {
+      <p id="ignored">
+        "Ignored {if sheet.ignored_columns.size == 1 { "column" } else { "columns" }}: "
+        "{sheet.ignored_columns.join(", ")}."
+      </p>
+    }
+    match @preview {
+      :refused(rows) => <BadRows rows={rows}/>
+      :ready(plan) => {
+        <Counts tally={plan.load.tally}/>
+        <Pairs plan={plan}/>
+      }
+    }
+    <div class="row">
+      <button on.click={on.close()}>"Cancel"</button>
+      <button
+        class="primary"
+        disabled={not (@preview is :ready(plan) and not plan.load.tally.added.is_empty())}
+        on.click={record()}
+      >
+        "Record"
+      </button>
+    </div>
+  </div>
+}
+
+fn preview_of(sheet: Sheet) -> Preview {
+  loaded = load(ranch.book, sheet, ranch.today) catch bad { return :refused(bad.rows) }
+  pedigree = Pedigree(loaded.book)
+  before = Herd { book: ranch.book, pedigree: ranch.pedigree }
+  pairs = new_pairs(before, Herd { book: loaded.book, pedigree }, ranch.today)
+  :ready(Plan { load: loaded, pedigree, pairs })
+}
+
+view BadRows(rows: [BadRow]) {
+  live faults = rows.map(row => FaultRow { number: row.number, reason: row.reason.message() })
+  live columns = [data_table.column("number", "Row"), data_table.column("reason", "Reason", cell_class: "wrap")]
+  live table = data_table.table(@faults, row => "{row.number}", @columns)
+
+  <p class="alert danger" role="alert">
+    "The file has {rows.size.with_noun("bad row", "bad rows")}, so nothing can be recorded. "
+    "Mend it in the spreadsheet, and choose it again."
+  </p>
+  <data_table.Table table={@table} label="Bad rows" id="bad-rows">
+    view cell(row, field) {
+      if field == "number" { "{row.number}" } else { {row.reason} }
+    }
+  </data_table.Table>
+  if @table.page_count > 1 { <data_table.Footer table={@table}/> }
+}
+
+// Gives "3 arrivals, 1 birth and 1 test".
+fn added(tally: Tally) -> Text {
+  var counts = RecordKind.all.filter_map(
+    kind => tally.added.get(kind).map(count => count.with_noun(kind.name, "{kind.name}s"))
+  )
+  last = counts.pop() else return "nothing"
+  if counts.is_empty() { last } else { "{counts.join(", ")} and {last}" }
+}
+
+view Counts(tally: Tally) {
+  <ul id="counts">
+    <li><strong>"To record: {added(tally)}."</strong></li>
+    <li>"Skipped as already in the book, or repeated: {tally.skipped.with_noun("row", "rows")}."</li>
+    <li>
+      {tally.calves.with_noun("calf goes with its mother.", "calves go with their mothers.")}
+    </li>
+  </ul>
+}
+
+view Pairs(plan: Plan) {
+  live rows = List.filled_by(plan.pairs.size, at => row_for(plan.load.book, at, plan.pairs[at]))
+  live columns = [
+    data_table.column("bull", "Bull"),
+    data_table.column("female", "Female"),
+    data_table.column("tie", "Tie", cell_class: "wrap"),
+    data_table.column("from", "From"),
+    data_table.column("pasture", "Pasture"),
+  ]
+  live table = data_table.table(@rows, row => "{row.position}", @columns)
+  live checked =
+    "from {days_checked} days ago, {words.date(ranch.today - days_checked)}, through today"
+
+  if plan.pairs.is_empty() {
+    <p class="alert" id="all-clear">
+      "The records show no new related pair {@checked}. Earlier days weren't checked, and unknown "
+      "parents could still hide one."
+    </p>
+    return
+  }
+  <p class="alert warning" id="pairs-found">
+    "Pastures would newly point out {plan.pairs.size.with_noun("related pair", "related pairs")} "
+    "{@checked}. The female may be carrying the bull's calf. Unknown parents could hide more."
+  </p>
+  <data_table.Table table={@table} label="Related pairs" id="pairs">
+    view cell(row, field) {
+      if field == "from" {
+        "{words.date(row.from.day_number())}"
+      } else if field == "tie" and plan.pairs.get(row.position) is some(pair) {
+        <span>
+          <strong>{row.tie}</strong>
+          " "
+          <small class="muted">
+            {words.reason(plan.load.book, plan.pedigree, [pair.cow, pair.bull], pair.kinship)}
+          </small>
+        </span>
+      } else {
+        "{@table.cell_text(row, field)}"
+      }
+    }
+  </data_table.Table>
+  if @table.page_count > 1 { <data_table.Footer table={@table}/> }
+}
+
+fn row_for(book: Book, position: Int, pair: NewPair) -> PairRow {
+  PairRow {
+    position,
+    bull: book.full_label(pair.bull),
+    female: book.full_label(pair.cow),
+    tie: words.kinship(pair.kinship, :female),
+    from: date_of(pair.day),
+    pasture: book.pasture_name(pair.pasture),
+  }
+}

@@ -1,0 +1,173 @@
+import test_tabs { BrowserTab, css, open_tab }
+import ../helpers { open_ranch }
+import ../rules/fixture { Ranch, bad_sheet, first_sheet, headings, small_ranch, south }
+
+with test_tabs
+
+fn choose_bytes(tab: BrowserTab, bytes: [u8]) {
+  tab.add_file("herd.csv", "text/csv", bytes)
+  tab.type(css("input[type=file]"), "herd.csv")
+}
+
+fn choose(tab: BrowserTab, rows: Str) {
+  tab.click("The book")
+  tab.click(css("[role=menuitem]", text: "Load a spreadsheet"))
+  choose_bytes(tab, "{headings}\n{rows}")
+}
+
+fn counts(tab: BrowserTab) -> List<Text> { tab.texts(css("#counts li")) }
+
+fn pairs(tab: BrowserTab) -> List<Text> { tab.texts(css("#pairs tbody tr")) }
+
+const tango_to_alba = "move,2027-02-03,Tango,,,,South,"
+
+test "a file is previewed, asked about, recorded, and undone in one step" {
+  tab = open_ranch(Ranch())
+  choose(tab, first_sheet)
+  expect counts(tab) == [
+    "To record: 3 arrivals, 1 birth, 3 moves and 1 test.",
+    "Skipped as already in the book, or repeated: 0 rows.",
+    "0 calves go with their mothers.",
+  ]
+  expect pairs(tab) == ["T2 007 Possible daughter 007's father may be T2. May 5, 2026 North"]
+  expect not tab.is_visible(css("#all-clear")) and not tab.is_visible(css("#ignored"))
+
+  tab.click("Record")
+  expect tab.is_visible("Record this file, with 1 related pair?")
+  tab.click(css("dialog button", text: "Cancel"))
+  expect tab.is_disabled("Undo")
+  tab.click("Record")
+  tab.click("Record anyway")
+  expect tab.is_visible("Recorded 3 arrivals, 1 birth, 3 moves and 1 test.")
+
+  tab.click("007")
+  expect tab.is_visible("T2 is the only possible father on record. No test has confirmed him.")
+  expect tab.texts(css(".suitor .badge")) == ["Ruled out by test", "Possible"]
+  expect tab.texts(css(".suitor small"))[1] == "With her 9 of 36 days"
+  tab.click("Herd")
+  tab.click("Undo")
+  expect tab.is_visible("There are no animals in the book yet.") and tab.is_disabled("Undo")
+}
+
+test "a sheet that has been loaded has nothing to record but its new rows" {
+  var ranch = Ranch()
+  _ = ranch.load(first_sheet)
+  tab = open_ranch(ranch)
+  choose(tab, first_sheet)
+  expect counts(tab)[..2]
+    == ["To record: nothing.", "Skipped as already in the book, or repeated: 8 rows."]
+  expect tab.is_disabled("Record")
+
+  tab.click("Cancel")
+  choose(tab, "{first_sheet}\nsale,2026-12-01,T2,,,,,")
+  expect counts(tab)[..2]
+    == ["To record: 1 sale.", "Skipped as already in the book, or repeated: 8 rows."]
+  expect tab.texts(css("#all-clear")) == [
+    "The records show no new related pair from 300 days ago, May 5, 2026, through today. Earlier days weren't checked, and unknown parents could still hide one.",
+  ]
+  tab.click("Record")
+  tab.reload()
+  expect tab.texts(css("tbody a")) == ["007", "C1", "T1"]
+}
+
+test "a file from a Spanish Excel is read from Herd, and can be canceled" {
+  var ranch = small_ranch()
+  ranch.apply(:rename_pasture(south, "La Cañada"))
+  tab = open_ranch(ranch, address: "/herd")
+  tab.click(css("main a", text: "Load a spreadsheet"))
+  start = "Tag;Record;Date;Pasture;Notes\r\ntango;Move;3/2/2027; la ca"
+  choose_bytes(tab, concat([start, [0xf1], "ada ;\"gate; broken\"\r\n"]))
+  expect tab.texts(css("#ignored")) == ["Ignored column: Notes."]
+  expect pairs(tab)
+    == ["Tango Alba Possible daughter Alba's father may be Tango. Feb 3, 2027 La Cañada"]
+  tab.click("Cancel")
+  expect tab.is_disabled("Undo") and not tab.is_visible(css("#preview"))
+
+  choose_bytes(tab, "{start.replace("2027", "27")}ñada")
+  expect tab.texts(css("#bad-rows tbody tr"))
+    == ["2 “3/2/27” isn't a date such as 2027-02-03 or 3/2/2027, with all four digits of its year."]
+}
+
+test "the preview counts the calves that go with their mothers" {
+  var ranch = small_ranch()
+  ranch.calve("Luna", "Nena", :female, "2026-10-01")
+  tab = open_ranch(ranch)
+  choose(
+    tab,
+    "birth,2026-10-05,Nene,M,,Sol\nmove,1/11/2026,Luna,,,,South\nmove,1/11/2026,Sol,,,,South",
+  )
+  expect counts(tab)[2] == "2 calves go with their mothers."
+}
+
+test "with any bad row, nothing can be recorded" {
+  tab = open_ranch(small_ranch())
+  choose(tab, bad_sheet)
+  expect tab.texts(css("#bad-rows tbody tr")) == [
+    "3 No animal has the tag Lunna, in the book or in the file.",
+    "4 There's no pasture called Norte. Add it in Pastures first.",
+    "5 That day hasn't come yet.",
+    "6 The birthday of Alba isn't the same in the book, or in another row. A file never corrects a record.",
+    "7 Moro would be the confirmed father of Brisa, but castrated before that calf was conceived.",
+  ]
+  expect tab.is_disabled("Record") and not tab.is_visible(css("#counts"))
+  tab.click("Pastures")
+  expect tab.texts(css("[aria-label=North] .grazing a")) == ["Luna", "Sol"]
+}
+
+test "a file's moves are in the Daybook, where they can be struck out" {
+  tab = open_ranch(small_ranch())
+  choose(tab, ["North", "Pen", "North"].map(to => "move,2021-12-20,Nuevo,,,,{to},").join("\n"))
+  expect tab.is_visible(css("#all-clear"))
+  tab.click("Record")
+  tab.click("Alba")
+  expect tab.is_visible("The father may be Tango, Moro or Nuevo.")
+  expect tab.texts(css(".suitor small"))[2] == "With her 21 of 36 days"
+
+  tab.click("Daybook")
+  rows = css("tbody tr", showing: "Dec 20")
+  expect tab.texts(rows)
+    == ["North", "Pen", "North"].map(to => "Dec 20, 2021 Move Moved to {to} Nuevo")
+  tab.click("Strike out: Moved to Pen, 2021-12-20")
+  tab.click("Save")
+  expect tab.count(rows) == 2
+}
+
+test "a preview follows another tab's change, and what was agreed to never writes over one" {
+  first = open_ranch(small_ranch())
+  second = open_tab("/")
+  choose(first, tango_to_alba)
+  choose(second, "move,2027-02-01,Moro,,,,North,")
+  first.click("Record")
+  second.click("Record")
+  first.click("Record anyway")
+  expect first.is_visible(
+    "The book has changed, so nothing was recorded. Look at the preview again."
+  )
+
+  choose(second, "move,2027-02-01,Nuevo,,,,South,\nmove,2027-02-10,Alba,,,,North,")
+  second.click("Record")
+  second.click("Record anyway")
+  choose(second, tango_to_alba)
+  expect pairs(first).size == 1
+  second.click("Record")
+  second.click("Record anyway")
+  expect counts(first)[0] == "To record: nothing."
+  first.click("Pastures")
+  expect first.texts(css("[aria-label=South] .grazing a")) == ["Tango", "Nuevo", "Brisa"]
+  expect first.texts(css("[aria-label=North] .grazing a")) == ["Moro", "Alba", "Luna", "Sol"]
+}
+
+test "a load that finds no room isn't called recorded" {
+  tab = open_ranch(small_ranch())
+  tab.set_storage_full(true)
+  choose(tab, "sale,2027-02-01,Nuevo")
+  tab.click("Record")
+  expect tab.is_visible(css("#unsaved")) and not tab.is_visible("Recorded 1 sale.")
+}
+
+test "a file can be loaded into the sample" {
+  tab = open_tab("/")
+  choose(tab, "sale,2027-03-01,T2")
+  tab.click("Record")
+  expect tab.is_visible("Recorded 1 sale.") and tab.is_visible("Start your own book")
+}
