@@ -13,7 +13,7 @@ test "every screen fits a phone and a laptop, with no words cut off" {
   set_time_limit(120s)
   tab = open_tab("/")
   tab.resize(each(390, 1280), 800)
-  for address in ["/", "/move?from=3&to=1", "/sires", "/herd", "/herd/60", "/daybook"] {
+  for address in ["/", "/move?from=3&to=1", "/sires", "/herd", "/herd/60", "/daybook", "/load"] {
     tab.visit(address)
     expect not tab.overflows_horizontally(css("html"))
     expect not tab.overflows_horizontally(css("main :is({worded})"))

@@ -2,6 +2,7 @@
 import uploads
 import ../layout { Layout }
 import ../parts/load_preview { LoadPreview }
+import ../parts/sheet_guide { SheetGuide }
 import ../rules/sheet { Sheet, read_sheet }
 
 data Chosen { name: Text, sheet: Sheet }
@@ -45,4 +46,5 @@ view Spreadsheet() at "/load" in Layout {
       <p class="alert danger" role="alert">"That file couldn't be opened. Choose it again."</p>
     }
   }
+  <SheetGuide/>
 }

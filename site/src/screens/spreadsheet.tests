@@ -1,6 +1,6 @@
 import test_tabs { BrowserTab, css, open_tab }
 import ../helpers { open_ranch }
-import ../rules/fixture { Ranch, bad_sheet, first_sheet, headings, small_ranch, south }
+import ../rules/fixture { Ranch, bad_sheet, first_sheet, headings, north, small_ranch, south }
 
 with test_tabs
 
@@ -170,4 +170,23 @@ test "a file can be loaded into the sample" {
   choose(tab, "sale,2027-03-01,T2")
   tab.click("Record")
   expect tab.is_visible("Recorded 1 sale.") and tab.is_visible("Start your own book")
+}
+
+test "the columns are explained, and the example loads as it is" {
+  var ranch = Ranch()
+  ranch.apply(:rename_pasture(north, "La Cañada, al fondo"))
+  tab = open_ranch(ranch, address: "/load")
+  expect tab.texts(css("tbody tr"))[1] == "birth sex, mother name It was born here on that date."
+  tab.click("Download an example")
+  choose_bytes(tab, tab.downloads()[0].text())
+  expect counts(tab)[0]
+    == "To record: 3 arrivals, 1 birth, 2 moves, 2 tests, 1 castration, 1 sale and 1 death."
+}
+
+test "a preview fits a phone" {
+  tab = open_ranch(small_ranch())
+  tab.resize(390, 800)
+  choose(tab, each(bad_sheet, tango_to_alba))
+  expect tab.count(css("#preview tbody tr")) > 0
+  expect not tab.overflows_horizontally(css("html, #preview, #preview :is(p, td, li)"))
 }
