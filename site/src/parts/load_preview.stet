@@ -92,7 +92,7 @@ view BadRows(rows: [BadRow]) {
 
   <p class="alert danger" role="alert">
     "The file has {rows.size.with_noun("bad row", "bad rows")}, so nothing can be recorded. "
-    "Mend it in the spreadsheet, and choose it again."
+    "Mend it in the spreadsheet, and choose it again. Mending an arrival or a birth may bring more to light."
   </p>
   <data_table.Table table={@table} label="Bad rows" id="bad-rows">
     view cell(row, field) {

@@ -3,8 +3,8 @@ import ./animal { AnimalId, Sex }
 import ./book { Book }
 import ./days { Day, Span }
 import ./kinship { Kinship, kinship_of }
-import ./mating { breeding_days, compare }
-import ./pedigree { Pedigree }
+import ./mating { breeding_days }
+import ./pedigree { Ancestry, Pedigree }
 import ./track { PastureId }
 import ./gestation
 
@@ -17,49 +17,62 @@ pub data NewPair { bull: AnimalId, cow: AnimalId, kinship: Kinship, day: Day, pa
 // A book, with the pedigree that follows from it.
 pub data Herd { book: read Book, pedigree: read Pedigree }
 
-// Where an animal is on each of the days that are checked, if it can breed then or soon will.
-type Diary = List<PastureId?>
-data Diaries { before: Diary, after: Diary }
+// `places` is where it is on each of the days that are checked, if it can breed then or soon will.
+data Diary { places: List<PastureId?>, ancestry: Ancestry }
+data Breeder { id: AnimalId, before: Diary, after: Diary }
 
 // The earliest comes first.
 pub fn new_pairs(before: Herd, after: Herd, today: Day) -> List<NewPair> {
   first = today - days_checked
-  bulls = diaries_of(before.book, after.book, :male, first)
-  cows = diaries_of(before.book, after.book, :female, first)
+  cows = breeders_since(before, after, :female, first)
   var pairs = List<NewPair>()
-  for bull in compare(after.pedigree, bulls.keys(), cows.keys()) {
-    was = before.pedigree.ancestry(bull.id)
-    for cow in bull.close() {
-      was_close = kinship_of(was, before.pedigree.ancestry(cow.id)).is_close()
-      (at, pasture) = first_new_meeting(bulls[bull.id], cows[cow.id], was_close) else continue
-      pairs.push(NewPair {
-        bull: bull.id,
-        cow: cow.id,
-        kinship: cow.kinship,
-        day: first + at,
-        pasture,
-      })
-    }
+  for bull in breeders_since(before, after, :male, first) {
+    pairs.append(cows.filter_map(cow => new_pair(bull, cow, first)))
   }
 
   pairs.sorted_by(pair => pair.day)
 }
 
-// Leaves out the animals who'd have no such day.
-fn diaries_of(before: Book, after: Book, sex: Sex, first: Day) -> Map<AnimalId, Diaries> {
-  var found = Map<AnimalId, Diaries>()
-  for id, _ in after.animals {
+// Kinship is the slow part, so it's left until the two are known to meet.
+fn new_pair(bull: Breeder, cow: Breeder, first: Day) -> NewPair? {
+  var meeting = try first_meeting(bull, cow)
+  kinship = kinship_of(bull.after.ancestry, cow.after.ancestry)
+  if not kinship.is_close() { return none }
+  if kinship_of(bull.before.ancestry, cow.before.ancestry).is_close() {
+    meeting = try first_meeting(bull, cow, only_new: true)
+  }
+
+  NewPair { bull: bull.id, cow: cow.id, kinship, day: first + meeting.0, pasture: meeting.1 }
+}
+
+fn first_meeting(bull: Breeder, cow: Breeder, only_new: Bool = false) -> (Int, PastureId)? {
+  for at in 0..=days_checked {
+    pasture = shared_place(bull.after, cow.after, at) else continue
+    if not only_new or shared_place(bull.before, cow.before, at) is none { return (at, pasture) }
+  }
+
+  none
+}
+
+fn shared_place(one: Diary, other: Diary, at: Int) -> PastureId? {
+  if one.places[at] == other.places[at] { one.places[at] } else { none }
+}
+
+fn breeders_since(before: Herd, after: Herd, sex: Sex, first: Day) -> List<Breeder> {
+  var found = List<Breeder>()
+  for id, _ in after.book.animals {
     diary = diary_of(after, id, sex, first)
-    if diary.any(place => place is not none) {
-      found[id] = Diaries { before: diary_of(before, id, sex, first), after: diary }
+    if diary.places.any(place => place is not none) {
+      found.push(Breeder { id, before: diary_of(before, id, sex, first), after: diary })
     }
   }
 
   found
 }
 
-fn diary_of(book: Book, id: AnimalId, sex: Sex, first: Day) -> Diary {
-  List.filled_by(days_checked + 1, at => breeding_place(book, id, sex, first + at))
+fn diary_of(herd: Herd, id: AnimalId, sex: Sex, first: Day) -> Diary {
+  places = List.filled_by(days_checked + 1, at => breeding_place(herd.book, id, sex, first + at))
+  Diary { places, ancestry: herd.pedigree.ancestry(id) }
 }
 
 fn breeding_place(book: Book, id: AnimalId, sex: Sex, day: Day) -> PastureId? {
@@ -69,15 +82,4 @@ fn breeding_place(book: Book, id: AnimalId, sex: Sex, day: Day) -> PastureId? {
   } else {
     none
   }
-}
-
-fn first_new_meeting(bull: Diaries, cow: Diaries, was_close: Bool) -> (Int, PastureId)? {
-  for at in 0..=days_checked {
-    pasture = bull.after[at] else continue
-    if cow.after[at] != pasture { continue }
-    were_together = bull.before[at] is not none and bull.before[at] == cow.before[at]
-    if not (was_close and were_together) { return (at, pasture) }
-  }
-
-  none
 }
