@@ -1,0 +1,171 @@
+#!/usr/bin/env python3
+"""Loads eight years of 300 cows into the built page, in Chromium, and times the preview.
+
+For another ranch, run `stet build` and then: SITE=site/tmp/site test/large_sheet.py COWS YEARS [untidy]
+"""
+import datetime, functools, http.server, json, os, random, shutil, subprocess, sys, tempfile
+import threading, time
+
+MOST_SECONDS = 10
+PASTURES = ["Pen", "Steers", "Heifers"] + [f"Potrero {n}" for n in range(1, 7)]
+
+
+def rows_for(head, years, is_tidy):
+    """Three mobs, moved seven times a year. An untidy ranch weans, castrates and sells nothing."""
+    rng, rows = random.Random(1), []
+    start = datetime.date.today() - datetime.timedelta(365 * years)
+
+    def add(record, day, tag, sex="", born=None, mother="", pasture="", bull=""):
+        date = lambda days: str(start + datetime.timedelta(days))
+        if day <= 365 * years:
+            rows.append([record, date(day), tag, sex, date(born) if born else "", mother, pasture, bull])
+
+    mobs = [[f"C{n}" for n in range(mob, head, 3)] for mob in range(3)]
+    bulls = [f"T{n}" for n in range(head // 25)]
+    for mob, cows in enumerate(mobs):
+        for cow in cows:
+            add("arrival", 0, cow, "F", -1500, pasture=PASTURES[3 + 2 * mob])
+    for bull in bulls:
+        add("arrival", 0, bull, "M", -1200, pasture="Pen")
+
+    heifers = {}
+    for year in range(years):
+        first = 365 * year
+        for mob, cows in enumerate(mobs):
+            fields = PASTURES[3 + 2 * mob:5 + 2 * mob]
+            for at, heifer in enumerate(heifers.pop((year, mob), [])):
+                place = (year * 17 + at) % len(cows)
+                add("sale", first + 5, cows[place])
+                cows[place] = heifer
+            for turn in range(7):
+                field = fields[(7 * year + turn + 1) % 2]
+                for cow in cows:
+                    add("move", first + 10 + 50 * turn, cow, pasture=field)
+                for bull in bulls[(mob + year) % 3::3]:
+                    if turn < 3:
+                        add("move", first + 10 + 50 * turn, bull, pasture=field if turn < 2 else "Pen")
+            for cow in rng.sample(cows, len(cows) * 11 // 15):
+                calf, sex, born = f"{year}-{len(rows)}", rng.choice("FM"), first + rng.randrange(300, 360)
+                add("birth", born, calf, sex, mother=cow)
+                if rng.randrange(20) == 0:
+                    add("confirmed", born + 30, calf, bull=rng.choice(bulls))
+                if not is_tidy:
+                    continue
+                add("move", first + 540, calf, pasture="Steers" if sex == "M" else "Heifers")
+                kept = heifers.setdefault((year + 3, mob), [])
+                if sex == "M":
+                    add("castration", first + 540, calf)
+                if sex == "F" and len(kept) < len(cows) // 6:
+                    kept.append(calf)
+                else:
+                    add("sale", first + 800, calf)
+
+    rng.shuffle(rows)
+    return rows
+
+
+class Site(http.server.SimpleHTTPRequestHandler):
+    def log_message(self, *_):
+        pass
+
+
+class Tab:
+    """Speaks Chromium's debugging protocol, which it reads from file 3 and writes to file 4."""
+
+    def __init__(self, chromium, profile):
+        flags = f"--headless --no-sandbox --remote-debugging-pipe --user-data-dir={profile}"
+        command = f'exec "$0" {flags} about:blank 3<&0 4>&1 </dev/null >/dev/null 2>&1'
+        self.process = subprocess.Popen(["sh", "-c", command, chromium], stdin=-1, stdout=-1)
+        self.unread, self.count, self.session = b"", 0, {}
+        target = self.call("Target.createTarget", url="about:blank")
+        self.session = self.call("Target.attachToTarget", flatten=True, **target)
+
+    def call(self, method, **params):
+        self.count += 1
+        request = {"id": self.count, "method": method, "params": params, **self.session}
+        self.process.stdin.write(json.dumps(request).encode() + b"\0")
+        self.process.stdin.flush()
+        while True:
+            while b"\0" not in self.unread:
+                self.unread += self.process.stdout.read1() or sys.exit("Chromium has gone")
+            message, self.unread = self.unread.split(b"\0", 1)
+            if json.loads(message).get("id") == self.count:
+                return json.loads(message).get("result", {})
+
+    def run(self, code):
+        return self.call("Runtime.evaluate", expression=code).get("result", {}).get("value")
+
+    def text(self, selector):
+        """Waits for it to be drawn."""
+        deadline = time.monotonic() + 120
+        while (found := self.run(f"document.querySelector('{selector}')?.innerText")) is None:
+            assert time.monotonic() < deadline, f"{selector} was never drawn"
+            time.sleep(0.02)
+        return found
+
+    def click(self, selector):
+        self.text(selector)
+        self.run(f"document.querySelector('{selector}').click()")
+
+    def choose(self, name, text):
+        self.text(".drop-zone")
+        self.run(f"""{{
+            const chosen = new DataTransfer(), input = document.querySelector('input[type=file]');
+            chosen.items.add(new File([{json.dumps(text)}], '{name}'));
+            input.files = chosen.files;
+            input.dispatchEvent(new Event('change', {{ bubbles: true }}));
+        }}""")
+
+    def preview(self, sheet):
+        self.click('a[href="/herd"]')
+        self.click('a[href="/load"]')
+        began = time.monotonic()
+        self.choose("herd.csv", sheet)
+        shown, seconds = self.text("#preview"), time.monotonic() - began
+        print(f"{seconds:.1f} s:", " ".join(shown.split())[:300], flush=True)
+        assert seconds < MOST_SECONDS or len(sys.argv) > 1, "the preview is too slow"
+        return shown
+
+
+def check(tab, address):
+    head, years = map(int, sys.argv[1:3] or (300, 8))
+    rows = rows_for(head, years, "untidy" not in sys.argv)
+    assert len(rows) >= 20_000 or len(sys.argv) > 1
+    sheet = "record,date,tag,sex,born,mother,pasture,bull\n" + "\n".join(map(",".join, rows))
+    book = {"ranch": "La Grande", "pastures": list(enumerate(PASTURES, 1)), "animals": []}
+    backup = json.dumps({"book": book, "is_sample": False})
+
+    tab.call("Page.navigate", url=address)
+    tab.click('[aria-label="The book"]')
+    tab.click("[role=menuitem]:nth-of-type(3)")
+    tab.choose("book.json", backup)
+    tab.text("main > .empty h2")
+
+    moves = sum(row[0] == "move" for row in rows)
+    assert f"{moves:,} moves" in tab.preview(sheet)
+    tab.click("#preview .primary")
+    tab.text("dialog.confirm")
+    began = time.monotonic()
+    tab.click("dialog.confirm .danger")
+    tab.text('a[href="/load"]')
+    print(f"{time.monotonic() - began:.1f} s to record it")
+    again = tab.preview(sheet)
+    assert "To record: nothing" in again and f"{len(rows):,} rows" in again
+
+
+def main():
+    names = [os.environ.get("CHROME_PATH", ""), "chromium", "chromium-browser", "google-chrome"]
+    chromium = next(filter(None, map(shutil.which, names)), None) or sys.exit("This needs Chromium")
+    site = functools.partial(Site, directory=os.environ["SITE"])
+    server = http.server.ThreadingHTTPServer(("127.0.0.1", 0), site)
+    threading.Thread(target=server.serve_forever, daemon=True).start()
+    with tempfile.TemporaryDirectory(ignore_cleanup_errors=True) as profile:
+        tab = Tab(chromium, profile)
+        try:
+            check(tab, f"http://127.0.0.1:{server.server_port}/")
+        finally:
+            tab.process.terminate()
+            tab.process.wait()
+
+
+main()
