@@ -16,11 +16,17 @@ pub fn days_to_follow(calf: Animal, mother: Animal) -> List<Day> {
 // Returns all of the calf's moves for the day. `settled` are those of its mother's that the book
 // already had, which it has either made or been left behind by.
 pub fn moves_with(calf: Track, mother: Track, day: Day, settled: [PastureId]) -> List<PastureId> {
-  own = calf.moves_on(day)
+  var moves = calf.moves_on(day)
   hers = mother.moves_on(day)
-  if own == settled and morning(calf, day) == morning(mother, day) { return hers }
-  is_with_her = calf.pasture_on(day) == (settled.last() else morning(mother, day))
-  if is_with_her { own + moves_after(settled, hers) } else { own }
+  if moves == settled and morning(calf, day) == morning(mother, day) { return hers }
+
+  var her_pasture = settled.last() else morning(mother, day)
+  for to in moves_after(settled, hers) {
+    if (moves.last() else morning(calf, day)) == her_pasture { moves.push(to) }
+    her_pasture = to
+  }
+
+  moves
 }
 
 fn morning(track: Track, day: Day) -> PastureId {

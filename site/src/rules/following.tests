@@ -58,6 +58,13 @@ test "a calf that's back with its mother follows her again" {
   expect stays(ranch, "Nena") == "North 2026-01-01, Pen 2026-02-01, North 2026-04-01"
 }
 
+test "a calf goes on with its mother if she's brought through its pasture" {
+  var ranch = with_nena()
+  ranch.move(["Nena"], pen, "2026-02-01")
+  _ = ranch.load("move,2026-03-01,Luna,,,,Pen\nmove,2026-03-01,Luna,,,,South")
+  expect ranch.animal("Nena").track.moves_on(day("2026-03-01")) == [south]
+}
+
 test "a calf that's born in the file follows the book's moves too, until they're apart" {
   var ranch = small_ranch()
   ranch.move(["Luna"], south, "2026-02-01")
@@ -71,6 +78,17 @@ test "a bought calf follows its mother's moves in the file, from the day that it
   ranch.move(["Luna"], pen, "2026-03-01")
   _ = ranch.load("arrival,2026-02-01,Nena,F,2026-01-01,Luna,North\nmove,2026-02-01,Luna,,,,South")
   expect stays(ranch, "Nena") == "South 2026-02-01"
+}
+
+test "of the moves that the book has, a bought calf follows just those that the file lists" {
+  for (written, expected) in [("Pen", "Pen 2026-03-01"), ("South", "North 2026-03-01")] {
+    var ranch = small_ranch()
+    ranch.move(["Luna"], pen, "2026-03-01")
+    _ = ranch.load(
+      "arrival,2026-03-01,Nena,F,2026-01-01,Luna,North\nmove,2026-03-01,Luna,,,,{written}"
+    )
+    expect stays(ranch, "Nena") == expected
+  }
 }
 
 test "a skipped row doesn't fetch a calf that was left behind" {

@@ -263,7 +263,8 @@ fn Loader.settled_moves(
   day: Day,
   rows: MoveRows,
 ) -> List<PastureId> {
-  is_new = not @draft.before.animals.has(calf)
-  if is_new and (@draft.animals[calf].is_born_here or rows.has((mother, day))) { return [] }
-  (@draft.before.animals.get(mother) else return []).track.moves_on(day)
+  had = (@draft.before.animals.get(mother) else return []).track.moves_on(day)
+  if @draft.before.animals.has(calf) { return had }
+  if @draft.animals[calf].is_born_here { return [] }
+  had.filter(to => not (rows.get((mother, day)) is some(listed) and listed.any(row => row.to == to)))
 }
