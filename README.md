@@ -153,6 +153,14 @@ files give to the screens. They cover calls that return, and say nothing of one 
   calf's window. That's checked on every change, and the check is proved to refuse nothing else.
 - **Twins.** No change that's accepted newly puts two of a cow's calves 4 to 264 days apart. That's
   checked in the same way.
+- **Spreadsheets.** A load keeps every animal that the book has, with its details, tests, castration,
+  exit and each of its moves, and keeps the pastures. Only a calf's birthplace may change, with its
+  mother's moves. It goes through the same checks on castrations and twins as a change. What it
+  adds, and the order of a day's moves, are only tested.
+- **A preview's pairs** are exactly those that Pastures would point out after the load, and doesn't
+  now, on some day from 300 days ago through today. Each has its first such day, that day's pasture
+  and its kinship after the load. So a bull who'd be with his possible daughter in that time is
+  listed, unless Pastures already points them out on that day.
 
 ## What's checked at run time
 

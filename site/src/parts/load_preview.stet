@@ -21,7 +21,15 @@ type Preview = refused(List<BadRow>) | ready(Plan)
 pub data FaultRow { number: Int, reason: Text }
 pub FaultRow is fields.Fields
 
-pub data PairRow { position: Int, bull: Text, female: Text, tie: Text, from: time.Date, pasture: Text }
+pub data PairRow {
+  position: Int,
+  bull: Text,
+  female: Text,
+  tie: Text,
+  from: time.Date,
+  pasture: Text,
+}
+
 pub PairRow is fields.Fields
 
 // It follows the book, so it's worked out again after an undo, or a change in another tab.
@@ -36,7 +44,9 @@ pub view LoadPreview(name: Str, sheet: Sheet, on.close) {
     done = "Recorded {added(plan.load.tally)}."
     if pairs > 0 {
       question = "Record this file, with {pairs.with_noun("related pair", "related pairs")}?"
-      if not await dialog.confirm(question, accept: "Record anyway", is_destructive: true) { return }
+      if not await dialog.confirm(question, accept: "Record anyway", is_destructive: true) {
+        return
+      }
     }
 
     ranch.record_load(seen, loaded) catch refusal {
@@ -87,7 +97,10 @@ fn preview_of(sheet: Sheet) -> Preview {
 
 view BadRows(rows: [BadRow]) {
   live faults = rows.map(row => FaultRow { number: row.number, reason: row.reason.message() })
-  live columns = [data_table.column("number", "Row"), data_table.column("reason", "Reason", cell_class: "wrap")]
+  live columns = [
+    data_table.column("number", "Row"),
+    data_table.column("reason", "Reason", cell_class: "wrap"),
+  ]
   live table = data_table.table(@faults, row => "{row.number}", @columns)
 
   <p class="alert danger" role="alert">
@@ -114,10 +127,10 @@ fn added(tally: Tally) -> Text {
 view Counts(tally: Tally) {
   <ul id="counts">
     <li><strong>"To record: {added(tally)}."</strong></li>
-    <li>"Skipped as already in the book, or repeated: {tally.skipped.with_noun("row", "rows")}."</li>
     <li>
-      {tally.calves.with_noun("calf goes with its mother.", "calves go with their mothers.")}
+      "Skipped as already in the book, or repeated: {tally.skipped.with_noun("row", "rows")}."
     </li>
+    <li>{tally.calves.with_noun("calf goes with its mother.", "calves go with their mothers.")}</li>
   </ul>
 }
 

@@ -18,10 +18,23 @@ const guide_rows: List<GuideRow> = [
     may_have: "name, mother",
     meaning: "It was bought, or was here when the records began.",
   },
-  GuideRow { record: "birth", needs: "sex, mother", may_have: "name", meaning: "It was born here on that date." },
+  GuideRow {
+    record: "birth",
+    needs: "sex, mother",
+    may_have: "name",
+    meaning: "It was born here on that date.",
+  },
   GuideRow { record: "move", needs: "pasture", meaning: "It was moved into that pasture." },
-  GuideRow { record: "confirmed, excluded", needs: "bull", meaning: "A test says that the bull is, or isn't, its father." },
-  GuideRow { record: "castration, sale, death", needs: "", meaning: "That happened to it on that date." },
+  GuideRow {
+    record: "confirmed, excluded",
+    needs: "bull",
+    meaning: "A test says that the bull is, or isn't, its father.",
+  },
+  GuideRow {
+    record: "castration, sale, death",
+    needs: "",
+    meaning: "That happened to it on that date.",
+  },
 ]
 
 pub view SheetGuide() {
@@ -54,7 +67,9 @@ pub view SheetGuide() {
         "columns text, or the spreadsheet will drop the zeros."
       </li>
       <li>"Pastures have to be in the book already."</li>
-      <li>"Rows may come in any order, but one animal's moves on one day keep the file's order."</li>
+      <li>
+        "Rows may come in any order, but one animal's moves on one day keep the file's order."
+      </li>
       <li>
         "Through its first {days_at_foot} days, a calf that's in its mother's pasture goes wherever "
         "she's moved, unless a row moves it elsewhere that day."

@@ -33,6 +33,10 @@ pub fn check_calvings(before: Animals, after: Animals) {
   claim succeeds == adds_no_close_calving(before, after)
 
   for id, calf in after {
+    invariant every done, it in after {
+      _rest.has(done) or has_same_birth(before, done, it) or is_clear(before, after, done, it)
+    }
+
     if not has_same_birth(before, id, calf) { check_calving(before, after, id, calf) }
   }
 }
@@ -42,17 +46,26 @@ fn has_same_birth(before: Animals, id: AnimalId, calf: Animal) -> Bool {
   (was.born, was.mother, was.is_born_here) == (calf.born, calf.mother, calf.is_born_here)
 }
 
+spec fn is_clear(before: Animals, others: Animals, id: AnimalId, calf: Animal) -> Bool {
+  every other_id, other in others {
+    not are_too_close(calf, other) or were_too_close(before, id, other_id)
+  }
+}
+
 // Fails if this calf is newly too close to any of the others.
 pub fn check_calving(before: Animals, others: Animals, id: AnimalId, calf: Animal) {
+  claim succeeds == is_clear(before, others, id, calf)
+
   mother = calf.mother else return
   for other_id, other in others {
-    if not are_too_close(calf, other) { continue }
-    if before.get(id) is some(was) and before.get(other_id) is some(it) and are_too_close(was, it) {
-      continue
+    if are_too_close(calf, other) and not were_too_close(before, id, other_id) {
+      fail Refusal.calved_too_soon(others[mother].label())
     }
-
-    fail Refusal.calved_too_soon(others[mother].label())
   }
+}
+
+fn were_too_close(animals: Animals, one: AnimalId, other: AnimalId) -> Bool {
+  are_too_close(animals.get(one) else return false, animals.get(other) else return false)
 }
 
 fn are_too_close(one: Animal, other: Animal) -> Bool {

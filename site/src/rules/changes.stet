@@ -45,7 +45,7 @@ pub type Change =
   | remove_exit(List<AnimalId>)
 
 // Says that the change adds to this animal's history, or strikes from it.
-spec fn names(change: Change, id: AnimalId) -> Bool {
+pub spec fn names(change: Change, id: AnimalId) -> Bool {
   match change {
     :add_move(move) | :remove_move(move, _) => move.group.has(id)
     :add_castration(group, _)
@@ -138,7 +138,7 @@ spec fn exit_after(change: Change, was: Animal) -> (Exit?, Day?) {
 }
 
 // The first pasture of a calf that was born here is left out, since it follows the mother's.
-spec fn has_same_details(was: Animal, now: Animal) -> Bool {
+pub spec fn has_same_details(was: Animal, now: Animal) -> Bool {
   (now.tag, now.name, now.sex) == (was.tag, was.name, was.sex)
     and (now.born, now.mother, now.is_born_here) == (was.born, was.mother, was.is_born_here)
     and now.track.entered == was.track.entered
@@ -173,7 +173,7 @@ spec fn is_castrated_too_soon(book: Book, bull: AnimalId, calf: AnimalId) -> Boo
     and day < child.born - 300
 }
 
-spec fn adds_no_early_castration(before: Book, after: Book) -> Bool {
+pub spec fn adds_no_early_castration(before: Book, after: Book) -> Bool {
   every bull: AnimalId {
     every calf: AnimalId {
       if is_castrated_too_soon(after, bull, calf) { is_castrated_too_soon(before, bull, calf) }

@@ -12,6 +12,26 @@ import ./refusal { Refusal }
 import ./track { PastureId }
 
 pub type Draft { pub readonly before: Book, pub readonly animals: Animals }
+  claim only_adds(@before.animals, @animals)
+  claim every id, animal in @animals { animal.id == id }
+
+// Says that no record has been removed or rewritten.
+pub spec fn only_adds(before: Animals, after: Animals) -> Bool {
+  every id, was in before { after.get(id) is some(now) and keeps_history(was, now) }
+}
+
+spec fn keeps_history(was: Animal, now: Animal) -> Bool {
+  now.id == was.id
+    and changes.has_same_details(was, now)
+    and (every test in was.tests { now.tests.has(test) })
+    and (was.castrated is none or now.castrated == was.castrated)
+    and (was.exit is none or (now.exit, now.track.last_day) == (was.exit, was.track.last_day))
+    and every day: Day { keeps_moves(was.track.route(day), now.track.route(day)) }
+}
+
+spec fn keeps_moves(was: [PastureId], now: [PastureId]) -> Bool {
+  every to: PastureId { was.count(it => it == to) <= now.count(it => it == to) }
+}
 
 pub fn Draft.new(book: Book) -> Draft { Draft { before: book, animals: book.animals } }
 
@@ -27,6 +47,9 @@ pub fn Draft.add_animal(edit self, details: Details) -> AnimalId {
 
 // An event is a test, a castration or an exit.
 pub fn Draft.add_event(edit self, id: AnimalId, change: Change) {
+  proved require change is :add_test(_, _) | :add_castration(_, _) | :add_exit(_, _, _)
+  proved require changes.names(change, id)
+
   if change is :add_castration(_, day) | :add_exit(_, _, day) {
     changes.check_on_ranch(@animals, [id], day)
   }
@@ -76,9 +99,15 @@ pub fn Draft.add_moves(edit self, id: AnimalId, day: Day, wanted: [PastureId]) -
 
 // Puts the wanted moves that are missing among the others. Each goes as late as `wanted` allows.
 fn merged(had: [PastureId], wanted: [PastureId]) -> List<PastureId> {
+  claim keeps_moves(had, result)
+
   var moves = List<PastureId>(), next = 0
   for turn, to in wanted {
+    invariant 0 <= next <= had.size and keeps_moves(had[..next], moves)
+
     while next < had.size and not wanted[turn..].has(had[next]) {
+      invariant 0 <= next <= had.size and keeps_moves(had[..next], moves)
+
       moves.push(had[next])
       next += 1
     }
@@ -95,7 +124,9 @@ fn merged(had: [PastureId], wanted: [PastureId]) -> List<PastureId> {
   moves + had[next..]
 }
 
-pub fn Draft.settle_birthplace(edit self, id: AnimalId) { changes.settle_birthplace(edit @animals, id) }
+pub fn Draft.settle_birthplace(edit self, id: AnimalId) {
+  changes.settle_birthplace(edit @animals, id)
+}
 
 pub fn Draft.finish(self) -> Book {
   changes.checked_book(@before, @before.ranch, copy @before.pastures, copy @animals)

@@ -3,9 +3,10 @@
 import unicode { name_key }
 import ./animal { Animal, AnimalId, Test }
 import ./book { Book }
-import ./changes { Arrival, Change, Details, check_days }
+import ./calvings { adds_no_close_calving }
+import ./changes { Arrival, Change, Details, adds_no_early_castration, check_days }
 import ./days { Day }
-import ./draft { Draft }
+import ./draft { Draft, only_adds }
 import ./following { days_to_follow, moves_with }
 import ./refusal { Refusal }
 import ./sheet { BadRow, Newcomer, Record, Row, Sheet }
@@ -38,6 +39,14 @@ type Loader {
 
 // Gives a new book, or fails with the rows that stand in its way, so a file is never half loaded.
 pub fn load(book: Book, sheet: Sheet, today: Day) -> Load fails BadRows {
+  claim if succeeds { sheet.bad_rows.is_empty() }
+  claim if succeeds {
+    only_adds(book.animals, result.book.animals) and identical(result.book.pastures, book.pastures)
+  }
+
+  claim if succeeds { adds_no_early_castration(book, result.book) }
+  claim if succeeds { adds_no_close_calving(book.animals, result.book.animals) }
+
   var loader = Loader {
     draft: Draft(book),
     today,
@@ -266,5 +275,7 @@ fn Loader.settled_moves(
   had = (@draft.before.animals.get(mother) else return []).track.moves_on(day)
   if @draft.before.animals.has(calf) { return had }
   if @draft.animals[calf].is_born_here { return [] }
-  had.filter(to => not (rows.get((mother, day)) is some(listed) and listed.any(row => row.to == to)))
+  had.filter(
+    to => not (rows.get((mother, day)) is some(listed) and listed.any(row => row.to == to))
+  )
 }

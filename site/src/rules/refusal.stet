@@ -70,13 +70,16 @@ pub fn Refusal.message(self) -> Text {
       "A test has already confirmed the father of {calf}. Remove that one first."
     :castrated_too_soon(bull, calf) => "{bull} would be the confirmed father of {calf}, but castrated before that calf was conceived."
     :unreadable_row(why) => "The file can't be read past here, since {why}."
-    :missing_column(column) => "The first row has to name the columns, and has no “{column}”. Is this a CSV file?"
+    :missing_column(column) =>
+      "The first row has to name the columns, and has no “{column}”. Is this a CSV file?"
     :repeated_column(column) => "Two columns are called “{column}”."
-    :extra_cells => "It has more cells than the first row. A cell with a comma or a semicolon in it needs quotes."
+    :extra_cells =>
+      "It has more cells than the first row. A cell with a comma or a semicolon in it needs quotes."
     :blank_cell(column) => "It needs something under “{column}”."
     :unknown_record(cell) => "“{cell}” isn't one of the kinds of record."
     :unknown_sex(cell) => "The sex has to be female, male, F or M, and not “{cell}”."
-    :unreadable_date(cell) => "“{cell}” isn't a date such as 2027-02-03 or 3/2/2027, with all four digits of its year."
+    :unreadable_date(cell) =>
+      "“{cell}” isn't a date such as 2027-02-03 or 3/2/2027, with all four digits of its year."
     :two_birthdays => "A birth's date is the birthday, but “born” gives another day."
     :unknown_tag(tag) => "No animal has the tag {tag}, in the book or in the file."
     :unknown_pasture(name) => "There's no pasture called {name}. Add it in Pastures first."

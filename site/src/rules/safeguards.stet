@@ -10,6 +10,7 @@ import ./mating {
   bulls_against, compare, count_pairs, has_row, lists, risks_among, risks_of, suggestions_for,
   could_mate_on, is_whole_and_of_age, may_breed, breeds_among,
 }
+import ./new_pairs { Herd, has_pair, new_pairs, points_out }
 import ./paternity { father_is_on_record, has_result, shared_her_pasture }
 import ./pedigree { Pedigree, is_pedigree_of }
 import ./track { PastureId }
@@ -121,6 +122,43 @@ pub proof fn no_pasture_hides_a_daughter(
   prove breeds_among(book.in_pasture(pasture, day), bull.id, :male, day)
   prove breeds_among(book.in_pasture(pasture, day), heifer.id, :female, day)
   a_daughter_is_close(book, Pedigree(book), bull, heifer)
+}
+
+// Say that a spreadsheet would put them together on one of the last 300 days, or today. Then its
+// preview lists them, unless Pastures points them out on that day already.
+pub proof fn no_load_hides_a_daughter(
+  before: Herd,
+  after: Herd,
+  today: Day,
+  pasture: PastureId,
+  day: Day,
+  bull: Animal,
+  heifer: Animal,
+) {
+  require is_pedigree_of(after.pedigree, after.book)
+    and may_be_his_daughter(after.book, bull, heifer)
+  require today - 300 <= day <= today and counts_as_bull(bull, day) and could_be_served(heifer, day)
+  require bull.track.pasture_on(day) == pasture and heifer.track.pasture_on(day) == pasture
+  claim if new_pairs(before, after, today) returns pairs {
+    has_pair(pairs, bull.id, heifer.id) or points_out(before, bull.id, heifer.id, day)
+  }
+
+  a_bull_may_breed(bull, day)
+  a_heifer_may_breed(heifer, day)
+  a_daughter_is_close(after.book, after.pedigree, bull, heifer)
+  prove points_out(after, bull.id, heifer.id, day)
+}
+
+// The preview of a spreadsheet goes by the very pairs that Pastures lists.
+pub proof fn a_load_is_judged_as_pastures_would(
+  herd: Herd,
+  bull: AnimalId,
+  cow: AnimalId,
+  pasture: PastureId,
+  day: Day,
+) {
+  claim (points_out(herd, bull, cow, day) and herd.book.pasture_of(bull, day) == pasture)
+    == lists(risks_among(herd.pedigree, herd.book.in_pasture(pasture, day), day), bull, cow)
 }
 
 // If either of two animals has an unknown parent, the records aren't said to go back any way at

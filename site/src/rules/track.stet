@@ -108,7 +108,8 @@ pub fn Track.pasture_on(self, day: Day) -> PastureId? {
   @moves.get(moved)
 }
 
-// The README's rule for fathers: each pasture that it arrived in or was moved into counts for that day.
+// The README's rule for fathers: each pasture that it arrived in or was moved into counts for that
+// day.
 pub spec fn Track.was_in(self, pasture: PastureId, day: Day) -> Bool {
   arrived_there = day == @entered and pasture == @first_pasture
   @is_on_ranch(day) and (@pasture_on(day) == pasture or @route(day).has(pasture) or arrived_there)
@@ -133,8 +134,8 @@ fn Track.pastures_on(self, day: Day) -> List<PastureId> {
   claim every pasture: PastureId { result.has(pasture) == @was_in(pasture, day) }
 
   last = @pasture_on(day) else return []
-  if not @moves.has(day) { return [last] }
-  if day == @entered { @moves_on(day) + [@first_pasture] } else { @moves_on(day) }
+  if day == @entered { return @moves_on(day) + [@first_pasture, last] }
+  if @moves.has(day) { @moves_on(day) } else { [last] }
 }
 
 // An animal begins in its first pasture, unless it was moved on the day that it came.
