@@ -38,7 +38,12 @@ type Places = Map<Column, Int>
 
 pub fn read_sheet(bytes: [u8]) -> Sheet {
   text = decoded(bytes)
-  separator: csv.Separator = if has_headings(text, ';') { ';' } else { ',' }
+  separator: csv.Separator = if count_columns(text, ';') > count_columns(text, ',') {
+    ';'
+  } else {
+    ','
+  }
+
   strict = repaired(text, separator)
   var reader = csv.reader(strict, separator)
   read_rows(edit reader) catch e {
@@ -73,11 +78,12 @@ fn repaired(text: Str, separator: csv.Separator) -> Text {
   csv.repair(text, separator, csv.Leniency { quotes: :allow_stray, trim_around_quotes: true })
 }
 
-fn has_headings(text: Str, separator: csv.Separator) -> Bool {
+// Counts the known columns that the first row would name, if this were the separator.
+fn count_columns(text: Str, separator: csv.Separator) -> Int {
   strict = repaired(text, separator)
   var reader = csv.reader(strict, separator)
-  headings = next_cells(edit reader) catch _ { return false }
-  headings is some(cells) and cells.any(cell => column_named(cell) is not none)
+  headings = next_cells(edit reader) catch _ { return 0 }
+  (headings else []).count(cell => column_named(cell) is not none)
 }
 
 fn column_named(heading: Str) -> Column? { Column.from_name(unicode.name_key(heading)) }
@@ -135,6 +141,9 @@ fn places_of(headings: [Text]) -> Places {
 data Line { number: Int, cells: [Text], places: read Places, width: Int }
 
 fn Sheet.add(edit self, line: Line) {
+  // A note or a formula that's on a row of its own leaves that row blank.
+  if Column.all.all(column => line.cell(column) is none) { return }
+
   row = line.row() catch reason {
     @bad_rows.push(BadRow { number: line.number, reason })
     if line.word() is none | some(:arrival | :birth) and line.cell(:tag) is some(tag) {

@@ -73,6 +73,16 @@ test "a column with no name is mentioned only if it has something in it" {
   expect sheet.ignored_columns == ["column 4 (no name)", "Peso, kg"] and sheet.rows.size == 1
 }
 
+test "an ignored column neither chooses the separator nor makes a row of its own" {
+  sheet = read_sheet(
+    each(
+      "record,date,tag,owner;name\n,,,From the old book\nsale,1/1/2027,A",
+      "record;date;tag;owner,name\n;;;From the old book\nsale;1/1/2027;A",
+    )
+  )
+  expect sheet.bad_rows.is_empty() and sheet.rows.map(it => it.number) == [3]
+}
+
 test "a date is refused unless it's a real one, with its whole year" {
   date = each("3/2/27", "27-02-03", "2/13/2027", "29/2/2027", "2027/2/3", "3-2-2027", "+3/2/2027")
   expect faults("record,date,tag\nsale,{date},A") == [(2, :unreadable_date(date))]
