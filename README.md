@@ -6,7 +6,7 @@ a bull with his likely daughters. It's a web page with no server, written in Ste
 experimental.
 
     stet run --watch    # serves it at http://127.0.0.1:8080
-    stet test           # some of the tests need Chromium
+    stet test           # some of the tests need Chromium, and --scripts times a large spreadsheet
     stet prove
     stet release        # writes the site to site/dist
 
@@ -21,6 +21,7 @@ moves and births as they happen, or afterwards.
   each, and suggests bulls with no recorded tie.
 - **Sires** sets every bull against every pasture of cows.
 - **Herd** is the register, and **Daybook** is where a wrong record is struck out.
+- **Load a spreadsheet**, in Herd and the gear menu, adds the records in a CSV file after a preview.
 
 The book is kept only in the browser, which allows about 5 MB. The gear menu downloads and opens
 backups. The last 30 changes can be undone, until the page is reloaded or another tab saves. If
@@ -32,6 +33,9 @@ nothing more is saved until it's been downloaded and the site's data has been cl
 With a move each month, eight years of a 500-cow herd take 1.2 MB, and a change takes half a second
 in Chromium. Ten years of 1,500 cows take 4.5 MB, and a change takes four seconds. At that size,
 planning a move that's months in the past can take a second.
+
+The preview of 23,000 rows, which is eight years of 300 cows, takes half a second. It takes five if
+no calf is ever weaned, castrated or sold, and about twelve for ten years of 1,500 cows.
 
 ## Open questions
 
@@ -89,7 +93,8 @@ The ticket on spreadsheets leaves these open, and the foreman should check the a
 The page explains the columns, and has an example to download.
 
 1. **A file is recorded whole or not at all,** as one step to undo. It never removes or rewrites a
-   record, and can't record what would be refused by hand. Loading it again changes nothing.
+   record, and can't record what would be refused by hand. Loading it again changes nothing. If
+   the book changes, the preview is worked out again, and a yes to the old one records nothing.
 2. **Rows count as if entered by hand in date order,** and may name an animal from any other row. A
    test can't name a bull who was under 240 days old throughout the window, whom its form doesn't
    offer. A cell that a record has no use for is ignored, but a birth's `born` can't differ from its
@@ -103,7 +108,8 @@ The page explains the columns, and has an example to download.
    her,** unless it has a row of its own that day. One born in the file follows her moves in the
    book too. A skipped row takes along no calf that's already in the book.
 6. **Each bad row is listed** with its number in the spreadsheet. A row that names an animal whose
-   own row is bad can't be fully checked until that's mended.
+   own row is bad can't be fully checked until that's mended. A quote that's never closed is listed
+   alone, since the rest of the file can't be read.
 7. **The preview lists each related pair that Pastures would newly point out,** on any day from 300
    days ago through today, by the book as it would be after loading. A pair is new on a day if
    Pastures doesn't point it out on that day now. **Earlier days aren't checked,** and unknown
@@ -164,11 +170,11 @@ files give to the screens. They cover calls that return, and say nothing of one 
 
 ## What's checked at run time
 
-An audit runs on every change, and on every saved book or backup that's opened. It refuses records
-that contradict each other, such as a repeated tag, two confirmed fathers, a castrated female, or a
-calf that wasn't born where its mother was. The audit itself is only tested. The proofs rely on it
-for there being no second confirmed father, no castrated female, no move before an animal's arrival,
-and no date after 2199.
+An audit runs on every change and load, and on every saved book or backup that's opened. It refuses
+records that contradict each other, such as a repeated tag, two confirmed fathers, a castrated
+female, or a calf that wasn't born where its mother was. The audit itself is only tested. The proofs
+rely on it for there being no second confirmed father, no castrated female, no move before an
+animal's arrival, and no date after 2199.
 
 ## What's only tested
 
@@ -178,13 +184,17 @@ and no date after 2199.
 - That "no recorded tie" doesn't say that less is known than is, the order of each list, that no
   pair is listed twice, the line of descent that's given as a reason, and which calves a move would
   leave behind.
+- Reading a spreadsheet, which rows are bad or skipped, what the rest record, which calves go along,
+  the preview's counts, that a file is recorded whole or not at all, that a second load changes
+  nothing, and that it records nothing that would be refused by hand.
 - All that the page draws and says, including that it asks before a risky move, and that it never
   offers "no recorded tie" as proof.
 - Saving, undo and backups, including with two tabs, with the browser's storage full, and with a
   saved book that can't be read.
 
 Fathers, kinship, warnings and suggestions are also compared with a slow model (model.tests) on
-randomly drawn books (drawn.tests), and the planner's lists are read back from the screen.
+randomly drawn books (drawn.tests), and the planner's lists are read back from the screen. Drawn
+spreadsheets are compared with entering their records by hand, a day at a time (by_hand.tests).
 
 ## Stet's parts
 
