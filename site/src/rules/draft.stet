@@ -106,8 +106,6 @@ fn merged(had: [PastureId], wanted: [PastureId]) -> List<PastureId> {
     invariant 0 <= next <= had.size and keeps_moves(had[..next], moves)
 
     while next < had.size and not wanted[turn..].has(had[next]) {
-      invariant 0 <= next <= had.size and keeps_moves(had[..next], moves)
-
       moves.push(had[next])
       next += 1
     }

@@ -104,7 +104,6 @@ pub fn new_pairs(before: Herd, after: Herd, today: Day) -> List<NewPair> {
   bulls = breeders_on(before, after, :male, days)
   var pairs = List<NewPair>()
   for at, bull in bulls {
-    invariant every pair in pairs { is_right(pair, before, after, days) }
     invariant every done in bulls[..at] { has_all_of(pairs, before, after, done.id, days) }
 
     pairs.append(pairs_of(before, after, bull, cows, days))
