@@ -44,6 +44,8 @@ The ticket on spreadsheets leaves these open, and the foreman should check the a
 - **A row that moves an animal to where it already is gets recorded,** though Move leaves such an
   animal out of its group. Dropping the row would put the animal in the wrong pasture once an
   earlier move was added.
+- **A row may exclude a steer who was castrated before the window.** The form for a test doesn't
+  offer him, but the book accepts that result, and a laboratory may well give it.
 - **A calf that's back in its mother's pasture follows her again,** within its 180 days.
 
 ## The rules
