@@ -22,6 +22,7 @@ moves and births as they happen, or afterwards.
 - **Sires** sets every bull against every pasture of cows.
 - **Herd** is the register, and **Daybook** is where a wrong record is struck out.
 - **Load a spreadsheet**, in Herd and the gear menu, adds the records in a CSV file after a preview.
+- **Clear out old animals**, in the gear menu, removes those that were sold or died long ago.
 
 The book is kept only in the browser, which allows about 5 MB. The gear menu downloads and opens
 backups. The last 30 changes can be undone, until the page is reloaded or another tab saves. If
@@ -39,14 +40,13 @@ no calf is ever weaned, castrated or sold, and about twelve for ten years of 1,5
 
 ## Open questions
 
-The ticket on spreadsheets leaves these open, and the foreman should check the answers.
+The ticket on clearing out leaves these open, and the foreman should check the answers.
 
-- **A row that moves an animal to where it already is gets recorded,** though Move leaves such an
-  animal out of its group. Dropping the row would put the animal in the wrong pasture once an
-  earlier move was added.
-- **A row may exclude a steer who was castrated before the window.** The form for a test doesn't
-  offer him, but the book accepts that result, and a laboratory may well give it.
-- **A calf that's back in its mother's pasture follows her again,** within its 180 days.
+- **A bull stays if he may be the father of a calf that isn't recorded yet.** Otherwise, clearing out
+  through today would lose the fathers of next spring's calves. The 300 days count back from the
+  chosen day and not from today, so that the same day clears no more as time passes.
+- **A bull may go if a test has confirmed another father for each calf that he could have had,**
+  unless a test names him too. If that test is struck out afterwards, he doesn't come back.
 
 ## The rules
 
@@ -99,23 +99,47 @@ The page explains the columns, and has an example to download.
    the book changes, the preview is worked out again, and a yes to the old one records nothing.
 2. **Rows count as if entered by hand in date order,** and may name an animal from any other row. A
    test can't name a bull who was under 240 days old throughout the window, whom its form doesn't
-   offer. A cell that a record has no use for is ignored, but a birth's `born` can't differ from its
-   `date`. A row with more cells than the first is bad, since a comma may have split one.
+   offer. It may exclude a steer who was castrated before the window, though the form doesn't offer
+   him either. A cell that a record has no use for is ignored, but a birth's `born` can't differ from
+   its `date`. A row with more cells than the first is bad, since a comma may have split one.
 3. **A row that the book already has is skipped,** and so is one that repeats another. A known tag
    with other details is a bad row. A blank name or mother contradicts nothing.
 4. **One animal's moves on one day keep the file's order,** and those in the book keep theirs. A new
    one goes after the book's, unless the file puts it before one of them. Of two in a row to the
-   same pasture, the second is a repeat.
+   same pasture, the second is a repeat. A row that moves an animal to where it already is gets
+   recorded, though Move leaves such an animal out of its group. Dropping the row would put the
+   animal in the wrong pasture once an earlier move was added.
 5. **Through its first 180 days, a calf that's in its mother's pasture goes wherever the file moves
    her,** unless it has a row of its own that day. One born in the file follows her moves in the
-   book too. A skipped row takes along no calf that's already in the book.
-6. **Each bad row is listed** with its number in the spreadsheet. A row that names an animal whose
-   own row is bad can't be fully checked until that's mended. A quote that's never closed is listed
-   alone, since the rest of the file can't be read.
+   book too. One that's back in her pasture follows her again. A skipped row takes along no calf
+   that's already in the book.
+6. **Each reason for a bad row is given once,** in the order of its first row, with how many rows have
+   it and their first ten numbers in the spreadsheet. The rest can be opened. Names that differ only
+   in case make one reason. A row that names an animal whose own row is bad can't be fully checked
+   until that's mended. A quote that's never closed is listed alone, since the rest of the file
+   can't be read.
 7. **The preview lists each related pair that Pastures would newly point out,** on any day from 300
    days ago through today, by the book as it would be after loading. A pair is new on a day if
    Pastures doesn't point it out on that day now. **Earlier days aren't checked,** and unknown
    parents could hide a pair.
+
+## Clearing out old animals
+
+1. **The animals that were sold or died before the chosen day go, with their records,** unless they
+   have to stay. The day starts at 730 days ago, and can't be after today.
+2. **An animal that's still on the ranch, or left on or after that day, is never cleared.** Every
+   animal that stays keeps all of its own records, its possible fathers and its family tree.
+3. **So these have to stay,** however far back that leads, and each is listed with one reason:
+   - the mother, the confirmed father or a possible father of an animal that stays;
+   - a bull whom a test of an animal that stays has excluded;
+   - a bull who, in the 300 days before the chosen day, shared a pasture with a female who hadn't left
+     before that day. So a birth on or after it, whenever it's recorded, still finds all its fathers.
+4. **Clearing out again with the same day removes nothing more.** A cow and her calf go together.
+5. **It's one step to undo,** and the dialog first says how many would go, and offers a backup.
+   Cleared animals are on no screen and in no later backup, and their tags are free. A record from
+   before the chosen day that's added, corrected or struck out later is judged without them.
+6. **A spreadsheet that still has their rows brings them back.** Take those rows out of it first. If
+   one of their tags has been given to another animal, its old arrival or birth is a bad row.
 
 ## What's proved
 
