@@ -130,6 +130,20 @@ test "a test can't name a bull who was too young for its form to offer him" {
     == [(3, :parent_too_young("Chico", "Alba"))]
 }
 
+test "a row may exclude a steer who was castrated before the window" {
+  var ranch = small_ranch()
+  ranch.apply(:add_castration(ranch.ids(["Nuevo"]), day("2021-01-01")))
+  expect counts(ranch.load("excluded,2027-02-01,Alba,,,,,Nuevo")) == "1 test, 0 skipped"
+  expect ranch.animal("Alba").has_excluded(ranch.id("Nuevo"))
+}
+
+test "a move to where an animal already is gets recorded, and outlasts an earlier one" {
+  var ranch = small_ranch()
+  expect counts(ranch.load("move,2027-02-01,Nuevo,,,,Pen")) == "1 move, 0 skipped"
+  ranch.move(["Nuevo"], north, "2027-01-01")
+  expect ranch.book.pasture_of(ranch.id("Nuevo"), today()) == pen
+}
+
 test "a mother's tag that's filled down a column doesn't pass for triplets" {
   twins = "birth,2026-10-01,A,F,,Luna\nbirth,2026-10-04,B,F,,Luna"
   expect faults(small_ranch(), "{twins}\nbirth,2026-10-07,C,F,,Luna")
