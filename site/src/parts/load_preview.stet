@@ -9,16 +9,18 @@ import ../forms/record_form { tell_outcome }
 import ../ranch
 import ../rules/book { Book }
 import ../rules/days { Day, date_of }
-import ../rules/loading { Load, RecordKind, Tally, load }
+import ../rules/loading { Fault, Load, RecordKind, Tally, load }
 import ../rules/new_pairs { Herd, NewPair, days_checked, new_pairs }
 import ../rules/pedigree { Pedigree }
-import ../rules/sheet { BadRow, Sheet }
+import ../rules/sheet { Sheet }
 import ../words
 
-data Plan { load: Load, pedigree: Pedigree, pairs: List<NewPair> }
-type Preview = refused(List<BadRow>) | ready(Plan)
+const numbers_at_first = 10
 
-pub data FaultRow { number: Int, reason: Text }
+data Plan { load: Load, pedigree: Pedigree, pairs: List<NewPair> }
+type Preview = refused(List<Fault>) | ready(Plan)
+
+pub data FaultRow { position: Int, reason: Text, count: Int }
 pub FaultRow is fields.Fields
 
 pub data PairRow {
@@ -68,7 +70,7 @@ pub view LoadPreview(name: Str, sheet: Sheet, on.close) {
       </p>
     }
     match @preview {
-      :refused(rows) => <BadRows rows={rows}/>
+      :refused(faults) => <BadRows faults={faults}/>
       :ready(plan) => {
         <Counts tally={plan.load.tally}/>
         <Pairs plan={plan}/>
@@ -88,31 +90,56 @@ pub view LoadPreview(name: Str, sheet: Sheet, on.close) {
 }
 
 fn preview_of(sheet: Sheet) -> Preview {
-  loaded = load(ranch.book, sheet, ranch.today) catch bad { return :refused(bad.rows) }
+  loaded = load(ranch.book, sheet, ranch.today) catch bad { return :refused(bad.faults()) }
   pedigree = Pedigree(loaded.book)
   before = Herd { book: ranch.book, pedigree: ranch.pedigree }
   pairs = new_pairs(before, Herd { book: loaded.book, pedigree }, ranch.today)
   :ready(Plan { load: loaded, pedigree, pairs })
 }
 
-view BadRows(rows: [BadRow]) {
-  live faults = rows.map(row => FaultRow { number: row.number, reason: row.reason.message() })
+view BadRows(faults: [Fault]) {
+  live rows = List.filled_by(
+    faults.size,
+    at => FaultRow { position: at, reason: faults[at].reason, count: faults[at].numbers.size },
+  )
   live columns = [
-    data_table.column("number", "Row"),
     data_table.column("reason", "Reason", cell_class: "wrap"),
+    data_table.column("count", "How many rows"),
+    data_table.column("numbers", "Row numbers", sortable: false, cell_class: "wrap", has_data: false),
   ]
-  live table = data_table.table(@faults, row => "{row.number}", @columns)
+  live table = data_table.table(@rows, row => row.reason, @columns)
+  live total = @rows.sum(row => row.count)
 
   <p class="alert danger" role="alert">
-    "The file has {rows.size.with_noun("bad row", "bad rows")}, so nothing can be recorded. "
+    "The file has {@total.with_noun("bad row", "bad rows")}, so nothing can be recorded. "
     "Mend it in the spreadsheet, and choose it again. Mending an arrival or a birth may bring more to light."
   </p>
   <data_table.Table table={@table} label="Bad rows" id="bad-rows">
     view cell(row, field) {
-      if field == "number" { "{row.number}" } else { {row.reason} }
+      if field == "numbers" and faults.get(row.position) is some(fault) {
+        <RowNumbers numbers={fault.numbers}/>
+      } else {
+        "{@table.cell_text(row, field)}"
+      }
     }
   </data_table.Table>
   if @table.page_count > 1 { <data_table.Footer table={@table}/> }
+}
+
+view RowNumbers(numbers: [Int]) {
+  var shows_all = false
+  live shown = if @shows_all { numbers.size } else { min(numbers.size, numbers_at_first) }
+
+  <span>
+    {numbers[..@shown].map(number => "{number}").join(", ")}
+    if numbers.size > numbers_at_first {
+      rest = numbers.size - numbers_at_first
+      " "
+      <button type="button" class="link" on.click={@shows_all = not @shows_all}>
+        if @shows_all { "Show fewer" } else { "Show {rest.with_commas()} more" }
+      </button>
+    }
+  </span>
 }
 
 // Gives "3 arrivals, 1 birth and 1 test".

@@ -20,6 +20,9 @@ pub data Tally { added: Map<RecordKind, Int> = Map(), skipped: Int = 0, calves: 
 pub data Load { book: Book, tally: Tally }
 pub data BadRows { rows: List<BadRow> }
 
+// One reason, and the numbers of all the rows that have it.
+pub data Fault { reason: Text, numbers: List<Int> }
+
 data MoveRow { number: Int, to: PastureId }
 
 // Each animal's moves on each day, in the file's order.
@@ -69,6 +72,17 @@ pub fn load(book: Book, sheet: Sheet, today: Day) -> Load fails BadRows {
   }
 
   Load { book: loaded, tally: loader.tally }
+}
+
+// Gives each reason once, in the order of its first row. Norte and NORTE are the same slip.
+pub fn BadRows.faults(self) -> List<Fault> {
+  var found = Map<Text, Fault>()
+  for row in @rows {
+    reason = row.reason.message()
+    found.get_or_insert(name_key(reason), Fault { reason, numbers: [] }).numbers.push(row.number)
+  }
+
+  found.values()
 }
 
 // One slip in an arrival would otherwise be buried under all of that animal's other rows.

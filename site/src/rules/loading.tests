@@ -187,6 +187,21 @@ test "each bad row is listed, and no sound one" {
   ]
 }
 
+test "rows with one reason are gathered, in the order of its first, however it's capitalized" {
+  rows = """
+    move,2027-02-01,Luna,,,,Sur
+    move,2027-02-02,Luna,,,,Norte
+    move,2/2/27,Luna,,,,South
+    arrival,2020-01-01,A,F,2017-10-01,,NORTE
+    move,2027-02-03,Sol,,,,norte
+    move,2027-01-01,Sol,,,,Sur
+    """
+  bad = faults(small_ranch(), rows).map(((number, reason)) => BadRow { number, reason })
+  found = BadRows { rows: bad }.faults()
+  expect found.map(it => it.numbers) == [[2, 7], [3, 5, 6], [4]]
+  expect found[1].reason == "There's no pasture called Norte. Add it in Pastures first."
+}
+
 test "one day's moves keep the file's order, and the book's keep theirs" {
   cases: List<(List<PastureId>, Text, List<PastureId>, Text)> = [
     ([], "North Pen North", [north, pen, north], "3 move, 0 skipped"),

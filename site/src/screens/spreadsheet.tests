@@ -84,8 +84,9 @@ test "a file from a Spanish Excel is read from Herd, and can be canceled" {
   expect tab.is_disabled("Undo") and not tab.is_visible(css("#preview"))
 
   choose_bytes(tab, "{start.replace("2027", "27")}ñada")
-  expect tab.texts(css("#bad-rows tbody tr"))
-    == ["2 “3/2/27” isn't a date such as 2027-02-03 or 3/2/2027, with all four digits of its year."]
+  expect tab.texts(css("#bad-rows tbody tr")) == [
+    "“3/2/27” isn't a date such as 2027-02-03 or 3/2/2027, with all four digits of its year. 1 2",
+  ]
 }
 
 test "the preview counts the calves that go with their mothers" {
@@ -103,15 +104,42 @@ test "with any bad row, nothing can be recorded" {
   tab = open_ranch(small_ranch())
   choose(tab, bad_sheet)
   expect tab.texts(css("#bad-rows tbody tr")) == [
-    "3 No animal has the tag Lunna, in the book or in the file.",
-    "4 There's no pasture called Norte. Add it in Pastures first.",
-    "5 That day hasn't come yet.",
-    "6 The birthday of Alba isn't the same in the book, or in another row. A file never corrects a record.",
-    "7 Moro would be the confirmed father of Brisa, but castrated before that calf was conceived.",
+    "No animal has the tag Lunna, in the book or in the file. 1 3",
+    "There's no pasture called Norte. Add it in Pastures first. 1 4",
+    "That day hasn't come yet. 1 5",
+    "The birthday of Alba isn't the same in the book, or in another row. A file never corrects a record. 1 6",
+    "Moro would be the confirmed father of Brisa, but castrated before that calf was conceived. 1 7",
   ]
   expect tab.is_disabled("Record") and not tab.is_visible(css("#counts"))
   tab.click("Pastures")
   expect tab.texts(css("[aria-label=North] .grazing a")) == ["Luna", "Sol"]
+}
+
+fn moves_to_norte(count: Int) -> Text {
+  List.filled_by(count, at => "move,{at + 1}/2/2027,Luna,,,,Norte,").join("\n")
+}
+
+test "a reason is given once, with its first ten rows, and the rest can be opened" {
+  tab = open_ranch(small_ranch())
+  choose(tab, "{moves_to_norte(12)}\nmove,1/2/2027,Lunna,,,,South,")
+  expect tab.has_text(css("#preview .alert"), "The file has 13 bad rows,")
+  expect tab.texts(css("#bad-rows tbody td")) == [
+    "There's no pasture called Norte. Add it in Pastures first.",
+    "12",
+    "2, 3, 4, 5, 6, 7, 8, 9, 10, 11 Show 2 more",
+    "No animal has the tag Lunna, in the book or in the file.",
+    "1",
+    "14",
+  ]
+  tab.click("Show 2 more")
+  expect tab.texts(css("#bad-rows tbody td"))[2]
+    == "2, 3, 4, 5, 6, 7, 8, 9, 10, 11, 12, 13 Show fewer"
+}
+
+test "a reason with just ten rows has none to open" {
+  tab = open_ranch(small_ranch())
+  choose(tab, moves_to_norte(10))
+  expect tab.texts(css("#bad-rows tbody td"))[1..] == ["10", "2, 3, 4, 5, 6, 7, 8, 9, 10, 11"]
 }
 
 test "a file's moves are in the Daybook, where they can be struck out" {
@@ -186,7 +214,7 @@ test "the columns are explained, and the example loads as it is" {
 test "a preview fits a phone" {
   tab = open_ranch(small_ranch())
   tab.resize(390, 800)
-  choose(tab, each(bad_sheet, tango_to_alba))
+  choose(tab, each(bad_sheet, moves_to_norte(12), tango_to_alba))
   expect tab.count(css("#preview tbody tr")) > 0
   expect not tab.overflows_horizontally(css("html, #preview, #preview :is(p, td, li)"))
 }
