@@ -1,6 +1,6 @@
 // A small ranch for the tests, whose answers are worked out by hand.
 import time
-import ./animal { Animal, AnimalId, Outcome, Sex, Test }
+import ./animal { Animal, AnimalId, Exit, Outcome, Sex, Test }
 import ./book { Book }
 import ./changes { Arrival, Change, Details, Move }
 import ./days { Day }
@@ -58,6 +58,10 @@ pub fn Ranch.move(edit self, labels: [Str], to: PastureId, on: Str) {
 
 pub fn Ranch.add_test(edit self, calf: Str, bull: Str, outcome: Outcome) {
   @apply(:add_test(@id(calf), Test { bull: @id(bull), outcome, day: day("2027-02-01") }))
+}
+
+pub fn Ranch.leave(edit self, labels: [Str], exit: Exit, on: Str) {
+  @apply(:add_exit(@ids(labels), exit, day(on)))
 }
 
 pub const headings = "record,date,tag,sex,born,mother,pasture,bull"

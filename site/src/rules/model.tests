@@ -63,6 +63,31 @@ pub fn fathers(book: Book, calf: Animal) -> Fathers {
   Fathers { is_sure: false, may_be_unknown: was_away or ids.is_empty(), ids }
 }
 
+// Returns the animals that are left once those that left before the day are cleared out.
+pub fn staying(book: Book, day: Day) -> Set<AnimalId> {
+  var kept = Set<AnimalId>()
+  for id, animal in book.animals {
+    if animal.track.last_day is some(last) and last < day { continue }
+    kept.add(id)
+    if animal.sex != :female { continue }
+
+    // The windows of these births, end to end, cover the 300 days before the day.
+    for later in 0..300 by 36 {
+      unborn = Animal { ..animal, born: day + later, mother: id, tests: [] }
+      for bull in fathers(book, unborn).ids { kept.add(bull) }
+    }
+  }
+
+  // Calves are younger than their parents, and than any bull that they're tested against.
+  for calf in book.animals.values().sorted_by(it => -it.born) {
+    if not kept.has(calf.id) { continue }
+    if calf.mother is some(mother) { kept.add(mother) }
+    for bull in fathers(book, calf).ids + calf.tests.map(it => it.bull) { kept.add(bull) }
+  }
+
+  kept
+}
+
 // One way up from an animal to an ancestor. `has_gap` says that the ancestor has an unknown parent.
 data Line { ancestor: AnimalId, steps: Int, is_sure: Bool, has_gap: Bool }
 

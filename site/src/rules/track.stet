@@ -130,7 +130,7 @@ pub fn Track.shares_a_pasture(self, other: Track, day: Day) -> Bool {
   @pastures_on(day).any(pasture => theirs.has(pasture))
 }
 
-fn Track.pastures_on(self, day: Day) -> List<PastureId> {
+pub fn Track.pastures_on(self, day: Day) -> List<PastureId> {
   claim every pasture: PastureId { result.has(pasture) == @was_in(pasture, day) }
 
   last = @pasture_on(day) else return []
