@@ -55,13 +55,13 @@ pub fn record(change: Change) {
   @history.record(before)
 }
 
-// Puts `loaded` in the place of the book that it was worked out from. If that's no longer the book,
+// Puts `next` in the place of the book that it was worked out from. If that's no longer the book,
 // its preview doesn't hold, so this fails with a Refusal and changes nothing.
-pub fn record_load(seen: Book, loaded: Book) {
+pub fn record_previewed(seen: Book, next: Book) {
   day = @today
   before = @saved.change(it => {
     if (it.book else sample_book(day)) != seen { fail Refusal.book_changed }
-    replace(edit it, Saved { book: loaded, is_sample: it.is_sample })
+    replace(edit it, Saved { book: next, is_sample: it.is_sample })
   })
 
   @history.record(before)

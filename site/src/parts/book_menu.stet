@@ -5,12 +5,13 @@ import router
 import uploads
 import widgets/dialog
 import widgets/menus
+import ../forms/clearing_form { ClearingForm }
 import ../forms/record_form { RecordForm, tell_outcome }
 import ../ranch { Saved }
 import ../rules/book { Book }
 import ../rules/days { date_of }
 
-type Errand = rename | start | restore
+type Errand = rename | start | restore | clear
 
 var errand: Errand? = none
 
@@ -26,11 +27,15 @@ pub view BookMenu() {
     }
     <menus.MenuItem on.click={@errand = :restore}>"Open a backup"</menus.MenuItem>
     <menus.MenuItem on.click={@errand = :rename}>"Rename the ranch"</menus.MenuItem>
+    <menus.MenuItem on.click={@errand = :clear}>"Clear out old animals"</menus.MenuItem>
     <menus.MenuItem on.click={@errand = :start}>"Start a new book"</menus.MenuItem>
   </menus.Menu>
   if @errand == :rename { <RenameForm/> }
   if @errand == :start { <StartForm/> }
   if @errand == :restore { <RestoreForm/> }
+  if @errand == :clear {
+    <ClearingForm on.backup={download()} on.close={@errand = none}/>
+  }
 }
 
 pub view BookNotice() {

@@ -51,7 +51,7 @@ pub view LoadPreview(name: Str, sheet: Sheet, on.close) {
       }
     }
 
-    ranch.record_load(seen, loaded) catch refusal {
+    ranch.record_previewed(seen, loaded) catch refusal {
       toasts.show(refusal.message(), kind: :error)
       return
     }
