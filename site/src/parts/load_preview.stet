@@ -118,8 +118,10 @@ view BadRows(faults: [Fault]) {
     view cell(row, field) {
       if field == "numbers" and faults.get(row.position) is some(fault) {
         <RowNumbers numbers={fault.numbers}/>
+      } else if field == "count" {
+        "{row.count.with_commas()}"
       } else {
-        "{@table.cell_text(row, field)}"
+        {row.reason}
       }
     }
   </data_table.Table>
