@@ -1,5 +1,6 @@
 #!/usr/bin/env python3
 """Loads eight years of 300 cows into the built page, in Chromium, and times the preview.
+Then it clears out the old animals, and times that.
 
 For another ranch, run `stet build` and then: SITE=site/tmp/site test/large_sheet.py COWS YEARS [untidy]
 """
@@ -31,6 +32,9 @@ def rows_for(head, years, is_tidy):
     heifers = {}
     for year in range(years):
         first = 365 * year
+        # A bull who never meets a cow is the slowest to clear out, since each day has to be checked.
+        add("arrival", first, f"Spare {year}", "M", first - 1200, pasture="Pen")
+        add("sale", first + 364, f"Spare {year}")
         for mob, cows in enumerate(mobs):
             fields = PASTURES[3 + 2 * mob:5 + 2 * mob]
             for at, heifer in enumerate(heifers.pop((year, mob), [])):
@@ -126,6 +130,18 @@ class Tab:
         assert seconds < MOST_SECONDS or len(sys.argv) > 1, "the preview is too slow"
         return shown
 
+    def saved_size(self):
+        return self.run("JSON.stringify(localStorage).length")
+
+    def open_clearing(self):
+        self.click('[aria-label="The book"]')
+        began = time.monotonic()
+        self.click("[role=menuitem]:nth-of-type(5)")
+        shown, seconds = self.text("#going"), time.monotonic() - began
+        print(f"{seconds:.1f} s:", shown, flush=True)
+        assert seconds < MOST_SECONDS or len(sys.argv) > 1, "the dialog is too slow"
+        return shown
+
 
 def check(tab, address):
     head, years = map(int, sys.argv[1:3] or (300, 8))
@@ -151,6 +167,22 @@ def check(tab, address):
     print(f"{time.monotonic() - began:.1f} s to record it")
     again = tab.preview(sheet)
     assert "To record: nothing" in again and f"{len(rows):,} rows" in again
+    tab.click("#preview > .row > button")
+
+    misspelt = sum(row[6] == "Steers" for row in rows)
+    if misspelt:
+        refused = tab.preview(sheet.replace("Steers", "Stears"))
+        assert refused.count("Stears") == 1 and f"Show {misspelt - 10:,} more" in refused
+        tab.click("#preview > .row > button")
+
+    size, going = tab.saved_size(), int(tab.open_clearing().split()[0].replace(",", ""))
+    began = time.monotonic()
+    tab.click("dialog footer .danger")
+    tab.text("body:not(:has(#going))")
+    assert tab.open_clearing() == "No animals would go." and tab.saved_size() < size
+    print(f"{time.monotonic() - began:.1f} s in all, from {size:,} bytes to {tab.saved_size():,}")
+    tab.click("dialog footer button")
+    assert f"{going:,} sales" in tab.preview(sheet)
 
 
 def main():
