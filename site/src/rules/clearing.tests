@@ -1,7 +1,8 @@
-import ./changes { Details }
+import ./days { Span }
 import ./drawn { Dice }
 import ./fixture { Ranch, day, north, pen, small_ranch, south, three_generations, today }
 import ./model { Model, fathers }
+import ./paternity { were_together }
 import ./pedigree { Pedigree }
 import ./refusal { Refusal }
 
@@ -132,6 +133,18 @@ test "a drawn ranch keeps just those whom the model does, and no more go a secon
   expect Set.of(found.reasons.keys())
     == Set.of(staying.keys().filter(id => (book.animals[id].track.last_day else before) < before))
   expect clearing_of(found.book, before).book == found.book
+
+  for id, reason in found.reasons {
+    other = found.book.animals[reason.of]
+    sires = fathers(book, other)
+    expect match reason.role {
+      :mother => other.mother == id
+      :father => sires.is_sure and sires.ids == [id]
+      :possible_father => not sires.is_sure and sires.ids.has(id)
+      :excluded_bull => other.has_excluded(id)
+      :mate => were_together(book.animals[id], other, Span { first: before - 300, last: before })
+    }
+  }
 }
 
 test "no animal of a drawn ranch loses a father or a tie, and nor does a later calf" (seed: u16) {

@@ -19,7 +19,7 @@ pub spec fn shared_her_pasture(book: Book, bull: Animal, calf: Animal) -> Bool {
   }
 }
 
-spec fn was_with(bull: Animal, cow: Animal, day: Day) -> Bool {
+pub spec fn was_with(bull: Animal, cow: Animal, day: Day) -> Bool {
   counts_as_bull(bull, day) and bull.track.met(cow.track, day)
 }
 
