@@ -98,14 +98,22 @@ fn preview_of(sheet: Sheet) -> Preview {
 }
 
 view BadRows(faults: [Fault]) {
-  live rows = List.filled_by(
-    faults.size,
-    at => FaultRow { position: at, reason: faults[at].reason, count: faults[at].numbers.size },
-  )
+  live rows = List.filled_by(faults.size, at => FaultRow {
+    position: at,
+    reason: faults[at].reason,
+    count: faults[at].numbers.size,
+  })
+
   live columns = [
     data_table.column("reason", "Reason", cell_class: "wrap"),
     data_table.column("count", "How many rows"),
-    data_table.column("numbers", "Row numbers", sortable: false, cell_class: "wrap", has_data: false),
+    data_table.column(
+      "numbers",
+      "Row numbers",
+      sortable: false,
+      cell_class: "wrap",
+      has_data: false,
+    ),
   ]
   live table = data_table.table(@rows, row => row.reason, @columns)
   live total = @rows.sum(row => row.count)

@@ -12,8 +12,8 @@ import ./gestation
 
 pub const usual_days_kept = 730
 
-// What one animal is to another that stays. The plainest reason comes first. A mate may be the
-// father of a calf that she has yet to have recorded.
+// What one animal is to another that stays. The plainest reason comes first. A cow's mate may be
+// the father of a calf that isn't recorded yet.
 pub type Role = mother | father | possible_father | excluded_bull | mate
 
 pub data Reason { role: Role, of: AnimalId }
@@ -264,7 +264,6 @@ fn those_who_stay(herd: Herd, day: Day, mates: Mates) -> Set<AnimalId> {
   while waiting.pop() is some(id) {
     invariant every it in waiting { kept.has(it) }
     invariant every it in kept { has_to_stay(herd, day, it) }
-
     invariant every it in kept { waiting.has(it) or has_its_needs(herd, kept, it) }
 
     for other in needed_by(herd, id) {

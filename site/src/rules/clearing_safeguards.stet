@@ -63,6 +63,8 @@ pub proof fn no_tie_is_lost(before: Herd, after: Herd, day: Day, one: AnimalId, 
 
   keeps_parents(before, after, day)
   keeps_ties(before.pedigree.possible, after.pedigree.possible, after.book, one, other)
+
+  // The certain ties are kept for the same reason as the possible ones.
   keeps_ties(before.pedigree.certain, after.pedigree.certain, after.book, one, other)
 }
 
@@ -88,14 +90,6 @@ proof fn keeps_fathers(before: Book, after: Book, calf: Animal) {
   }
 
   claim has_same_fathers(before, after, calf)
-
-  prove every _, bull in before.animals {
-    shared_her_pasture(after, bull, calf) == shared_her_pasture(before, bull, calf)
-  }
-
-  prove every id: AnimalId {
-    may_be_father(after, calf, id) == may_be_father(before, calf, id)
-  }
 }
 
 spec fn are_as_close(before: Links, after: Links, one: AnimalId, other: AnimalId) -> Bool {
