@@ -6,7 +6,7 @@ a bull with his likely daughters. It's a web page with no server, written in Ste
 experimental.
 
     stet run --watch    # serves it at http://127.0.0.1:8080
-    stet test           # some of the tests need Chromium, and --scripts times a large spreadsheet
+    stet test           # some of the tests need Chromium, and --scripts times a large ranch
     stet prove
     stet release        # writes the site to site/dist
 
@@ -36,7 +36,9 @@ in Chromium. Ten years of 1,500 cows take 4.5 MB, and a change takes four second
 planning a move that's months in the past can take a second.
 
 The preview of 23,000 rows, which is eight years of 300 cows, takes half a second. It takes five if
-no calf is ever weaned, castrated or sold, and about twelve for ten years of 1,500 cows.
+no calf is ever weaned, castrated or sold, and about twelve for ten years of 1,500 cows. At that
+size, the dialog for clearing out takes under a second for each day that's tried. Its usual day
+clears some 6,000 of the 12,500 animals, and takes the book from 4.4 MB to 2.5 MB.
 
 ## Open questions
 
@@ -136,8 +138,9 @@ The page explains the columns, and has an example to download.
      before that day. So a birth on or after it, whenever it's recorded, still finds all its fathers.
 4. **Clearing out again with the same day removes nothing more.** A cow and her calf go together.
 5. **It's one step to undo,** and the dialog first says how many would go, and offers a backup.
-   Cleared animals are on no screen and in no later backup, and their tags are free. A record from
-   before the chosen day that's added, corrected or struck out later is judged without them.
+   Cleared animals are on no screen and in no later backup, and their tags are free. A record that's
+   added, corrected or struck out later is judged without them, so a birth from before the chosen
+   day that's recorded late may miss a possible father.
 6. **A spreadsheet that still has their rows brings them back.** Take those rows out of it first. If
    one of their tags has been given to another animal, its old arrival or birth is a bad row.
 
@@ -179,8 +182,8 @@ files give to the screens. They cover calls that return, and say nothing of one 
   an exit stays until it's struck out. The exception is a correction of a calf's mother or birthday.
   That adds only moves that the corrected mother made in the calf's first 180 days, and loses none
   but those that it shared with the former one in its first 180 days. Only a correction alters an
-  animal's details, apart from a calf's birthplace. Only a removal takes an animal out, and only
-  adding puts one in.
+  animal's details, apart from a calf's birthplace. Apart from clearing out, only a removal takes an
+  animal out, and only adding puts one in.
 - **Castrations.** No change that's accepted newly puts a confirmed father's castration before the
   calf's window. That's checked on every change, and the check is proved to refuse nothing else.
 - **Twins.** No change that's accepted newly puts two of a cow's calves 4 to 264 days apart. That's
@@ -193,14 +196,20 @@ files give to the screens. They cover calls that return, and say nothing of one 
   now, on some day from 300 days ago through today. Each has its first such day, that day's pasture
   and its kinship after the load. So a bull who'd be with his possible daughter in that time is
   listed, unless Pastures already points them out on that day.
+- **Clearing out** (clearing_safeguards.stet), when it's accepted, leaves the pastures and exactly the
+  animals that have to stay, each with all of its records. Those include every one that's still on
+  the ranch, or left on or after the day. Each has the fathers that it had, and two of them are tied,
+  close or certainly close just when they were. A calf that's born here on or after the day, to a cow
+  in the book, gets the fathers that it would have had. A second clearing with the same day removes
+  nothing. That a sound day is accepted, the count, and the list of reasons are only tested.
 
 ## What's checked at run time
 
-An audit runs on every change and load, and on every saved book or backup that's opened. It refuses
-records that contradict each other, such as a repeated tag, two confirmed fathers, a castrated
-female, or a calf that wasn't born where its mother was. The audit itself is only tested. The proofs
-rely on it for there being no second confirmed father, no castrated female, no move before an
-animal's arrival, and no date after 2199.
+An audit runs on every change, load and clearing, and on every saved book or backup that's opened.
+It refuses records that contradict each other, such as a repeated tag, two confirmed fathers, a
+castrated female, or a calf that wasn't born where its mother was. The audit itself is only tested.
+The proofs rely on it for there being no second confirmed father, no castrated female, no move
+before an animal's arrival, and no date after 2199.
 
 ## What's only tested
 
@@ -212,15 +221,17 @@ animal's arrival, and no date after 2199.
   leave behind.
 - Reading a spreadsheet, which rows are bad or skipped, what the rest record, which calves go along,
   the preview's counts, that a file is recorded whole or not at all, that a second load changes
-  nothing, and that it records nothing that would be refused by hand.
+  nothing, that it records nothing that would be refused by hand, how bad rows are gathered by
+  reason, and that it brings back cleared animals.
 - All that the page draws and says, including that it asks before a risky move, and that it never
   offers "no recorded tie" as proof.
 - Saving, undo and backups, including with two tabs, with the browser's storage full, and with a
   saved book that can't be read.
 
-Fathers, kinship, warnings and suggestions are also compared with a slow model (model.tests) on
-randomly drawn books (drawn.tests), and the planner's lists are read back from the screen. Drawn
-spreadsheets are compared with entering their records by hand, a day at a time (by_hand.tests).
+Fathers, kinship, warnings, suggestions and clearing out are also compared with a slow model
+(model.tests) on randomly drawn books (drawn.tests), and the planner's lists are read back from the
+screen. Drawn spreadsheets are compared with entering their records by hand, a day at a time
+(by_hand.tests).
 
 ## Stet's parts
 
