@@ -146,8 +146,19 @@ The page explains the columns, and has an example to download.
 
 ## What's proved
 
-The rules are in site/src/rules, which has no vars or views. The proofs end at the lists that those
-files give to the screens. They cover calls that return, and say nothing of one that panics.
+The proofs are in site/src/rules, and stop at the answers that it gives to the screens. How the
+screens ask for those answers and draw them is only tested. No proof says that an answer comes
+quickly, or at all.
+
+Every warning and suggestion below has two limits:
+
+- It counts an animal only in the pasture where it ends the day. So a bull who's put in with his
+  daughters and taken out on one day isn't pointed out by Pastures or by a spreadsheet's preview,
+  though that day can make him a possible father.
+- A move is judged by the book as it stands. If a past move would itself make a bull a heifer's
+  possible father, Move doesn't warn of it, and may suggest him.
+
+These are proved:
 
 - **From the book to the warning** (safeguards.stet). Say that a bull shared the pasture of a
   heifer's mother in the window, no test has excluded him or confirmed another, he's still a bull,
@@ -160,34 +171,36 @@ files give to the screens. They cover calls that return, and say nothing of one 
 - **Fathers.** Until a test confirms a father, the possible ones are exactly the bulls who shared the
   mother's pasture in the window, if only by arriving in it or being moved through it, and haven't
   been excluded. The father may also be unknown exactly when there's no such bull, or she was away
-  for a day of it. The claims spell out the window and who counts as a bull for themselves.
-- **Family trees** hold exactly the book's mothers and its confirmed and possible fathers, and mark
-  exactly the animals that have an unknown parent.
+  for a day of the window.
+- **Family trees.** Kinship is worked out from exactly the book's mothers and its confirmed and
+  possible fathers, and every unknown parent is marked. The tree that's drawn on an animal's page is
+  only tested.
 - **Kinship.** Two animals have "no recorded tie" exactly when their trees never meet, however far
   back. They're close exactly when the trees meet within four steps, and certainly so exactly when
   that takes only mothers and confirmed fathers. The closest tie is always given, beside the certain
   one if it's closer, and no tie is made up. "No recorded tie" never claims that the trees are known
   past an unknown parent.
-- **Warnings and suggestions.** A move is warned about exactly the close pairs of a male and a female
-  who'd both be there on some day and can breed within 60 days of it, where at least one is there
-  because of the move. Each pair is given its first such day. The group's close relatives there who
-  couldn't breed with them on the move's day are in the second list. A pasture is warned about all
-  such pairs in it. The suggestions are exactly the ranch's bulls with no recorded tie to any female
-  who'd be there during their own stay, apart from any who leave or are castrated on the move's day.
-  How long each of the group stays is proved, but finding the calves who'd be born there is only
-  tested.
+- **Warnings.** A related pair is a male and a female who are close, and can each breed within 60
+  days. Pastures points out exactly the related pairs in each pasture. Move lists exactly those who'd
+  be together in the destination, with at least one there because of the move, and gives their first
+  day. "Other close relatives there" has the group's close relatives who couldn't breed with them on
+  the move's day. How long each of the group would stay is proved. Finding the calves who'd be born
+  there is only tested.
+- **Suggestions** are exactly the ranch's bulls with no recorded tie to any female who'd be there
+  during their own stay, apart from any who leave or are castrated on the move's day.
 - **Changes.** A move that's accepted puts all of its group in the destination on that day, and
   changes no other move of anyone's, even on that day. Striking one out removes only that one. No
   change alters an animal's moves, tests, castration or exit except as it says, and a castration or
-  an exit stays until it's struck out. The exception is a correction of a calf's mother or birthday.
-  That adds only moves that the corrected mother made in the calf's first 180 days, and loses none
-  but those that it shared with the former one in its first 180 days. Only a correction alters an
-  animal's details, apart from a calf's birthplace. Apart from clearing out, only a removal takes an
-  animal out, and only adding puts one in.
+  an exit stays until it's struck out. Only a correction alters an animal's details, apart from a
+  calf's birthplace. Apart from clearing out, only a removal takes an animal out, and only adding
+  puts one in.
+- **Correcting a calf's mother or birthday** is the one other change that alters its moves, and only
+  those of its first 180 days. It gains only moves that the corrected mother made, and loses only
+  moves that it shared with the former one.
 - **Castrations.** No change that's accepted newly puts a confirmed father's castration before the
   calf's window. That's checked on every change, and the check is proved to refuse nothing else.
-- **Twins.** No change that's accepted newly puts two of a cow's calves 4 to 264 days apart. That's
-  checked in the same way.
+- **Twins.** No change that's accepted newly puts two of a cow's calves, born here, 4 to 264 days
+  apart. That's checked in the same way.
 - **Spreadsheets.** A load keeps every animal that the book has, with its details, tests, castration,
   exit and each of its moves, and keeps the pastures. Only a calf's birthplace may change, with its
   mother's moves. It goes through the same checks on castrations and twins as a change. What it
@@ -195,13 +208,15 @@ files give to the screens. They cover calls that return, and say nothing of one 
 - **A preview's pairs** are exactly those that Pastures would point out after the load, and doesn't
   now, on some day from 300 days ago through today. Each has its first such day, that day's pasture
   and its kinship after the load. So a bull who'd be with his possible daughter in that time is
-  listed, unless Pastures already points them out on that day.
+  listed if she's at least 180 days old, unless Pastures already points them out on that day.
 - **Clearing out** (clearing_safeguards.stet), when it's accepted, leaves the pastures and exactly the
   animals that have to stay, each with all of its records. Those include every one that's still on
   the ranch, or left on or after the day. Each has the fathers that it had, and two of them are tied,
   close or certainly close just when they were. A calf that's born here on or after the day, to a cow
   in the book, gets the fathers that it would have had. A second clearing with the same day removes
-  nothing. That a sound day is accepted, the count, and the list of reasons are only tested.
+  nothing. **All of this is about the book as the clearing leaves it.** If an earlier move is then
+  recorded, or a test is struck out, a calf may miss a father who was cleared. That a sound day is
+  accepted, the count, and the list of reasons are only tested.
 
 ## What's checked at run time
 
