@@ -89,3 +89,92 @@ README.md allows each of these, but each could hurt. "The small ranch" is the te
    is the machine, on which the script's own figures were two to three times README.md's.
 
 Also, while the dialog for clearing out is open, a long toast runs off the edge of the screen.
+
+## 9 January 2027, second review, at 96eba43
+
+Three bugs, all in **Correct the record**, and five gaps for the owner to decide on. Everything was
+seen in the built page, in Chromium. The first review's bug and gaps weren't tried again.
+
+### What was tried
+
+The first review worked mostly through spreadsheets and clearing out. This one went by the forms.
+
+- Births that were entered wrongly and corrected, against the same births entered rightly. Records
+  that came late or were struck out, and a sheet that's loaded again after a change by hand.
+- Some 11,000 random clicks and entries in two tabs, with undo, Back and clearing out. Nothing panicked.
+- Dates and mothers typed at the keyboard, and Herd's selection across pages, searches and sales.
+- Backups that were cut short, empty or reformatted, an unreadable saved book, a new book and its
+  undo, and killing the browser just after a save. Nothing was lost.
+- A clock that's wrong by days or by centuries, and a phone's width. Every screen tried was drawn.
+- Sires, Herd, Daybook and Move on the ranches that test/large_sheet.py makes for `500 8` and
+  `1500 10`, with a group of 866 and its other close relatives. Each took a second or less. Opening
+  the larger book took 12 s.
+
+Each case below starts from a new book with North, South, Pen and Heifers, and this sheet:
+
+    record,date,tag,sex,born,mother,pasture
+    arrival,2020-01-01,Luna,F,2017-10-01,,North
+    arrival,2020-01-01,Sol,F,2017-10-01,,North
+    arrival,2020-01-01,Tango,M,2017-10-01,,North
+    move,2024-03-01,Tango,,,,Pen
+
+### Bug 1: a corrected birthday leaves a move that nobody recorded, and her father is then suggested
+
+**Input.** Add the row `move,2025-12-01,Luna,,,,South` to the sheet. Record the birth of Luna's heifer
+Nena with the wrong year, on 1 October 2025. Correct it to 1 October 2024. Plan Tango's move to North.
+
+**The right answer** is that Nena is in North, and Move warns that she's Tango's possible daughter.
+That's what it does if the right year is entered at first. She was 14 months old when Luna moved,
+and was never recorded as going. Rule 1 says that the moves that a late calf was given are worked
+out again, and the form says so too.
+
+**What it did.** Nena keeps the move of 1 December 2025, and is in South today. Move gives the
+all-clear, lists Tango under "Bulls with no recorded tie", and records the move without asking.
+Pastures doesn't warn either, though Nena's page calls him her only possible father on record.
+
+### Bug 2: a calf that was moved on its birthday goes on following the wrong cow
+
+**Input.** Record Nena's birth to Luna on 1 December 2025. Move both to South on that day, and both
+to the Pen on 1 January 2026. Correct Nena's mother to Sol, who has never left North.
+
+**The right answer** is that Nena is in North with Sol. By rule 1 her moves are worked out again up
+to the day that she first left Luna, and she never did. A calf that's born a day before the move to
+South does lose that move.
+
+**What it did.** It accepts the correction, keeps both moves, and has Nena in the Pen with Luna and
+Tango. Correcting her birthday to 2 December instead is refused: "Nena would have a record from a
+day off the ranch."
+
+### Bug 3: a correction silently undoes one that another tab has saved
+
+**Input.** Record Nena's birth to Luna on 1 October 2024, and open her Correct the record. In a second
+tab, correct her mother to Sol, and save. In the first, type only the name Estrella, and save.
+
+**The right answer** is that Sol is still her mother, or that the first tab says that the record has
+changed, as a spreadsheet's preview does.
+
+**What it did.** It says "Saved in the book", and her mother is Luna again. A corrected birthday is
+lost in the same way.
+
+### For the owner to decide
+
+README.md allows each of these, or doesn't say, but each could hurt.
+
+1. **A weaning that's added to a sheet late is overruled, and the preview then misses a pair.** Add
+   Nena's birth to Luna on 1 October 2024, and Luna's move to South on 20 March 2025, and load it.
+   Then add Nena's move to Heifers on 1 March 2025, and Tango's on 1 December 2026, and load it again.
+   Nena is in South, by the move that she was given with Luna, and the preview says "no new related
+   pair". The same sheet, loaded once, has her in Heifers and warns of Tango. The page invites adding
+   to one sheet, and its preview has nothing like Move's "Later moves still stand".
+2. **A new ear tag lets the old sheet make a second animal.** In the tests' small ranch, loaded from a
+   sheet, correct Tango's tag to T2, and load the sheet again. The preview says only "1 arrival and 2
+   moves". Alba's father may then be "T2, Moro or Tango".
+3. **A calf doesn't follow its corrected mother if the wrong one had moved without it.** Record Nena's
+   birth to Luna on 1 November 2025. Move Luna alone to South on 1 December, and Sol to the Pen on
+   1 January. Correct the mother to Sol, and Nena stays in North with neither. Rule 1 says so, but
+   the form says only that her moves "are worked out again".
+4. **A move that was struck out can come back for one animal.** Move Luna and Sol to another pasture
+   on 1 June 2026, and then record Sol's death on 1 May. Strike out the move, which now lists only
+   Luna, and then the death. Sol has made the move.
+5. **Striking one animal out of a large move takes a click for each of the others.** The dialog opens
+   with all of them ticked, 188 on the ranch of 500 cows, and has no way to untick them all.
