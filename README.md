@@ -40,16 +40,6 @@ no calf is ever weaned, castrated or sold, and about twelve for ten years of 1,5
 size, the dialog for clearing out takes under a second for each day that's tried. Its usual day
 clears some 6,000 of the 12,500 animals, and takes the book from 4.4 MB to 2.5 MB.
 
-## Open questions
-
-The ticket on clearing out leaves these open, and the foreman should check the answers.
-
-- **A bull stays if he may be the father of a calf that isn't recorded yet.** Otherwise, clearing out
-  through today would lose the fathers of next spring's calves. The 300 days count back from the
-  chosen day and not from today, so that the same day clears no more as time passes.
-- **A bull may go if a test has confirmed another father for each calf that he could have had,**
-  unless a test names him too. If that test is struck out afterwards, he doesn't come back.
-
 ## The rules
 
 1. **Every animal is in exactly one pasture on any day,** from its birth or arrival to the day of its
@@ -136,12 +126,16 @@ The page explains the columns, and has an example to download.
    - a bull whom a test of an animal that stays has excluded;
    - a bull who, in the 300 days before the chosen day, shared a pasture with a female who hadn't left
      before that day. So a birth on or after it, whenever it's recorded, still finds all its fathers.
-4. **Clearing out again with the same day removes nothing more.** A cow and her calf go together.
-5. **It's one step to undo,** and the dialog first says how many would go, and offers a backup.
+     The 300 days count back from the chosen day and not from today, so that the same day clears no
+     more as time passes.
+4. **A bull may go if a test has confirmed another father for each calf that he could have had,**
+   unless a test names him too. If that test is struck out afterwards, he doesn't come back.
+5. **Clearing out again with the same day removes nothing more.** A cow and her calf go together.
+6. **It's one step to undo,** and the dialog first says how many would go, and offers a backup.
    Cleared animals are on no screen and in no later backup, and their tags are free. A record that's
    added, corrected or struck out later is judged without them, so a birth from before the chosen
    day that's recorded late may miss a possible father.
-6. **A spreadsheet that still has their rows brings them back.** Take those rows out of it first. If
+7. **A spreadsheet that still has their rows brings them back.** Take those rows out of it first. If
    one of their tags has been given to another animal, its old arrival or birth is a bad row.
 
 ## What's proved
