@@ -1,6 +1,6 @@
-import test_tabs { css, role }
-import ../helpers { open_ranch }
-import ../rules/fixture { three_generations }
+import test_tabs { BrowserTab, css, open_tab, role }
+import ../helpers { open_animal, open_ranch }
+import ../rules/fixture { three_generations, two_cows }
 
 with test_tabs
 
@@ -34,4 +34,43 @@ test "several animals can be added at once, but not under a mother who isn't in 
   tab.focus("Sex")
   tab.click("Save")
   expect tab.texts(css("[aria-label=North] .grazing a")) == ["Luna", "Sol", "7", "8"]
+}
+
+fn open_correction(tab: BrowserTab) {
+  tab.click("More")
+  tab.click("Correct the record")
+}
+
+fn correct(tab: BrowserTab, field: Str, text: Str) {
+  open_correction(tab)
+  tab.type(field, text)
+  tab.focus("Sex")
+  tab.click("Save")
+}
+
+// Nena is Luna's calf, and her form is open.
+fn correcting_nena() -> BrowserTab {
+  var ranch = two_cows()
+  ranch.calve("Luna", "Nena", :female, "2024-10-01")
+  tab = open_animal(ranch, "Nena")
+  open_correction(tab)
+  tab
+}
+
+fn mother_shown(tab: BrowserTab) -> Text { tab.texts(css(".window a"))[0] }
+
+const record_changed = "This record has changed since the form was opened, so nothing was saved. Cancel, and open it again."
+
+test "a correction doesn't undo one that another tab has saved" {
+  first = correcting_nena()
+  second = open_tab(first.address())
+  correct(second, "Mother", "Sol")
+  first.type("Name (optional)", "Estrella")
+  first.click("Save")
+  expect mother_shown(second) == "Sol" and second.texts(css("h1")) == ["Nena"]
+  expect first.is_visible(record_changed)
+
+  first.click("Cancel")
+  correct(first, "Name (optional)", "Estrella")
+  expect mother_shown(second) == "Sol" and second.texts(css("h1")) == ["Estrella (Nena)"]
 }

@@ -125,3 +125,20 @@ pub fn three_generations() -> Ranch {
   ranch.calve("Alba", "Cielo", :female, "2024-10-01")
   ranch
 }
+
+pub const heifers = PastureId(4)
+
+// Luna and Sol are in the North. Tango was with them until he went to the Pen on 1 March 2024.
+pub const two_cows_sheet = """
+  arrival,2020-01-01,Luna,F,2017-10-01,,North
+  arrival,2020-01-01,Sol,F,2017-10-01,,North
+  arrival,2020-01-01,Tango,M,2017-10-01,,North
+  move,2024-03-01,Tango,,,,Pen
+  """
+
+pub fn two_cows() -> Ranch {
+  var ranch = Ranch()
+  ranch.apply(:add_pasture("Heifers"))
+  _ = ranch.load(two_cows_sheet)
+  ranch
+}
