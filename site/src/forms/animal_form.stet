@@ -2,7 +2,7 @@ import time
 import ../parts/pickers { AnimalPicker, find_animal }
 import ../ranch
 import ../rules/animal { Animal, Sex }
-import ../rules/changes { Arrival, Change, Details, described }
+import ../rules/changes { Arrival, Change, Correction, Details, described, details_of }
 import ../rules/days { date_of }
 import ../rules/paternity { paternity_of }
 import ../rules/track { PastureId }
@@ -11,6 +11,8 @@ import ./record_form { DateField, RecordForm }
 
 // Records a birth or adds animals that weren't born in the book's time, or else corrects `was`.
 pub view AnimalForm(is_birth: Bool, was: Animal? = none, on.close) {
+  // `was` follows the book, and the fields don't.
+  var seen = was.map(it => details_of(it))
   var tag = was?.tag else ""
   var name = was?.name else ""
   var sex = was?.sex else Sex.female
@@ -59,7 +61,10 @@ pub view AnimalForm(is_birth: Bool, was: Animal? = none, on.close) {
 
   fn change() -> Change? {
     entered = try details()
-    if was is some(it) { return :correct_animal(it.id, entered) }
+    if was is some(it) {
+      return :correct_animal(Correction { id: it.id, seen: try @seen, details: entered })
+    }
+
     :add_animals(if @takes_several { one_for_each_tag(entered) } else { [entered] })
   }
 

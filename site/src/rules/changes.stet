@@ -24,6 +24,9 @@ pub data Details {
   arrival: Arrival? = none,
 }
 
+// `seen` is what the form said when it opened.
+pub data Correction { id: AnimalId, seen: Details, details: Details }
+
 pub data Move { group: List<AnimalId>, to: PastureId, day: Day }
 
 pub type Change =
@@ -32,7 +35,7 @@ pub type Change =
   | rename_pasture(PastureId, Text)
   | remove_pasture(PastureId)
   | add_animals(List<Details>)
-  | correct_animal(AnimalId, Details)
+  | correct_animal(Correction)
   | remove_animal(AnimalId)
   | add_move(Move)
   // An animal can be put in one pasture several times in a day. `repeat` counts those from 0.
@@ -59,10 +62,23 @@ pub spec fn names(change: Change, id: AnimalId) -> Bool {
 
 // Says that the change gives a calf that was born here another mother or birthday.
 spec fn corrects_birth(change: Change, was: Animal) -> Bool {
-  change is :correct_animal(id, details)
-    and id == was.id
+  change is :correct_animal(it)
+    and it.id == was.id
     and was.is_born_here
-    and (details.born, details.mother) != (was.born, was.mother)
+    and (it.details.born, it.details.mother) != (was.born, was.mother)
+}
+
+// Says that the change is a correction by someone who has seen each of the animal's details.
+spec fn corrects_as_seen(change: Change, was: Animal) -> Bool {
+  change is :correct_animal(it)
+    and it.id == was.id
+    and (it.seen.tag, it.seen.name, it.seen.sex) == (was.tag, was.name, was.sex)
+    and (it.seen.born, it.seen.mother) == (was.born, was.mother)
+    and match it.seen.arrival {
+      some(came) => not was.is_born_here
+        and (came.day, came.pasture) == (was.track.entered, was.track.first_pasture)
+      none => was.is_born_here
+    }
 }
 
 // Says that the calf still has each of its moves, but for those that it made at its mother's foot.
@@ -162,7 +178,7 @@ spec fn is_outcome(change: Change, was: Animal, now: Animal) -> Bool {
     and now.castrated == castration_after(change, was)
     and (now.exit, now.track.last_day) == exit_after(change, was)
     and keeps_records(change, was, now)
-    and (has_same_details(was, now) or (change is :correct_animal(id, _) and id == was.id))
+    and (has_same_details(was, now) or corrects_as_seen(change, was))
 }
 
 // Says that a test confirms him as the calf's father, though he was castrated before its window.
@@ -196,9 +212,9 @@ pub fn apply(book: Book, change: Change, today: Day) -> Book {
     every id, _ in result.animals { book.animals.has(id) }
   }
 
-  claim if succeeds and change is :correct_animal(id, _) {
-    keeps_own_moves(book.animals, book.animals[id], result.animals[id])
-      and gains_only_moves_at_foot(book.animals, book.animals[id], result.animals[id])
+  claim if succeeds and change is :correct_animal(it) {
+    keeps_own_moves(book.animals, book.animals[it.id], result.animals[it.id])
+      and gains_only_moves_at_foot(book.animals, book.animals[it.id], result.animals[it.id])
   }
 
   claim if succeeds { adds_no_early_castration(book, result) }
@@ -234,7 +250,7 @@ pub fn apply(book: Book, change: Change, today: Day) -> Book {
 
       add_animal(edit animals, details)
     }
-    :correct_animal(id, details) => correct_animal(edit animals, id, details)
+    :correct_animal(it) => correct_animal(edit animals, it.id, it.details)
     :remove_animal(id) => {
       if animals.any((_, it) => it.mentions(id)) { fail Refusal.has_relatives(book.label(id)) }
       animals.retain((other, _) => other != id)
@@ -334,7 +350,7 @@ pub fn was_a_steer(bull: Animal, calf: Animal) -> Bool {
 fn Change.days(self) -> List<Day> {
   match self {
     :add_animals(all) => all.flat_map(details => [details.born, details.entered()])
-    :correct_animal(_, details) => [details.born, details.entered()]
+    :correct_animal(it) => [it.details.born, it.details.entered()]
     :add_move(move) => [move.day]
     :add_test(_, test) => [test.day]
     :add_castration(_, day) | :add_exit(_, _, day) => [day]
@@ -507,6 +523,18 @@ fn corrected(was: Animal, now: Animal, animals: Animals) -> Animal {
   prove every day, _ in was.track.moves { was.track.all_moves().get(day) == was.track.route(day) }
 
   Animal { ..now, track, castrated: was.castrated, exit: was.exit, tests: copy was.tests }
+}
+
+pub fn details_of(animal: Animal) -> Details {
+  came = Arrival { day: animal.track.entered, pasture: animal.track.first_pasture }
+  Details {
+    tag: animal.tag,
+    name: animal.name,
+    sex: animal.sex,
+    born: animal.born,
+    mother: animal.mother,
+    arrival: if animal.is_born_here { none } else { came },
+  }
 }
 
 pub fn described(id: AnimalId, details: Details, animals: Animals) -> Animal {

@@ -1,6 +1,6 @@
 import ./drawn { Dice }
 import ./entries { entries_of }
-import ./fixture { Ranch, day, north, pen, small_ranch, south, today }
+import ./fixture { Ranch, correction, day, north, pen, small_ranch, south, today }
 import ./model { fathers, whereabouts }
 
 test "an animal that's moved twice in a day is listed in the last pasture alone" {
@@ -80,9 +80,9 @@ test "a correction keeps the animal's moves and tests" {
   ranch.move(["Brisa"], pen, "2024-01-01")
   was = copy ranch.animal("Brisa")
   details = Details { tag: " 22 ", name: "Brisa", sex: :female, born: was.born, mother: was.mother }
-  ranch.apply(:correct_animal(was.id, details))
+  ranch.apply(correction(was, details))
   expect ranch.animal("Brisa") == Animal { ..was, tag: "22", name: "Brisa" }
-  expect ranch.apply(:correct_animal(was.id, Details {
+  expect ranch.apply(correction(was, Details {
     ..details,
     born: day("2024-02-01"),
   })) fails Refusal.records_outside_stay("Brisa")
@@ -90,7 +90,7 @@ test "a correction keeps the animal's moves and tests" {
 
 fn correct_birth(edit ranch: Ranch, calf: Str, mother: Str, on: Str) {
   details = Details { tag: calf, sex: :female, born: day(on), mother: ranch.id(mother) }
-  ranch.apply(:correct_animal(ranch.id(calf), details))
+  ranch.apply(correction(ranch.animal(calf), details))
 }
 
 test "a calf whose birthday is put back isn't left where its mother was then" {
@@ -283,7 +283,7 @@ test "a birth that's recorded wrongly and then corrected leaves the calf with it
     ])
     marred = apply(book, :add_animals([slip]), today()) catch _ { continue }
 
-    calf = apply(marred, :correct_animal(id, birth), today()).animals[id]
+    calf = apply(marred, correction(marred.animals[id], birth), today()).animals[id]
     mother = book.animals[birth.mother else panic("a birth has a mother")]
     for at_foot in birth.born..=birth.born + 180 {
       if whereabouts(mother, at_foot) is some(pasture) {

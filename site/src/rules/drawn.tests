@@ -5,7 +5,7 @@ import ./animal { Animal, AnimalId, Outcome, Sex, Test }
 import ./book { Book }
 import ./changes { Arrival, Change, Details, Move }
 import ./days { Day }
-import ./fixture { Ranch, day, today }
+import ./fixture { Ranch, correction, day, today }
 import ./track { PastureId }
 
 pub type Dice { rng: random.Rng }
@@ -80,8 +80,8 @@ pub fn Dice.change(edit self, book: Book, tag: Str) -> Change {
     16..=24 => :add_test(one.id, Test { bull, outcome: @pick(Outcome.all), day: today() })
     25 => :add_castration([one.id], @day(book))
     26 => :add_exit([one.id], :sold, @day(book))
-    27 => :correct_animal(one.id, @birth(book, one.tag))
-    28 => :correct_animal(one.id, @purchase(book, one.tag))
+    27 => correction(one, @birth(book, one.tag))
+    28 => correction(one, @purchase(book, one.tag))
     29 => :remove_move(@second_move(book), @pick([0, 0, 1]))
     else => @pick([
       Change.remove_test(one.id, one.tests.first()?.bull else bull),

@@ -2,7 +2,7 @@
 import time
 import ./animal { Animal, AnimalId, Exit, Outcome, Sex, Test }
 import ./book { Book }
-import ./changes { Arrival, Change, Details, Move }
+import ./changes { Arrival, Change, Correction, Details, Move, details_of }
 import ./days { Day }
 import ./loading { Tally }
 import ./sheet { read_sheet }
@@ -46,10 +46,15 @@ pub fn Ranch.calve(edit self, mother: Str, tag: Str, sex: Sex, on: Str) {
   @apply(:add_animals([Details { tag, sex, born: day(on), mother: @id(mother) }]))
 }
 
+// It's made in a form that has just been opened.
+pub fn correction(was: Animal, details: Details) -> Change {
+  :correct_animal(Correction { id: was.id, seen: details_of(was), details })
+}
+
 pub fn Ranch.give_name(edit self, tag: Str, name: Str) {
   was = @animal(tag)
   arrival = Arrival { day: was.track.entered, pasture: was.track.first_pasture }
-  @apply(:correct_animal(was.id, Details { tag, name, sex: was.sex, born: was.born, arrival }))
+  @apply(correction(was, Details { tag, name, sex: was.sex, born: was.born, arrival }))
 }
 
 pub fn Ranch.move(edit self, labels: [Str], to: PastureId, on: Str) {
