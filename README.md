@@ -82,6 +82,12 @@ clears some 6,000 of the 12,500 animals, and takes the book from 4.4 MB to 2.5 M
 11. **No two of a cow's calves, born here, are 4 to 264 days apart.** A change that would newly make
     it so is refused. A saved book that already has this still opens and takes other changes.
 
+## Correcting a record
+
+1. **A correction never undoes one that the foreman hasn't seen.** If the animal's details aren't
+   those that its form opened with, nothing is saved, and the form says that the record has changed.
+   No other change to the book stops it, not even a new tag or name for the mother.
+
 ## Loading a spreadsheet
 
 The page explains the columns, and has an example to download.
@@ -186,8 +192,9 @@ These are proved:
   changes no other move of anyone's, even on that day. Striking one out removes only that one. No
   change alters an animal's moves, tests, castration or exit except as it says, and a castration or
   an exit stays until it's struck out. Only a correction alters an animal's details, apart from a
-  calf's birthplace. Apart from clearing out, only a removal takes an animal out, and only adding
-  puts one in.
+  calf's birthplace, and only if it gives each of them as the book has it. That the form gives those
+  that it opened with is only tested. Apart from clearing out, only a removal takes an animal out,
+  and only adding puts one in.
 - **Correcting a calf's mother or birthday** is the one other change that alters its moves, and only
   those of its first 180 days. It gains only moves that the corrected mother made, and loses only
   moves that it shared with the former one.

@@ -24,13 +24,21 @@ pub view AnimalForm(is_birth: Bool, was: Animal? = none, on.close) {
     none
   }
 
-  var mother_text = mother_label(was) else ""
+  var seen_mother_text = mother_label(was) else ""
+  var mother_text = @seen_mother_text
   var arrived: time.Date? = date_of(was.map(it => it.track.entered) else ranch.today)
   var pasture: Int? = was.map(it => Int(it.track.first_pasture))
 
   live mothers =
     ranch.book.animals.values().filter(it => it.sex == :female and it.is_fertile(ranch.today))
-  live mother = find_animal(@mothers, @mother_text)
+
+  // While her field is as it was, she's the same cow, whatever another tab has called her since.
+  live mother = if @mother_text == @seen_mother_text {
+    @seen?.mother
+  } else {
+    find_animal(@mothers, @mother_text)
+  }
+
   live is_mother_lost = @mother is none and not @mother_text.is_blank()
   live takes_several = not is_birth and was is none
   live title = if was is not none {

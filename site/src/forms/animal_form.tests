@@ -74,3 +74,61 @@ test "a correction doesn't undo one that another tab has saved" {
   correct(first, "Name (optional)", "Estrella")
   expect mother_shown(second) == "Sol" and second.texts(css("h1")) == ["Estrella (Nena)"]
 }
+
+test "a correction is refused whichever detail the other tab corrected" {
+  set_time_limit(120s)
+  first = open_animal(two_cows(), "Sol")
+  second = open_tab(first.address())
+  corrections: List<(Str, Str)> = [
+    ("Ear tag", "S2"),
+    ("Name (optional)", "Rosa"),
+    ("Mother (optional)", "Luna"),
+    ("Sex", "Male"),
+    ("Born, or your best guess", "2019-10-01"),
+    ("First pasture", "South"),
+    ("There since", "2020-02-01"),
+  ]
+  correct(second, "Born, or your best guess", "2019-01-01")
+  for (field, text) in corrections {
+    open_correction(first)
+    correct(second, field, text)
+    saved = second.stored(:unsent, "herd-book")
+    first.click("Save")
+    expect first.is_visible(record_changed) and first.stored(:unsent, "herd-book") == saved
+    first.click("Cancel")
+  }
+}
+
+test "other changes to the book don't stop a correction, and are kept" {
+  first = correcting_nena()
+  second = open_tab("/")
+  second.click("Add a pasture")
+  second.type("Name", "Monte")
+  second.click("Save")
+
+  // Luna's move changes where Nena was born.
+  for address in ["/move?animals=4&to=5", "/move?animals=1&to=2&date=2024-09-01"] {
+    second.visit(address)
+    second.click("Record the move")
+  }
+
+  first.type("Name (optional)", "Estrella")
+  first.click("Save")
+  expect first.texts(css("h1")) == ["Estrella (Nena)"]
+  expect first.texts(css(".stays li"))
+    == ["Monte Mar 1, 2027 to today", "South Oct 1, 2024 to Feb 28, 2027"]
+}
+
+test "a correction keeps its mother, though another tab gives her tag to another cow" {
+  first = correcting_nena()
+  second = open_tab("/herd/1")
+  correct(second, "Ear tag", "L2")
+  if each(false, true) {
+    second.visit("/herd/2")
+    correct(second, "Ear tag", "Luna")
+  }
+
+  first.type("Name (optional)", "Estrella")
+  first.click("Save")
+  expect first.texts(css("h1")) == ["Estrella (Nena)"] and mother_shown(first) == "L2"
+}

@@ -250,7 +250,7 @@ pub fn apply(book: Book, change: Change, today: Day) -> Book {
 
       add_animal(edit animals, details)
     }
-    :correct_animal(it) => correct_animal(edit animals, it.id, it.details)
+    :correct_animal(it) => correct_animal(edit animals, it)
     :remove_animal(id) => {
       if animals.any((_, it) => it.mentions(id)) { fail Refusal.has_relatives(book.label(id)) }
       animals.retain((other, _) => other != id)
@@ -492,21 +492,26 @@ fn corrected_moves(was: Animal, now: Animal, animals: Animals) -> MovesByDay {
   moves
 }
 
-fn correct_animal(edit animals: Animals, id: AnimalId, details: Details) {
+fn correct_animal(edit animals: Animals, correction: Correction) {
   claim every other: AnimalId {
-    other == id or identical(animals.get(other), (old animals).get(other))
+    other == correction.id or identical(animals.get(other), (old animals).get(other))
   }
 
   claim if succeeds {
-    (old animals).get(id) is some(before)
+    (old animals).get(correction.id) is some(before)
+      and details_of(before) == correction.seen
       and identical(
-        animals.get(id),
-        some(corrected(before, described(id, details, old animals), old animals)),
+        animals.get(correction.id),
+        some(
+          corrected(before, described(correction.id, correction.details, old animals), old animals)
+        ),
       )
   }
 
+  id = correction.id
   was = animals.get(id) else fail Refusal.missing
-  animals[id] = corrected(was, described(id, details, animals), animals)
+  if details_of(was) != correction.seen { fail Refusal.record_changed }
+  animals[id] = corrected(was, described(id, correction.details, animals), animals)
 }
 
 // Gives `now`, which has only what a form says, the history of `was`.

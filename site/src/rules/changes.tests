@@ -82,7 +82,7 @@ test "a correction keeps the animal's moves and tests" {
   details = Details { tag: " 22 ", name: "Brisa", sex: :female, born: was.born, mother: was.mother }
   ranch.apply(correction(was, details))
   expect ranch.animal("Brisa") == Animal { ..was, tag: "22", name: "Brisa" }
-  expect ranch.apply(correction(was, Details {
+  expect ranch.apply(correction(ranch.animal("Brisa"), Details {
     ..details,
     born: day("2024-02-01"),
   })) fails Refusal.records_outside_stay("Brisa")
