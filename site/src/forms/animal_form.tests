@@ -1,6 +1,6 @@
 import test_tabs { BrowserTab, css, open_tab, role }
 import ../helpers { open_animal, open_ranch }
-import ../rules/fixture { three_generations, two_cows }
+import ../rules/fixture { south, three_generations, two_cows }
 
 with test_tabs
 
@@ -131,4 +131,41 @@ test "a correction keeps its mother, though another tab gives her tag to another
   first.type("Name (optional)", "Estrella")
   first.click("Save")
   expect first.texts(css("h1")) == ["Estrella (Nena)"] and mother_shown(first) == "L2"
+}
+
+fn stays(tab: BrowserTab) -> List<Text> { tab.texts(css(".stays li")) }
+
+fn moves_asked_about(tab: BrowserTab) -> List<Text> { tab.texts(css("#outgrown li")) }
+
+const must_choose = "Choose whether to keep or drop the moves that are listed."
+
+test "a birthday that's put back a year asks about the move that the calf was given" {
+  var ranch = two_cows()
+  ranch.move(["Luna"], south, "2025-12-01")
+  ranch.calve("Luna", "Nena", :female, "2025-10-01")
+  tab = open_animal(ranch, "Nena")
+  before = tab.stored(:unsent, "herd-book")
+  correct(tab, "Born", "2024-10-01")
+  expect tab.stored(:unsent, "herd-book") == before and tab.is_visible(must_choose)
+  expect moves_asked_about(tab) == ["To South on Dec 1, 2025"]
+
+  tab.click("Keep them all")
+  tab.click("Save")
+  expect stays(tab) == ["South Dec 1, 2025 to today", "North Oct 1, 2024 to Nov 30, 2025"]
+  tab.click("Undo")
+  expect tab.stored(:unsent, "herd-book") == before and tab.is_disabled("Undo")
+
+  correct(tab, "Born", "2024-10-01")
+  tab.click("Drop them all")
+  tab.click("Save")
+  expect stays(tab) == ["North Oct 1, 2024 to today"]
+  tab.click("Undo")
+  expect tab.stored(:unsent, "herd-book") == before and tab.is_disabled("Undo")
+  tab.click("Redo")
+
+  tab.visit("/herd/1")
+  expect stays(tab)[0] == "South Dec 1, 2025 to today"
+  tab.visit("/move?animals=3&to=1")
+  expect tab.texts(css(".risk li")) == ["Nena Possible daughter Nena's father may be Tango."]
+  expect tab.is_visible("There's no such bull on the ranch.")
 }
