@@ -24,8 +24,11 @@ pub data Details {
   arrival: Arrival? = none,
 }
 
+// The moves that the foreman was asked about, and whether he keeps them all or drops them all.
+pub data Answer { moves: MovesByDay = Map(), keeps: Bool = true }
+
 // `seen` is what the form said when it opened.
-pub data Correction { id: AnimalId, seen: Details, details: Details }
+pub data Correction { id: AnimalId, seen: Details, details: Details, answer: Answer = Answer {} }
 
 pub data Move { group: List<AnimalId>, to: PastureId, day: Day }
 
@@ -103,6 +106,34 @@ spec fn is_at_foot(animals: Animals, calf: Animal, day: Day, moves: [PastureId])
     and animals.get(id) is some(mother)
     and mother.track.is_on_ranch(day)
     and mother.track.route(day) == moves
+}
+
+// The moves that a calf is given for this day, if its birth is recorded late.
+spec fn given_on(animals: Animals, calf: Animal, day: Day) -> [PastureId] {
+  id = calf.mother else return []
+  mother = animals.get(id) else return []
+  if 0 < day - calf.born <= 180 and mother.track.is_on_ranch(day) {
+    mother.track.route(day)
+  } else {
+    []
+  }
+}
+
+spec fn has_just_her_moves(animals: Animals, calf: Animal) -> Bool {
+  calf.is_born_here and every day: Day { calf.track.route(day) == given_on(animals, calf, day) }
+}
+
+// Says that the calf has the moves that entering its birth now would give it, and any that were
+// kept.
+spec fn is_as_if_entered(animals: Animals, calf: Animal, answer: Answer) -> Bool {
+  every day: Day {
+    calf.track.route(day)
+      == if answer.keeps and answer.moves.has(day) {
+        answer.moves[day]
+      } else {
+        given_on(animals, calf, day)
+      }
+  }
 }
 
 // Says that `now` is where the animal is moved on `day`, once the change has been made.
@@ -215,6 +246,14 @@ pub fn apply(book: Book, change: Change, today: Day) -> Book {
   claim if succeeds and change is :correct_animal(it) {
     keeps_own_moves(book.animals, book.animals[it.id], result.animals[it.id])
       and gains_only_moves_at_foot(book.animals, book.animals[it.id], result.animals[it.id])
+  }
+
+  // A birth that was entered wrongly leaves no move behind, unless the foreman keeps it.
+  claim if succeeds and change is :correct_animal(it) and it.details.arrival is none {
+    if corrects_birth(change, book.animals[it.id])
+        and has_just_her_moves(book.animals, book.animals[it.id]) {
+      is_as_if_entered(book.animals, result.animals[it.id], it.answer)
+    }
   }
 
   claim if succeeds { adds_no_early_castration(book, result) }

@@ -267,7 +267,7 @@ test "a birth is accepted just if it's possible, and the calf goes with its moth
   }
 }
 
-test "a birth that's recorded wrongly and then corrected leaves the calf with its mother" (
+test "a birth that's recorded wrongly and then corrected is as if it had been recorded rightly" (
   seed: u16,
 ) {
   var dice = Dice(seed)
@@ -275,7 +275,7 @@ test "a birth that's recorded wrongly and then corrected leaves the calf with it
   id = next_id(book.animals)
   for _ in 0..10 {
     birth = dice.birth(book, "New")
-    _ = apply(book, :add_animals([birth]), today()) catch _ { continue }
+    right = apply(book, :add_animals([birth]), today()) catch _ { continue }
     slip = dice.pick([
       dice.birth(book, "New"),
       Details { ..birth, born: dice.day(book) },
@@ -283,7 +283,17 @@ test "a birth that's recorded wrongly and then corrected leaves the calf with it
     ])
     marred = apply(book, :add_animals([slip]), today()) catch _ { continue }
 
-    calf = apply(marred, correction(marred.animals[id], birth), today()).animals[id]
+    was = marred.animals[id]
+    asked =
+      was.track.all_moves().filter((on, _) => slip.mother == birth.mother and on > birth.born + 180)
+    answer = Answer { moves: asked, keeps: dice.pick([true, false]) }
+    var expected = copy right.animals[id]
+    if answer.keeps {
+      for on, moves in asked { expected.track.set_moves_on(on, moves) }
+    }
+
+    calf = apply(marred, correction(was, birth, answer: answer), today()).animals[id]
+    expect calf == expected
     mother = book.animals[birth.mother else panic("a birth has a mother")]
     for at_foot in birth.born..=birth.born + 180 {
       if whereabouts(mother, at_foot) is some(pasture) {

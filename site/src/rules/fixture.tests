@@ -2,7 +2,7 @@
 import time
 import ./animal { Animal, AnimalId, Exit, Outcome, Sex, Test }
 import ./book { Book }
-import ./changes { Arrival, Change, Correction, Details, Move, details_of }
+import ./changes { Answer, Arrival, Change, Correction, Details, Move, details_of }
 import ./days { Day }
 import ./loading { Tally }
 import ./sheet { read_sheet }
@@ -47,8 +47,8 @@ pub fn Ranch.calve(edit self, mother: Str, tag: Str, sex: Sex, on: Str) {
 }
 
 // It's made in a form that has just been opened.
-pub fn correction(was: Animal, details: Details) -> Change {
-  :correct_animal(Correction { id: was.id, seen: details_of(was), details })
+pub fn correction(was: Animal, details: Details, answer: Answer = Answer {}) -> Change {
+  :correct_animal(Correction { id: was.id, seen: details_of(was), details, answer })
 }
 
 pub fn Ranch.give_name(edit self, tag: Str, name: Str) {
