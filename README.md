@@ -87,6 +87,15 @@ clears some 6,000 of the 12,500 animals, and takes the book from 4.4 MB to 2.5 M
 1. **A correction never undoes one that the foreman hasn't seen.** If the animal's details aren't
    those that its form opened with, nothing is saved, and the form says that the record has changed.
    No other change to the book stops it, not even a new tag or name for the mother.
+2. **If a calf's moves are exactly its mother's from its first 180 days, correcting its birth leaves
+   it where entering the right birth would have,** apart from moves that the foreman keeps.
+3. **The foreman decides on the moves that a calf has outgrown.** A move is shared if the calf and
+   its mother were both put in that pasture on that day, and the book can't tell whether the calf
+   really made it. If the mother is kept, and an earlier birthday puts shared moves of the calf's
+   first 180 days past its 180th, the form lists them. It saves only once he's chosen to keep them
+   all or drop them all, and asks again if the list changes. The mother keeps hers.
+   - That includes those made after the calf first left her, and those of a bought calf.
+   - It includes one after the calf's sale or death, which would count if that were struck out.
 
 ## Loading a spreadsheet
 
@@ -197,7 +206,10 @@ These are proved:
   and only adding puts one in.
 - **Correcting a calf's mother or birthday** is the one other change that alters its moves, and only
   those of its first 180 days. It gains only moves that the corrected mother made, and loses only
-  moves that it shared with the former one.
+  moves that it shared with the former one. It's accepted only with an answer about exactly the moves
+  that the calf has outgrown. If a calf that was born here had just its mother's moves, it's left
+  with just the corrected mother's from the corrected 180 days, and those that were kept. That the
+  form shows the moves that it answers for is only tested.
 - **Castrations.** No change that's accepted newly puts a confirmed father's castration before the
   calf's window. That's checked on every change, and the check is proved to refuse nothing else.
 - **Twins.** No change that's accepted newly puts two of a cow's calves, born here, 4 to 264 days
@@ -230,8 +242,8 @@ before an animal's arrival, and no date after 2199.
 ## What's only tested
 
 - That valid changes are accepted, what's recorded for a new or corrected animal, the moves that a
-  late calf is given, that a corrected one gets all that it should, that striking out a record
-  restores the book, and the changes to pastures and the ranch's name.
+  late calf is given, that a corrected one with moves of its own gets all that it should, that
+  striking out a record restores the book, and the changes to pastures and the ranch's name.
 - That "no recorded tie" doesn't say that less is known than is, the order of each list, that no
   pair is listed twice, the line of descent that's given as a reason, and which calves a move would
   leave behind.

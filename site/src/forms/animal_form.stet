@@ -2,10 +2,12 @@ import time
 import ../parts/pickers { AnimalPicker, find_animal }
 import ../ranch
 import ../rules/animal { Animal, Sex }
-import ../rules/changes { Arrival, Change, Correction, Details, described, details_of }
+import ../rules/changes {
+  Answer, Arrival, Change, Correction, Details, days_at_foot, described, details_of, outgrown_moves,
+}
 import ../rules/days { date_of }
 import ../rules/paternity { paternity_of }
-import ../rules/track { PastureId }
+import ../rules/track { MovesByDay, PastureId }
 import ../words
 import ./record_form { DateField, RecordForm }
 
@@ -28,6 +30,7 @@ pub view AnimalForm(is_birth: Bool, was: Animal? = none, on.close) {
   var mother_text = @seen_mother_text
   var arrived: time.Date? = date_of(was.map(it => it.track.entered) else ranch.today)
   var pasture: Int? = was.map(it => Int(it.track.first_pasture))
+  var last_answer = Answer {}
 
   live mothers =
     ranch.book.animals.values().filter(it => it.sex == :female and it.is_fertile(ranch.today))
@@ -48,6 +51,15 @@ pub view AnimalForm(is_birth: Bool, was: Animal? = none, on.close) {
   } else {
     "Add animals"
   }
+
+  live outgrown = if was is some(it) and details() is some(entered) {
+    outgrown_moves(it, entered, ranch.book.animals)
+  } else {
+    MovesByDay()
+  }
+
+  // An answer holds only for the moves that were listed when it was given.
+  live answer = if @last_answer.moves == @outgrown { @last_answer } else { Answer {} }
 
   fn details() -> Details? {
     if @is_mother_lost or (is_birth and @mother is none) { return none }
@@ -70,7 +82,12 @@ pub view AnimalForm(is_birth: Bool, was: Animal? = none, on.close) {
   fn change() -> Change? {
     entered = try details()
     if was is some(it) {
-      return :correct_animal(Correction { id: it.id, seen: try @seen, details: entered })
+      return :correct_animal(Correction {
+        id: it.id,
+        seen: try @seen,
+        details: entered,
+        answer: @answer,
+      })
     }
 
     :add_animals(if @takes_several { one_for_each_tag(entered) } else { [entered] })
@@ -119,6 +136,9 @@ pub view AnimalForm(is_birth: Bool, was: Animal? = none, on.close) {
         "With another mother or birthday, the moves that it made at her foot are worked out again."
       </p>
     }
+    if not @outgrown.is_empty() {
+      <OutgrownMoves moves={@outgrown} answer={@answer} on.answer={@last_answer = value}/>
+    }
     if is_birth
         and was is none
         and details() is some(calf)
@@ -126,6 +146,36 @@ pub view AnimalForm(is_birth: Bool, was: Animal? = none, on.close) {
       <p class="alert" role="status">"Counting back, the father may be {names}."</p>
     }
   </RecordForm>
+}
+
+view OutgrownMoves(moves: MovesByDay, answer: Answer, on.answer: Answer) {
+  <fieldset id="outgrown">
+    <legend>"Did it make these moves with its mother?"</legend>
+    <p class="muted">
+      "With this birthday, they come after its first {days_at_foot} days. It may only have been "
+      "given them because it seemed younger. Its mother keeps them either way."
+    </p>
+    <ul>
+      for day in moves.keys().sorted() {
+        for turn, to in moves[day] key turn {
+          <li>"To {ranch.book.pasture_name(to)} on {words.date(day)}"</li>
+        }
+      }
+    </ul>
+    <div class="columns" style.--column-width="8rem">
+      for keeps in [true, false] {
+        <label>
+          <input
+            type="radio"
+            name="outgrown"
+            checked={answer == Answer { moves, keeps }}
+            on.change={on.answer(Answer { moves, keeps })}
+          />
+          if keeps { "Keep them all" } else { "Drop them all" }
+        </label>
+      }
+    </div>
+  </fieldset>
 }
 
 fn mother_label(calf: Animal?) -> Text? {

@@ -169,3 +169,40 @@ test "a birthday that's put back a year asks about the move that the calf was gi
   expect tab.texts(css(".risk li")) == ["Nena Possible daughter Nena's father may be Tango."]
   expect tab.is_visible("There's no such bull on the ranch.")
 }
+
+// Nena was moved with Luna on her 180th day.
+fn moved_on_last_day() -> BrowserTab {
+  var ranch = two_cows()
+  ranch.calve("Luna", "Nena", :female, "2026-01-01")
+  ranch.move(["Luna", "Nena"], south, "2026-06-30")
+  open_animal(ranch, "Nena")
+}
+
+test "a move on a calf's 180th day is asked about only if its birthday is put back" {
+  tab = moved_on_last_day()
+  (field, text): (Str, Str) =
+    each(("Born", "2025-12-31"), ("Born", "2026-01-02"), ("Name (optional)", "Estrella"))
+  correct(tab, field, text)
+  if text == "2025-12-31" {
+    expect moves_asked_about(tab) == ["To South on Jun 30, 2026"]
+    tab.click("Keep them all")
+    tab.click("Save")
+  }
+
+  expect tab.is_visible("Saved in the book.") and stays(tab)[0] == "South Jun 30, 2026 to today"
+}
+
+test "an answer about moves doesn't cover one that's listed afterwards" {
+  first = moved_on_last_day()
+  correct(first, "Born", "2025-01-01")
+  first.click("Drop them all")
+  open_tab("/move?animals=1,4&to=3&date=2026-02-01").click("Record the move")
+  expect moves_asked_about(first) == ["To Pen on Feb 1, 2026", "To South on Jun 30, 2026"]
+  expect not first.is_checked("Drop them all") and not first.is_checked("Keep them all")
+  first.click("Save")
+  expect first.is_visible(must_choose)
+
+  first.type("Born", "2026-01-02")
+  first.click("Save")
+  expect stays(first)[..2] == ["South Jun 30, 2026 to today", "Pen Feb 1, 2026 to Jun 29, 2026"]
+}

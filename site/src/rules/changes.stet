@@ -8,6 +8,7 @@ import ./days { Day }
 import ./gestation { conception_window }
 import ./paternity { has_result }
 import ./refusal { Refusal }
+import ./shared_moves { are_shared, shared_on, times, without }
 import ./track { MovesByDay, PastureId, Track }
 
 pub const days_at_foot = 180
@@ -63,11 +64,12 @@ pub spec fn names(change: Change, id: AnimalId) -> Bool {
   }
 }
 
-// Says that the change gives a calf that was born here another mother or birthday.
+// Says that the change gives a calf another mother or birthday. One that was bought has no moves to
+// work out again, though it may have some to drop.
 spec fn corrects_birth(change: Change, was: Animal) -> Bool {
   change is :correct_animal(it)
     and it.id == was.id
-    and was.is_born_here
+    and (was.is_born_here or not it.answer.keeps)
     and (it.details.born, it.details.mother) != (was.born, was.mother)
 }
 
@@ -85,19 +87,51 @@ spec fn corrects_as_seen(change: Change, was: Animal) -> Bool {
 }
 
 // Says that the calf still has each of its moves, but for those that it made at its mother's foot.
-spec fn keeps_own_moves(animals: Animals, was: Animal, now: Animal) -> Bool {
+spec fn keeps_own_moves(animals: Animals, was: Animal, now: Animal, answer: Answer) -> Bool {
   every day, _ in was.track.moves {
     now.track.route(day) == was.track.route(day)
       or is_at_foot(animals, was, day, was.track.route(day))
+      or is_dropped(was, now, answer, day)
   }
 }
 
 // Says that the calf has no new move, but for those that its mother made in its first 180 days.
-spec fn gains_only_moves_at_foot(animals: Animals, was: Animal, now: Animal) -> Bool {
+spec fn gains_only_moves_at_foot(
+  animals: Animals,
+  was: Animal,
+  now: Animal,
+  answer: Answer,
+) -> Bool {
   every day, _ in now.track.moves {
     now.track.route(day) == was.track.route(day)
       or is_at_foot(animals, now, day, now.track.route(day))
+      or is_dropped(was, now, answer, day)
   }
+}
+
+// Says that the foreman chose to drop some of this day's moves, and just those have gone.
+spec fn is_dropped(was: Animal, now: Animal, answer: Answer, day: Day) -> Bool {
+  not answer.keeps and answer.moves.get(day) is some(dropped) and every to: PastureId {
+    times(now.track.route(day), to) == times(was.track.route(day), to) - times(dropped, to)
+  }
+}
+
+// Says that these are the moves that the calf shared with a mother who's kept, and that the
+// corrected birthday puts past its 180th day.
+spec fn are_outgrown(animals: Animals, was: Animal, details: Details, moves: MovesByDay) -> Bool {
+  id = was.mother else return moves.is_empty()
+  mother = animals.get(id) else return moves.is_empty()
+  (every day, listed in moves {
+    details.mother == id
+      and day - details.born > 180
+      and was.track.moves.has(day)
+      and not listed.is_empty()
+  })
+    and every day, _ in was.track.moves {
+      if details.mother == id and day - details.born > 180 {
+        are_shared(moves.get(day) else [], was, mother, day)
+      }
+    }
 }
 
 spec fn is_at_foot(animals: Animals, calf: Animal, day: Day, moves: [PastureId]) -> Bool {
@@ -134,6 +168,19 @@ spec fn is_as_if_entered(animals: Animals, calf: Animal, answer: Answer) -> Bool
         given_on(animals, calf, day)
       }
   }
+}
+
+// The last part says that a birth that was entered wrongly leaves no move behind, unless the
+// foreman keeps it.
+spec fn has_corrected_moves(animals: Animals, was: Animal, now: Animal, it: Correction) -> Bool {
+  keeps_own_moves(animals, was, now, it.answer)
+    and gains_only_moves_at_foot(animals, was, now, it.answer)
+    and are_outgrown(animals, was, it.details, it.answer.moves)
+    and if has_just_her_moves(animals, was)
+        and now.is_born_here
+        and (now.born, now.mother) != (was.born, was.mother) {
+          is_as_if_entered(animals, now, it.answer)
+        }
 }
 
 // Says that `now` is where the animal is moved on `day`, once the change has been made.
@@ -244,16 +291,7 @@ pub fn apply(book: Book, change: Change, today: Day) -> Book {
   }
 
   claim if succeeds and change is :correct_animal(it) {
-    keeps_own_moves(book.animals, book.animals[it.id], result.animals[it.id])
-      and gains_only_moves_at_foot(book.animals, book.animals[it.id], result.animals[it.id])
-  }
-
-  // A birth that was entered wrongly leaves no move behind, unless the foreman keeps it.
-  claim if succeeds and change is :correct_animal(it) and it.details.arrival is none {
-    if corrects_birth(change, book.animals[it.id])
-        and has_just_her_moves(book.animals, book.animals[it.id]) {
-      is_as_if_entered(book.animals, result.animals[it.id], it.answer)
-    }
+    has_corrected_moves(book.animals, book.animals[it.id], result.animals[it.id], it)
   }
 
   claim if succeeds { adds_no_early_castration(book, result) }
@@ -491,7 +529,10 @@ fn add_animal(edit animals: Animals, details: Details) {
 
 // A birth may be written down after the mother has moved on, and her calf will have gone too.
 fn moves_at_foot(calf: Animal, animals: Animals) -> MovesByDay {
-  claim every day, to in result { is_at_foot(animals, calf, day, to) }
+  claim every day, to in result { not to.is_empty() and is_at_foot(animals, calf, day, to) }
+  claim if calf.is_born_here {
+    every day: Day { (result.get(day) else []) == given_on(animals, calf, day) }
+  }
 
   if not calf.is_born_here { return Map() }
   mother = calf.mother else panic("a calf that was born here has a mother")
@@ -511,6 +552,21 @@ fn corrected_moves(was: Animal, now: Animal, animals: Animals) -> MovesByDay {
     was.track.route(day) == to or is_at_foot(animals, now, day, to)
   }
 
+  claim if now.mother == was.mother {
+    every day: Day {
+      if day - now.born > 180 { (result.get(day) else []) == was.track.route(day) }
+    }
+  }
+
+  claim if has_just_her_moves(animals, was)
+      and now.is_born_here
+      and (now.born, now.mother) != (was.born, was.mother) {
+    every day: Day {
+      (now.mother == was.mother and day - now.born > 180)
+        or (result.get(day) else []) == given_on(animals, now, day)
+    }
+  }
+
   var moves = was.track.all_moves()
   is_same_mother = now.mother == was.mother
   if not (was.is_born_here and now.is_born_here) or (is_same_mother and now.born == was.born) {
@@ -519,45 +575,95 @@ fn corrected_moves(was: Animal, now: Animal, animals: Animals) -> MovesByDay {
 
   followed = moves_at_foot(was, animals)
   differences = (followed.keys() + moves.keys()).filter(day => followed.get(day) != moves.get(day))
-  parted = differences.min() else Int.max_value()
-  prove every day, to in moves { day >= parted or followed.get(day) == to }
+  parted = differences.min()
+  prove every day, to in moves { has_come(parted, day) or followed.get(day) == to }
 
-  // A move with the right mother may have been recorded for the calf too, so it stays.
-  moves.retain((day, _) => day >= parted or (is_same_mother and day > now.born))
-  for day, to in moves_at_foot(now, animals) {
-    if day < parted { moves[day] = to }
+  // A move with the right mother may have been recorded for the calf too, so only the foreman drops
+  // it.
+  moves.retain((day, _) => has_come(parted, day) or (is_same_mother and day > now.born))
+  spec retained = moves
+  given = moves_at_foot(now, animals)
+  for day, to in given {
+    invariant every done: Day {
+      moves.get(done)
+        == if given.has(done) and not _rest.has(done) and not has_come(parted, done) {
+          given.get(done)
+        } else {
+          retained.get(done)
+        }
+    }
+
+    if not has_come(parted, day) { moves[day] = to }
   }
 
   moves
 }
 
+fn has_come(first: Day?, day: Day) -> Bool { first is some(it) and it <= day }
+
 fn correct_animal(edit animals: Animals, correction: Correction) {
+  proved require every id, animal in animals { animal.id == id }
   claim every other: AnimalId {
     other == correction.id or identical(animals.get(other), (old animals).get(other))
   }
 
   claim if succeeds {
     (old animals).get(correction.id) is some(before)
-      and details_of(before) == correction.seen
-      and identical(
-        animals.get(correction.id),
-        some(
-          corrected(before, described(correction.id, correction.details, old animals), old animals)
-        ),
-      )
+      and animals.get(correction.id) is some(after)
+      and is_outcome(:correct_animal(correction), before, after)
+      and has_corrected_moves(old animals, before, after, correction)
   }
 
   id = correction.id
   was = animals.get(id) else fail Refusal.missing
   if details_of(was) != correction.seen { fail Refusal.record_changed }
-  animals[id] = corrected(was, described(id, correction.details, animals), animals)
+  answer = correction.answer
+  if answer.moves != outgrown_moves(was, correction.details, animals) {
+    fail Refusal.moves_undecided
+  }
+
+  animals[id] = corrected(was, described(id, correction.details, animals), correction, animals)
+}
+
+// Returns the moves that a calf shared with its mother, and that an earlier birthday would put past
+// its 180th day.
+pub fn outgrown_moves(was: Animal, details: Details, animals: Animals) -> MovesByDay {
+  claim are_outgrown(animals, was, details, result)
+
+  var outgrown = MovesByDay()
+  id = was.mother else return outgrown
+  if details.mother != id { return outgrown }
+  for day, _ in was.track.moves {
+    shared = shared_on(was, animals[id], day)
+    if day - details.born > days_at_foot and not shared.is_empty() { outgrown[day] = shared }
+  }
+
+  outgrown
+}
+
+pub fn drop_moves(edit track: Track, dropped: MovesByDay) {
+  claim (track.entered, track.first_pasture, track.last_day)
+    == old (track.entered, track.first_pasture, track.last_day)
+  claim every day: Day {
+    dropped.has(day) or track.route(day) == (old track).route(day)
+  }
+
+  claim every day, moves in dropped {
+    (every to: PastureId {
+      times(track.route(day), to) == max(0, times((old track).route(day), to) - times(moves, to))
+    }) and (moves != (old track).route(day) or track.route(day).is_empty())
+  }
+
+  for day, moves in dropped { track.set_moves_on(day, without(track.moves_on(day), moves)) }
 }
 
 // Gives `now`, which has only what a form says, the history of `was`.
-fn corrected(was: Animal, now: Animal, animals: Animals) -> Animal {
-  claim keeps_own_moves(animals, was, result)
-  claim gains_only_moves_at_foot(animals, was, result)
-  claim if not was.is_born_here or (now.born, now.mother) == (was.born, was.mother) {
+fn corrected(was: Animal, now: Animal, correction: Correction, animals: Animals) -> Animal {
+  proved require (now.born, now.mother) == (correction.details.born, correction.details.mother)
+  proved require are_outgrown(animals, was, correction.details, correction.answer.moves)
+  claim has_corrected_moves(animals, was, result, correction)
+  claim if (correction.answer.keeps and not was.is_born_here)
+      or (now.born, now.mother) == (was.born, was.mother) {
     every day: Day { result.track.route(day) == was.track.route(day) }
   }
 
@@ -566,6 +672,22 @@ fn corrected(was: Animal, now: Animal, animals: Animals) -> Animal {
   track.set_all_moves(moves)
   prove every day, _ in was.track.moves { was.track.all_moves().get(day) == was.track.route(day) }
 
+  answer = correction.answer
+  prove every day, listed in answer.moves {
+    track.route(day) == was.track.route(day)
+      and 0 <= day - was.born <= 180
+      and every to: PastureId { times(listed, to) <= times(was.track.route(day), to) }
+  }
+
+  prove if has_just_her_moves(animals, was) {
+    every day: Day {
+      if now.mother == was.mother and day - now.born > 180 {
+        (answer.moves.get(day) else []) == was.track.route(day)
+      }
+    }
+  }
+
+  if not answer.keeps { drop_moves(edit track, answer.moves) }
   Animal { ..now, track, castrated: was.castrated, exit: was.exit, tests: copy was.tests }
 }
 

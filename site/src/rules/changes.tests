@@ -88,9 +88,9 @@ test "a correction keeps the animal's moves and tests" {
   })) fails Refusal.records_outside_stay("Brisa")
 }
 
-fn correct_birth(edit ranch: Ranch, calf: Str, mother: Str, on: Str) {
+fn correct_birth(edit ranch: Ranch, calf: Str, mother: Str, on: Str, answer: Answer = Answer {}) {
   details = Details { tag: calf, sex: :female, born: day(on), mother: ranch.id(mother) }
-  ranch.apply(correction(ranch.animal(calf), details))
+  ranch.apply(correction(ranch.animal(calf), details, answer: answer))
 }
 
 test "a calf whose birthday is put back isn't left where its mother was then" {
@@ -119,12 +119,51 @@ test "a corrected birth leaves a calf as it was from the day that it left its mo
   expect ranch.animal("Nena").track.moves.keys() == [day("2027-01-01")]
 }
 
-test "an earlier birthday loses no move that the calf made with its mother" {
+fn answer_for(moves: [(Str, PastureId)], keeps: Bool) -> Answer {
+  Answer { moves: Map.of(moves, ((on, to)) => (day(on), List.filled(1, to))), keeps }
+}
+
+test "an earlier birthday loses no move that the calf made with its mother, unless it's dropped" {
   var ranch = small_ranch()
   ranch.calve("Luna", "Nena", :female, "2026-01-01")
   ranch.move(["Luna", "Nena"], south, "2026-06-30")
-  correct_birth(edit ranch, "Nena", "Luna", "2025-12-20")
-  expect ranch.book.pasture_of(ranch.id("Nena"), today()) == south
+  expect correct_birth(edit ranch, "Nena", "Luna", "2025-12-20") fails Refusal.moves_undecided
+  keeps = each(true, false)
+  correct_birth(
+    edit ranch,
+    "Nena",
+    "Luna",
+    "2025-12-20",
+    answer: answer_for([("2026-06-30", south)], keeps),
+  )
+  expect ranch.book.pasture_of(ranch.id("Nena"), today()) == if keeps { south } else { north }
+}
+
+test "a shared move is asked about after the calf has left its mother, and its own moves never are" {
+  var ranch = small_ranch()
+  ranch.move(["Luna"], south, "2026-03-01")
+  ranch.move(["Luna"], north, "2026-04-01")
+  ranch.calve("Luna", "Nena", :female, "2026-01-01")
+  ranch.move(["Nena"], pen, "2026-02-01")
+  ranch.move(["Luna"], pen, "2026-03-01")
+  for to in [pen, north] { ranch.move(["Nena"], to, "2026-04-01") }
+  ranch.move(["Luna", "Nena"], south, "2026-07-01")
+
+  answer = answer_for([("2026-03-01", south), ("2026-04-01", north)], false)
+  correct_birth(edit ranch, "Nena", "Luna", "2025-01-01", answer: answer)
+  track = ranch.animal("Nena").track
+  expect track.moves.keys().sorted() == [day("2026-02-01"), day("2026-04-01"), day("2026-07-01")]
+  expect track.moves_on(day("2026-04-01")) == [pen, north]
+}
+
+test "a bought calf that a sheet took along with its mother is asked about too" {
+  var ranch = small_ranch()
+  _ = ranch.load("arrival,2026-02-01,Nena,F,2026-01-01,Luna,North\nmove,2026-03-01,Luna,,,,South")
+  was = copy ranch.animal("Nena")
+  details = Details { ..details_of(was), born: day("2025-01-01") }
+  expect ranch.apply(correction(was, details)) fails Refusal.moves_undecided
+  ranch.apply(correction(was, details, answer: answer_for([("2026-03-01", south)], false)))
+  expect ranch.book.pasture_of(was.id, today()) == north
 }
 
 test "a corrected birth gives a calf no move that its mother made after its first 180 days" {

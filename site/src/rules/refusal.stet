@@ -25,6 +25,7 @@ pub type Refusal =
   | two_fathers(Text)
   | castrated_too_soon(bull: Text, calf: Text)
   | record_changed
+  | moves_undecided
   // The rest are for a spreadsheet's rows, and may name a column or quote a cell.
   | unreadable_row(Text)
   | missing_column(Text)
@@ -71,6 +72,7 @@ pub fn Refusal.message(self) -> Text {
       "A test has already confirmed the father of {calf}. Remove that one first."
     :castrated_too_soon(bull, calf) => "{bull} would be the confirmed father of {calf}, but castrated before that calf was conceived."
     :record_changed => "This record has changed since the form was opened, so nothing was saved. Cancel, and open it again."
+    :moves_undecided => "Choose whether to keep or drop the moves that are listed."
     :unreadable_row(why) => "The file can't be read past here, since {why}."
     :missing_column(column) =>
       "The first row has to name the columns, and has no “{column}”. Is this a CSV file?"

@@ -1,0 +1,48 @@
+// A young calf is given its mother's moves without anyone's saying that it made them, and the book
+// doesn't tell those from the ones that were recorded. So when one comes into doubt, the foreman is
+// asked.
+import ./animal { Animal }
+import ./changes { days_at_foot }
+import ./days { Day }
+import ./track { PastureId }
+
+pub spec fn times(moves: [PastureId], to: PastureId) -> Int { moves.count(it => it == to) }
+
+// Says that these are the moves that both made on this day, if it's one of the calf's first 180.
+pub spec fn are_shared(moves: [PastureId], calf: Animal, mother: Animal, day: Day) -> Bool {
+  if not (0 <= day - calf.born <= 180 and mother.track.is_on_ranch(day)) { return moves.is_empty() }
+  its = calf.track.route(day)
+  hers = mother.track.route(day)
+  (its != hers or moves == its)
+    and every to: PastureId { times(moves, to) == min(times(its, to), times(hers, to)) }
+}
+
+pub fn shared_on(calf: Animal, mother: Animal, day: Day) -> List<PastureId> {
+  claim are_shared(result, calf, mother, day)
+
+  if not (0 <= day - calf.born <= days_at_foot and mother.track.is_on_ranch(day)) { return [] }
+  moves = calf.track.moves_on(day)
+  without(moves, without(moves, mother.track.moves_on(day)))
+}
+
+// Takes one move out of a day's for each of the others, the earliest first.
+pub fn without(moves: [PastureId], others: [PastureId]) -> List<PastureId> {
+  claim every to: PastureId {
+    times(result, to) == max(0, times(moves, to) - times(others, to))
+  }
+
+  claim if others.is_empty() { result == moves }
+  claim if others == moves { result.is_empty() }
+
+  var left: List<PastureId> = moves
+  for done, other in others {
+    invariant others != moves or left == moves[done..]
+    invariant every to: PastureId {
+      times(left, to) == max(0, times(moves, to) - times(others[..done], to))
+    }
+
+    if left.find(other) is some(turn) { left.remove(turn) }
+  }
+
+  left
+}
