@@ -1,6 +1,6 @@
 import ./drawn { Dice }
 import ./entries { entries_of }
-import ./fixture { Ranch, correction, day, north, pen, small_ranch, south, today }
+import ./fixture { Ranch, correction, day, north, pen, small_ranch, south, today, two_cows }
 import ./model { fathers, whereabouts }
 
 test "an animal that's moved twice in a day is listed in the last pasture alone" {
@@ -174,6 +174,28 @@ test "a corrected birth gives a calf no move that its mother made after its firs
     correct_birth(edit ranch, "Nena", "Luna", "2026-01-02")
     expect ranch.book.pasture_of(ranch.id("Nena"), today()) == expected
   }
+}
+
+test "a calf that was moved with its mother on its birthday hasn't left her" {
+  var ranch = two_cows()
+  ranch.calve("Luna", "Nena", :female, "2025-12-01")
+  ranch.move(["Luna", "Nena"], south, "2025-12-01")
+  ranch.move(["Luna", "Nena"], pen, "2026-01-01")
+
+  var to_sol = copy ranch
+  correct_birth(edit to_sol, "Nena", "Sol", "2025-12-01")
+  expect to_sol.stays("Nena") == "North 2025-12-01"
+  correct_birth(edit ranch, "Nena", "Luna", "2025-12-02")
+  expect ranch.stays("Nena") == "South 2025-12-02, Pen 2026-01-01"
+}
+
+test "a calf that was parted from its mother on its birthday keeps its moves" {
+  var ranch = two_cows()
+  ranch.calve("Luna", "Nena", :female, "2025-12-01")
+  ranch.move(["Luna", "Nena"], south, "2025-12-01")
+  ranch.move(["Luna"], pen, "2025-12-01")
+  correct_birth(edit ranch, "Nena", "Sol", "2025-12-01")
+  expect ranch.stays("Nena") == "South 2025-12-01"
 }
 
 test "a birth has to be possible" {

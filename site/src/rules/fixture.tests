@@ -3,7 +3,7 @@ import time
 import ./animal { Animal, AnimalId, Exit, Outcome, Sex, Test }
 import ./book { Book }
 import ./changes { Answer, Arrival, Change, Correction, Details, Move, details_of }
-import ./days { Day }
+import ./days { Day, Span, date_of }
 import ./loading { Tally }
 import ./sheet { read_sheet }
 import ./track { PastureId }
@@ -36,6 +36,14 @@ pub fn Ranch.animal(self, label: Str) -> Animal {
 pub fn Ranch.id(self, label: Str) -> AnimalId { @animal(label).id }
 
 pub fn Ranch.ids(self, labels: [Str]) -> List<AnimalId> { labels.map(label => @id(label)) }
+
+// Gives "North 2026-10-01, South 2026-11-01".
+pub fn Ranch.stays(self, label: Str) -> Text {
+  @animal(label).track
+    .stays(Span { first: 0, last: today() })
+    .map(stay => "{@book.pasture_name(stay.pasture)} {date_of(stay.days.first)}")
+    .join(", ")
+}
 
 pub fn Ranch.buy(edit self, tag: Str, sex: Sex, pasture: PastureId, on: Str = "2020-01-01") {
   arrival = Arrival { day: day(on), pasture }

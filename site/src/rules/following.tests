@@ -1,13 +1,4 @@
-import ./days { Span, date_of }
-import ./fixture { Ranch, day, north, pen, small_ranch, south, today }
-
-// Gives "North 2026-10-01, South 2026-11-01".
-fn stays(ranch: Ranch, calf: Str) -> Text {
-  ranch.animal(calf).track
-    .stays(Span { first: 0, last: today() })
-    .map(stay => "{ranch.book.pasture_name(stay.pasture)} {date_of(stay.days.first)}")
-    .join(", ")
-}
+import ./fixture { Ranch, day, north, pen, small_ranch, south }
 
 // Nena is with her mother, Luna, in the North.
 fn with_nena() -> Ranch {
@@ -27,8 +18,8 @@ test "calves go with their mothers until they're apart" {
     move,2027-01-01,Sol,,,,North,
     """
   expect ranch.load(rows).calves == 2
-  expect stays(ranch, "Nena") == "North 2026-10-01, South 2026-11-01"
-  expect stays(ranch, "Nene") == "North 2026-10-05, South 2026-11-01, Pen 2026-12-01"
+  expect ranch.stays("Nena") == "North 2026-10-01, South 2026-11-01"
+  expect ranch.stays("Nene") == "North 2026-10-05, South 2026-11-01, Pen 2026-12-01"
   loaded = copy ranch.book
   expect ranch.load(rows).calves == 0 and ranch.book == loaded
 }
@@ -36,7 +27,7 @@ test "calves go with their mothers until they're apart" {
 test "a calf follows on its 180th day, and not on the next" {
   var ranch = with_nena()
   _ = ranch.load("move,2026-07-01,Luna,,,,Pen\nmove,2026-06-30,Luna,,,,South")
-  expect stays(ranch, "Nena") == "North 2026-01-01, South 2026-06-30"
+  expect ranch.stays("Nena") == "North 2026-01-01, South 2026-06-30"
 }
 
 test "a calf's own row for the day is its only move, wherever that leads" {
@@ -55,7 +46,7 @@ test "a calf that's back with its mother follows her again" {
     move,2026-03-01,Luna,,,,Pen
     move,2026-04-01,Luna,,,,North
     """)
-  expect stays(ranch, "Nena") == "North 2026-01-01, Pen 2026-02-01, North 2026-04-01"
+  expect ranch.stays("Nena") == "North 2026-01-01, Pen 2026-02-01, North 2026-04-01"
 }
 
 test "a calf goes on with its mother if she's brought through its pasture" {
@@ -70,14 +61,14 @@ test "a calf that's born in the file follows the book's moves too, until they're
   ranch.move(["Luna"], south, "2026-02-01")
   ranch.move(["Luna"], north, "2026-04-01")
   expect ranch.load("birth,2026-01-01,Nena,F,,Luna\nmove,2026-03-01,Nena,,,,Pen").calves == 1
-  expect stays(ranch, "Nena") == "North 2026-01-01, South 2026-02-01, Pen 2026-03-01"
+  expect ranch.stays("Nena") == "North 2026-01-01, South 2026-02-01, Pen 2026-03-01"
 }
 
 test "a bought calf follows its mother's moves in the file, from the day that it comes" {
   var ranch = small_ranch()
   ranch.move(["Luna"], pen, "2026-03-01")
   _ = ranch.load("arrival,2026-02-01,Nena,F,2026-01-01,Luna,North\nmove,2026-02-01,Luna,,,,South")
-  expect stays(ranch, "Nena") == "South 2026-02-01"
+  expect ranch.stays("Nena") == "South 2026-02-01"
 }
 
 test "of the moves that the book has, a bought calf follows just those that the file lists" {
@@ -87,7 +78,7 @@ test "of the moves that the book has, a bought calf follows just those that the 
     _ = ranch.load(
       "arrival,2026-03-01,Nena,F,2026-01-01,Luna,North\nmove,2026-03-01,Luna,,,,{written}"
     )
-    expect stays(ranch, "Nena") == expected
+    expect ranch.stays("Nena") == expected
   }
 }
 
@@ -106,8 +97,15 @@ test "a calf begins where the file puts its mother, and stops at its death" {
     death,2026-02-10,Nena
     move,2026-03-01,Luna,,,,North
     """)
-  expect stays(ranch, "Nena") == "South 2026-01-01, Pen 2026-02-01"
+  expect ranch.stays("Nena") == "South 2026-01-01, Pen 2026-02-01"
   expect ranch.animal("Nena").track.moves.keys() == [day("2026-02-01")]
+}
+
+test "a calf that was moved with its mother on its birthday goes on with her that day" {
+  var ranch = with_nena()
+  ranch.move(["Luna", "Nena"], south, "2026-01-01")
+  expect ranch.load("move,2026-01-01,Luna,,,,Pen").calves == 1
+  expect ranch.stays("Nena") == "Pen 2026-01-01"
 }
 
 test "a heifer calves where her own mother once led her" {
@@ -119,7 +117,7 @@ test "a heifer calves where her own mother once led her" {
     move,2024-02-01,A,,,,South
     arrival,2020-01-01,A,F,2017-10-01,,North
     """)
-  expect stays(ranch, "C") == "South 2026-01-01, Pen 2026-02-01"
+  expect ranch.stays("C") == "South 2026-01-01, Pen 2026-02-01"
 }
 
 test "on a day that the book has moves for, a calf makes just the new ones that it's there for" {
