@@ -48,6 +48,16 @@ fn move_at_foot(edit dice: Dice, book: Book) -> Change {
   :add_move(Move { group: [dice.pick([mother, mother, calf.id])], to: dice.pasture(book), day })
 }
 
+// Some calves are moved with their mothers on their birthdays.
+fn move_newborns(edit dice: Dice, edit ranch: Ranch) {
+  for calf in ranch.book.animals.values() {
+    if calf.is_born_here and calf.mother is some(mother) and dice.pick([true, false, false]) {
+      move = Move { group: [mother, calf.id], to: dice.pasture(ranch.book), day: calf.born }
+      ranch.apply(:add_move(move))
+    }
+  }
+}
+
 // Most of the rows are sound.
 fn drawn_rows(edit dice: Dice, book: Book) -> List<Row> {
   var rows = List<Row>(), so_far = copy book
@@ -106,9 +116,10 @@ fn enter_newcomer(edit ranch: Ranch, row: Row, it: Newcomer) {
   }
 }
 
+// A newborn that hasn't been moved is wherever she is, without a move.
 fn is_at_foot(calf: Animal, mother: AnimalId, day: Day) -> Bool {
-  calf.mother == mother
-    and calf.born + (if calf.is_born_here { 1 } else { 0 }) <= day <= calf.born + 180
+  needs_no_move = calf.is_born_here and day == calf.born and calf.track.moves_on(day).is_empty()
+  calf.mother == mother and calf.born <= day <= calf.born + 180 and not needs_no_move
 }
 
 // `rows` are the day's. Returns the calves that went along.
@@ -208,7 +219,9 @@ test "a drawn sheet is loaded just if it could be entered by hand, and to the sa
 ) {
   set_time_limit(120s)
   var dice = Dice(seed)
-  before = dice.ranch().book
+  var ranch = dice.ranch()
+  move_newborns(edit dice, edit ranch)
+  before = ranch.book
   rows = drawn_rows(edit dice, before)
 
   // The rows are shuffled, but one animal's keep their order.

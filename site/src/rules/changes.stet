@@ -153,8 +153,25 @@ spec fn given_on(animals: Animals, calf: Animal, day: Day) -> [PastureId] {
   }
 }
 
+// Says that it's the calf's birthday, and it made whatever moves it has for that day with its
+// mother. She may have made others before it was born.
+spec fn is_birthday_with_her(animals: Animals, calf: Animal, day: Day) -> Bool {
+  day == calf.born
+    and calf.mother is some(id)
+    and animals.get(id) is some(mother)
+    and mother.track.is_on_ranch(day)
+    and are_last_of(calf.track.route(day), mother.track.route(day))
+}
+
+spec fn are_last_of(some_moves: [PastureId], all: [PastureId]) -> Bool {
+  some_moves.size <= all.size and all[all.size - some_moves.size..] == some_moves
+}
+
 spec fn has_just_her_moves(animals: Animals, calf: Animal) -> Bool {
-  calf.is_born_here and every day: Day { calf.track.route(day) == given_on(animals, calf, day) }
+  calf.is_born_here and every day: Day {
+    calf.track.route(day) == given_on(animals, calf, day)
+      or is_birthday_with_her(animals, calf, day)
+  }
 }
 
 // Says that the calf has the moves that entering its birth now would give it, and any that were

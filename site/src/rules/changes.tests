@@ -332,18 +332,32 @@ test "a birth that's recorded wrongly and then corrected is as if it had been re
   seed: u16,
 ) {
   var dice = Dice(seed)
-  book = dice.ranch().book
-  id = next_id(book.animals)
+  drawn = dice.ranch().book
+  id = next_id(drawn.animals)
   for _ in 0..10 {
-    birth = dice.birth(book, "New")
-    right = apply(book, :add_animals([birth]), today()) catch _ { continue }
+    birth = dice.birth(drawn, "New")
+    _ = apply(drawn, :add_animals([birth]), today()) catch _ { continue }
     slip = dice.pick([
-      dice.birth(book, "New"),
-      Details { ..birth, born: dice.day(book) },
-      Details { ..birth, born: birth.born + dice.pick([-365, -10, 10, 365]) },
+      dice.birth(drawn, "New"),
+      Details { ..birth, born: dice.day(drawn) },
+      Details { ..birth, born: birth.born + dice.pick([-365, -10, -1, 1, 10, 365]) },
     ])
-    marred = apply(book, :add_animals([slip]), today()) catch _ { continue }
+    var book = copy drawn, marred = apply(drawn, :add_animals([slip]), today()) catch _ { continue }
 
+    // The two may be moved together on any of its first 180 days.
+    cow = slip.mother else panic("a birth has a mother")
+    for _ in 0..dice.pick([0, 1, 2]) {
+      move = Move {
+        group: [cow],
+        to: dice.pasture(book),
+        day: slip.born + dice.pick([0, 0, 1, 180]),
+      }
+
+      book = apply(book, :add_move(move), today()) catch _ { continue }
+      marred = apply(marred, :add_move(Move { ..move, group: [cow, id] }), today())
+    }
+
+    right = apply(book, :add_animals([birth]), today())
     was = marred.animals[id]
     asked =
       was.track.all_moves().filter((on, _) => slip.mother == birth.mother and on > birth.born + 180)
