@@ -45,9 +45,10 @@ clears some 6,000 of the 12,500 animals, and takes the book from 4.4 MB to 2.5 M
 1. **Every animal is in exactly one pasture on any day,** from its birth or arrival to the day of its
    sale or death. A calf is born where its mother is. If its birth is recorded late, it's given her
    moves from its first 180 days. If its mother or birthday is corrected, those are worked out
-   again, up to the day that it first left her. Moves after a sale or death count for nothing,
-   unless that's struck out. All of an animal's moves on one day are kept, in the order recorded,
-   and each can be struck out alone. It's in the last one's pasture for that day.
+   again, up to the day that it first left her. Being moved with her on its birthday isn't leaving
+   her. Moves after a sale or death count for nothing, unless that's struck out. All of an animal's
+   moves on one day are kept, in the order recorded, and each can be struck out alone. It's in the
+   last one's pasture for that day.
 2. **A bull remains a possible father if he shared the mother's pasture during the window, unless a
    test settles it.** If no bull is left, or the mother wasn't on record for the whole window, the
    father may also be an unknown bull. For this rule alone, each pasture that a bull or a cow

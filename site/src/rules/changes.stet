@@ -8,7 +8,7 @@ import ./days { Day }
 import ./gestation { conception_window }
 import ./paternity { has_result }
 import ./refusal { Refusal }
-import ./shared_moves { are_shared, shared_on, times, without }
+import ./shared_moves { are_last_of, are_shared, shared_on, times, without }
 import ./track { MovesByDay, PastureId, Track }
 
 pub const days_at_foot = 180
@@ -91,6 +91,7 @@ spec fn keeps_own_moves(animals: Animals, was: Animal, now: Animal, answer: Answ
   every day, _ in was.track.moves {
     now.track.route(day) == was.track.route(day)
       or is_at_foot(animals, was, day, was.track.route(day))
+      or is_birthday_with_her(animals, was, day)
       or is_dropped(was, now, answer, day)
   }
 }
@@ -161,10 +162,6 @@ spec fn is_birthday_with_her(animals: Animals, calf: Animal, day: Day) -> Bool {
     and animals.get(id) is some(mother)
     and mother.track.is_on_ranch(day)
     and are_last_of(calf.track.route(day), mother.track.route(day))
-}
-
-spec fn are_last_of(some_moves: [PastureId], all: [PastureId]) -> Bool {
-  some_moves.size <= all.size and all[all.size - some_moves.size..] == some_moves
 }
 
 spec fn has_just_her_moves(animals: Animals, calf: Animal) -> Bool {
@@ -562,7 +559,9 @@ fn moves_at_foot(calf: Animal, animals: Animals) -> MovesByDay {
 // birth was wrong, those are worked out again.
 fn corrected_moves(was: Animal, now: Animal, animals: Animals) -> MovesByDay {
   claim every day, to in was.track.all_moves() {
-    result.get(day) == to or is_at_foot(animals, was, day, to)
+    result.get(day) == to
+      or is_at_foot(animals, was, day, to)
+      or is_birthday_with_her(animals, was, day)
   }
 
   claim every day, to in result {
@@ -590,7 +589,11 @@ fn corrected_moves(was: Animal, now: Animal, animals: Animals) -> MovesByDay {
     return moves
   }
 
-  followed = moves_at_foot(was, animals)
+  var followed = moves_at_foot(was, animals)
+  if moves.get(was.born) is some(first_moves) and spent_birthday_with_her(was, animals) {
+    followed[was.born] = first_moves
+  }
+
   differences = (followed.keys() + moves.keys()).filter(day => followed.get(day) != moves.get(day))
   parted = differences.min()
   prove every day, to in moves { has_come(parted, day) or followed.get(day) == to }
@@ -614,6 +617,13 @@ fn corrected_moves(was: Animal, now: Animal, animals: Animals) -> MovesByDay {
   }
 
   moves
+}
+
+fn spent_birthday_with_her(calf: Animal, animals: Animals) -> Bool {
+  claim result == is_birthday_with_her(animals, calf, calf.born)
+
+  hers = (animals.get(calf.mother else return false) else return false).track
+  hers.is_on_ranch(calf.born) and hers.moves_on(calf.born).ends_with(calf.track.moves_on(calf.born))
 }
 
 fn has_come(first: Day?, day: Day) -> Bool { first is some(it) and it <= day }

@@ -363,6 +363,7 @@ test "a birth that's recorded wrongly and then corrected is as if it had been re
       was.track.all_moves().filter((on, _) => slip.mother == birth.mother and on > birth.born + 180)
     answer = Answer { moves: asked, keeps: dice.pick([true, false]) }
     var expected = copy right.animals[id]
+    if (slip.mother, slip.born) == (birth.mother, birth.born) { expected.track = copy was.track }
     if answer.keeps {
       for on, moves in asked { expected.track.set_moves_on(on, moves) }
     }

@@ -4,13 +4,17 @@ import ./changes { days_at_foot }
 import ./days { Day }
 import ./track { PastureId, Track }
 
-// Returns the days of her moves that it may have made too, in order. On its birthday it needs none,
-// since it's born wherever she ends that day.
+// Returns the days of her moves that it may have made too, in order.
 pub fn days_to_follow(calf: Animal, mother: Animal) -> List<Day> {
   mother.track.moves.keys()
-    .filter(day => day - calf.born <= days_at_foot and not (calf.is_born_here and day == calf.born))
+    .filter(day => day - calf.born <= days_at_foot and not is_wherever_its_mother_is(calf, day))
     .filter(day => calf.track.is_on_ranch(day) and mother.track.is_on_ranch(day))
     .sorted()
+}
+
+// A calf is born where its mother is, so on that day it goes with her unasked, until it's moved.
+pub fn is_wherever_its_mother_is(calf: Animal, day: Day) -> Bool {
+  calf.is_born_here and calf.born == day and not calf.track.moves.has(day)
 }
 
 // Returns all of the calf's moves for the day. `settled` are those of its mother's that the book

@@ -3,6 +3,7 @@ import ./animal { Animal, AnimalId, Sex }
 import ./book { Book }
 import ./changes { Move, days_at_foot }
 import ./days { Day, Span, earliest }
+import ./following { is_wherever_its_mother_is }
 import ./kinship {
   Couple, Kinship, are_close, are_tied, is_kinship_of, kinship_is_right, kinship_of,
 }
@@ -390,11 +391,6 @@ pub fn calves_left_behind(book: Book, move: Move) -> List<AnimalId> {
       and book.pasture_of(mother, move.day) == calf.track.pasture_on(move.day)
   )
   parted.filter(calf => not is_wherever_its_mother_is(calf, move.day)).map(calf => calf.id)
-}
-
-// A calf is born where its mother is, so on that day it goes with her unasked.
-fn is_wherever_its_mother_is(calf: Animal, day: Day) -> Bool {
-  calf.is_born_here and calf.born == day and not calf.track.moves.has(day)
 }
 
 // Compares each bull on the ranch with the females among these animals. The youngest count too,

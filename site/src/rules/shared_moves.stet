@@ -8,12 +8,16 @@ import ./track { PastureId }
 
 pub spec fn times(moves: [PastureId], to: PastureId) -> Int { moves.count(it => it == to) }
 
+pub spec fn are_last_of(few: [PastureId], all: [PastureId]) -> Bool {
+  few.size <= all.size and all[all.size - few.size..] == few
+}
+
 // Says that these are the moves that both made on this day, if it's one of the calf's first 180.
 pub spec fn are_shared(moves: [PastureId], calf: Animal, mother: Animal, day: Day) -> Bool {
   if not (0 <= day - calf.born <= 180 and mother.track.is_on_ranch(day)) { return moves.is_empty() }
   its = calf.track.route(day)
   hers = mother.track.route(day)
-  (its != hers or moves == its)
+  (moves == its or not are_last_of(its, hers))
     and every to: PastureId { times(moves, to) == min(times(its, to), times(hers, to)) }
 }
 
@@ -32,16 +36,21 @@ pub fn without(moves: [PastureId], others: [PastureId]) -> List<PastureId> {
   }
 
   claim if others.is_empty() { result == moves }
-  claim if others == moves { result.is_empty() }
+  claim if are_last_of(moves, others) { result.is_empty() }
 
   var left: List<PastureId> = moves
   for done, other in others {
-    invariant others != moves or left == moves[done..]
     invariant every to: PastureId {
       times(left, to) == max(0, times(moves, to) - times(others[..done], to))
     }
 
     if left.find(other) is some(turn) { left.remove(turn) }
+  }
+
+  prove if left.first() is some(to) {
+    times(left, to) > 0 and every at in 0..=others.size {
+      times(others, to) == times(others[..at], to) + times(others[at..], to)
+    }
   }
 
   left
