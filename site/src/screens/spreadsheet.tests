@@ -1,6 +1,8 @@
 import test_tabs { BrowserTab, css, open_tab }
 import ../helpers { open_ranch }
-import ../rules/fixture { Ranch, bad_sheet, first_sheet, headings, north, small_ranch, south }
+import ../rules/fixture {
+  Ranch, bad_sheet, first_sheet, headings, north, small_ranch, south, two_cows, two_cows_sheet,
+}
 
 with test_tabs
 
@@ -183,6 +185,49 @@ test "a preview follows another tab's change, and what was agreed to never write
   first.click("Pastures")
   expect first.texts(css("[aria-label=South] .grazing a")) == ["Tango", "Nuevo", "Brisa"]
   expect first.texts(css("[aria-label=North] .grazing a")) == ["Moro", "Alba", "Luna", "Sol"]
+}
+
+const nena_at_foot = "birth,2024-10-01,Nena,F,,Luna,\nmove,2025-03-20,Luna,,,,South"
+const late_weaning = "move,2025-03-01,Nena,,,,Heifers\nmove,2026-12-01,Tango,,,,Heifers"
+const whole_sheet = "{two_cows_sheet}\n{nena_at_foot}\n{late_weaning}"
+
+const tango_and_nena =
+  "Tango Nena Possible daughter Nena's father may be Tango. Dec 1, 2026 Heifers"
+
+// The sheet was loaded before it had Nena's weaning, and has now been chosen again.
+fn with_late_weaning() -> BrowserTab {
+  var ranch = two_cows()
+  _ = ranch.load(nena_at_foot)
+  tab = open_ranch(ranch)
+  choose(tab, whole_sheet)
+  tab
+}
+
+fn doubted(tab: BrowserTab) -> List<Text> { tab.texts(css("#doubted tbody tr")) }
+
+fn grazing(tab: BrowserTab, pasture: Str) -> List<Text> {
+  tab.texts(css("[aria-label={pasture}] .grazing a"))
+}
+
+test "a move that would overrule a late weaning is listed, and can be struck out" {
+  tab = with_late_weaning()
+  expect counts(tab)[0] == "To record: 2 moves."
+  expect doubted(tab) == ["Nena Luna Mar 20, 2025 South"]
+  expect tab.has_text(css("#moves-in-doubt"), "still stand, and could hide a related pair")
+
+  tab.click("Strike them all out")
+  expect doubted(tab) == [] and pairs(tab) == [tango_and_nena]
+  tab.click("Undo")
+  expect doubted(tab).size == 1 and pairs(tab) == [] and tab.is_disabled("Undo")
+  tab.click("Redo")
+
+  tab.click("Record")
+  expect tab.is_visible("Record this file, with 1 related pair?")
+  tab.click("Record anyway")
+  tab.click("Pastures")
+  expect grazing(tab, "Heifers") == ["Tango", "Nena"] and grazing(tab, "South") == ["Luna"]
+  choose(tab, whole_sheet)
+  expect counts(tab)[0] == "To record: nothing." and doubted(tab) == []
 }
 
 test "a load that finds no room isn't called recorded" {
