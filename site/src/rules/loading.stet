@@ -6,6 +6,7 @@ import ./book { Book }
 import ./calvings { adds_no_close_calving }
 import ./changes { Arrival, Change, Details, adds_no_early_castration, check_days }
 import ./days { Day }
+import ./doubts { Doubts }
 import ./draft { Draft, only_adds }
 import ./following { days_to_follow, moves_with }
 import ./refusal { Refusal }
@@ -17,7 +18,7 @@ pub type RecordKind = arrival | birth | move | test | castration | sale | death
 // `calves` is how many go with their mothers.
 pub data Tally { added: Map<RecordKind, Int> = Map(), skipped: Int = 0, calves: Int = 0 }
 
-pub data Load { book: Book, tally: Tally }
+pub data Load { book: Book, tally: Tally, doubts: Doubts }
 pub data BadRows { rows: List<BadRow> }
 
 // One reason, and the numbers of all the rows that have it.
@@ -71,7 +72,7 @@ pub fn load(book: Book, sheet: Sheet, today: Day) -> Load fails BadRows {
     fail BadRows { rows: [BadRow { number: 1, reason }] }
   }
 
-  Load { book: loaded, tally: loader.tally }
+  Load { book: loaded, tally: loader.tally, doubts: Map() }
 }
 
 // Gives each reason once, in the order of its first row. Norte and NORTE are the same slip.
