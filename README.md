@@ -130,6 +130,14 @@ The page explains the columns, and has an example to download.
    days ago through today, by the book as it would be after loading. A pair is new on a day if
    Pastures doesn't point it out on that day now. **Earlier days aren't checked,** and unknown
    parents could hide a pair.
+8. **The preview lists each move that a calf shared with its mother in its first 180 days, and
+   wouldn't have been given if the new rows had come first,** as when its weaning is added late. It
+   leaves out one that the file gives the calf in a row of its own. These moves still stand, and
+   could hide a pair. **Such a move may be a true one, which is why the foreman decides.**
+   - A move is listed only if the file changes something between the two before it, or on its day.
+     So a calf that was brought back to its mother isn't asked about at every load, and nor is a
+     move that still stood when the file was recorded. That can be struck out in the Daybook.
+   - A move after a new row for the mother's sale or death is listed. One after the calf's isn't.
 
 ## Clearing out old animals
 

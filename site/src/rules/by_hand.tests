@@ -240,5 +240,6 @@ test "a drawn sheet is loaded just if it could be entered by hand, and to the sa
   expect loaded.tally.calves == calves and loaded.tally.added.values().sum() == rows.size
 
   again = load(loaded.book, sheet, today())
+  expect again.doubts.is_empty()
   expect again.book == loaded.book and again.tally == loading.Tally { skipped: rows.size }
 }

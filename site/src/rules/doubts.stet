@@ -1,7 +1,76 @@
 // A calf is given its mother's moves by what the book knows at the time. A row that comes later can
 // show that it wasn't with her. A file never removes a record, so those moves are only pointed out.
-import ./animal { AnimalId }
-import ./track { MovesByDay }
+import ./animal { Animal, AnimalId }
+import ./book { Animals }
+import ./days { Day }
+import ./following { days_to_follow, morning, moves_with }
+import ./shared_moves { shared_on, without }
+import ./track { MovesByDay, PastureId }
 
 // Each calf's moves that it wouldn't have been given if the new rows had come first.
 pub type Doubts = Map<AnimalId, MovesByDay>
+
+// The moves that a file gives each animal on each day, in rows of its own.
+pub type OwnMoves = Map<(AnimalId, Day), List<PastureId>>
+
+data Pair { calf: read Animal, mother: read Animal }
+
+// Each calf's first days are gone through again. The oldest go first, since where a heifer would
+// have been decides where her own calf is born.
+pub fn doubts_after(before: Animals, loaded: Animals, own: OwnMoves) -> Doubts {
+  var doubts = Doubts(), replayed = Animals()
+  for id in before.keys().sorted_by(id => before[id].born) {
+    mother_id = before[id].mother else continue
+    was = Pair { calf: before[id], mother: before[mother_id] }
+    mother = replayed.get(mother_id) else loaded[mother_id]
+    var calf = copy loaded[id]
+    if calf.is_born_here {
+      calf.track.first_pasture =
+        mother.track.pasture_on(calf.born) else panic("the load has been audited")
+    }
+
+    // If the file has her sale or death, her later moves are only among the book's.
+    days = Set.of(days_to_follow(calf, mother) + days_to_follow(calf, was.mother))
+    for day in days.keys().sorted() {
+      moves = moves_if_first(was, Pair { calf, mother }, day, own.get((id, day)) else [])
+      calf.track.set_moves_on(day, moves)
+      lost = without(was.calf.track.moves_on(day), moves)
+      if not lost.is_empty() { doubts.get_or_insert(id, Map())[day] = lost }
+    }
+
+    replayed[id] = calf
+  }
+
+  doubts
+}
+
+// Returns the calf's moves for the day, had the file come first. `now` has its earlier days as
+// they'd then be. While the file changes nothing between the two, the book's moves aren't doubted,
+// though the calf may have been brought to its mother, or left behind.
+fn moves_if_first(was: Pair, now: Pair, day: Day, own: [PastureId]) -> List<PastureId> {
+  had = was.calf.track.moves_on(day)
+  shared = shared_on(was.calf, was.mother, day)
+  is_as_before =
+    now.mother.track.is_on_ranch(day) and now.places_apart(day) == was.places_apart(day)
+  if not own.is_empty() {
+    moves = now.calf.track.moves_on(day)
+    is_news = moves != had or own.last() != had.last()
+    if is_as_before and not is_news { return had }
+    return if had == shared { own } else { without(moves, without(shared, own)) }
+  }
+
+  if is_as_before {
+    return moves_with(had, now.calf.track, now.mother.track, day, was.mother.track.moves_on(day))
+  }
+
+  unshared = without(had, shared)
+  if not unshared.is_empty() or not now.mother.track.is_on_ranch(day) { return unshared }
+  moves_with([], now.calf.track, now.mother.track, day, [])
+}
+
+// If they begin the day apart, returns where each of them is, and then where she's moved.
+fn Pair.places_apart(self, day: Day) -> List<PastureId> {
+  (its, hers) = (morning(@calf.track, day), morning(@mother.track, day))
+  if its == hers or (@calf.is_born_here and day == @calf.born) { return [] }
+  [its, hers] + @mother.track.moves_on(day)
+}

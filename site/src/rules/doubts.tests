@@ -1,8 +1,9 @@
 import ./book { Book }
 import ./days { Day, date_of }
 import ./drawn { Dice }
-import ./fixture { Ranch, day, headings, today, two_cows }
+import ./fixture { Ranch, day, headings, heifers, pen, south, today, two_cows }
 import ./loading { Load, load }
+import ./model { whereabouts }
 import ./sheet { read_sheet }
 import ./track { PastureId }
 
@@ -24,6 +25,54 @@ fn listed(found: Load) -> List<Text> {
 
 fn line_for(book: Book, id: AnimalId, on: Day, to: PastureId) -> Text {
   "{book.label(id)} {date_of(on)} {book.pasture_name(to)}"
+}
+
+const nene_at_foot: List<Text> = [
+  "birth,2026-10-05,Nene,M,,Sol",
+  "move,2027-01-01,Sol,,,,South",
+  "move,2027-02-01,Sol,,,,Pen",
+]
+
+const weaning = "move,2026-12-01,Nene,,,,Heifers"
+
+fn with_nene() -> Ranch { Ranch { book: preview(two_cows().book, nene_at_foot).book } }
+
+test "a late weaning puts all of the calf's later moves with its mother in doubt" {
+  found = preview(with_nene().book, nene_at_foot + [weaning])
+  expect listed(found) == ["Nene 2027-01-01 South", "Nene 2027-02-01 Pen"]
+  expect Ranch { book: found.book }.stays("Nene")
+    == "North 2026-10-05, Heifers 2026-12-01, South 2027-01-01, Pen 2027-02-01"
+}
+
+test "no move is in doubt once the file has put the calf back with its mother" {
+  back: Text = each("move,2026-12-10,Nene,,,,North", "move,2027-01-01,Nene,,,,South")
+  found = preview(with_nene().book, nene_at_foot + [weaning, back])
+  expect listed(found) == [] and found.book.pasture_of(with_nene().id("Nene"), today()) == pen
+}
+
+test "a calf that's weaned on the day of its mother's move wouldn't have been given it" {
+  expect listed(preview(with_nene().book, ["move,2027-02-01,Nene,,,,Heifers"]))
+    == ["Nene 2027-02-01 Pen"]
+
+  // Here he stays in the pen that she's driven through.
+  var ranch = with_nene()
+  _ = ranch.load("move,2027-02-01,Sol,,,,North")
+  expect listed(preview(ranch.book, ["move,2027-02-01,Nene,,,,Pen"])) == ["Nene 2027-02-01 North"]
+}
+
+test "a move after the mother's death is in doubt, but one after the calf's counts for nothing" {
+  book = with_nene().book
+  expect listed(preview(book, ["death,2027-01-15,Sol"])) == ["Nene 2027-02-01 Pen"]
+  expect listed(preview(book, [weaning, "death,2027-01-15,Nene"])) == ["Nene 2027-01-01 South"]
+}
+
+test "rows that change nothing between a calf and its mother put none of its moves in doubt" {
+  var ranch = two_cows()
+  ranch.calve("Sol", "Nene", :male, "2026-10-05")
+  ranch.move(["Nene"], heifers, "2026-12-01")
+  ranch.move(["Sol", "Nene"], south, "2027-01-01")
+  row: Text = each(weaning, "move,2026-11-01,Luna,,,,Pen", "move,2027-02-01,Nene,,,,Pen")
+  expect listed(preview(ranch.book, [row])) == []
 }
 
 // Nena and Nene are twins, Chica is Sol's and was bought, and Nieta is Nena's own calf.
@@ -57,6 +106,15 @@ fn drawn_move(edit dice: Dice) -> DrawnMove {
   }
 }
 
+// Returns where the calf and its mother were the night before, and her moves, if they were apart.
+fn gap(book: Book, id: AnimalId, on: Day) -> List<PastureId> {
+  calf = book.animals[id]
+  mother = book.animals[calf.mother else return []]
+  if on == calf.born { return [] }
+  places = [calf, mother].map(it => whereabouts(it, on - 1) else it.track.first_pasture)
+  if places[0] == places[1] { [] } else { places + mother.track.moves_on(on) }
+}
+
 fn rows_for(moves: [DrawnMove]) -> List<Text> {
   calves + moves.map(it => "move,{date_of(it.on)},{it.tag},,,,{it.to}")
 }
@@ -76,10 +134,11 @@ test "a sheet that's added to lists just the moves that loading it at once would
     for on, had in calf.track.all_moves() {
       var right = at_once.book.animals[id].track.moves_on(on)
 
-      // Rows of its own that the book has, and that end its day where the book does, aren't news.
+      // Rows of its own that the book has are no news, if its day begins and ends as it did.
       has_rows = moves.any(it => it.tag == calf.tag and it.on == on)
       is_known = right.all(to => right.count(it => it == to) <= had.count(it => it == to))
-      if has_rows and is_known and right.last() == had.last() { continue }
+      is_unchanged = gap(earlier, id, on) == gap(at_once.book, id, on)
+      if has_rows and is_known and right.last() == had.last() and is_unchanged { continue }
 
       for to in had {
         if right.find(to) is some(turn) {

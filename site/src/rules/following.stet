@@ -17,10 +17,16 @@ pub fn is_wherever_its_mother_is(calf: Animal, day: Day) -> Bool {
   calf.is_born_here and calf.born == day and not calf.track.moves.has(day)
 }
 
-// Returns all of the calf's moves for the day. `settled` are those of its mother's that the book
-// already had, which it has either made or been left behind by.
-pub fn moves_with(calf: Track, mother: Track, day: Day, settled: [PastureId]) -> List<PastureId> {
-  var moves = calf.moves_on(day)
+// Returns all of the calf's moves for the day, given those that it `had`. `settled` are those of
+// its mother's that the book already had, which it has either made or been left behind by.
+pub fn moves_with(
+  had: [PastureId],
+  calf: Track,
+  mother: Track,
+  day: Day,
+  settled: [PastureId],
+) -> List<PastureId> {
+  var moves: List<PastureId> = had
   hers = mother.moves_on(day)
   if moves == settled and morning(calf, day) == morning(mother, day) { return hers }
 
@@ -33,7 +39,7 @@ pub fn moves_with(calf: Track, mother: Track, day: Day, settled: [PastureId]) ->
   moves
 }
 
-fn morning(track: Track, day: Day) -> PastureId {
+pub fn morning(track: Track, day: Day) -> PastureId {
   track.pasture_on(day - 1) else track.first_pasture
 }
 

@@ -6,7 +6,7 @@ import ./book { Book }
 import ./calvings { adds_no_close_calving }
 import ./changes { Arrival, Change, Details, adds_no_early_castration, check_days }
 import ./days { Day }
-import ./doubts { Doubts }
+import ./doubts { Doubts, OwnMoves, doubts_after }
 import ./draft { Draft, only_adds }
 import ./following { days_to_follow, moves_with }
 import ./refusal { Refusal }
@@ -72,7 +72,10 @@ pub fn load(book: Book, sheet: Sheet, today: Day) -> Load fails BadRows {
     fail BadRows { rows: [BadRow { number: 1, reason }] }
   }
 
-  Load { book: loaded, tally: loader.tally, doubts: Map() }
+  var own = OwnMoves()
+  for whose, rows in move_rows { own[whose] = moves_in(rows) }
+  doubts = doubts_after(book.animals, loaded.animals, own)
+  Load { book: loaded, tally: loader.tally, doubts }
 }
 
 // Gives each reason once, in the order of its first row. Norte and NORTE are the same slip.
@@ -239,13 +242,18 @@ fn Loader.moves_by_day(edit self, rows: [Row]) -> MoveRows {
   found
 }
 
-fn Loader.add_moves(edit self, id: AnimalId, day: Day, rows: [MoveRow]) {
-  // A second move to where the last one went only repeats it.
-  var wanted = List<PastureId>()
+// A second move to where the last one went only repeats it.
+fn moves_in(rows: [MoveRow]) -> List<PastureId> {
+  var moves = List<PastureId>()
   for row in rows {
-    if wanted.last() != row.to { wanted.push(row.to) }
+    if moves.last() != row.to { moves.push(row.to) }
   }
 
+  moves
+}
+
+fn Loader.add_moves(edit self, id: AnimalId, day: Day, rows: [MoveRow]) {
+  wanted = moves_in(rows)
   new = @draft.add_moves(id, day, wanted) catch reason {
     had = @draft.animals[id].track.moves_on(day)
     for row in rows {
@@ -269,7 +277,8 @@ fn Loader.bring_calves(edit self, rows: MoveRows) {
     for day in days_to_follow(@draft.animals[id], @draft.animals[mother]) {
       if rows.has((id, day)) { continue }
       settled = @settled_moves(id, mother, day, rows)
-      moves = moves_with(@draft.animals[id].track, @draft.animals[mother].track, day, settled)
+      track = @draft.animals[id].track
+      moves = moves_with(track.moves_on(day), track, @draft.animals[mother].track, day, settled)
       new = @draft.add_moves(id, day, moves) catch _ { panic("it's on the ranch that day") }
       if new > 0 { has_followed = true }
     }
