@@ -134,6 +134,8 @@ The page explains the columns, and has an example to download.
    wouldn't have been given if the new rows had come first,** as when its weaning is added late. It
    leaves out one that the file gives the calf in a row of its own. These moves still stand, and
    could hide a pair. **Such a move may be a true one, which is why the foreman decides.**
+   - He can strike them all out, for those calves alone, as its own step to undo, and the preview is
+     then worked out again. Recording the file with some still listed asks first.
    - A move is listed only if the file changes something between the two before it, or on its day.
      So a calf that was brought back to its mother isn't asked about at every load, and nor is a
      move that still stood when the file was recorded. That can be struck out in the Daybook.
@@ -227,6 +229,8 @@ These are proved:
   exit and each of its moves, and keeps the pastures. Only a calf's birthplace may change, with its
   mother's moves. It goes through the same checks on castrations and twins as a change. What it
   adds, and the order of a day's moves, are only tested.
+- **Striking out the moves in doubt,** when it's accepted, removes just those moves, from just those
+  calves, and alters no other record but a birthplace. Finding them is only tested.
 - **A preview's pairs** are exactly those that Pastures would point out after the load, and doesn't
   now, on some day from 300 days ago through today. Each has its first such day, that day's pasture
   and its kinship after the load. So a bull who'd be with his possible daughter in that time is
@@ -268,7 +272,7 @@ before an animal's arrival, and no date after 2199.
 Fathers, kinship, warnings, suggestions and clearing out are also compared with a slow model
 (model.tests) on randomly drawn books (drawn.tests), and the planner's lists are read back from the
 screen. Drawn spreadsheets are compared with entering their records by hand, a day at a time
-(by_hand.tests).
+(by_hand.tests), and sheets that are added to with the same sheets loaded at once (doubts.tests).
 
 ## Stet's parts
 

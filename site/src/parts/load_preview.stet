@@ -9,11 +9,13 @@ import ../forms/record_form { tell_outcome }
 import ../ranch
 import ../rules/book { Book }
 import ../rules/days { Day, date_of }
+import ../rules/doubts { Doubts, strike_out }
 import ../rules/loading { Fault, Load, RecordKind, Tally, load }
 import ../rules/new_pairs { Herd, NewPair, days_checked, new_pairs }
 import ../rules/pedigree { Pedigree }
 import ../rules/sheet { Sheet }
 import ../words
+import ./doubted_moves { DoubtedMoves }
 
 const numbers_at_first = 10
 
@@ -38,14 +40,27 @@ pub PairRow is fields.Fields
 pub view LoadPreview(name: Str, sheet: Sheet, on.close) {
   live preview = preview_of(sheet)
 
+  fn strike() {
+    :ready(plan) = @preview else return
+    done = "Struck out {count_moves(plan.load.doubts).with_noun("move", "moves")}."
+    ranch.record_previewed(
+      copy ranch.book,
+      strike_out(ranch.book, plan.load.doubts),
+    ) catch refusal {
+      toasts.show(refusal.message(), kind: :error)
+      return
+    }
+
+    tell_outcome(done)
+  }
+
   action record() {
     skip if running
 
     :ready(plan) = @preview else return
-    (seen, loaded, pairs) = (copy ranch.book, copy plan.load.book, plan.pairs.size)
+    (seen, loaded) = (copy ranch.book, copy plan.load.book)
     done = "Recorded {added(plan.load.tally)}."
-    if pairs > 0 {
-      question = "Record this file, with {pairs.with_noun("related pair", "related pairs")}?"
+    if question_before(plan) is some(question) {
       if not await dialog.confirm(question, accept: "Record anyway", is_destructive: true) {
         return
       }
@@ -73,6 +88,9 @@ pub view LoadPreview(name: Str, sheet: Sheet, on.close) {
       :refused(faults) => <BadRows faults={faults}/>
       :ready(plan) => {
         <Counts tally={plan.load.tally}/>
+        if not plan.load.doubts.is_empty() {
+          <DoubtedMoves book={plan.load.book} doubts={plan.load.doubts} on.strike={strike()}/>
+        }
         <Pairs plan={plan}/>
       }
     }
@@ -95,6 +113,25 @@ fn preview_of(sheet: Sheet) -> Preview {
   before = Herd { book: ranch.book, pedigree: ranch.pedigree }
   pairs = new_pairs(before, Herd { book: loaded.book, pedigree }, ranch.today)
   :ready(Plan { load: loaded, pedigree, pairs })
+}
+
+fn count_moves(doubts: Doubts) -> Int {
+  doubts.values().sum(doubted => doubted.values().sum(moves => moves.size))
+}
+
+fn question_before(plan: Plan) -> Text? {
+  var worries = List<Text>()
+  if not plan.pairs.is_empty() {
+    worries.push(plan.pairs.size.with_noun("related pair", "related pairs"))
+  }
+
+  if not plan.load.doubts.is_empty() {
+    worries.push(
+      "{count_moves(plan.load.doubts).with_noun("move", "moves")} in doubt still standing"
+    )
+  }
+
+  if worries.is_empty() { none } else { "Record this file, with {worries.join(" and ")}?" }
 }
 
 view BadRows(faults: [Fault]) {

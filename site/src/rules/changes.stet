@@ -751,7 +751,7 @@ fn birthplace(calf: Details, animals: Animals) -> PastureId {
 }
 
 // Says that nothing has changed but the birthplaces of calves that were born here.
-spec fn are_settled(before: Animals, after: Animals) -> Bool {
+pub spec fn are_settled(before: Animals, after: Animals) -> Bool {
   (every id, _ in after { before.has(id) }) and every id, was in before {
     after.get(id) is some(now)
       and identical(now, Animal {
@@ -764,7 +764,7 @@ spec fn are_settled(before: Animals, after: Animals) -> Bool {
 
 // A calf is born wherever its mother is, so a change to her past can change its birthplace. The
 // oldest go first, since their own calves follow from them.
-fn settle_birthplaces(edit animals: Animals) {
+pub fn settle_birthplaces(edit animals: Animals) {
   claim are_settled(old animals, animals)
 
   for id in animals.keys().sorted_by(id => animals[id].born) {

@@ -1,10 +1,11 @@
 // A calf is given its mother's moves by what the book knows at the time. A row that comes later can
 // show that it wasn't with her. A file never removes a record, so those moves are only pointed out.
 import ./animal { Animal, AnimalId }
-import ./book { Animals }
+import ./book { Animals, Book }
+import ./changes { checked_book, drop_moves, has_same_details, settle_birthplaces }
 import ./days { Day }
 import ./following { days_to_follow, morning, moves_with }
-import ./shared_moves { shared_on, without }
+import ./shared_moves { shared_on, times, without }
 import ./track { MovesByDay, PastureId }
 
 // Each calf's moves that it wouldn't have been given if the new rows had come first.
@@ -73,4 +74,52 @@ fn Pair.places_apart(self, day: Day) -> List<PastureId> {
   (its, hers) = (morning(@calf.track, day), morning(@mother.track, day))
   if its == hers or (@calf.is_born_here and day == @calf.born) { return [] }
   [its, hers] + @mother.track.moves_on(day)
+}
+
+// Says that the animal has lost just these moves, and none of its other records.
+spec fn has_lost_only(was: Animal, now: Animal, struck: MovesByDay) -> Bool {
+  has_same_details(was, now)
+    and (now.tests, now.castrated, now.exit) == (was.tests, was.castrated, was.exit)
+    and now.track.last_day == was.track.last_day
+    and (every day: Day {
+      struck.has(day) or now.track.route(day) == was.track.route(day)
+    })
+    and every day, moves in struck {
+      every to: PastureId {
+        times(now.track.route(day), to)
+          == max(0, times(was.track.route(day), to) - times(moves, to))
+      }
+    }
+}
+
+pub fn strike_out(book: Book, doubts: Doubts) -> Book {
+  claim if succeeds {
+    identical(result.pastures, book.pastures)
+      and every id, _ in result.animals { book.animals.has(id) }
+  }
+
+  claim if succeeds {
+    every id, was in book.animals {
+      result.animals.get(id) is some(now)
+        and has_lost_only(was, now, doubts.get(id) else MovesByDay())
+    }
+  }
+
+  var animals = copy book.animals
+  for id, moves in doubts {
+    invariant every other, _ in animals { book.animals.has(other) }
+    invariant every other, was in book.animals {
+      animals.get(other) is some(now)
+        and if doubts.has(other) and not _rest.has(other) {
+          has_lost_only(was, now, doubts[other])
+        } else {
+          identical(now, was)
+        }
+    }
+
+    drop_moves(edit animals[id].track, moves)
+  }
+
+  settle_birthplaces(edit animals)
+  checked_book(book, book.ranch, copy book.pastures, animals)
 }

@@ -42,6 +42,11 @@ test "a late weaning puts all of the calf's later moves with its mother in doubt
   expect listed(found) == ["Nene 2027-01-01 South", "Nene 2027-02-01 Pen"]
   expect Ranch { book: found.book }.stays("Nene")
     == "North 2026-10-05, Heifers 2026-12-01, South 2027-01-01, Pen 2027-02-01"
+
+  var ranch = Ranch { book: strike_out(with_nene().book, found.doubts) }
+  _ = ranch.load(weaning)
+  expect ranch.stays("Nene") == "North 2026-10-05, Heifers 2026-12-01"
+  expect ranch.animal("Sol") == with_nene().animal("Sol")
 }
 
 test "no move is in doubt once the file has put the calf back with its mother" {
@@ -150,5 +155,7 @@ test "a sheet that's added to lists just the moves that loading it at once would
     }
   }
 
-  expect listed(preview(earlier, rows_for(moves))) == expected.sorted()
+  found = preview(earlier, rows_for(moves))
+  expect listed(found) == expected.sorted()
+  expect listed(preview(strike_out(earlier, found.doubts), rows_for(moves))) == []
 }

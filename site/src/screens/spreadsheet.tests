@@ -230,6 +230,45 @@ test "a move that would overrule a late weaning is listed, and can be struck out
   expect counts(tab)[0] == "To record: nothing." and doubted(tab) == []
 }
 
+test "a file is asked about while a move is in doubt, and leaves it standing" {
+  tab = with_late_weaning()
+  saved = tab.stored(:unsent, "herd-book")
+  tab.click("Record")
+  expect tab.is_visible("Record this file, with 1 move in doubt still standing?")
+  tab.click(css("dialog button", text: "Cancel"))
+  expect tab.stored(:unsent, "herd-book") == saved and doubted(tab).size == 1
+
+  tab.click("Record")
+  tab.click("Record anyway")
+  choose(tab, whole_sheet)
+  expect counts(tab)[0] == "To record: nothing." and doubted(tab) == []
+  tab.visit("/herd/4")
+  expect tab.texts(css(".stays li"))[..2]
+    == ["South Mar 20, 2025 to today", "Heifers Mar 1, 2025 to Mar 19, 2025"]
+}
+
+test "a sheet that's loaded at once has no move in doubt" {
+  tab = open_ranch(two_cows())
+  choose(tab, whole_sheet)
+  expect not tab.is_visible(css("#moves-in-doubt")) and pairs(tab) == [tango_and_nena]
+}
+
+test "a file with both a pair and moves in doubt asks about both, and fits a phone" {
+  var ranch = small_ranch()
+  _ = ranch.load(
+    "birth,2026-10-05,Nene,M,,Sol\nmove,1/1/2027,Sol,,,,Pen\nmove,1/2/2027,Sol,,,,North"
+  )
+  tab = open_ranch(ranch)
+  tab.resize(390, 800)
+  choose(tab, "{tango_to_alba}\nmove,2026-12-01,Nene,,,,South")
+  expect doubted(tab) == ["Nene Sol Jan 1, 2027 Pen", "Nene Sol Feb 1, 2027 North"]
+  expect not tab.overflows_horizontally(css("html, #preview, #preview :is(p, td, li)"))
+  tab.click("Record")
+  expect tab.is_visible(
+    "Record this file, with 1 related pair and 2 moves in doubt still standing?"
+  )
+}
+
 test "a load that finds no room isn't called recorded" {
   tab = open_ranch(small_ranch())
   tab.set_storage_full(true)

@@ -1,0 +1,61 @@
+// The calves' moves that a spreadsheet's new rows put in doubt.
+import fields
+import time
+import extra/data_table
+import ../rules/book { Book }
+import ../rules/days { date_of }
+import ../rules/doubts { Doubts }
+import ../words
+
+pub data DoubtRow { position: Int, calf: Text, mother: Text, date: time.Date, pasture: Text }
+pub DoubtRow is fields.Fields
+
+pub view DoubtedMoves(book: Book, doubts: Doubts, on.strike) {
+  live rows = rows_for(book, doubts)
+  live columns = [
+    data_table.column("calf", "Calf"),
+    data_table.column("mother", "Mother"),
+    data_table.column("date", "Moved on"),
+    data_table.column("pasture", "To"),
+  ]
+  live table = data_table.table(@rows, row => "{row.position}", @columns)
+
+  <p class="alert warning" id="moves-in-doubt">
+    "If the new rows had come first, calves wouldn't have been given these moves with their mothers. "
+    "They still stand, and could hide a related pair. They may be true ones, so it's for you to decide."
+  </p>
+  <data_table.Table table={@table} label="Moves in doubt" id="doubted">
+    view cell(row, field) {
+      if field == "date" {
+        "{words.date(row.date.day_number())}"
+      } else {
+        "{@table.cell_text(row, field)}"
+      }
+    }
+  </data_table.Table>
+  if @table.page_count > 1 { <data_table.Footer table={@table}/> }
+  <div class="row">
+    <button on.click={on.strike()}>"Strike them all out"</button>
+    <small class="muted">"The mothers keep theirs, and it's a step of its own to undo."</small>
+  </div>
+}
+
+fn rows_for(book: Book, doubts: Doubts) -> List<DoubtRow> {
+  var rows = List<DoubtRow>()
+  for id, doubted in doubts {
+    mother = book.animals[id].mother else panic("it shared these moves with her")
+    for day, moves in doubted {
+      for to in moves {
+        rows.push(DoubtRow {
+          position: rows.size,
+          calf: book.full_label(id),
+          mother: book.full_label(mother),
+          date: date_of(day),
+          pasture: book.pasture_name(to),
+        })
+      }
+    }
+  }
+
+  rows
+}
