@@ -136,6 +136,7 @@ The page explains the columns, and has an example to download.
    could hide a pair. **Such a move may be a true one, which is why the foreman decides.**
    - He can strike them all out, for those calves alone, as its own step to undo, and the preview is
      then worked out again. Recording the file with some still listed asks first.
+   - That preview then also lists the pairs that are new since before he struck them out.
    - A move is listed only if the file changes something between the two before it, or on its day.
      So a calf that was brought back to its mother isn't asked about at every load, and nor is a
      move that still stood when the file was recorded. That can be struck out in the Daybook.
@@ -235,6 +236,7 @@ These are proved:
   now, on some day from 300 days ago through today. Each has its first such day, that day's pasture
   and its kinship after the load. So a bull who'd be with his possible daughter in that time is
   listed if she's at least 180 days old, unless Pastures already points them out on that day.
+  Adding those that are new since before moves were struck out is only tested.
 - **Clearing out** (clearing_safeguards.stet), when it's accepted, leaves the pastures and exactly the
   animals that have to stay, each with all of its records. Those include every one that's still on
   the ranch, or left on or after the day. Each has the fathers that it had, and two of them are tied,

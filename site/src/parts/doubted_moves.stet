@@ -21,8 +21,8 @@ pub view DoubtedMoves(book: Book, doubts: Doubts, on.strike) {
   live table = data_table.table(@rows, row => "{row.position}", @columns)
 
   <p class="alert warning" id="moves-in-doubt">
-    "If the new rows had come first, calves wouldn't have been given these moves with their mothers. "
-    "They still stand, and could hide a related pair. They may be true ones, so it's for you to decide."
+    "If the new rows had come first, these calves wouldn't have been moved with their mothers. "
+    "These moves still stand, and could hide a related pair. They may be true ones, so you decide."
   </p>
   <data_table.Table table={@table} label="Moves in doubt" id="doubted">
     view cell(row, field) {

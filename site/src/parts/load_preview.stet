@@ -7,6 +7,7 @@ import widgets/dialog
 import widgets/toasts
 import ../forms/record_form { tell_outcome }
 import ../ranch
+import ../rules/animal { AnimalId }
 import ../rules/book { Book }
 import ../rules/days { Day, date_of }
 import ../rules/doubts { Doubts, strike_out }
@@ -38,11 +39,13 @@ pub PairRow is fields.Fields
 
 // It follows the book, so it's worked out again after an undo, or a change in another tab.
 pub view LoadPreview(name: Str, sheet: Sheet, on.close) {
-  live preview = preview_of(sheet)
+  var before_striking: Book? = none
+  live preview = preview_of(sheet, @before_striking)
 
   fn strike() {
     :ready(plan) = @preview else return
     done = "Struck out {count_moves(plan.load.doubts).with_noun("move", "moves")}."
+    if @before_striking is none { @before_striking = copy ranch.book }
     ranch.record_previewed(
       copy ranch.book,
       strike_out(ranch.book, plan.load.doubts),
@@ -107,12 +110,29 @@ pub view LoadPreview(name: Str, sheet: Sheet, on.close) {
   </div>
 }
 
-fn preview_of(sheet: Sheet) -> Preview {
+fn preview_of(sheet: Sheet, before_striking: Book?) -> Preview {
   loaded = load(ranch.book, sheet, ranch.today) catch bad { return :refused(bad.faults()) }
   pedigree = Pedigree(loaded.book)
-  before = Herd { book: ranch.book, pedigree: ranch.pedigree }
-  pairs = new_pairs(before, Herd { book: loaded.book, pedigree }, ranch.today)
+  after = Herd { book: loaded.book, pedigree }
+  var pairs = new_pairs(Herd { book: ranch.book, pedigree: ranch.pedigree }, after, ranch.today)
+
+  // Striking moves out may itself have shown a pair, which is no longer new to Pastures.
+  if before_striking is some(book) {
+    earlier = Pedigree(book)
+    pairs = each_once(pairs + new_pairs(Herd { book, pedigree: earlier }, after, ranch.today))
+  }
+
   :ready(Plan { load: loaded, pedigree, pairs })
+}
+
+// Gives each pair with its earliest day, and the earliest first.
+fn each_once(pairs: [NewPair]) -> List<NewPair> {
+  var found = Map<(AnimalId, AnimalId), NewPair>()
+  for pair in pairs.sorted_by(it => it.day) {
+    if not found.has((pair.bull, pair.cow)) { found[(pair.bull, pair.cow)] = pair }
+  }
+
+  found.values()
 }
 
 fn count_moves(doubts: Doubts) -> Int {

@@ -247,6 +247,15 @@ test "a file is asked about while a move is in doubt, and leaves it standing" {
     == ["South Mar 20, 2025 to today", "Heifers Mar 1, 2025 to Mar 19, 2025"]
 }
 
+test "a pair that striking out brings to light is listed, though Pastures then has it" {
+  var ranch = two_cows()
+  _ = ranch.load("{nena_at_foot}\nmove,2026-12-01,Tango,,,,North")
+  tab = open_ranch(ranch)
+  choose(tab, "move,2025-03-20,Nena,,,,North")
+  tab.click("Strike them all out")
+  expect pairs(tab) == [tango_and_nena.replace("Heifers", "North")]
+}
+
 test "a sheet that's loaded at once has no move in doubt" {
   tab = open_ranch(two_cows())
   choose(tab, whole_sheet)
