@@ -4,8 +4,10 @@ Then it clears out the old animals, and times that.
 
 For another ranch, run `stet build` and then: SITE=site/tmp/site test/large_sheet.py COWS YEARS [untidy]
 """
-import datetime, functools, http.server, json, os, random, shutil, subprocess, sys, tempfile
-import threading, time
+import datetime, random, sys, time
+
+sys.dont_write_bytecode = True
+from browser import Tab, new_book
 
 MOST_SECONDS = 10
 PASTURES = ["Pen", "Steers", "Heifers"] + [f"Potrero {n}" for n in range(1, 7)]
@@ -68,58 +70,7 @@ def rows_for(head, years, is_tidy):
     return rows
 
 
-class Site(http.server.SimpleHTTPRequestHandler):
-    def log_message(self, *_):
-        pass
-
-
-class Tab:
-    """Speaks Chromium's debugging protocol, which it reads from file 3 and writes to file 4."""
-
-    def __init__(self, chromium, profile):
-        flags = f"--headless --no-sandbox --remote-debugging-pipe --user-data-dir={profile}"
-        command = f'exec "$0" {flags} about:blank 3<&0 4>&1 </dev/null >/dev/null 2>&1'
-        self.process = subprocess.Popen(["sh", "-c", command, chromium], stdin=-1, stdout=-1)
-        self.unread, self.count, self.session = b"", 0, {}
-        target = self.call("Target.createTarget", url="about:blank")
-        self.session = self.call("Target.attachToTarget", flatten=True, **target)
-
-    def call(self, method, **params):
-        self.count += 1
-        request = {"id": self.count, "method": method, "params": params, **self.session}
-        self.process.stdin.write(json.dumps(request).encode() + b"\0")
-        self.process.stdin.flush()
-        while True:
-            while b"\0" not in self.unread:
-                self.unread += self.process.stdout.read1() or sys.exit("Chromium has gone")
-            message, self.unread = self.unread.split(b"\0", 1)
-            if json.loads(message).get("id") == self.count:
-                return json.loads(message).get("result", {})
-
-    def run(self, code):
-        return self.call("Runtime.evaluate", expression=code).get("result", {}).get("value")
-
-    def text(self, selector):
-        """Waits for it to be drawn."""
-        deadline = time.monotonic() + 120
-        while (found := self.run(f"document.querySelector('{selector}')?.innerText")) is None:
-            assert time.monotonic() < deadline, f"{selector} was never drawn"
-            time.sleep(0.02)
-        return found
-
-    def click(self, selector):
-        self.text(selector)
-        self.run(f"document.querySelector('{selector}').click()")
-
-    def choose(self, name, text):
-        self.text(".drop-zone")
-        self.run(f"""{{
-            const chosen = new DataTransfer(), input = document.querySelector('input[type=file]');
-            chosen.items.add(new File([{json.dumps(text)}], '{name}'));
-            input.files = chosen.files;
-            input.dispatchEvent(new Event('change', {{ bubbles: true }}));
-        }}""")
-
+class SheetTab(Tab):
     def preview(self, sheet):
         self.click('a[href="/herd"]')
         self.click('a[href="/load"]')
@@ -143,19 +94,11 @@ class Tab:
         return shown
 
 
-def check(tab, address):
+def check(tab):
     head, years = map(int, sys.argv[1:3] or (300, 8))
     rows = rows_for(head, years, "untidy" not in sys.argv)
     assert len(rows) >= 20_000 or len(sys.argv) > 1
     sheet = "record,date,tag,sex,born,mother,pasture,bull\n" + "\n".join(map(",".join, rows))
-    book = {"ranch": "La Grande", "pastures": list(enumerate(PASTURES, 1)), "animals": []}
-    backup = json.dumps({"book": book, "is_sample": False})
-
-    tab.call("Page.navigate", url=address)
-    tab.click('[aria-label="The book"]')
-    tab.click("[role=menuitem]:nth-of-type(3)")
-    tab.choose("book.json", backup)
-    tab.text("main > .empty h2")
 
     moves = sum(row[0] == "move" for row in rows)
     assert f"{moves:,} moves" in tab.preview(sheet)
@@ -185,19 +128,5 @@ def check(tab, address):
     assert f"{going:,} sales" in tab.preview(sheet)
 
 
-def main():
-    names = [os.environ.get("CHROME_PATH", ""), "chromium", "chromium-browser", "google-chrome"]
-    chromium = next(filter(None, map(shutil.which, names)), None) or sys.exit("This needs Chromium")
-    site = functools.partial(Site, directory=os.environ["SITE"])
-    server = http.server.ThreadingHTTPServer(("127.0.0.1", 0), site)
-    threading.Thread(target=server.serve_forever, daemon=True).start()
-    with tempfile.TemporaryDirectory(ignore_cleanup_errors=True) as profile:
-        tab = Tab(chromium, profile)
-        try:
-            check(tab, f"http://127.0.0.1:{server.server_port}/")
-        finally:
-            tab.process.terminate()
-            tab.process.wait()
-
-
-main()
+with new_book(PASTURES, SheetTab) as tab:
+    check(tab)
