@@ -3,7 +3,7 @@
 
 The bulls run all year in one pasture, and the calves are sold uncastrated at nine or ten months.
 """
-import datetime, sys, time
+import datetime, random, sys, time
 
 sys.dont_write_bytecode = True
 from browser import new_book
@@ -45,6 +45,19 @@ def open_animal(tab, number):
     drawn(tab, "[role=treeitem]")
 
 
+def press(tab, key):
+    for kind in ["keyDown", "keyUp"]:
+        tab.call("Input.dispatchKeyEvent", type=kind, key=key)
+
+
+def open_last_branch(tab, level):
+    press(tab, "End")
+    drawn(tab, f'[role=treeitem][aria-level="{level}"][aria-expanded="false"]')
+    press(tab, "ArrowRight")
+    press(tab, "End")
+    drawn(tab, f'[role=treeitem][aria-level="{level + 1}"]')
+
+
 def check(tab, cows, sold_at, births, fathers):
     rows = rows_for(cows, sold_at)
     tab.click('a[href="/herd"]')
@@ -60,6 +73,20 @@ def check(tab, cows, sold_at, births, fathers):
     timed(f"the last calf of {cows} cows", lambda: open_animal(tab, last))
     assert tab.text("h1") == f"K{births - 1}"
     assert tab.run("document.querySelectorAll('.suitor .warning').length") == fathers
+    mother = int(tab.run("document.querySelector('.window a').pathname").split("/")[-1])
+
+    # Each step opens the youngest father of the last. The records end six generations back.
+    tab.run("document.querySelector('[role=tree]').focus()")
+    for generation in range(2, 6):
+        timed(f"a branch {generation} generations back", lambda: open_last_branch(tab, generation))
+
+    rng, arrivals = random.Random(cows), last - births
+    others = {"its mother": mother, "an old bull": arrivals, "the calf before it": last - 1}
+    for age in [250, 400, 1500]:
+        number = last - births * age // (DAYS - 300) - rng.randrange(20)
+        others |= {f"a calf born {age} days ago": number, f"another of {age} days": number + 1}
+    for what, number in others.items():
+        timed(what, lambda: open_animal(tab, number))
 
 
 for herd in [(500, 300, 3121, 78), (800, 270, 4993, 95)]:

@@ -1,6 +1,6 @@
 import test_tabs { css, open_tab, role }
 import ../helpers { open_animal, open_ranch }
-import ../rules/fixture { north, small_ranch, south, three_generations }
+import ../rules/fixture { Ranch, north, small_ranch, south, three_generations }
 
 with test_tabs
 
@@ -41,6 +41,24 @@ test "the tree carries each doubt down" {
     "Moro possible father, of unknown parents",
     "Nuevo possible father, of unknown parents",
   ]
+}
+
+test "the tree can be opened as far back as the records go" {
+  var ranch = Ranch()
+  ranch.buy("G0", :female, north)
+  for back in 1..=6 {
+    ranch.calve("G{back - 1}", "G{back}", :female, "{2019 + back}-0{back}-01")
+  }
+
+  tab = open_animal(ranch, "G6")
+  for back in reverse 1..=4 { tab.click(css(".words", text: "G{back} mother")) }
+  expect tab.texts(role(:treeitem)).filter(it => it != "Unknown father")
+    == ["G5", "G4", "G3", "G2", "G1"].map(it => "{it} mother") + ["G0 mother, of unknown parents"]
+
+  tab.click(css(".words", text: "G5 mother"))
+  expect tab.texts(role(:treeitem)) == ["G5 mother", "Unknown father"]
+  tab.click(css(".words", text: "G5 mother"))
+  expect tab.count(role(:treeitem)) == 12
 }
 
 test "the tree shows all of its words, on a phone too" {
