@@ -6,7 +6,7 @@ a bull with his likely daughters. It's a web page with no server, written in Ste
 experimental.
 
     stet run --watch    # serves it at http://127.0.0.1:8080
-    stet test           # some of the tests need Chromium, and --scripts times a large ranch
+    stet test           # some of the tests need Chromium, and --scripts times large ranches
     stet prove
     stet release        # writes the site to site/dist
 
@@ -17,6 +17,7 @@ moves and births as they happen, or afterwards.
 
 - **Pastures** draws the ranch on any day, and points out bulls who are with close relatives.
 - **An animal's page** shows who was with its mother in the conception window. Record tests there.
+  Its Ancestors open a branch at a time, as far back as the records go.
 - **Move** lists the certain and possible relatives that a group would meet, with the reason for
   each, and suggests bulls with no recorded tie.
 - **Sires** sets every bull against every pasture of cows.
@@ -39,6 +40,9 @@ The preview of 23,000 rows, which is eight years of 300 cows, takes half a secon
 no calf is ever weaned, castrated or sold, and about twelve for ten years of 1,500 cows. At that
 size, the dialog for clearing out takes under a second for each day that's tried. Its usual day
 clears some 6,000 of the 12,500 animals, and takes the book from 4.4 MB to 2.5 MB.
+
+With eight years of 800 cows whose calves have 95 possible fathers each, any animal's page opens in
+about a fifth of a second, and so does a branch of its Ancestors. Opening that book takes two seconds.
 
 ## The rules
 

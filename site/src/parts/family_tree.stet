@@ -5,12 +5,10 @@ import extra/tree_view { Item }
 import ../ranch
 import ../rules/animal { AnimalId }
 
-const generations_shown = 4
-
 pub view FamilyTree(id: AnimalId) {
-  live items = parents_of(id, "", generations_shown)
   var chosen_open: List<Text>? = none
-  live open = @chosen_open else @items.map(item => item.id)
+  live open = @chosen_open else parents_of(id, "", Set()).map(item => item.id)
+  live items = parents_of(id, "", Set.of(@open))
 
   <tree_view.Tree
     items={@items}
@@ -37,19 +35,20 @@ pub view FamilyTree(id: AnimalId) {
   </tree_view.Tree>
 }
 
-// One bull can turn up on several branches, so an item's id is the whole path to it.
-fn parents_of(id: AnimalId, path: Str, generations: Int) -> List<Item> {
+// One bull can turn up on several branches, so an item's id is the whole path to it. With 90
+// possible fathers to a calf there are millions of paths, so only the open branches are filled in.
+fn parents_of(id: AnimalId, path: Str, open: Set<Text>) -> List<Item> {
   calf = ranch.book.animals.get(id) else return []
   found = ranch.pedigree.paternities.get(id) else return []
 
   var items = List<Item>()
   items.push(match calf.mother {
-    some(mother) => branch(mother, "mother", path, generations)
+    some(mother) => branch(mother, "mother", path, open)
     none => Item { id: "{path}/mother", label: "Unknown", detail: "mother" }
   })
 
   role = if found.is_confirmed { "confirmed father" } else { "possible father" }
-  for father in found.fathers { items.push(branch(father, role, path, generations)) }
+  for father in found.fathers { items.push(branch(father, role, path, open)) }
   if found.is_open {
     detail = if found.fathers.is_empty() { "father" } else { role }
     items.push(Item { id: "{path}/father", label: "Unknown", detail })
@@ -58,13 +57,13 @@ fn parents_of(id: AnimalId, path: Str, generations: Int) -> List<Item> {
   items
 }
 
-fn branch(parent: AnimalId, role: Str, path: Str, generations: Int) -> Item {
+fn branch(parent: AnimalId, role: Str, path: Str, open: Set<Text>) -> Item {
   id = "{path}/{Int(parent)}"
   label = ranch.book.label(parent)
   if ranch.pedigree.possible[parent].is_empty() {
     return Item { id, label, detail: "{role}, of unknown parents" }
   }
 
-  children = if generations > 1 { parents_of(parent, id, generations - 1) } else { List<Item>() }
-  Item { id, label, detail: role, children }
+  children = if open.has(id) { parents_of(parent, id, open) } else { List<Item>() }
+  Item { id, label, detail: role, children, is_branch: true }
 }
