@@ -206,3 +206,14 @@ test "an answer about moves doesn't cover one that's listed afterwards" {
   first.click("Save")
   expect stays(first)[..2] == ["South Jun 30, 2026 to today", "Pen Feb 1, 2026 to Jun 29, 2026"]
 }
+
+test "a form that lists moves goes when another tab starts a new book" {
+  first = moved_on_last_day()
+  correct(first, "Born", "2025-01-01")
+  second = open_tab("/")
+  second.click("The book")
+  second.click("Start a new book")
+  second.type("The ranch's name", "El Alba")
+  second.click("Start")
+  expect first.is_visible("That animal isn't in the book.")
+}
