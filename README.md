@@ -38,8 +38,9 @@ planning a move that's months in the past can take a second.
 
 The preview of 23,000 rows, which is eight years of 300 cows, takes half a second. It takes five if
 no calf is ever weaned, castrated or sold, and about twelve for ten years of 1,500 cows. At that
-size, the dialog for clearing out takes under a second for each day that's tried. Its usual day
-clears some 6,000 of the 12,500 animals, and takes the book from 4.4 MB to 2.5 MB.
+size, striking out the moves in doubt and previewing again takes twenty, and the dialog for clearing
+out takes under a second for each day that's tried. Its usual day clears some 6,000 of the 12,500
+animals, and takes the book from 4.4 MB to 2.5 MB.
 
 With eight years of 800 cows whose calves have 95 possible fathers each, any animal's page opens in
 about a fifth of a second, and so does a branch of its Ancestors. Opening that book takes two seconds.
