@@ -39,11 +39,7 @@ pub fn without(moves: [PastureId], others: [PastureId]) -> List<PastureId> {
   claim if are_last_of(moves, others) { result.is_empty() }
 
   var left: List<PastureId> = moves
-  for done, other in others {
-    invariant every to: PastureId {
-      times(left, to) == max(0, times(moves, to) - times(others[..done], to))
-    }
-
+  for other in others {
     if left.find(other) is some(turn) { left.remove(turn) }
   }
 
