@@ -45,6 +45,16 @@ animals, and takes the book from 4.4 MB to 2.5 MB.
 With eight years of 800 cows whose calves have 95 possible fathers each, any animal's page opens in
 about a fifth of a second, and so does a branch of its Ancestors. Opening that book takes two seconds.
 
+## Open questions
+
+The ticket on calves' records leaves these open, and the foreman should check the answers.
+
+- **A weaning that the book already has, and that a shared move overruled, isn't pointed out.** A
+  preview lists only the moves that its own new rows put in doubt. Otherwise, every load would ask
+  about each calf that was ever brought back to its mother.
+- **Renaming a pasture or the ranch isn't taken as a correction,** so the last name that's saved
+  stands, whichever tab it's from. Those forms have only the one field.
+
 ## The rules
 
 1. **Every animal is in exactly one pasture on any day,** from its birth or arrival to the day of its
@@ -141,7 +151,8 @@ The page explains the columns, and has an example to download.
    could hide a pair. **Such a move may be a true one, which is why the foreman decides.**
    - He can strike them all out, for those calves alone, as its own step to undo, and the preview is
      then worked out again. Recording the file with some still listed asks first.
-   - That preview then also lists the pairs that are new since before he struck them out.
+   - Striking them out may itself show a pair. So that preview also lists those that Pastures didn't
+     point out before they were struck out.
    - A move is listed only if the file changes something between the two before it, or on its day.
      So a calf that was brought back to its mother isn't asked about at every load, and nor is a
      move that still stood when the file was recorded. That can be struck out in the Daybook.
@@ -270,7 +281,7 @@ before an animal's arrival, and no date after 2199.
 - Reading a spreadsheet, which rows are bad or skipped, what the rest record, which calves go along,
   the preview's counts, that a file is recorded whole or not at all, that a second load changes
   nothing, that it records nothing that would be refused by hand, how bad rows are gathered by
-  reason, and that it brings back cleared animals.
+  reason, which moves it puts in doubt, and that it brings back cleared animals.
 - All that the page draws and says, including that it asks before a risky move, and that it never
   offers "no recorded tie" as proof.
 - Saving, undo and backups, including with two tabs, with the browser's storage full, and with a
