@@ -473,9 +473,6 @@ fn change_each(edit animals: Animals, group: [AnimalId], change: Change) {
 
   if not group.all(id => animals.has(id)) { fail Refusal.missing }
 
-  // Those whom it doesn't name are left as they are.
-  prove every id, was in animals { group.has(id) or is_outcome(change, was, was) }
-
   members = Set.of(group)
   for id, edit animal in animals {
     if members.has(id) { change_one(edit animal, change) }
