@@ -156,6 +156,9 @@ The page explains the columns, and has an example to download.
    - A move is listed only if the file changes something between the two before it, or on its day.
      So a calf that was brought back to its mother isn't asked about at every load, and nor is a
      move that still stood when the file was recorded. That can be struck out in the Daybook.
+   - If the book already has a calf's own rows for a day, none of that day's moves is listed unless
+     it ends the day somewhere else, as when its mother was driven on from where it was weaned. Then
+     they're listed at every load.
    - A move after a new row for the mother's sale or death is listed. One after the calf's isn't.
 
 ## Clearing out old animals

@@ -51,15 +51,15 @@ pub fn doubts_after(before: Animals, loaded: Animals, own: OwnMoves) -> Doubts {
 fn moves_if_first(was: Pair, now: Pair, day: Day, own: [PastureId]) -> List<PastureId> {
   had = was.calf.track.moves_on(day)
   shared = shared_on(was.calf, was.mother, day)
-  is_as_before =
-    now.mother.track.is_on_ranch(day) and now.places_apart(day) == was.places_apart(day)
   if not own.is_empty() {
+    // Rows that the book has are no news, unless a shared move takes the calf on from there.
     moves = now.calf.track.moves_on(day)
-    is_news = moves != had or own.last() != had.last()
-    if is_as_before and not is_news { return had }
+    if moves == had and own.last() == had.last() { return had }
     return if had == shared { own } else { without(moves, without(shared, own)) }
   }
 
+  is_as_before =
+    now.mother.track.is_on_ranch(day) and now.places_apart(day) == was.places_apart(day)
   if is_as_before {
     return moves_with(had, now.calf.track, now.mother.track, day, was.mother.track.moves_on(day))
   }

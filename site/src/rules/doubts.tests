@@ -3,7 +3,6 @@ import ./days { Day, date_of }
 import ./drawn { Dice }
 import ./fixture { Ranch, day, headings, heifers, pen, south, today, two_cows }
 import ./loading { Load, load }
-import ./model { whereabouts }
 import ./sheet { read_sheet }
 import ./track { PastureId }
 
@@ -65,6 +64,15 @@ test "a calf that's weaned on the day of its mother's move wouldn't have been gi
   expect listed(preview(ranch.book, ["move,2027-02-01,Nene,,,,Pen"])) == ["Nene 2027-02-01 North"]
 }
 
+test "once the moves in doubt are struck out, no more come up" {
+  var ranch = with_nene()
+  _ = ranch.load("move,2027-02-01,Sol,,,,North")
+  rows: List<Text> = [weaning, "move,2027-01-15,Sol,,,,Heifers", "move,2027-02-01,Nene,,,,North"]
+  found = preview(ranch.book, rows)
+  expect listed(found) == ["Nene 2027-01-01 South"]
+  expect listed(preview(strike_out(ranch.book, found.doubts), rows)) == []
+}
+
 test "a move after the mother's death is in doubt, but one after the calf's counts for nothing" {
   book = with_nene().book
   expect listed(preview(book, ["death,2027-01-15,Sol"])) == ["Nene 2027-02-01 Pen"]
@@ -111,15 +119,6 @@ fn drawn_move(edit dice: Dice) -> DrawnMove {
   }
 }
 
-// Returns where the calf and its mother were the night before, and her moves, if they were apart.
-fn gap(book: Book, id: AnimalId, on: Day) -> List<PastureId> {
-  calf = book.animals[id]
-  mother = book.animals[calf.mother else return []]
-  if on == calf.born { return [] }
-  places = [calf, mother].map(it => whereabouts(it, on - 1) else it.track.first_pasture)
-  if places[0] == places[1] { [] } else { places + mother.track.moves_on(on) }
-}
-
 fn rows_for(moves: [DrawnMove]) -> List<Text> {
   calves + moves.map(it => "move,{date_of(it.on)},{it.tag},,,,{it.to}")
 }
@@ -139,11 +138,10 @@ test "a sheet that's added to lists just the moves that loading it at once would
     for on, had in calf.track.all_moves() {
       var right = at_once.book.animals[id].track.moves_on(on)
 
-      // Rows of its own that the book has are no news, if its day begins and ends as it did.
+      // Rows of its own that the book has are no news, if they end its day where the book does.
       has_rows = moves.any(it => it.tag == calf.tag and it.on == on)
       is_known = right.all(to => right.count(it => it == to) <= had.count(it => it == to))
-      is_unchanged = gap(earlier, id, on) == gap(at_once.book, id, on)
-      if has_rows and is_known and right.last() == had.last() and is_unchanged { continue }
+      if has_rows and is_known and right.last() == had.last() { continue }
 
       for to in had {
         if right.find(to) is some(turn) {
