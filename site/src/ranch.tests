@@ -1,15 +1,9 @@
-import test_tabs { BrowserTab, css, open_tab, role, wait }
-import ./helpers { open_ranch, rename_ranch }
+import test_tabs { css, open_tab, wait }
+import ./helpers { add_pasture, grazing, open_ranch, rename_ranch }
 import ./rules/book { Book }
 import ./rules/fixture { day, small_ranch, today }
 
 with test_tabs
-
-fn add_pasture(tab: BrowserTab, name: Str) {
-  tab.click("Add a pasture")
-  tab.type("Name", name)
-  tab.click("Save")
-}
 
 test "a change can be undone and redone, and outlasts a reload" {
   tab = open_ranch(small_ranch())
@@ -146,8 +140,8 @@ test "a book that an older page saved opens, and counts an arrival's pasture for
 
   tab.visit("/")
   tab.type("Look back to an earlier day", "{day("2021-12-20") - today()}")
-  expect tab.texts(css("[aria-label=North] .grazing a")) == ["Tango", "Luna"]
-  expect tab.texts(css("[aria-label=Pen] .grazing a")) == ["Nuevo", "Rayo"]
+  expect grazing(tab, "North") == ["Tango", "Luna"]
+  expect grazing(tab, "Pen") == ["Nuevo", "Rayo"]
 }
 
 test "a saved book with a father who was castrated too soon takes any change but another like it" {
@@ -178,7 +172,7 @@ test "a saved book with calves that are too close takes any change but another l
   example.book = Book(example.book.ranch, copy example.book.pastures, animals)
   tab = open_ranch(example, address: "/move?animals=5&to=2")
   tab.click("Record the move")
-  expect tab.texts(css("[aria-label=South] .grazing a")) == ["Nuevo", "Alba", "Brisa"]
+  expect grazing(tab, "South") == ["Nuevo", "Alba", "Brisa"]
 
   expect example.calve("Luna", "D", :male, "2026-10-05") fails Refusal.calved_too_soon("Luna")
   example.apply(:remove_animal(example.id("B")))

@@ -1,5 +1,8 @@
 import test_tabs { BrowserTab, css, open_tab, role }
-import ../helpers { open_animal, open_ranch }
+import ../helpers {
+  add_pasture, correct, grazing, open_animal, open_correction, open_ranch, start_book, stays,
+  stored_text,
+}
 import ../rules/fixture { south, three_generations, two_cows }
 
 with test_tabs
@@ -17,7 +20,7 @@ test "a birth shows its possible fathers as it's typed, and the calf joins its m
   expect tab.is_visible("Another animal already has the tag luna.")
   tab.type("Ear tag", "2401")
   tab.click("Save")
-  expect tab.texts(css("[aria-label=South] .grazing a")) == ["Alba", "Brisa", "Cielo", "2401"]
+  expect grazing(tab, "South") == ["Alba", "Brisa", "Cielo", "2401"]
 }
 
 test "several animals can be added at once, but not under a mother who isn't in the book" {
@@ -33,19 +36,7 @@ test "several animals can be added at once, but not under a mother who isn't in 
   tab.type("Mother (optional)", "luna")
   tab.focus("Sex")
   tab.click("Save")
-  expect tab.texts(css("[aria-label=North] .grazing a")) == ["Luna", "Sol", "7", "8"]
-}
-
-fn open_correction(tab: BrowserTab) {
-  tab.click("More")
-  tab.click("Correct the record")
-}
-
-fn correct(tab: BrowserTab, field: Str, text: Str) {
-  open_correction(tab)
-  tab.type(field, text)
-  tab.focus("Sex")
-  tab.click("Save")
+  expect grazing(tab, "North") == ["Luna", "Sol", "7", "8"]
 }
 
 // Nena is Luna's calf, and her form is open.
@@ -92,9 +83,9 @@ test "a correction is refused whichever detail the other tab corrected" {
   for (field, text) in corrections {
     open_correction(first)
     correct(second, field, text)
-    saved = second.stored(:unsent, "herd-book")
+    saved = stored_text(second)
     first.click("Save")
-    expect first.is_visible(record_changed) and first.stored(:unsent, "herd-book") == saved
+    expect first.is_visible(record_changed) and stored_text(first) == saved
     first.click("Cancel")
   }
 }
@@ -102,9 +93,7 @@ test "a correction is refused whichever detail the other tab corrected" {
 test "other changes to the book don't stop a correction, and are kept" {
   first = correcting_nena()
   second = open_tab("/")
-  second.click("Add a pasture")
-  second.type("Name", "Monte")
-  second.click("Save")
+  add_pasture(second, "Monte")
 
   // Luna's move changes where Nena was born.
   for address in ["/move?animals=4&to=5", "/move?animals=1&to=2&date=2024-09-01"] {
@@ -115,8 +104,7 @@ test "other changes to the book don't stop a correction, and are kept" {
   first.type("Name (optional)", "Estrella")
   first.click("Save")
   expect first.texts(css("h1")) == ["Estrella (Nena)"]
-  expect first.texts(css(".stays li"))
-    == ["Monte Mar 1, 2027 to today", "South Oct 1, 2024 to Feb 28, 2027"]
+  expect stays(first) == ["Monte Mar 1, 2027 to today", "South Oct 1, 2024 to Feb 28, 2027"]
 }
 
 test "a correction keeps its mother, though another tab gives her tag to another cow" {
@@ -133,8 +121,6 @@ test "a correction keeps its mother, though another tab gives her tag to another
   expect first.texts(css("h1")) == ["Estrella (Nena)"] and mother_shown(first) == "L2"
 }
 
-fn stays(tab: BrowserTab) -> List<Text> { tab.texts(css(".stays li")) }
-
 fn moves_asked_about(tab: BrowserTab) -> List<Text> { tab.texts(css("#outgrown li")) }
 
 const must_choose = "Choose whether to keep or drop the moves that are listed."
@@ -144,23 +130,23 @@ test "a birthday that's put back a year asks about the move that the calf was gi
   ranch.move(["Luna"], south, "2025-12-01")
   ranch.calve("Luna", "Nena", :female, "2025-10-01")
   tab = open_animal(ranch, "Nena")
-  before = tab.stored(:unsent, "herd-book")
+  before = stored_text(tab)
   correct(tab, "Born", "2024-10-01")
-  expect tab.stored(:unsent, "herd-book") == before and tab.is_visible(must_choose)
+  expect stored_text(tab) == before and tab.is_visible(must_choose)
   expect moves_asked_about(tab) == ["To South on Dec 1, 2025"]
 
   tab.click("Keep them all")
   tab.click("Save")
   expect stays(tab) == ["South Dec 1, 2025 to today", "North Oct 1, 2024 to Nov 30, 2025"]
   tab.click("Undo")
-  expect tab.stored(:unsent, "herd-book") == before and tab.is_disabled("Undo")
+  expect stored_text(tab) == before and tab.is_disabled("Undo")
 
   correct(tab, "Born", "2024-10-01")
   tab.click("Drop them all")
   tab.click("Save")
   expect stays(tab) == ["North Oct 1, 2024 to today"]
   tab.click("Undo")
-  expect tab.stored(:unsent, "herd-book") == before and tab.is_disabled("Undo")
+  expect stored_text(tab) == before and tab.is_disabled("Undo")
   tab.click("Redo")
 
   tab.visit("/herd/1")
@@ -210,10 +196,6 @@ test "an answer about moves doesn't cover one that's listed afterwards" {
 test "a form that lists moves goes when another tab starts a new book" {
   first = moved_on_last_day()
   correct(first, "Born", "2025-01-01")
-  second = open_tab("/")
-  second.click("The book")
-  second.click("Start a new book")
-  second.type("The ranch's name", "El Alba")
-  second.click("Start")
+  start_book(open_tab("/"), "El Alba")
   expect first.is_visible("That animal isn't in the book.")
 }

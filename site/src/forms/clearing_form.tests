@@ -1,5 +1,5 @@
 import test_tabs { BrowserTab, css, open_tab }
-import ../helpers { open_animal, open_ranch, rename_ranch }
+import ../helpers { choose_bytes, grazing, open_animal, open_ranch, rename_ranch, stored_text }
 import ../ranch { read_saved }
 import ../rules/book { Book }
 import ../rules/fixture { Ranch, day, north, small_ranch, three_generations, today }
@@ -24,7 +24,7 @@ fn whole_herd(tab: BrowserTab) -> List<Text> {
   tab.texts(css("tbody a")).sorted()
 }
 
-fn stored_book(tab: BrowserTab) -> Book? { read_saved(try tab.stored(:unsent, "herd-book"))?.book }
+fn stored_book(tab: BrowserTab) -> Book? { read_saved(try stored_text(tab))?.book }
 
 fn without_nuevo() -> Ranch {
   var example = small_ranch()
@@ -53,7 +53,7 @@ test "a cleared animal is on no screen and in no later backup, and its tag is fr
 
   tab.click("Pastures")
   tab.type("Look back to an earlier day", "{day("2023-01-01") - today()}")
-  expect tab.texts(css("[aria-label=Pen] .grazing a")) == ["Tango", "Moro"]
+  expect grazing(tab, "Pen") == ["Tango", "Moro"]
 
   var after = Ranch { book: stored_book(tab) else panic("it was saved") }
   after.calve("Luna", "Nuevo", :male, "2027-01-01")
@@ -61,12 +61,12 @@ test "a cleared animal is on no screen and in no later backup, and its tag is fr
 
 test "one undo gives the book exactly as it was" {
   tab = open_ranch(without_nuevo())
-  saved = tab.stored(:unsent, "herd-book")
+  saved = stored_text(tab)
   begin(tab)
   tab.click("Clear out")
   expect stored_book(tab)?.animals.size == 6
   tab.click("Undo")
-  expect tab.stored(:unsent, "herd-book") == saved and tab.is_disabled("Undo")
+  expect stored_text(tab) == saved and tab.is_disabled("Undo")
 }
 
 test "there's nothing to accept with none to go or a day that's refused, and Cancel changes nothing" {
@@ -132,8 +132,7 @@ test "a spreadsheet that still has their rows brings them back" {
   rows = "arrival,2020-01-01,N1,M,2017-10-01,Pen\nsale,2024-06-01,N1,,,"
   _ = example.load(rows, first_row: columns)
   tab = open_ranch(example, address: "/load")
-  tab.add_file("herd.csv", "text/csv", "{columns}\n{rows}")
-  tab.type(css("input[type=file]"), "herd.csv")
+  choose_bytes(tab, "{columns}\n{rows}")
   expect tab.is_visible("To record: nothing.")
   begin(tab)
   tab.click("Clear out")

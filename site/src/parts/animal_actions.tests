@@ -1,5 +1,5 @@
 import test_tabs { css, open_tab }
-import ../helpers { open_animal }
+import ../helpers { correct, open_animal, stored_text }
 import ../rules/fixture { small_ranch }
 
 with test_tabs
@@ -16,10 +16,7 @@ test "a test settles the father" {
 
 test "a corrected birthday moves the window" {
   tab = open_animal(small_ranch(), "Alba")
-  tab.click("More")
-  tab.click("Correct the record")
-  tab.type("Born", "2022-09-22")
-  tab.click("Save")
+  correct(tab, "Born", "2022-09-22")
   expect tab.is_visible("Tango is the only possible father on record. No test has confirmed him.")
 }
 
@@ -59,7 +56,7 @@ test "a castration isn't called recorded when another tab's is kept instead" {
 
 test "a confirmed father can't be castrated before his calf's window" {
   tab = open_animal(small_ranch(), "Moro")
-  saved = tab.stored(:unsent, "herd-book")
+  saved = stored_text(tab)
   tab.click("More")
   tab.click("Record castration")
   tab.type("Day", "2021-12-04")
@@ -67,7 +64,7 @@ test "a confirmed father can't be castrated before his calf's window" {
   expect tab.is_visible(
     "Moro would be the confirmed father of Brisa, but castrated before that calf was conceived."
   )
-  expect tab.stored(:unsent, "herd-book") == saved
+  expect stored_text(tab) == saved
 
   tab.type("Day", "2021-12-05")
   tab.click("Save")

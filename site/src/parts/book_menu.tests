@@ -1,6 +1,6 @@
 import json
 import test_tabs { css, open_tab }
-import ../helpers { open_ranch, rename_ranch }
+import ../helpers { open_ranch, rename_ranch, stored_text }
 import ../rules/fixture { small_ranch }
 
 with test_tabs
@@ -37,7 +37,7 @@ test "a backup opens in another browser, and a damaged one doesn't" {
 
   phone.add_file("good.json", "application/json", backup.bytes)
   phone.drop_files(css(".drop-zone"), ["good.json"])
-  expect phone.stored(:unsent, "herd-book") == backup
+  expect stored_text(phone) == backup
   expect phone.texts(css("#head-count")) == ["3 bulls, 4 cows"]
 }
 

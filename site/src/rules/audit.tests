@@ -1,5 +1,5 @@
 import json
-import ./animal { AnimalId, Exit, Test }
+import ./animal { AnimalId, Exit }
 import ./book { Book }
 import ./drawn { Dice }
 import ./fixture { pen, small_ranch }

@@ -50,7 +50,7 @@ test "a calf that's recorded late goes with its mother for six months" {
 
 test "a death that's recorded late takes the animal out of later moves" {
   var ranch = small_ranch()
-  ranch.apply(:add_exit(ranch.ids(["Tango"]), :died, day("2022-02-01")))
+  ranch.leave(["Tango"], :died, "2022-02-01")
   track = ranch.animal("Tango").track
   expect track.pasture_on(day("2022-02-01")) == north
   expect track.pasture_on(day("2022-02-02")) is none and track.moves_made().size == 1
@@ -61,7 +61,7 @@ test "a death that's recorded late takes the animal out of later moves" {
 test "a move after an animal's death is neither in the daybook nor given to her calf" {
   var ranch = small_ranch()
   ranch.move(["Luna"], south, "2026-03-01")
-  ranch.apply(:add_exit(ranch.ids(["Luna"]), :died, day("2026-02-01")))
+  ranch.leave(["Luna"], :died, "2026-02-01")
   ranch.calve("Luna", "Guacho", :male, "2026-01-01")
   expect not entries_of(ranch.book).any(it => it.day == day("2026-03-01"))
   expect ranch.book.pasture_of(ranch.id("Guacho"), today()) == north
@@ -69,7 +69,7 @@ test "a move after an animal's death is neither in the daybook nor given to her 
 
 test "a bull whose sale is struck out is a possible father again" {
   var ranch = small_ranch()
-  ranch.apply(:add_exit(ranch.ids(["Tango"]), :sold, day("2021-03-01")))
+  ranch.leave(["Tango"], :sold, "2021-03-01")
   expect fathers(ranch.book, ranch.animal("Alba")).ids == ranch.ids(["Moro"])
   ranch.apply(:remove_exit(ranch.ids(["Tango"])))
   expect fathers(ranch.book, ranch.animal("Alba")).ids == ranch.ids(["Tango", "Moro"])
@@ -237,8 +237,8 @@ test "tests can't contradict each other" {
 
 test "neither a test nor a birthday can put a confirmed father's castration before the window" {
   var ranch = small_ranch()
-  ranch.apply(:add_castration(ranch.ids(["Moro"]), day("2021-12-05")))
-  ranch.apply(:add_castration(ranch.ids(["Tango"]), day("2021-12-04")))
+  ranch.castrate(["Moro"], "2021-12-05")
+  ranch.castrate(["Tango"], "2021-12-04")
   expect correct_birth(edit ranch, "Brisa", "Sol", "2022-10-02") fails Refusal.castrated_too_soon(
     "Moro",
     "Brisa",
@@ -252,7 +252,7 @@ test "neither a test nor a birthday can put a confirmed father's castration befo
 
 test "a confirmed father may have been sold, or have died, before the window" {
   var ranch = small_ranch()
-  ranch.apply(:add_exit(ranch.ids(["Moro"]), each(Exit.sold, :died), day("2021-12-04")))
+  ranch.leave(["Moro"], each(Exit.sold, :died), "2021-12-04")
   expect fathers(ranch.book, ranch.animal("Brisa")).ids == ranch.ids(["Moro"])
 }
 
@@ -261,9 +261,7 @@ test "nothing is removed while another record needs it" {
   expect ranch.apply(:remove_pasture(south)) fails Refusal.pasture_in_use("South")
   expect ranch.apply(:remove_animal(ranch.id("Luna"))) fails Refusal.has_relatives("Luna")
   expect ranch.apply(:remove_animal(ranch.id("Moro"))) fails Refusal.has_relatives("Moro")
-  expect ranch.apply(
-    :add_exit(ranch.ids(["Luna"]), :sold, day("2022-01-01"))
-  ) fails Refusal.mother_absent("Luna", "Alba")
+  expect ranch.leave(["Luna"], :sold, "2022-01-01") fails Refusal.mother_absent("Luna", "Alba")
   ranch.apply(:remove_animal(ranch.id("Nuevo")))
   expect ranch.book.animals.size == 6
 }

@@ -90,9 +90,7 @@ test "a bull goes if no calf that's born from the day on could be his" {
   ranch.move(["Nuevo"], north, "2026-04-01")
   why = each("too long ago", "moved out", "castrated", "the cows have gone")
   if why == "moved out" { ranch.move(["Nuevo"], pen, "2026-05-05") }
-  if why == "castrated" {
-    ranch.apply(:add_castration(ranch.ids(["Nuevo"]), day("2026-05-04")))
-  }
+  if why == "castrated" { ranch.castrate(["Nuevo"], "2026-05-04") }
 
   if why == "the cows have gone" { ranch.leave(["Luna", "Sol"], :sold, "2027-02-28") }
   ranch.leave(["Nuevo"], :sold, if why == "too long ago" { "2026-05-04" } else { "2026-12-01" })

@@ -5,7 +5,7 @@ import ./animal { Animal, AnimalId, Outcome, Sex, Test }
 import ./book { Book }
 import ./changes { Arrival, Change, Details, Move }
 import ./days { Day }
-import ./fixture { Ranch, correction, day, today }
+import ./fixture { Ranch, correction, today }
 import ./track { PastureId }
 
 pub type Dice { rng: random.Rng }

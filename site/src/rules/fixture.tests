@@ -5,6 +5,7 @@ import ./book { Book }
 import ./changes { Answer, Arrival, Change, Correction, Details, Move, details_of }
 import ./days { Day, Span, date_of }
 import ./loading { Tally }
+import ./paternity { paternity_of }
 import ./sheet { read_sheet }
 import ./track { PastureId }
 
@@ -45,6 +46,15 @@ pub fn Ranch.stays(self, label: Str) -> Text {
     .join(", ")
 }
 
+// Gives "Tango Moro", "Moro confirmed", or "Moro open" if it may also be an unknown bull.
+pub fn Ranch.fathers_of(self, calf: Str) -> Text {
+  found = paternity_of(@book, @animal(calf))
+  var words = found.fathers.map(id => @book.label(id))
+  if found.is_confirmed { words.push("confirmed") }
+  if found.is_open { words.push("open") }
+  words.join(" ")
+}
+
 pub fn Ranch.buy(edit self, tag: Str, sex: Sex, pasture: PastureId, on: Str = "2020-01-01") {
   arrival = Arrival { day: day(on), pasture }
   @apply(:add_animals([Details { tag, sex, born: day("2017-10-01"), arrival }]))
@@ -61,8 +71,7 @@ pub fn correction(was: Animal, details: Details, answer: Answer = Answer {}) -> 
 
 pub fn Ranch.give_name(edit self, tag: Str, name: Str) {
   was = @animal(tag)
-  arrival = Arrival { day: was.track.entered, pasture: was.track.first_pasture }
-  @apply(correction(was, Details { tag, name, sex: was.sex, born: was.born, arrival }))
+  @apply(correction(was, Details { ..details_of(was), name }))
 }
 
 pub fn Ranch.move(edit self, labels: [Str], to: PastureId, on: Str) {
@@ -71,6 +80,10 @@ pub fn Ranch.move(edit self, labels: [Str], to: PastureId, on: Str) {
 
 pub fn Ranch.add_test(edit self, calf: Str, bull: Str, outcome: Outcome) {
   @apply(:add_test(@id(calf), Test { bull: @id(bull), outcome, day: day("2027-02-01") }))
+}
+
+pub fn Ranch.castrate(edit self, labels: [Str], on: Str) {
+  @apply(:add_castration(@ids(labels), day(on)))
 }
 
 pub fn Ranch.leave(edit self, labels: [Str], exit: Exit, on: Str) {
@@ -85,7 +98,7 @@ pub fn Ranch.load(edit self, rows: Str, first_row: Str = headings) -> Tally {
   loaded.tally
 }
 
-// The ticket's first case, for a book with no animals.
+// This is for a book with no animals, and has its newest row first.
 pub const first_sheet = """
   excluded,2023-01-10,007,,,,,T1
   birth,2022-10-01,007,F,,C1,,
@@ -97,7 +110,7 @@ pub const first_sheet = """
   arrival,2020-01-01,T2,M,2017-10-01,,Pen,
   """
 
-// The ticket's fifth case, for the small ranch. Only its first row is sound.
+// This is for the small ranch. Only its first row is sound.
 pub const bad_sheet = """
   move,2027-02-01,Luna,,,,South,
   move,2027-02-01,Lunna,,,,South,

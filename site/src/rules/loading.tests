@@ -1,7 +1,6 @@
 import ./fixture {
   Ranch, bad_sheet, day, first_sheet, headings, north, pen, small_ranch, south, today,
 }
-import ./paternity { paternity_of }
 import ./sheet { read_sheet }
 
 fn faults(ranch: Ranch, rows: Str, first_row: Str = headings) -> List<(Int, Refusal)> {
@@ -30,11 +29,11 @@ test "rows give the book that the forms would, whatever their order, and only on
   var by_hand = small_ranch(), ranch = small_ranch()
   by_hand.buy("007", :female, south, on: "2026-01-01")
   by_hand.calve("007", "7", :male, "2026-10-01")
-  by_hand.apply(:add_exit(by_hand.ids(["007"]), :died, day("2026-10-01")))
+  by_hand.leave(["007"], :died, "2026-10-01")
   by_hand.add_test("7", "Tango", :excluded)
   by_hand.add_test("Alba", "Tango", :confirmed)
-  by_hand.apply(:add_castration(by_hand.ids(["7"]), day("2027-02-02")))
-  by_hand.apply(:add_exit(by_hand.ids(["7"]), :sold, day("2027-02-02")))
+  by_hand.castrate(["7"], "2027-02-02")
+  by_hand.leave(["7"], :sold, "2027-02-02")
 
   file = each(rows, rows.reversed()).join("\n")
   expect counts(ranch.load(file))
@@ -132,7 +131,7 @@ test "a test can't name a bull who was too young for its form to offer him" {
 
 test "a row may exclude a steer who was castrated before the window" {
   var ranch = small_ranch()
-  ranch.apply(:add_castration(ranch.ids(["Nuevo"]), day("2021-01-01")))
+  ranch.castrate(["Nuevo"], "2021-01-01")
   expect counts(ranch.load("excluded,2027-02-01,Alba,,,,,Nuevo")) == "1 test, 0 skipped"
   expect ranch.animal("Alba").has_excluded(ranch.id("Nuevo"))
 }
@@ -164,14 +163,10 @@ test "a bad arrival is listed, and not the sound rows that depend on it" {
     == [(2, :unknown_pasture("Norte")), (3, :unreadable_date("1/1/20")), (7, :future_date)]
 }
 
-fn fathers_of(ranch: Ranch, calf: Str) -> List<Text> {
-  paternity_of(ranch.book, ranch.animal(calf)).fathers.map(id => ranch.book.label(id))
-}
-
 test "a sheet opens a book, and only its new rows count when it's loaded again" {
   var ranch = Ranch()
   expect counts(ranch.load(first_sheet)) == "3 arrival, 1 birth, 3 move, 1 test, 0 skipped"
-  expect fathers_of(ranch, "007") == ["T2"]
+  expect ranch.fathers_of("007") == "T2"
   loaded = copy ranch.book
   expect counts(ranch.load(first_sheet)) == "8 skipped" and ranch.book == loaded
   expect counts(ranch.load("{first_sheet}\nsale,2026-12-01,T2,,,,,")) == "1 sale, 8 skipped"
@@ -226,7 +221,7 @@ test "one day's moves keep the file's order, and the book's keep theirs" {
 test "a bull who arrives and is moved on in one day counts for both pastures" {
   var ranch = small_ranch()
   _ = ranch.load("move,2021-12-20,Recien,,,,Pen\narrival,2021-12-20,Recien,M,2017-10-01,,North")
-  expect fathers_of(ranch, "Alba") == ["Tango", "Moro", "Recien"]
+  expect ranch.fathers_of("Alba") == "Tango Moro Recien"
   expect ranch.book.pasture_of(ranch.id("Recien"), day("2021-12-20")) == pen
 }
 

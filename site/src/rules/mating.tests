@@ -32,7 +32,7 @@ test "a late move lasts through a move to the same pasture, and ends with a sale
   for to in [pen, north] { ranch.move(["Alba"], to, "2026-09-30") }
   expect warnings_for(ranch, ["Alba"], north, "2026-09-28") == ["Tango+Alba 2026-10-01"]
   last_day = each("2026-09-30", "2026-10-01")
-  ranch.apply(:add_exit(ranch.ids(["Alba"]), :sold, day(last_day)))
+  ranch.leave(["Alba"], :sold, last_day)
   expect warnings_for(ranch, ["Alba"], north, "2026-09-28").is_empty() == (last_day == "2026-09-30")
 }
 
@@ -72,7 +72,7 @@ test "a calf is a risk from its 180th day, unless he's castrated" {
   together = ranch.book.in_pasture(north, today())
   expect risks_among(pedigree, together, day("2026-06-29")).is_empty()
   expect labels(ranch, risks_among(pedigree, together, day("2026-06-30"))) == ["Chico+Luna"]
-  ranch.apply(:add_castration(ranch.ids(["Chico"]), day("2026-07-01")))
+  ranch.castrate(["Chico"], "2026-07-01")
   expect risks_among(pedigree, ranch.book.in_pasture(north, today()), today()).is_empty()
 }
 

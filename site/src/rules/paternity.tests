@@ -1,27 +1,19 @@
 import ./fixture { Ranch, day, north, pen, small_ranch, south }
 import ./track { PastureId }
 
-fn fathers_of(ranch: Ranch, calf: Str) -> Text {
-  found = paternity_of(ranch.book, ranch.animal(calf))
-  var words = found.fathers.map(id => ranch.book.label(id))
-  if found.is_confirmed { words.push("confirmed") }
-  if found.is_open { words.push("open") }
-  words.join(" ")
-}
-
 test "each bull who was with the mother is a possible father, until a test says otherwise" {
   var ranch = small_ranch()
-  expect fathers_of(ranch, "Alba") == "Tango Moro"
+  expect ranch.fathers_of("Alba") == "Tango Moro"
   ranch.add_test("Alba", "Tango", :excluded)
-  expect fathers_of(ranch, "Alba") == "Moro"
+  expect ranch.fathers_of("Alba") == "Moro"
   ranch.add_test("Alba", "Moro", :excluded)
-  expect fathers_of(ranch, "Alba") == "open"
+  expect ranch.fathers_of("Alba") == "open"
 }
 
 test "a test can confirm a bull who jumped the fence" {
   var ranch = small_ranch()
   ranch.add_test("Alba", "Nuevo", :confirmed)
-  expect fathers_of(ranch, "Alba") == "Nuevo confirmed"
+  expect ranch.fathers_of("Alba") == "Nuevo confirmed"
 }
 
 test "one day at either end of the window counts, and the day beyond it doesn't" {
@@ -35,7 +27,7 @@ test "one day at either end of the window counts, and the day beyond it doesn't"
     var ranch = small_ranch()
     ranch.move(["Nuevo"], north, came)
     ranch.move(["Nuevo"], pen, went)
-    expect fathers_of(ranch, "Alba") == expected
+    expect ranch.fathers_of("Alba") == expected
   }
 }
 
@@ -43,7 +35,7 @@ test "a cow who's taken through the bulls' pen for part of a day may have been s
   var ranch = small_ranch()
   ranch.move(["Luna"], pen, "2021-12-20")
   ranch.move(["Luna"], north, "2021-12-20")
-  expect fathers_of(ranch, "Alba") == "Tango Moro Nuevo"
+  expect ranch.fathers_of("Alba") == "Tango Moro Nuevo"
   window = conception_window(day("2022-10-01"))
   expect days_together(ranch.animal("Tango"), ranch.animal("Luna"), window) == [window]
 }
@@ -53,7 +45,7 @@ test "the pasture that a bull arrives in counts for that day, even if he's moved
   ranch.buy("Recien", :male, north, on: "2021-12-20")
   ranch.move(["Recien"], pen, "2021-12-20")
   arrived = day("2021-12-20")
-  expect fathers_of(ranch, "Alba") == "Tango Moro Recien"
+  expect ranch.fathers_of("Alba") == "Tango Moro Recien"
   expect days_together(ranch.animal("Recien"), ranch.animal("Luna"), days.believable)
     == [Span { first: arrived, last: arrived }]
   listed_in = [north, south, pen].filter(
@@ -67,14 +59,14 @@ test "so does the pasture that a cow arrives in" {
   ranch.buy("Rosa", :female, pen, on: "2021-12-05")
   ranch.move(["Rosa"], south, "2021-12-05")
   ranch.calve("Rosa", "Flor", :female, "2022-10-01")
-  expect fathers_of(ranch, "Flor") == "Moro Nuevo"
+  expect ranch.fathers_of("Flor") == "Moro Nuevo"
 }
 
 test "a steer is a possible father only up to the day of his castration" {
   for (castrated, expected) in [("2021-12-31", "Tango"), ("2022-01-01", "Tango Moro")] {
     var ranch = small_ranch()
-    ranch.apply(:add_castration(ranch.ids(["Moro"]), day(castrated)))
-    expect fathers_of(ranch, "Alba") == expected
+    ranch.castrate(["Moro"], castrated)
+    expect ranch.fathers_of("Alba") == expected
   }
 }
 
@@ -84,7 +76,7 @@ test "a bull calf who's left with the cows counts from his 240th day" {
     var ranch = small_ranch()
     ranch.calve("Luna", "Chico", :male, "2024-01-01")
     ranch.calve("Sol", "Nena", :female, born)
-    expect fathers_of(ranch, "Nena") == expected
+    expect ranch.fathers_of("Nena") == expected
   }
 }
 
@@ -92,8 +84,8 @@ test "a cow who was bought during the window may have come in calf" {
   var ranch = small_ranch()
   ranch.buy("Rosa", :female, south, on: "2021-12-06")
   ranch.calve("Rosa", "Flor", :female, "2022-10-01")
-  expect fathers_of(ranch, "Flor") == "Moro open"
-  expect fathers_of(ranch, "Rosa") == "open"
+  expect ranch.fathers_of("Flor") == "Moro open"
+  expect ranch.fathers_of("Rosa") == "open"
 }
 
 test "the days together are split by a time apart" {
@@ -137,5 +129,5 @@ test "a bull is with the mother on just the days that the recorded moves say" (d
     expect runs.any(run => run.has(window.first + on)) == have_met
   }
 
-  expect fathers_of(ranch, "calf") == if runs.is_empty() { "open" } else { "bull" }
+  expect ranch.fathers_of("calf") == if runs.is_empty() { "open" } else { "bull" }
 }

@@ -1,5 +1,5 @@
 import test_tabs { css, open_tab, role }
-import ../helpers { open_animal, open_ranch }
+import ../helpers { open_animal, open_ranch, stays }
 import ../rules/fixture { Ranch, north, small_ranch, south, three_generations }
 
 with test_tabs
@@ -11,8 +11,7 @@ test "the chart shows who was with the mother, and when" {
   expect tab.has_text(css("#window"), "between Dec 5, 2021 and Jan 9, 2022.")
   expect tab.texts(css(".suitor small")) == ["With her 36 of 36 days", "With her 9 of 36 days"]
   expect tab.attribute(css("li:nth-child(3) .bar"), "style") == "left: 75%; width: 25%;"
-  expect tab.texts(css(".stays li"))
-    == ["South Apr 1, 2023 to today", "North Oct 1, 2022 to Mar 31, 2023"]
+  expect stays(tab) == ["South Apr 1, 2023 to today", "North Oct 1, 2022 to Mar 31, 2023"]
 }
 
 test "the last bull standing is still only possible" {

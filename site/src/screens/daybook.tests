@@ -1,5 +1,5 @@
 import test_tabs { css, role }
-import ../helpers { open_ranch }
+import ../helpers { open_ranch, stays, strike_out }
 import ../rules/fixture { north, pen, small_ranch }
 
 with test_tabs
@@ -22,8 +22,7 @@ test "a test can be struck out, and so can one animal's part in a move" {
   tab.click("Strike out: Moved to Pen, 2022-03-01")
   tab.click(role(:checkbox, "Moro"))
   tab.click("Save")
-  tab.click("Strike out: Moro is the father, 2027-02-01")
-  tab.click("Save")
+  strike_out(tab, "Moro is the father, 2027-02-01")
   tab.visit("/sires")
   expect tab.texts(css("tbody tr"))[..2]
     == ["Tango North 0 1 No recorded tie 1 possible", "Moro Pen 0 2 No recorded tie 2 possible"]
@@ -35,8 +34,7 @@ test "either of a day's two moves can be struck out alone" {
   ranch.move(["Nuevo"], pen, "2021-12-20")
   tab = open_ranch(ranch, address: "/daybook")
   struck = each("North", "Pen")
-  tab.click("Strike out: Moved to {struck}, 2021-12-20")
-  tab.click("Save")
+  strike_out(tab, "Moved to {struck}, 2021-12-20")
   kept = if struck == "North" { "Pen" } else { "North" }
   expect tab.texts(css("tbody tr", showing: "Dec 20"))
     == ["Dec 20, 2021 Move Moved to {kept} Nuevo"]
@@ -47,7 +45,7 @@ test "either of a day's two moves can be struck out alone" {
   } else {
     expect tab.texts(css(".suitor small"))[2] == "With her 21 of 36 days"
     tab.visit("/herd/5")
-    expect tab.texts(css(".stays li"))[0] == "North Dec 20, 2021 to today"
+    expect stays(tab)[0] == "North Dec 20, 2021 to today"
   }
 }
 

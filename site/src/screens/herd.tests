@@ -1,6 +1,6 @@
 import test_tabs { css }
 import ../helpers { open_ranch }
-import ../rules/fixture { small_ranch, today }
+import ../rules/fixture { small_ranch }
 
 with test_tabs
 
@@ -36,7 +36,7 @@ test "the ticked animals can be taken to the planner" {
 
 test "a sale doesn't write over the death of an animal that's ticked with the rest" {
   var ranch = small_ranch()
-  ranch.apply(:add_exit(ranch.ids(["Nuevo"]), :died, today()))
+  ranch.leave(["Nuevo"], :died, "2027-03-01")
   tab = open_ranch(ranch, address: "/herd")
   tab.click("Include sold and dead")
   for id in [5, 6] { tab.click(css("tr:has([href='/herd/{id}']) input")) }

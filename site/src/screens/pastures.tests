@@ -1,5 +1,5 @@
 import test_tabs { css, open_tab }
-import ../helpers { open_ranch }
+import ../helpers { grazing, open_ranch }
 import ../rules/fixture { day, south, three_generations, today }
 
 with test_tabs
@@ -14,11 +14,11 @@ test "each animal is drawn once, where it was on the chosen day" {
   tab = open_ranch(three_generations())
   expect tab.texts(css("#head-count")) == ["3 bulls, 4 cows, 1 heifer"]
   expect tab.texts(css(".field hgroup p")) == ["2 cows", "2 cows, 1 heifer", "3 bulls"]
-  expect tab.texts(css("[aria-label=South] .grazing a")) == ["Alba", "Brisa", "Cielo"]
+  expect grazing(tab, "South") == ["Alba", "Brisa", "Cielo"]
 
   tab.type("Look back to an earlier day", "{day("2022-01-01") - today()}")
   expect tab.texts(css("#shown-day")) == ["Jan 1, 2022"]
-  expect tab.texts(css("[aria-label=North] .grazing a")) == ["Tango", "Moro", "Luna"]
+  expect grazing(tab, "North") == ["Tango", "Moro", "Luna"]
   expect tab.count(css(".grazing a")) == 5
   tab.click("Today")
   expect tab.count(css(".grazing a")) == 8

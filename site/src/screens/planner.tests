@@ -1,5 +1,5 @@
 import test_tabs { BrowserTab, css, role, wait }
-import ../helpers { open_ranch }
+import ../helpers { grazing, open_ranch }
 import ../rules/animal { Test }
 import ../rules/drawn { Dice }
 import ../rules/fixture { day, north, pen, small_ranch, south, three_generations, today }
@@ -44,7 +44,7 @@ test "a pasture can be moved without the cows who'd meet their father" {
   tab.click("Other close relatives there")
   expect tab.texts(css(".harmless li")) == ["Sol Certain mother Brisa's mother is Sol."]
   tab.click("Record the move")
-  expect tab.texts(css("[aria-label=South] .grazing a")) == ["Alba", "Cielo"]
+  expect grazing(tab, "South") == ["Alba", "Cielo"]
 }
 
 test "a group can be made up by kind, and nobody is in it twice" {
@@ -82,7 +82,7 @@ test "a bull who's put in and taken out on one day is a possible father" {
 
   if each(false, true) { tab.reload() }
   tab.type("Look back to an earlier day", "{day("2021-12-20") - today()}")
-  expect tab.texts(css("[aria-label=Pen] .grazing a")) == ["Nuevo"]
+  expect grazing(tab, "Pen") == ["Nuevo"]
   expect tab.count(css(".grazing a", text: "Nuevo")) == 1
   tab.visit("/herd/6")
   expect tab.is_visible("The father may be Tango, Moro or Nuevo.")
@@ -168,8 +168,8 @@ test "a bull is suggested with what isn't known about him, and can be sent along
 
 test "a bull who died or was castrated this morning isn't suggested" {
   var ranch = three_generations()
-  ranch.apply(:add_exit(ranch.ids(["Nuevo"]), :died, today()))
-  ranch.apply(:add_castration(ranch.ids(["Tango"]), today()))
+  ranch.leave(["Nuevo"], :died, "2027-03-01")
+  ranch.castrate(["Tango"], "2027-03-01")
   tab = open_ranch(ranch, address: "/move?animals=1&to=3")
   expect tab.texts(css(".suggestions a")) == ["Moro"]
   tab.click("Sires")

@@ -1,23 +1,13 @@
 import test_tabs { BrowserTab, css, open_tab }
-import ../helpers { open_ranch }
+import ../helpers {
+  choose_bytes, choose_sheet, grazing, moves_in_doubt, open_ranch, preview_counts, stays,
+  stored_text, strike_out,
+}
 import ../rules/fixture {
-  Ranch, bad_sheet, first_sheet, headings, north, small_ranch, south, two_cows, two_cows_sheet,
+  Ranch, bad_sheet, first_sheet, north, small_ranch, south, two_cows, two_cows_sheet,
 }
 
 with test_tabs
-
-fn choose_bytes(tab: BrowserTab, bytes: [u8]) {
-  tab.add_file("herd.csv", "text/csv", bytes)
-  tab.type(css("input[type=file]"), "herd.csv")
-}
-
-fn choose(tab: BrowserTab, rows: Str) {
-  tab.click("The book")
-  tab.click(css("[role=menuitem]", text: "Load a spreadsheet"))
-  choose_bytes(tab, "{headings}\n{rows}")
-}
-
-fn counts(tab: BrowserTab) -> List<Text> { tab.texts(css("#counts li")) }
 
 fn pairs(tab: BrowserTab) -> List<Text> { tab.texts(css("#pairs tbody tr")) }
 
@@ -25,8 +15,8 @@ const tango_to_alba = "move,2027-02-03,Tango,,,,South,"
 
 test "a file is previewed, asked about, recorded, and undone in one step" {
   tab = open_ranch(Ranch())
-  choose(tab, first_sheet)
-  expect counts(tab) == [
+  choose_sheet(tab, first_sheet)
+  expect preview_counts(tab) == [
     "To record: 3 arrivals, 1 birth, 3 moves and 1 test.",
     "Skipped as already in the book, or repeated: 0 rows.",
     "0 calves go with their mothers.",
@@ -55,14 +45,14 @@ test "a sheet that has been loaded has nothing to record but its new rows" {
   var ranch = Ranch()
   _ = ranch.load(first_sheet)
   tab = open_ranch(ranch)
-  choose(tab, first_sheet)
-  expect counts(tab)[..2]
+  choose_sheet(tab, first_sheet)
+  expect preview_counts(tab)[..2]
     == ["To record: nothing.", "Skipped as already in the book, or repeated: 8 rows."]
   expect tab.is_disabled("Record")
 
   tab.click("Cancel")
-  choose(tab, "{first_sheet}\nsale,2026-12-01,T2,,,,,")
-  expect counts(tab)[..2]
+  choose_sheet(tab, "{first_sheet}\nsale,2026-12-01,T2,,,,,")
+  expect preview_counts(tab)[..2]
     == ["To record: 1 sale.", "Skipped as already in the book, or repeated: 8 rows."]
   expect tab.texts(css("#all-clear")) == [
     "The records show no new related pair from 300 days ago, May 5, 2026, through today. Earlier days weren't checked, and unknown parents could still hide one.",
@@ -95,16 +85,16 @@ test "the preview counts the calves that go with their mothers" {
   var ranch = small_ranch()
   ranch.calve("Luna", "Nena", :female, "2026-10-01")
   tab = open_ranch(ranch)
-  choose(
+  choose_sheet(
     tab,
     "birth,2026-10-05,Nene,M,,Sol\nmove,1/11/2026,Luna,,,,South\nmove,1/11/2026,Sol,,,,South",
   )
-  expect counts(tab)[2] == "2 calves go with their mothers."
+  expect preview_counts(tab)[2] == "2 calves go with their mothers."
 }
 
 test "with any bad row, nothing can be recorded" {
   tab = open_ranch(small_ranch())
-  choose(tab, bad_sheet)
+  choose_sheet(tab, bad_sheet)
   expect tab.texts(css("#bad-rows tbody tr")) == [
     "No animal has the tag Lunna, in the book or in the file. 1 3",
     "There's no pasture called Norte. Add it in Pastures first. 1 4",
@@ -114,7 +104,7 @@ test "with any bad row, nothing can be recorded" {
   ]
   expect tab.is_disabled("Record") and not tab.is_visible(css("#counts"))
   tab.click("Pastures")
-  expect tab.texts(css("[aria-label=North] .grazing a")) == ["Luna", "Sol"]
+  expect grazing(tab, "North") == ["Luna", "Sol"]
 }
 
 fn moves_to_norte(count: Int) -> Text {
@@ -123,7 +113,7 @@ fn moves_to_norte(count: Int) -> Text {
 
 test "a reason is given once, with its first ten rows, and the rest can be opened" {
   tab = open_ranch(small_ranch())
-  choose(tab, "{moves_to_norte(12)}\nmove,1/2/2027,Lunna,,,,South,")
+  choose_sheet(tab, "{moves_to_norte(12)}\nmove,1/2/2027,Lunna,,,,South,")
   expect tab.has_text(css("#preview .alert"), "The file has 13 bad rows,")
   expect tab.texts(css("#bad-rows tbody td")) == [
     "There's no pasture called Norte. Add it in Pastures first.",
@@ -140,13 +130,16 @@ test "a reason is given once, with its first ten rows, and the rest can be opene
 
 test "a reason with just ten rows has none to open" {
   tab = open_ranch(small_ranch())
-  choose(tab, moves_to_norte(10))
+  choose_sheet(tab, moves_to_norte(10))
   expect tab.texts(css("#bad-rows tbody td"))[1..] == ["10", "2, 3, 4, 5, 6, 7, 8, 9, 10, 11"]
 }
 
 test "a file's moves are in the Daybook, where they can be struck out" {
   tab = open_ranch(small_ranch())
-  choose(tab, ["North", "Pen", "North"].map(to => "move,2021-12-20,Nuevo,,,,{to},").join("\n"))
+  choose_sheet(
+    tab,
+    ["North", "Pen", "North"].map(to => "move,2021-12-20,Nuevo,,,,{to},").join("\n"),
+  )
   expect tab.is_visible(css("#all-clear"))
   tab.click("Record")
   tab.click("Alba")
@@ -157,16 +150,15 @@ test "a file's moves are in the Daybook, where they can be struck out" {
   rows = css("tbody tr", showing: "Dec 20")
   expect tab.texts(rows)
     == ["North", "Pen", "North"].map(to => "Dec 20, 2021 Move Moved to {to} Nuevo")
-  tab.click("Strike out: Moved to Pen, 2021-12-20")
-  tab.click("Save")
+  strike_out(tab, "Moved to Pen, 2021-12-20")
   expect tab.count(rows) == 2
 }
 
 test "a preview follows another tab's change, and what was agreed to never writes over one" {
   first = open_ranch(small_ranch())
   second = open_tab("/")
-  choose(first, tango_to_alba)
-  choose(second, "move,2027-02-01,Moro,,,,North,")
+  choose_sheet(first, tango_to_alba)
+  choose_sheet(second, "move,2027-02-01,Moro,,,,North,")
   first.click("Record")
   second.click("Record")
   first.click("Record anyway")
@@ -174,17 +166,17 @@ test "a preview follows another tab's change, and what was agreed to never write
     "The book has changed, so nothing was recorded. Look at the preview again."
   )
 
-  choose(second, "move,2027-02-01,Nuevo,,,,South,\nmove,2027-02-10,Alba,,,,North,")
+  choose_sheet(second, "move,2027-02-01,Nuevo,,,,South,\nmove,2027-02-10,Alba,,,,North,")
   second.click("Record")
   second.click("Record anyway")
-  choose(second, tango_to_alba)
+  choose_sheet(second, tango_to_alba)
   expect pairs(first).size == 1
   second.click("Record")
   second.click("Record anyway")
-  expect counts(first)[0] == "To record: nothing."
+  expect preview_counts(first)[0] == "To record: nothing."
   first.click("Pastures")
-  expect first.texts(css("[aria-label=South] .grazing a")) == ["Tango", "Nuevo", "Brisa"]
-  expect first.texts(css("[aria-label=North] .grazing a")) == ["Moro", "Alba", "Luna", "Sol"]
+  expect grazing(first, "South") == ["Tango", "Nuevo", "Brisa"]
+  expect grazing(first, "North") == ["Moro", "Alba", "Luna", "Sol"]
 }
 
 const nena_at_foot = "birth,2024-10-01,Nena,F,,Luna,\nmove,2025-03-20,Luna,,,,South"
@@ -199,26 +191,20 @@ fn with_late_weaning() -> BrowserTab {
   var ranch = two_cows()
   _ = ranch.load(nena_at_foot)
   tab = open_ranch(ranch)
-  choose(tab, whole_sheet)
+  choose_sheet(tab, whole_sheet)
   tab
-}
-
-fn doubted(tab: BrowserTab) -> List<Text> { tab.texts(css("#doubted tbody tr")) }
-
-fn grazing(tab: BrowserTab, pasture: Str) -> List<Text> {
-  tab.texts(css("[aria-label={pasture}] .grazing a"))
 }
 
 test "a move that would overrule a late weaning is listed, and can be struck out" {
   tab = with_late_weaning()
-  expect counts(tab)[0] == "To record: 2 moves."
-  expect doubted(tab) == ["Nena Luna Mar 20, 2025 South"]
+  expect preview_counts(tab)[0] == "To record: 2 moves."
+  expect moves_in_doubt(tab) == ["Nena Luna Mar 20, 2025 South"]
   expect tab.has_text(css("#moves-in-doubt"), "still stand, and could hide a related pair")
 
   tab.click("Strike them all out")
-  expect doubted(tab) == [] and pairs(tab) == [tango_and_nena]
+  expect moves_in_doubt(tab) == [] and pairs(tab) == [tango_and_nena]
   tab.click("Undo")
-  expect doubted(tab).size == 1 and pairs(tab) == [] and tab.is_disabled("Undo")
+  expect moves_in_doubt(tab).size == 1 and pairs(tab) == [] and tab.is_disabled("Undo")
   tab.click("Redo")
 
   tab.click("Record")
@@ -226,39 +212,38 @@ test "a move that would overrule a late weaning is listed, and can be struck out
   tab.click("Record anyway")
   tab.click("Pastures")
   expect grazing(tab, "Heifers") == ["Tango", "Nena"] and grazing(tab, "South") == ["Luna"]
-  choose(tab, whole_sheet)
-  expect counts(tab)[0] == "To record: nothing." and doubted(tab) == []
+  choose_sheet(tab, whole_sheet)
+  expect preview_counts(tab)[0] == "To record: nothing." and moves_in_doubt(tab) == []
 }
 
 test "a file is asked about while a move is in doubt, and leaves it standing" {
   tab = with_late_weaning()
-  saved = tab.stored(:unsent, "herd-book")
+  saved = stored_text(tab)
   tab.click("Record")
   expect tab.is_visible("Record this file, with 1 move in doubt still standing?")
   tab.click(css("dialog button", text: "Cancel"))
-  expect tab.stored(:unsent, "herd-book") == saved and doubted(tab).size == 1
+  expect stored_text(tab) == saved and moves_in_doubt(tab).size == 1
 
   tab.click("Record")
   tab.click("Record anyway")
-  choose(tab, whole_sheet)
-  expect counts(tab)[0] == "To record: nothing." and doubted(tab) == []
+  choose_sheet(tab, whole_sheet)
+  expect preview_counts(tab)[0] == "To record: nothing." and moves_in_doubt(tab) == []
   tab.visit("/herd/4")
-  expect tab.texts(css(".stays li"))[..2]
-    == ["South Mar 20, 2025 to today", "Heifers Mar 1, 2025 to Mar 19, 2025"]
+  expect stays(tab)[..2] == ["South Mar 20, 2025 to today", "Heifers Mar 1, 2025 to Mar 19, 2025"]
 }
 
 test "a pair that striking out brings to light is listed, though Pastures then has it" {
   var ranch = two_cows()
   _ = ranch.load("{nena_at_foot}\nmove,2026-12-01,Tango,,,,North")
   tab = open_ranch(ranch)
-  choose(tab, "move,2025-03-20,Nena,,,,North")
+  choose_sheet(tab, "move,2025-03-20,Nena,,,,North")
   tab.click("Strike them all out")
   expect pairs(tab) == [tango_and_nena.replace("Heifers", "North")]
 }
 
 test "a sheet that's loaded at once has no move in doubt" {
   tab = open_ranch(two_cows())
-  choose(tab, whole_sheet)
+  choose_sheet(tab, whole_sheet)
   expect not tab.is_visible(css("#moves-in-doubt")) and pairs(tab) == [tango_and_nena]
 }
 
@@ -269,8 +254,8 @@ test "a file with both a pair and moves in doubt asks about both, and fits a pho
   )
   tab = open_ranch(ranch)
   tab.resize(390, 800)
-  choose(tab, "{tango_to_alba}\nmove,2026-12-01,Nene,,,,South")
-  expect doubted(tab) == ["Nene Sol Jan 1, 2027 Pen", "Nene Sol Feb 1, 2027 North"]
+  choose_sheet(tab, "{tango_to_alba}\nmove,2026-12-01,Nene,,,,South")
+  expect moves_in_doubt(tab) == ["Nene Sol Jan 1, 2027 Pen", "Nene Sol Feb 1, 2027 North"]
   expect not tab.overflows_horizontally(css("html, #preview, #preview :is(p, td, li)"))
   tab.click("Record")
   expect tab.is_visible(
@@ -281,14 +266,14 @@ test "a file with both a pair and moves in doubt asks about both, and fits a pho
 test "a load that finds no room isn't called recorded" {
   tab = open_ranch(small_ranch())
   tab.set_storage_full(true)
-  choose(tab, "sale,2027-02-01,Nuevo")
+  choose_sheet(tab, "sale,2027-02-01,Nuevo")
   tab.click("Record")
   expect tab.is_visible(css("#unsaved")) and not tab.is_visible("Recorded 1 sale.")
 }
 
 test "a file can be loaded into the sample" {
   tab = open_tab("/")
-  choose(tab, "sale,2027-03-01,T2")
+  choose_sheet(tab, "sale,2027-03-01,T2")
   tab.click("Record")
   expect tab.is_visible("Recorded 1 sale.") and tab.is_visible("Start your own book")
 }
@@ -300,14 +285,14 @@ test "the columns are explained, and the example loads as it is" {
   expect tab.texts(css("tbody tr"))[1] == "birth sex, mother name It was born here on that date."
   tab.click("Download an example")
   choose_bytes(tab, tab.downloads()[0].text())
-  expect counts(tab)[0]
+  expect preview_counts(tab)[0]
     == "To record: 3 arrivals, 1 birth, 2 moves, 2 tests, 1 castration, 1 sale and 1 death."
 }
 
 test "a preview fits a phone" {
   tab = open_ranch(small_ranch())
   tab.resize(390, 800)
-  choose(tab, each(bad_sheet, moves_to_norte(12), tango_to_alba))
+  choose_sheet(tab, each(bad_sheet, moves_to_norte(12), tango_to_alba))
   expect tab.count(css("#preview tbody tr")) > 0
   expect not tab.overflows_horizontally(css("html, #preview, #preview :is(p, td, li)"))
 }
