@@ -1,8 +1,43 @@
-import test_tabs { css, open_tab }
-import ./helpers { open_ranch }
+import test_tabs { css, open_tab, role }
+import ./helpers { add_pasture, choose_bytes, open_ranch, preview_counts, start_book }
 import ./rules/fixture { south, three_generations }
 
 with test_tabs
+
+const readme_sheet = """
+  record,date,tag,sex,born,mother,pasture
+  arrival,2020-01-01,Luna,F,2017-10-01,,North
+  arrival,2020-01-01,Tango,M,2017-10-01,,North
+  arrival,2020-01-01,Moro,M,2017-10-01,,North
+  arrival,2020-01-01,Nuevo,M,2017-10-01,,Pen
+  move,2022-03-01,Tango,,,,Pen
+  move,2022-03-01,Moro,,,,Pen
+  birth,2022-10-01,Alba,F,,Luna,
+  """
+
+test "the README's example goes from a new book to a warning before a move" {
+  tab = open_tab("/")
+  start_book(tab, "La Prueba")
+  for name in ["North", "South", "Pen"] { add_pasture(tab, name) }
+  tab.click("Herd")
+  tab.click(css("main a", text: "Load a spreadsheet"))
+  choose_bytes(tab, readme_sheet)
+  expect preview_counts(tab)[0] == "To record: 4 arrivals, 1 birth and 2 moves."
+  expect tab.is_visible(css("#all-clear"))
+  tab.click("Record")
+
+  tab.click("Alba")
+  expect tab.is_visible("The father may be Tango or Moro.")
+
+  tab.click("Move")
+  tab.type("Animals to move", "Tango")
+  tab.click(role(:option, "Tango"))
+  tab.click("To North")
+  expect tab.texts(css(".risk li")) == ["Alba Possible daughter Alba's father may be Tango."]
+  expect tab.texts(css(".suggestions a")) == ["Nuevo"]
+  tab.click("Record the move")
+  expect tab.is_visible("Put 1 related pair in North?")
+}
 
 // A bar in the window's chart may be one day wide, and has its words in a tooltip. A cell with an
 // icon has no words, and hangs it in the margin.

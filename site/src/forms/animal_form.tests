@@ -1,9 +1,9 @@
 import test_tabs { BrowserTab, css, open_tab, role }
 import ../helpers {
-  add_pasture, correct, grazing, open_animal, open_correction, open_ranch, start_book, stays,
-  stored_text,
+  add_pasture, correct, grazing, open_animal, open_correction, open_ranch, start_book, strike_out,
+  stays, stored_text,
 }
-import ../rules/fixture { south, three_generations, two_cows }
+import ../rules/fixture { pen, south, three_generations, two_cows }
 
 with test_tabs
 
@@ -154,6 +154,44 @@ test "a birthday that's put back a year asks about the move that the calf was gi
   tab.visit("/move?animals=3&to=1")
   expect tab.texts(css(".risk li")) == ["Nena Possible daughter Nena's father may be Tango."]
   expect tab.is_visible("There's no such bull on the ranch.")
+}
+
+test "a correction of both the mother and the birthday asks about no move" {
+  var ranch = two_cows()
+  ranch.move(["Sol"], pen, "2025-01-01")
+  ranch.move(["Luna"], south, "2025-12-01")
+  ranch.calve("Luna", "Nena", :female, "2025-10-01")
+  tab = open_animal(ranch, "Nena")
+  open_correction(tab)
+  tab.type("Born", "2024-10-01")
+  tab.type("Mother", "Sol")
+  tab.focus("Sex")
+  expect moves_asked_about(tab) == []
+  tab.click("Save")
+  expect stays(tab) == ["Pen Jan 1, 2025 to today", "North Oct 1, 2024 to Dec 31, 2024"]
+  expect tab.is_visible("Tango is the only possible father on record. No test has confirmed him.")
+}
+
+test "a move after the calf's sale is asked about, and counts once the sale is struck out" {
+  var ranch = two_cows()
+  ranch.move(["Luna"], south, "2025-12-01")
+  ranch.calve("Luna", "Nena", :female, "2025-10-01")
+  ranch.leave(["Nena"], :sold, "2025-11-15")
+  tab = open_animal(ranch, "Nena")
+  correct(tab, "Born", "2024-10-01")
+  expect moves_asked_about(tab) == ["To South on Dec 1, 2025"]
+  keeps = each(true, false)
+  tab.click(if keeps { "Keep them all" } else { "Drop them all" })
+  tab.click("Save")
+
+  tab.click("Daybook")
+  strike_out(tab, "Sold, 2025-11-15")
+  tab.visit("/herd/4")
+  if keeps {
+    expect stays(tab) == ["South Dec 1, 2025 to today", "North Oct 1, 2024 to Nov 30, 2025"]
+  } else {
+    expect stays(tab) == ["North Oct 1, 2024 to today"]
+  }
 }
 
 // Nena was moved with Luna on her 180th day.

@@ -1,8 +1,13 @@
 import test_tabs { BrowserTab, css, open_tab }
-import ../helpers { choose_bytes, grazing, open_animal, open_ranch, rename_ranch, stored_text }
+import ../helpers {
+  choose_bytes, choose_sheet, preview_counts, grazing, open_animal, open_ranch, rename_ranch,
+  stored_text,
+}
 import ../ranch { read_saved }
 import ../rules/book { Book }
-import ../rules/fixture { Ranch, day, north, small_ranch, three_generations, today }
+import ../rules/fixture {
+  Ranch, day, north, small_ranch, three_generations, today, two_cows, two_cows_sheet,
+}
 
 with test_tabs
 
@@ -137,6 +142,34 @@ test "a spreadsheet that still has their rows brings them back" {
   begin(tab)
   tab.click("Clear out")
   expect stored_book(tab) == empty and tab.is_visible("To record: 1 arrival and 1 sale.")
+}
+
+test "a bull whom a spreadsheet brings back has lost the sale that was recorded by hand" {
+  var example = two_cows()
+  example.leave(["Tango"], :sold, "2024-04-01")
+  tab = open_ranch(example)
+  begin(tab)
+  expect going(tab) == one_would_go
+  tab.click("Clear out")
+  choose_sheet(tab, two_cows_sheet)
+  expect preview_counts(tab)[0] == "To record: 1 arrival and 1 move."
+  tab.click("Record")
+  tab.click("Pastures")
+  expect grazing(tab, "Pen") == ["Tango"]
+}
+
+test "a spreadsheet with a move after a cleared animal's exit is refused" {
+  var example = two_cows()
+  rows = "{two_cows_sheet}\nmove,2024-07-01,Tango,,,,South"
+  with_death = "{rows}\ndeath,2024-06-01,Tango"
+  _ = example.load(rows)
+  _ = example.load(with_death)
+  tab = open_ranch(example)
+  begin(tab)
+  tab.click("Clear out")
+  choose_sheet(tab, with_death)
+  expect tab.texts(css("#bad-rows tbody tr")) == ["Tango wasn't on the ranch that day. 1 6"]
+  expect tab.is_disabled("Record")
 }
 
 test "the dialog follows another tab's changes, and keeps them" {

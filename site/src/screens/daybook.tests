@@ -1,6 +1,6 @@
 import test_tabs { css, role }
 import ../helpers { open_ranch, stays, strike_out }
-import ../rules/fixture { north, pen, small_ranch }
+import ../rules/fixture { north, pen, small_ranch, south, two_cows }
 
 with test_tabs
 
@@ -67,4 +67,18 @@ test "a group's move is one entry, even if some had moved that day, and a repeat
   tab.click(css("tbody tr:nth-child({if is_last_struck { 8 } else { 10 }}) button"))
   tab.click("Save")
   expect tab.texts(rows) == if is_last_struck { shown[1..] } else { shown[..2] }
+}
+
+test "striking out a move misses an animal that had died, who makes it if the death is struck out" {
+  var ranch = two_cows()
+  ranch.move(["Luna", "Sol"], south, "2026-06-01")
+  ranch.leave(["Sol"], :died, "2026-05-01")
+  tab = open_ranch(ranch, address: "/daybook")
+  expect tab.texts(css("tbody tr"))[0] == "Jun 1, 2026 Move Moved to South Luna"
+  strike_out(tab, "Moved to South, 2026-06-01")
+  strike_out(tab, "Died, 2026-05-01")
+  tab.visit("/herd/1")
+  expect stays(tab) == ["North Jan 1, 2020 to today"]
+  tab.visit("/herd/2")
+  expect stays(tab) == ["South Jun 1, 2026 to today", "North Jan 1, 2020 to May 31, 2026"]
 }

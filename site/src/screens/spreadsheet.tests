@@ -1,7 +1,7 @@
 import test_tabs { BrowserTab, css, open_tab }
 import ../helpers {
-  choose_bytes, choose_sheet, grazing, moves_in_doubt, open_ranch, preview_counts, stays,
-  stored_text, strike_out,
+  choose_bytes, choose_sheet, correct, open_animal, grazing, moves_in_doubt, open_ranch,
+  preview_counts, stays, stored_text, strike_out,
 }
 import ../rules/fixture {
   Ranch, bad_sheet, first_sheet, north, small_ranch, south, two_cows, two_cows_sheet,
@@ -214,6 +214,45 @@ test "a move that would overrule a late weaning is listed, and can be struck out
   expect grazing(tab, "Heifers") == ["Tango", "Nena"] and grazing(tab, "South") == ["Luna"]
   choose_sheet(tab, whole_sheet)
   expect preview_counts(tab)[0] == "To record: nothing." and moves_in_doubt(tab) == []
+}
+
+test "moves that were struck out stay so when the preview is canceled, until one undo" {
+  tab = with_late_weaning()
+  tab.click("Strike them all out")
+  tab.click("Cancel")
+  tab.click("Herd")
+  tab.click("Nena")
+  expect stays(tab) == ["North Oct 1, 2024 to today"]
+  tab.click("Undo")
+  expect stays(tab) == ["South Mar 20, 2025 to today", "North Oct 1, 2024 to Mar 19, 2025"]
+}
+
+test "a calf that a later row puts back with its mother isn't given the moves that she had" {
+  apart =
+    "birth,2026-10-05,Nene,M,,Sol\nmove,2026-11-01,Nene,,,,Heifers\nmove,2027-01-01,Sol,,,,South"
+  all_rows = "{apart}\nmove,2026-11-10,Nene,,,,North"
+  var ranch = two_cows(), at_once = two_cows()
+  _ = ranch.load(apart)
+  tab = open_ranch(ranch)
+  choose_sheet(tab, all_rows)
+  expect preview_counts(tab)[0] == "To record: 1 move."
+  expect preview_counts(tab)[2] == "0 calves go with their mothers." and moves_in_doubt(tab) == []
+  tab.click("Record")
+  tab.click("Nene")
+  expect stays(tab)[0] == "North Nov 10, 2026 to today"
+
+  _ = at_once.load(all_rows)
+  expect at_once.stays("Nene").ends_with("North 2026-11-10, South 2027-01-01")
+}
+
+test "a sheet that still has an animal's old tag makes a second animal" {
+  tab = open_animal(two_cows(), "Tango")
+  correct(tab, "Ear tag", "T2")
+  choose_sheet(tab, two_cows_sheet)
+  expect preview_counts(tab)[0] == "To record: 1 arrival and 1 move."
+  tab.click("Record")
+  tab.click("Pastures")
+  expect grazing(tab, "Pen") == ["T2", "Tango"]
 }
 
 test "a file is asked about while a move is in doubt, and leaves it standing" {
