@@ -2,10 +2,9 @@ import time
 import ../parts/pickers { AnimalPicker, find_animal }
 import ../ranch
 import ../rules/animal { Animal, Sex }
-import ../rules/changes {
-  Answer, Arrival, Change, Correction, Details, days_at_foot, described, details_of, outgrown_moves,
-}
+import ../rules/changes { Answer, Change, Correction, days_at_foot, outgrown_moves }
 import ../rules/days { date_of }
+import ../rules/details { Arrival, Details, described, details_of }
 import ../rules/paternity { paternity_of }
 import ../rules/track { MovesByDay, PastureId }
 import ../words

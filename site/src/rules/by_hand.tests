@@ -2,8 +2,9 @@
 // records by hand, a day at a time.
 import ./animal { Animal, AnimalId, Test }
 import ./book { Book }
-import ./changes { Arrival, Change, Details, Move, apply }
+import ./changes { Change, Move, apply }
 import ./days { Day, date_of }
+import ./details { Arrival, Details }
 import ./drawn { Dice }
 import ./entries { entries_of }
 import ./fixture { Ranch, headings, today }

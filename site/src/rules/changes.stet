@@ -1,29 +1,19 @@
 // Everything that the foreman can do to the book. A change gives a new book, or fails with a
 // Refusal, so it's never half made.
 import unicode
-import ./animal { Animal, AnimalId, Exit, Sex, Test }
-import ./book { Animals, Book, Pastures }
-import ./calvings { adds_no_close_calving, check_calvings }
+import ./animal { Animal, AnimalId, Exit, Test }
+import ./at_foot/birthplaces { settle_birthplaces }
+import ./book { Animals, Book }
+import ./calvings { adds_no_close_calving }
+import ./castrations { adds_no_early_castration }
+import ./checks { check_days, check_on_ranch, checked_book }
 import ./days { Day }
-import ./gestation { conception_window }
-import ./paternity { has_result }
+import ./details { Details, described, details_of, has_same_details }
 import ./refusal { Refusal }
 import ./shared_moves { are_last_of, are_shared, shared_on, times, without }
 import ./track { MovesByDay, PastureId, Track }
 
 pub const days_at_foot = 180
-
-pub data Arrival { day: Day, pasture: PastureId }
-
-// What a form says about an animal. One that has no arrival was born on the ranch.
-pub data Details {
-  tag: Text,
-  name: Text = "",
-  sex: Sex,
-  born: Day,
-  mother: AnimalId? = none,
-  arrival: Arrival? = none,
-}
 
 // The moves that the foreman was asked about, and whether he keeps them all or drops them all.
 pub data Answer { moves: MovesByDay = Map(), keeps: Bool = true }
@@ -245,14 +235,6 @@ spec fn exit_after(change: Change, was: Animal) -> (Exit?, Day?) {
   }
 }
 
-// The first pasture of a calf that was born here is left out, since it follows the mother's.
-pub spec fn has_same_details(was: Animal, now: Animal) -> Bool {
-  (now.tag, now.name, now.sex) == (was.tag, was.name, was.sex)
-    and (now.born, now.mother, now.is_born_here) == (was.born, was.mother, was.is_born_here)
-    and now.track.entered == was.track.entered
-    and (was.is_born_here or now.track.first_pasture == was.track.first_pasture)
-}
-
 // Says that an exit or a castration is still there, unless it has been struck out.
 spec fn keeps_records(change: Change, was: Animal, now: Animal) -> Bool {
   (was.castrated is none or now.castrated == was.castrated or change is :remove_castration(_))
@@ -271,22 +253,6 @@ spec fn is_outcome(change: Change, was: Animal, now: Animal) -> Bool {
     and (now.exit, now.track.last_day) == exit_after(change, was)
     and keeps_records(change, was, now)
     and (has_same_details(was, now) or corrects_as_seen(change, was))
-}
-
-// Says that a test confirms him as the calf's father, though he was castrated before its window.
-spec fn is_castrated_too_soon(book: Book, bull: AnimalId, calf: AnimalId) -> Bool {
-  book.animals.get(calf) is some(child)
-    and has_result(child, bull, :confirmed)
-    and book.animals.get(bull)?.castrated is some(day)
-    and day < child.born - 300
-}
-
-pub spec fn adds_no_early_castration(before: Book, after: Book) -> Bool {
-  every bull: AnimalId {
-    every calf: AnimalId {
-      if is_castrated_too_soon(after, bull, calf) { is_castrated_too_soon(before, bull, calf) }
-    }
-  }
 }
 
 pub fn apply(book: Book, change: Change, today: Day) -> Book {
@@ -380,63 +346,6 @@ pub fn apply(book: Book, change: Change, today: Day) -> Book {
   checked_book(book, ranch, pastures, animals)
 }
 
-pub fn check_days(recorded: [Day], today: Day) {
-  if recorded.any(day => not days.believable.has(day)) { fail Refusal.unlikely_date }
-  if recorded.any(day => day > today) { fail Refusal.future_date }
-}
-
-// Every change ends here, and so does a spreadsheet.
-pub fn checked_book(
-  before: Book,
-  ranch: Str,
-  take pastures: Pastures,
-  take animals: Animals,
-) -> Book {
-  changed = Book(ranch, pastures, animals)
-  check_castrations(before, changed)
-  check_calvings(before.animals, changed.animals)
-  changed
-}
-
-// This isn't left to the audit, since a saved book that already has the slip has to stay usable.
-fn check_castrations(before: Book, after: Book) {
-  claim succeeds == adds_no_early_castration(before, after)
-
-  for id, calf in after.animals {
-    invariant every bull: AnimalId {
-      every done: AnimalId {
-        if not _rest.has(done) and is_castrated_too_soon(after, bull, done) {
-          is_castrated_too_soon(before, bull, done)
-        }
-      }
-    }
-
-    for test in calf.tests {
-      if has_early_castration(after, test.bull, id)
-          and not has_early_castration(before, test.bull, id) {
-        fail Refusal.castrated_too_soon(after.full_label(test.bull), calf.full_label())
-      }
-    }
-
-    prove every bull: AnimalId {
-      if is_castrated_too_soon(after, bull, id) { is_castrated_too_soon(before, bull, id) }
-    }
-  }
-}
-
-fn has_early_castration(book: Book, bull: AnimalId, calf: AnimalId) -> Bool {
-  claim result == is_castrated_too_soon(book, bull, calf)
-
-  was_a_steer(book.animals.get(bull) else return false, book.animals.get(calf) else return false)
-}
-
-// Says whether he's the calf's confirmed father, though he was castrated before its window.
-pub fn was_a_steer(bull: Animal, calf: Animal) -> Bool {
-  bull.castrated is some(castrated)
-    and castrated < conception_window(calf.born).first
-    and calf.tests.any(test => test.bull == bull.id and test.outcome == :confirmed)
-}
-
 // Returns the days that a change would put in the book.
 fn Change.days(self) -> List<Day> {
   match self {
@@ -448,8 +357,6 @@ fn Change.days(self) -> List<Day> {
     else => []
   }
 }
-
-fn Details.entered(self) -> Day { @arrival?.day else @born }
 
 fn next_number(taken: [Int]) -> Int { (taken.max() else 0) + 1 }
 
@@ -520,17 +427,6 @@ fn struck_out(moves: [PastureId], to: PastureId, repeat: Int) -> List<PastureId>
   }
 
   moves
-}
-
-pub fn check_on_ranch(animals: Animals, group: [AnimalId], day: Day) {
-  claim succeeds == (every id in group {
-    animals.get(id) is some(animal) and animal.track.is_on_ranch(day)
-  })
-
-  for id in group {
-    animal = animals.get(id) else fail Refusal.missing
-    if not animal.track.is_on_ranch(day) { fail Refusal.not_on_ranch(animal.label()) }
-  }
 }
 
 fn add_animal(edit animals: Animals, details: Details) {
@@ -717,67 +613,4 @@ fn corrected(was: Animal, now: Animal, correction: Correction, animals: Animals)
 
   if not answer.keeps { drop_moves(edit track, answer.moves) }
   Animal { ..now, track, castrated: was.castrated, exit: was.exit, tests: copy was.tests }
-}
-
-pub fn details_of(animal: Animal) -> Details {
-  came = Arrival { day: animal.track.entered, pasture: animal.track.first_pasture }
-  Details {
-    tag: animal.tag,
-    name: animal.name,
-    sex: animal.sex,
-    born: animal.born,
-    mother: animal.mother,
-    arrival: if animal.is_born_here { none } else { came },
-  }
-}
-
-pub fn described(id: AnimalId, details: Details, animals: Animals) -> Animal {
-  first_pasture = details.arrival?.pasture else birthplace(details, animals)
-  Animal {
-    id,
-    tag: unicode.trim(details.tag),
-    name: unicode.trim(details.name),
-    sex: details.sex,
-    born: details.born,
-    mother: details.mother,
-    is_born_here: details.arrival is none,
-    track: Track { entered: details.entered(), first_pasture },
-  }
-}
-
-fn birthplace(calf: Details, animals: Animals) -> PastureId {
-  id = calf.mother else fail Refusal.missing
-  mother = animals.get(id) else fail Refusal.missing
-  mother.track.pasture_on(calf.born) else fail Refusal.mother_absent(mother.label(), calf.tag)
-}
-
-// Says that nothing has changed but the birthplaces of calves that were born here.
-pub spec fn are_settled(before: Animals, after: Animals) -> Bool {
-  (every id, _ in after { before.has(id) }) and every id, was in before {
-    after.get(id) is some(now)
-      and identical(now, Animal {
-        ..was,
-        track: Track { ..was.track, first_pasture: now.track.first_pasture },
-      })
-      and (was.is_born_here or now.track.first_pasture == was.track.first_pasture)
-  }
-}
-
-// A calf is born wherever its mother is, so a change to her past can change its birthplace. The
-// oldest go first, since their own calves follow from them.
-pub fn settle_birthplaces(edit animals: Animals) {
-  claim are_settled(old animals, animals)
-
-  for id in animals.keys().sorted_by(id => animals[id].born) {
-    invariant are_settled(old animals, animals)
-
-    settle_birthplace(edit animals, id)
-  }
-}
-
-pub fn settle_birthplace(edit animals: Animals, id: AnimalId) {
-  if not animals[id].is_born_here { return }
-  mother = animals.get(animals[id].mother else return) else return
-  pasture = mother.track.pasture_on(animals[id].born) else return
-  animals[id].track.first_pasture = pasture
 }

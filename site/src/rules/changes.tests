@@ -1,6 +1,6 @@
 import ./drawn { Dice }
 import ./entries { entries_of }
-import ./fixture { Ranch, correction, day, north, pen, small_ranch, south, today, two_cows }
+import ./fixture { correction, day, north, pen, small_ranch, south, today, two_cows }
 import ./model { fathers, whereabouts }
 
 test "an animal that's moved twice in a day is listed in the last pasture alone" {
@@ -29,15 +29,8 @@ test "a calf at foot is given all of its mother's moves of one day, and keeps it
   ranch.calve("Luna", "Nena", :female, "2026-01-01")
   expect ranch.animal("Nena").track.moves_on(day("2026-02-01")) == [pen, south]
   for to in [north, south] { ranch.move(["Nena"], to, "2026-03-01") }
-  correct_birth(edit ranch, "Nena", "Alba", "2026-01-01")
+  ranch.correct_birth("Nena", "Alba", "2026-01-01")
   expect ranch.animal("Nena").track.all_moves().into_list() == [(day("2026-03-01"), [north, south])]
-}
-
-test "a calf's birthplace follows a late record of its mother's move" {
-  var ranch = small_ranch()
-  expect ranch.animal("Alba").track.first_pasture == north
-  ranch.move(["Luna"], pen, "2022-09-01")
-  expect ranch.animal("Alba").track.first_pasture == pen
 }
 
 test "a calf that's recorded late goes with its mother for six months" {
@@ -88,16 +81,11 @@ test "a correction keeps the animal's moves and tests" {
   })) fails Refusal.records_outside_stay("Brisa")
 }
 
-fn correct_birth(edit ranch: Ranch, calf: Str, mother: Str, on: Str, answer: Answer = Answer {}) {
-  details = Details { tag: calf, sex: :female, born: day(on), mother: ranch.id(mother) }
-  ranch.apply(correction(ranch.animal(calf), details, answer: answer))
-}
-
 test "a calf whose birthday is put back isn't left where its mother was then" {
   var ranch = small_ranch()
   ranch.move(["Luna"], south, "2027-02-25")
   ranch.calve("Luna", "Nena", :female, "2027-03-01")
-  correct_birth(edit ranch, "Nena", "Luna", "2027-02-20")
+  ranch.correct_birth("Nena", "Luna", "2027-02-20")
   expect ranch.book.pasture_of(ranch.id("Nena"), day("2027-02-24")) == north
   expect ranch.book.pasture_of(ranch.id("Nena"), today()) == south
 }
@@ -106,7 +94,7 @@ test "a calf that was put to the wrong cow doesn't go on following her" {
   var ranch = small_ranch()
   ranch.move(["Luna"], pen, "2027-02-25")
   ranch.calve("Luna", "Nena", :female, "2027-02-20")
-  correct_birth(edit ranch, "Nena", "Alba", "2027-02-20")
+  ranch.correct_birth("Nena", "Alba", "2027-02-20")
   expect ranch.book.pasture_of(ranch.id("Nena"), today()) == south
 }
 
@@ -115,7 +103,7 @@ test "a corrected birth leaves a calf as it was from the day that it left its mo
   ranch.calve("Luna", "Nena", :female, "2026-12-01")
   ranch.move(["Nena"], pen, "2027-01-01")
   ranch.move(["Luna", "Alba"], each(north, south), "2027-02-01")
-  correct_birth(edit ranch, "Nena", each("Luna", "Alba"), "2026-11-20")
+  ranch.correct_birth("Nena", each("Luna", "Alba"), "2026-11-20")
   expect ranch.animal("Nena").track.moves.keys() == [day("2027-01-01")]
 }
 
@@ -127,10 +115,9 @@ test "an earlier birthday loses no move that the calf made with its mother, unle
   var ranch = small_ranch()
   ranch.calve("Luna", "Nena", :female, "2026-01-01")
   ranch.move(["Luna", "Nena"], south, "2026-06-30")
-  expect correct_birth(edit ranch, "Nena", "Luna", "2025-12-20") fails Refusal.moves_undecided
+  expect ranch.correct_birth("Nena", "Luna", "2025-12-20") fails Refusal.moves_undecided
   keeps = each(true, false)
-  correct_birth(
-    edit ranch,
+  ranch.correct_birth(
     "Nena",
     "Luna",
     "2025-12-20",
@@ -150,7 +137,7 @@ test "a shared move is asked about after the calf has left its mother, and its o
   ranch.move(["Luna", "Nena"], south, "2026-07-01")
 
   answer = answer_for([("2026-03-01", south), ("2026-04-01", north)], false)
-  correct_birth(edit ranch, "Nena", "Luna", "2025-01-01", answer: answer)
+  ranch.correct_birth("Nena", "Luna", "2025-01-01", answer: answer)
   track = ranch.animal("Nena").track
   expect track.moves.keys().sorted() == [day("2026-02-01"), day("2026-04-01"), day("2026-07-01")]
   expect track.moves_on(day("2026-04-01")) == [pen, north]
@@ -171,7 +158,7 @@ test "a corrected birth gives a calf no move that its mother made after its firs
     var ranch = small_ranch()
     ranch.calve("Luna", "Nena", :female, "2026-01-01")
     ranch.move(["Luna"], south, moved)
-    correct_birth(edit ranch, "Nena", "Luna", "2026-01-02")
+    ranch.correct_birth("Nena", "Luna", "2026-01-02")
     expect ranch.book.pasture_of(ranch.id("Nena"), today()) == expected
   }
 }
@@ -183,9 +170,9 @@ test "a calf that was moved with its mother on its birthday hasn't left her" {
   ranch.move(["Luna", "Nena"], pen, "2026-01-01")
 
   var to_sol = copy ranch
-  correct_birth(edit to_sol, "Nena", "Sol", "2025-12-01")
+  to_sol.correct_birth("Nena", "Sol", "2025-12-01")
   expect to_sol.stays("Nena") == "North 2025-12-01"
-  correct_birth(edit ranch, "Nena", "Luna", "2025-12-02")
+  ranch.correct_birth("Nena", "Luna", "2025-12-02")
   expect ranch.stays("Nena") == "South 2025-12-02, Pen 2026-01-01"
 }
 
@@ -194,7 +181,7 @@ test "a calf that was parted from its mother on its birthday keeps its moves" {
   ranch.calve("Luna", "Nena", :female, "2025-12-01")
   ranch.move(["Luna", "Nena"], south, "2025-12-01")
   ranch.move(["Luna"], pen, "2025-12-01")
-  correct_birth(edit ranch, "Nena", "Sol", "2025-12-01")
+  ranch.correct_birth("Nena", "Sol", "2025-12-01")
   expect ranch.stays("Nena") == "South 2025-12-01"
 }
 
@@ -208,52 +195,12 @@ test "a birth has to be possible" {
   expect ranch.calve("Luna", "X", :male, "2022-11-01") fails Refusal.calved_too_soon("Luna")
 }
 
-test "no two of a cow's calves are 4 to 264 days apart" {
-  var ranch = small_ranch()
-  ranch.calve("Luna", "A", :male, "2026-01-01")
-  ranch.calve("Luna", "B", :male, "2026-01-04")
-  for on in ["2025-04-12", "2025-12-31", "2026-01-05", "2026-01-07", "2026-09-25"] {
-    expect ranch.calve("Luna", "X", :male, on) fails Refusal.calved_too_soon("Luna")
-  }
-
-  ranch.calve("Luna", "C", :female, "2026-01-03")
-  ranch.calve("Luna", "Before", :male, "2025-04-11")
-  ranch.calve("Luna", "After", :male, "2026-09-26")
-  ranch.calve("Sol", "D", :female, "2026-01-07")
-  for calf in ["C", "D"] {
-    expect correct_birth(edit ranch, calf, "Luna", "2026-01-07") fails Refusal.calved_too_soon(
-      "Luna"
-    )
-  }
-}
-
 test "tests can't contradict each other" {
   var ranch = small_ranch()
   expect ranch.add_test("Brisa", "Tango", :confirmed) fails Refusal.two_fathers("Brisa")
   expect ranch.add_test("Brisa", "Moro", :excluded) fails Refusal.tested_twice("Brisa", "Moro")
   expect ranch.add_test("Alba", "Sol", :confirmed) fails Refusal.not_male("Sol")
   expect ranch.add_test("Moro", "Moro", :confirmed) fails Refusal.parent_too_young("Moro", "Moro")
-}
-
-test "neither a test nor a birthday can put a confirmed father's castration before the window" {
-  var ranch = small_ranch()
-  ranch.castrate(["Moro"], "2021-12-05")
-  ranch.castrate(["Tango"], "2021-12-04")
-  expect correct_birth(edit ranch, "Brisa", "Sol", "2022-10-02") fails Refusal.castrated_too_soon(
-    "Moro",
-    "Brisa",
-  )
-  expect ranch.add_test("Alba", "Tango", :confirmed) fails Refusal.castrated_too_soon(
-    "Tango",
-    "Alba",
-  )
-  ranch.add_test("Alba", "Tango", :excluded)
-}
-
-test "a confirmed father may have been sold, or have died, before the window" {
-  var ranch = small_ranch()
-  ranch.leave(["Moro"], each(Exit.sold, :died), "2021-12-04")
-  expect fathers(ranch.book, ranch.animal("Brisa")).ids == ranch.ids(["Moro"])
 }
 
 test "nothing is removed while another record needs it" {
@@ -373,16 +320,6 @@ test "a birth that's recorded wrongly and then corrected is as if it had been re
       if whereabouts(mother, at_foot) is some(pasture) {
         expect whereabouts(calf, at_foot) == pasture
       }
-    }
-  }
-}
-
-test "after any changes, a calf that was born here began where its mother was" (seed: u16) {
-  var dice = Dice(seed)
-  book = dice.ranch().book
-  for _, calf in book.animals {
-    if calf.is_born_here and calf.mother is some(mother) {
-      expect whereabouts(book.animals[mother], calf.born) == calf.track.first_pasture
     }
   }
 }

@@ -2,13 +2,13 @@
 // Fathers are never written down, so a bull may be needed though no record names him.
 import ./animal { Animal, AnimalId, counts_as_bull }
 import ./book { Book }
-import ./changes { check_days, checked_book }
+import ./checks { check_days, checked_book }
 import ./days { Day }
+import ./gestation
 import ./lineage { is_parent }
 import ./new_pairs { Herd }
 import ./paternity { was_with }
 import ./track { PastureId }
-import ./gestation
 
 pub const usual_days_kept = 730
 

@@ -1,9 +1,12 @@
 // A calf is given its mother's moves by what the book knows at the time. A row that comes later can
 // show that it wasn't with her. A file never removes a record, so those moves are only pointed out.
 import ./animal { Animal, AnimalId }
+import ./at_foot/birthplaces { settle_birthplaces }
 import ./book { Animals, Book }
-import ./changes { checked_book, drop_moves, has_same_details, settle_birthplaces }
+import ./changes { drop_moves }
+import ./checks { checked_book }
 import ./days { Day }
+import ./details { has_same_details }
 import ./following { days_to_follow, morning, moves_with }
 import ./shared_moves { shared_on, times, without }
 import ./track { MovesByDay, PastureId }

@@ -2,11 +2,15 @@
 // minutes for a spreadsheet. So each record is checked here against just the animals that it
 // concerns, and the book is audited once, at the end. A record that's refused changes nothing.
 import ./animal { Animal, AnimalId }
+import ./at_foot/birthplaces { settle_birthplace }
 import ./audit
 import ./book { Animals, Book }
 import ./calvings { check_calving }
-import ./changes { Change, Details }
+import ./castrations { was_a_steer }
+import ./changes { Change }
+import ./checks { check_on_ranch, checked_book }
 import ./days { Day }
+import ./details { Details, described, has_same_details }
 import ./gestation { conception_window }
 import ./refusal { Refusal }
 import ./track { PastureId }
@@ -22,7 +26,7 @@ pub spec fn only_adds(before: Animals, after: Animals) -> Bool {
 
 spec fn keeps_history(was: Animal, now: Animal) -> Bool {
   now.id == was.id
-    and changes.has_same_details(was, now)
+    and has_same_details(was, now)
     and (every test in was.tests { now.tests.has(test) })
     and (was.castrated is none or now.castrated == was.castrated)
     and (was.exit is none or (now.exit, now.track.last_day) == (was.exit, was.track.last_day))
@@ -37,7 +41,7 @@ pub fn Draft.new(book: Book) -> Draft { Draft { before: book, animals: book.anim
 
 pub fn Draft.add_animal(edit self, details: Details) -> AnimalId {
   id = changes.next_id(@animals)
-  added = changes.described(id, details, @animals)
+  added = described(id, details, @animals)
   audit.check_dates(added)
   audit.check_mother(added, @animals)
   check_calving(@before.animals, @animals, id, added)
@@ -51,7 +55,7 @@ pub fn Draft.add_event(edit self, id: AnimalId, change: Change) {
   proved require changes.names(change, id)
 
   if change is :add_castration(_, day) | :add_exit(_, _, day) {
-    changes.check_on_ranch(@animals, [id], day)
+    check_on_ranch(@animals, [id], day)
   }
 
   var changed = copy @animals[id]
@@ -82,7 +86,7 @@ fn check_tested_bull(bull: Animal, calf: Animal) {
 }
 
 fn check_father(bull: Animal, calf: Animal) {
-  if changes.was_a_steer(bull, calf) {
+  if was_a_steer(bull, calf) {
     fail Refusal.castrated_too_soon(bull.full_label(), calf.full_label())
   }
 }
@@ -92,7 +96,7 @@ pub fn Draft.add_moves(edit self, id: AnimalId, day: Day, wanted: [PastureId]) -
   had = @animals[id].track.moves_on(day)
   moves = merged(had, wanted)
   if moves.size == had.size { return 0 }
-  changes.check_on_ranch(@animals, [id], day)
+  check_on_ranch(@animals, [id], day)
   @animals[id].track.set_moves_on(day, moves)
   moves.size - had.size
 }
@@ -122,10 +126,8 @@ fn merged(had: [PastureId], wanted: [PastureId]) -> List<PastureId> {
   moves + had[next..]
 }
 
-pub fn Draft.settle_birthplace(edit self, id: AnimalId) {
-  changes.settle_birthplace(edit @animals, id)
-}
+pub fn Draft.settle_birthplace(edit self, id: AnimalId) { settle_birthplace(edit @animals, id) }
 
 pub fn Draft.finish(self) -> Book {
-  changes.checked_book(@before, @before.ranch, copy @before.pastures, copy @animals)
+  checked_book(@before, @before.ranch, copy @before.pastures, copy @animals)
 }

@@ -2,8 +2,9 @@
 import time
 import ./animal { Animal, AnimalId, Exit, Outcome, Sex, Test }
 import ./book { Book }
-import ./changes { Answer, Arrival, Change, Correction, Details, Move, details_of }
+import ./changes { Answer, Change, Correction, Move }
 import ./days { Day, Span, date_of }
+import ./details { Arrival, Details, details_of }
 import ./loading { Tally }
 import ./paternity { paternity_of }
 import ./sheet { read_sheet }
@@ -67,6 +68,12 @@ pub fn Ranch.calve(edit self, mother: Str, tag: Str, sex: Sex, on: Str) {
 // It's made in a form that has just been opened.
 pub fn correction(was: Animal, details: Details, answer: Answer = Answer {}) -> Change {
   :correct_animal(Correction { id: was.id, seen: details_of(was), details, answer })
+}
+
+pub fn Ranch.correct_birth(edit self, calf: Str, mother: Str, on: Str, answer: Answer = Answer {}) {
+  was = @animal(calf)
+  details = Details { ..details_of(was), born: day(on), mother: @id(mother) }
+  @apply(correction(was, details, answer: answer))
 }
 
 pub fn Ranch.give_name(edit self, tag: Str, name: Str) {

@@ -4,8 +4,11 @@ import unicode { name_key }
 import ./animal { Animal, AnimalId, Test }
 import ./book { Book }
 import ./calvings { adds_no_close_calving }
-import ./changes { Arrival, Change, Details, adds_no_early_castration, check_days }
+import ./castrations { adds_no_early_castration }
+import ./changes { Change }
+import ./checks { check_days }
 import ./days { Day }
+import ./details { Arrival, Details }
 import ./doubts { Doubts, OwnMoves, doubts_after }
 import ./draft { Draft, only_adds }
 import ./following { days_to_follow, moves_with }

@@ -3,8 +3,9 @@
 import random
 import ./animal { Animal, AnimalId, Outcome, Sex, Test }
 import ./book { Book }
-import ./changes { Arrival, Change, Details, Move }
+import ./changes { Change, Move }
 import ./days { Day }
+import ./details { Arrival, Details }
 import ./paternity { paternity_of }
 import ./track { PastureId }
 
