@@ -2,7 +2,8 @@ import time
 import ../parts/pickers { AnimalPicker, find_animal }
 import ../ranch
 import ../rules/animal { Animal, Sex }
-import ../rules/changes { Answer, Change, Correction, days_at_foot, outgrown_moves }
+import ../rules/at_foot/ages { days_at_foot }
+import ../rules/changes { Answer, Change, Correction, outgrown_moves }
 import ../rules/days { date_of }
 import ../rules/details { Arrival, Details, described, details_of }
 import ../rules/paternity { paternity_of }

@@ -2,9 +2,9 @@
 import fields
 import time
 import extra/data_table
+import ../rules/at_foot/doubts { Doubts }
 import ../rules/book { Book }
 import ../rules/days { date_of }
-import ../rules/doubts { Doubts }
 import ../words
 
 pub data DoubtRow { position: Int, calf: Text, mother: Text, date: time.Date, pasture: Text }

@@ -8,9 +8,9 @@ import widgets/toasts
 import ../forms/record_form { tell_outcome }
 import ../ranch
 import ../rules/animal { AnimalId }
+import ../rules/at_foot/doubts { Doubts, strike_out }
 import ../rules/book { Book }
 import ../rules/days { Day, date_of }
-import ../rules/doubts { Doubts, strike_out }
 import ../rules/loading { Fault, Load, RecordKind, Tally, load }
 import ../rules/new_pairs { Herd, NewPair, days_checked, new_pairs }
 import ../rules/pedigree { Pedigree }

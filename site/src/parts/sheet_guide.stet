@@ -5,7 +5,7 @@ import fields
 import icons { Icon }
 import extra/data_table
 import ../ranch
-import ../rules/changes { days_at_foot }
+import ../rules/at_foot/ages { days_at_foot }
 import ../rules/days { date_of }
 
 pub data GuideRow { record: Text, needs: Text, may_have: Text = "", meaning: Text }

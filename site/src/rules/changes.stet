@@ -2,7 +2,11 @@
 // Refusal, so it's never half made.
 import unicode
 import ./animal { Animal, AnimalId, Exit, Test }
+import ./at_foot/ages { age_on }
 import ./at_foot/birthplaces { settle_birthplaces }
+import ./at_foot/shared_moves {
+  are_last_of, are_shared, drop_moves, given_moves, given_on, is_at_foot, shared_on, times,
+}
 import ./book { Animals, Book }
 import ./calvings { adds_no_close_calving }
 import ./castrations { adds_no_early_castration }
@@ -10,10 +14,7 @@ import ./checks { check_days, check_on_ranch, checked_book }
 import ./days { Day }
 import ./details { Details, described, details_of, has_same_details }
 import ./refusal { Refusal }
-import ./shared_moves { are_last_of, are_shared, shared_on, times, without }
 import ./track { MovesByDay, PastureId, Track }
-
-pub const days_at_foot = 180
 
 // The moves that the foreman was asked about, and whether he keeps them all or drops them all.
 pub data Answer { moves: MovesByDay = Map(), keeps: Bool = true }
@@ -123,25 +124,6 @@ spec fn are_outgrown(animals: Animals, was: Animal, details: Details, moves: Mov
         are_shared(moves.get(day) else [], was, mother, day)
       }
     }
-}
-
-spec fn is_at_foot(animals: Animals, calf: Animal, day: Day, moves: [PastureId]) -> Bool {
-  0 < day - calf.born <= 180
-    and calf.mother is some(id)
-    and animals.get(id) is some(mother)
-    and mother.track.is_on_ranch(day)
-    and mother.track.route(day) == moves
-}
-
-// The moves that a calf is given for this day, if its birth is recorded late.
-spec fn given_on(animals: Animals, calf: Animal, day: Day) -> [PastureId] {
-  id = calf.mother else return []
-  mother = animals.get(id) else return []
-  if 0 < day - calf.born <= 180 and mother.track.is_on_ranch(day) {
-    mother.track.route(day)
-  } else {
-    []
-  }
 }
 
 // Says that it's the calf's birthday, and it made whatever moves it has for that day with its
@@ -434,22 +416,8 @@ fn add_animal(edit animals: Animals, details: Details) {
 
   id = next_id(animals)
   var added = described(id, details, animals)
-  added.track.set_all_moves(moves_at_foot(added, animals))
+  added.track.set_all_moves(given_moves(added, animals))
   animals[id] = added
-}
-
-// A birth may be written down after the mother has moved on, and her calf will have gone too.
-fn moves_at_foot(calf: Animal, animals: Animals) -> MovesByDay {
-  claim every day, to in result { not to.is_empty() and is_at_foot(animals, calf, day, to) }
-  claim if calf.is_born_here {
-    every day: Day { (result.get(day) else []) == given_on(animals, calf, day) }
-  }
-
-  if not calf.is_born_here { return Map() }
-  mother = calf.mother else panic("a calf that was born here has a mother")
-  var moves = animals[mother].track.moves_made()
-  moves.retain((day, _) => 0 < day - calf.born <= days_at_foot)
-  moves
 }
 
 // Up to the day that a calf first went its own way, its moves only follow from its birth. So if the
@@ -486,7 +454,7 @@ fn corrected_moves(was: Animal, now: Animal, animals: Animals) -> MovesByDay {
     return moves
   }
 
-  var followed = moves_at_foot(was, animals)
+  var followed = given_moves(was, animals)
   if moves.get(was.born) is some(first_moves) and spent_birthday_with_her(was, animals) {
     followed[was.born] = first_moves
   }
@@ -499,7 +467,7 @@ fn corrected_moves(was: Animal, now: Animal, animals: Animals) -> MovesByDay {
   // it.
   moves.retain((day, _) => has_come(parted, day) or (is_same_mother and day > now.born))
   spec retained = moves
-  given = moves_at_foot(now, animals)
+  given = given_moves(now, animals)
   for day, to in given {
     invariant every done: Day {
       moves.get(done)
@@ -559,26 +527,10 @@ pub fn outgrown_moves(was: Animal, details: Details, animals: Animals) -> MovesB
   if details.mother != id { return outgrown }
   for day, _ in was.track.moves {
     shared = shared_on(was, animals[id], day)
-    if day - details.born > days_at_foot and not shared.is_empty() { outgrown[day] = shared }
+    if age_on(day, details.born) == :grown and not shared.is_empty() { outgrown[day] = shared }
   }
 
   outgrown
-}
-
-pub fn drop_moves(edit track: Track, dropped: MovesByDay) {
-  claim (track.entered, track.first_pasture, track.last_day)
-    == old (track.entered, track.first_pasture, track.last_day)
-  claim every day: Day {
-    dropped.has(day) or track.route(day) == (old track).route(day)
-  }
-
-  claim every day, moves in dropped {
-    (every to: PastureId {
-      times(track.route(day), to) == max(0, times((old track).route(day), to) - times(moves, to))
-    }) and (moves != (old track).route(day) or track.route(day).is_empty())
-  }
-
-  for day, moves in dropped { track.set_moves_on(day, without(track.moves_on(day), moves)) }
 }
 
 // Gives `now`, which has only what a form says, the history of `was`.

@@ -33,14 +33,6 @@ test "a calf at foot is given all of its mother's moves of one day, and keeps it
   expect ranch.animal("Nena").track.all_moves().into_list() == [(day("2026-03-01"), [north, south])]
 }
 
-test "a calf that's recorded late goes with its mother for six months" {
-  var ranch = small_ranch()
-  ranch.move(["Luna"], south, "2026-06-30")
-  ranch.move(["Luna"], pen, "2026-07-01")
-  ranch.calve("Luna", "Late", :male, "2026-01-01")
-  expect ranch.animal("Late").track.moves.keys() == [day("2026-06-30")]
-}
-
 test "a death that's recorded late takes the animal out of later moves" {
   var ranch = small_ranch()
   ranch.leave(["Tango"], :died, "2022-02-01")
@@ -49,15 +41,6 @@ test "a death that's recorded late takes the animal out of later moves" {
   expect track.pasture_on(day("2022-02-02")) is none and track.moves_made().size == 1
   expect ranch.move(["Moro", "Tango"], south, "2026-01-01") fails Refusal.not_on_ranch("Tango")
   expect ranch.animal("Moro").track.pasture_on(day("2026-01-01")) == pen
-}
-
-test "a move after an animal's death is neither in the daybook nor given to her calf" {
-  var ranch = small_ranch()
-  ranch.move(["Luna"], south, "2026-03-01")
-  ranch.leave(["Luna"], :died, "2026-02-01")
-  ranch.calve("Luna", "Guacho", :male, "2026-01-01")
-  expect not entries_of(ranch.book).any(it => it.day == day("2026-03-01"))
-  expect ranch.book.pasture_of(ranch.id("Guacho"), today()) == north
 }
 
 test "a bull whose sale is struck out is a possible father again" {

@@ -2,6 +2,8 @@
 // other, so the animals go in first, and then what happened to them.
 import unicode { name_key }
 import ./animal { Animal, AnimalId, Test }
+import ./at_foot/doubts { Doubts, OwnMoves, doubts_after }
+import ./at_foot/following { days_to_follow, moves_with }
 import ./book { Book }
 import ./calvings { adds_no_close_calving }
 import ./castrations { adds_no_early_castration }
@@ -9,9 +11,7 @@ import ./changes { Change }
 import ./checks { check_days }
 import ./days { Day }
 import ./details { Arrival, Details }
-import ./doubts { Doubts, OwnMoves, doubts_after }
 import ./draft { Draft, only_adds }
-import ./following { days_to_follow, moves_with }
 import ./refusal { Refusal }
 import ./sheet { BadRow, Newcomer, Record, Row, Sheet }
 import ./track { PastureId }

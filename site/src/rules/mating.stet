@@ -1,9 +1,9 @@
 // Which bulls should be kept from which cows, in a pasture as it is or as a move would leave it.
 import ./animal { Animal, AnimalId, Sex }
+import ./at_foot/ages { has_to_be_brought }
 import ./book { Book }
-import ./changes { Move, days_at_foot }
+import ./changes { Move }
 import ./days { Day, Span, earliest }
-import ./following { is_wherever_its_mother_is }
 import ./kinship {
   Couple, Kinship, are_close, are_tied, is_kinship_of, kinship_is_right, kinship_of,
 }
@@ -384,13 +384,13 @@ pub fn harmless_relatives(book: Book, pedigree: Pedigree, move: Move) -> List<Co
 
 pub fn calves_left_behind(book: Book, move: Move) -> List<AnimalId> {
   young = book.on_ranch(move.day)
-    .filter(it => move.day - it.born <= days_at_foot and not move.group.has(it.id))
+    .filter(it => has_to_be_brought(it, move.day) and not move.group.has(it.id))
   parted = young.filter(
     calf => calf.mother is some(mother)
       and move.group.has(mother)
       and book.pasture_of(mother, move.day) == calf.track.pasture_on(move.day)
   )
-  parted.filter(calf => not is_wherever_its_mother_is(calf, move.day)).map(calf => calf.id)
+  parted.map(calf => calf.id)
 }
 
 // Compares each bull on the ranch with the females among these animals. The youngest count too,

@@ -1,10 +1,10 @@
-import ./book { Book }
-import ./days { Day, date_of }
-import ./drawn { Dice }
-import ./fixture { Ranch, day, headings, heifers, pen, south, today, two_cows }
-import ./loading { Load, load }
-import ./sheet { read_sheet }
-import ./track { PastureId }
+import ../book { Book }
+import ../days { Day, date_of }
+import ../drawn { Dice }
+import ../fixture { Ranch, day, headings, heifers, pen, south, today, two_cows }
+import ../loading { Load, load }
+import ../sheet { read_sheet }
+import ../track { PastureId }
 
 fn preview(book: Book, rows: [Text]) -> Load {
   load(book, read_sheet("{headings}\n{rows.join("\n")}"), today())

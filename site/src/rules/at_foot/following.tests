@@ -1,4 +1,4 @@
-import ./fixture { Ranch, day, north, pen, small_ranch, south }
+import ../fixture { Ranch, day, north, pen, small_ranch, south }
 
 // Nena is with her mother, Luna, in the North.
 fn with_nena() -> Ranch {

@@ -1,20 +1,14 @@
 // A ranch's lists name only the cows, so a young calf is taken to have gone with its mother.
-import ./animal { Animal }
-import ./changes { days_at_foot }
-import ./days { Day }
-import ./track { PastureId, Track }
+import ../animal { Animal }
+import ../days { Day }
+import ../track { PastureId, Track }
+import ./ages { has_to_be_brought }
 
 // Returns the days of her moves that it may have made too, in order.
 pub fn days_to_follow(calf: Animal, mother: Animal) -> List<Day> {
   mother.track.moves.keys()
-    .filter(day => day - calf.born <= days_at_foot and not is_wherever_its_mother_is(calf, day))
-    .filter(day => calf.track.is_on_ranch(day) and mother.track.is_on_ranch(day))
+    .filter(day => has_to_be_brought(calf, day) and mother.track.is_on_ranch(day))
     .sorted()
-}
-
-// A calf is born where its mother is, so on that day it goes with her unasked, until it's moved.
-pub fn is_wherever_its_mother_is(calf: Animal, day: Day) -> Bool {
-  calf.is_born_here and calf.born == day and not calf.track.moves.has(day)
 }
 
 // Returns all of the calf's moves for the day, given those that it `had`. `settled` are those of

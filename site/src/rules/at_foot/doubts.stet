@@ -1,15 +1,14 @@
 // A calf is given its mother's moves by what the book knows at the time. A row that comes later can
 // show that it wasn't with her. A file never removes a record, so those moves are only pointed out.
-import ./animal { Animal, AnimalId }
-import ./at_foot/birthplaces { settle_birthplaces }
-import ./book { Animals, Book }
-import ./changes { drop_moves }
-import ./checks { checked_book }
-import ./days { Day }
-import ./details { has_same_details }
+import ../animal { Animal, AnimalId }
+import ../book { Animals, Book }
+import ../checks { checked_book }
+import ../days { Day }
+import ../details { has_same_details }
+import ../track { MovesByDay, PastureId }
+import ./birthplaces { settle_birthplaces }
 import ./following { days_to_follow, morning, moves_with }
-import ./shared_moves { shared_on, times, without }
-import ./track { MovesByDay, PastureId }
+import ./shared_moves { drop_moves, shared_on, times, without }
 
 // Each calf's moves that it wouldn't have been given if the new rows had come first.
 pub type Doubts = Map<AnimalId, MovesByDay>
