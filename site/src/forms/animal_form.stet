@@ -3,7 +3,9 @@ import ../parts/pickers { AnimalPicker, find_animal }
 import ../ranch
 import ../rules/animal { Animal, Sex }
 import ../rules/at_foot/ages { days_at_foot }
-import ../rules/changes { Answer, Change, Correction, outgrown_moves }
+import ../rules/at_foot/corrected_births { outgrown_moves }
+import ../rules/changes { Change }
+import ../rules/corrections { Correction, KeepOrDrop }
 import ../rules/days { date_of }
 import ../rules/details { Arrival, Details, described, details_of }
 import ../rules/paternity { paternity_of }
@@ -30,7 +32,7 @@ pub view AnimalForm(is_birth: Bool, was: Animal? = none, on.close) {
   var mother_text = @seen_mother_text
   var arrived: time.Date? = date_of(was.map(it => it.track.entered) else ranch.today)
   var pasture: Int? = was.map(it => Int(it.track.first_pasture))
-  var last_answer = Answer {}
+  var last_answer = KeepOrDrop {}
 
   live mothers =
     ranch.book.animals.values().filter(it => it.sex == :female and it.is_fertile(ranch.today))
@@ -59,7 +61,7 @@ pub view AnimalForm(is_birth: Bool, was: Animal? = none, on.close) {
   }
 
   // An answer holds only for the moves that were listed when it was given.
-  live answer = if @last_answer.moves == @outgrown { @last_answer } else { Answer {} }
+  live answer = if @last_answer.outgrown == @outgrown { @last_answer } else { KeepOrDrop {} }
 
   fn details() -> Details? {
     if @is_mother_lost or (is_birth and @mother is none) { return none }
@@ -148,7 +150,7 @@ pub view AnimalForm(is_birth: Bool, was: Animal? = none, on.close) {
   </RecordForm>
 }
 
-view OutgrownMoves(moves: MovesByDay, answer: Answer, on.answer: Answer) {
+view OutgrownMoves(moves: MovesByDay, answer: KeepOrDrop, on.answer: KeepOrDrop) {
   <fieldset id="outgrown">
     <legend>"Did it make these moves with its mother?"</legend>
     <p class="muted">
@@ -168,8 +170,8 @@ view OutgrownMoves(moves: MovesByDay, answer: Answer, on.answer: Answer) {
           <input
             type="radio"
             name="outgrown"
-            checked={answer == Answer { moves, keeps }}
-            on.change={on.answer(Answer { moves, keeps })}
+            checked={answer == KeepOrDrop { outgrown: moves, keeps }}
+            on.change={on.answer(KeepOrDrop { outgrown: moves, keeps })}
           />
           if keeps { "Keep them all" } else { "Drop them all" }
         </label>

@@ -2,7 +2,8 @@
 import time
 import ./animal { Animal, AnimalId, Exit, Outcome, Sex, Test }
 import ./book { Book }
-import ./changes { Answer, Change, Correction, Move }
+import ./changes { Change, Move }
+import ./corrections { Correction, KeepOrDrop }
 import ./days { Day, Span, date_of }
 import ./details { Arrival, Details, details_of }
 import ./loading { Tally }
@@ -66,11 +67,17 @@ pub fn Ranch.calve(edit self, mother: Str, tag: Str, sex: Sex, on: Str) {
 }
 
 // It's made in a form that has just been opened.
-pub fn correction(was: Animal, details: Details, answer: Answer = Answer {}) -> Change {
+pub fn correction(was: Animal, details: Details, answer: KeepOrDrop = KeepOrDrop {}) -> Change {
   :correct_animal(Correction { id: was.id, seen: details_of(was), details, answer })
 }
 
-pub fn Ranch.correct_birth(edit self, calf: Str, mother: Str, on: Str, answer: Answer = Answer {}) {
+pub fn Ranch.correct_birth(
+  edit self,
+  calf: Str,
+  mother: Str,
+  on: Str,
+  answer: KeepOrDrop = KeepOrDrop {},
+) {
   was = @animal(calf)
   details = Details { ..details_of(was), born: day(on), mother: @id(mother) }
   @apply(correction(was, details, answer: answer))

@@ -2,6 +2,7 @@
 // down. This file says at what ages, and the rest of the folder says what follows from that.
 // - birthplaces.stet: it begins where she is.
 // - shared_moves.stet: if its birth is recorded late, it's given the moves that she has made.
+// - corrected_births.stet: if its birth is corrected, those moves are worked out again.
 // - following.stet: a spreadsheet that moves her takes it along.
 // - doubts.stet: a spreadsheet's later rows can show that it wasn't with her after all.
 import ../animal { Animal }
