@@ -2,8 +2,8 @@
 // other, so the animals go in first, and then what happened to them.
 import unicode { name_key }
 import ./animal { Animal, AnimalId, Test }
-import ./at_foot/doubts { Doubts, OwnMoves, doubts_after }
-import ./at_foot/following { days_to_follow, moves_with }
+import ./at_foot/doubts { Doubts, doubts_after }
+import ./at_foot/following { OwnMoves, bring_calves }
 import ./book { Book }
 import ./calvings { adds_no_close_calving }
 import ./castrations { adds_no_early_castration }
@@ -68,15 +68,16 @@ pub fn load(book: Book, sheet: Sheet, today: Day) -> Load fails BadRows {
   move_rows = loader.moves_by_day(sheet.rows)
   for (id, day), rows in move_rows { loader.add_moves(id, day, rows) }
   if not loader.bad_rows.is_empty() { fail BadRows { rows: loader.rows_to_mend() } }
-  loader.bring_calves(move_rows)
+
+  var own = OwnMoves()
+  for whose, rows in move_rows { own[whose] = moves_in(rows) }
+  loader.tally.calves = bring_calves(edit loader.draft, own)
 
   // If it's only the whole that's refused, there's no row to blame but the first.
   loaded = loader.draft.finish() catch reason {
     fail BadRows { rows: [BadRow { number: 1, reason }] }
   }
 
-  var own = OwnMoves()
-  for whose, rows in move_rows { own[whose] = moves_in(rows) }
   doubts = doubts_after(book.animals, loaded.animals, own)
   Load { book: loaded, tally: loader.tally, doubts }
 }
@@ -269,40 +270,4 @@ fn Loader.add_moves(edit self, id: AnimalId, day: Day, rows: [MoveRow]) {
   }
 
   @tally.count(:move, new, rows: rows.size)
-}
-
-// The oldest go first, since where a heifer was led decides where her own calf is born.
-fn Loader.bring_calves(edit self, rows: MoveRows) {
-  for id in @draft.animals.keys().sorted_by(id => @draft.animals[id].born) {
-    mother = @draft.animals[id].mother else continue
-    @draft.settle_birthplace(id)
-    var has_followed = false
-    for day in days_to_follow(@draft.animals[id], @draft.animals[mother]) {
-      if rows.has((id, day)) { continue }
-      settled = @settled_moves(id, mother, day, rows)
-      track = @draft.animals[id].track
-      moves = moves_with(track.moves_on(day), track, @draft.animals[mother].track, day, settled)
-      new = @draft.add_moves(id, day, moves) catch _ { panic("it's on the ranch that day") }
-      if new > 0 { has_followed = true }
-    }
-
-    if has_followed { @tally.calves += 1 }
-  }
-}
-
-// Returns the mother's moves that this load doesn't ask the calf to follow. A new calf follows all
-// that the file lists, and one that's born in it follows all that the book has too.
-fn Loader.settled_moves(
-  self,
-  calf: AnimalId,
-  mother: AnimalId,
-  day: Day,
-  rows: MoveRows,
-) -> List<PastureId> {
-  had = (@draft.before.animals.get(mother) else return []).track.moves_on(day)
-  if @draft.before.animals.has(calf) { return had }
-  if @draft.animals[calf].is_born_here { return [] }
-  had.filter(
-    to => not (rows.get((mother, day)) is some(listed) and listed.any(row => row.to == to))
-  )
 }

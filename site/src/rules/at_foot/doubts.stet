@@ -7,14 +7,11 @@ import ../days { Day }
 import ../details { has_same_details }
 import ../track { MovesByDay, PastureId }
 import ./birthplaces { settle_birthplaces }
-import ./following { days_to_follow, morning, moves_with }
+import ./following { OwnMoves, days_to_follow, morning, moves_with }
 import ./shared_moves { drop_moves, shared_on, times, without }
 
 // Each calf's moves that it wouldn't have been given if the new rows had come first.
 pub type Doubts = Map<AnimalId, MovesByDay>
-
-// The moves that a file gives each animal on each day, in rows of its own.
-pub type OwnMoves = Map<(AnimalId, Day), List<PastureId>>
 
 data Pair { calf: read Animal, mother: read Animal }
 
