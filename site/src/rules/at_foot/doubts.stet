@@ -13,7 +13,11 @@ import ./shared_moves { drop_moves, shared_on, times, without }
 // Each calf's moves that it wouldn't have been given if the new rows had come first.
 pub type Doubts = Map<AnimalId, MovesByDay>
 
-data Pair { calf: read Animal, mother: read Animal }
+data CalfAndMother { calf: read Animal, mother: read Animal }
+
+// Where the two are on a morning that finds them apart, and where she's moved that day, which may
+// bring her to it.
+data Separation { calf_in: PastureId, mother_in: PastureId, her_moves: List<PastureId> }
 
 // Each calf's first days are gone through again. The oldest go first, since where a heifer would
 // have been decides where her own calf is born.
@@ -21,7 +25,7 @@ pub fn doubts_after(before: Animals, loaded: Animals, own: OwnMoves) -> Doubts {
   var doubts = Doubts(), replayed = Animals()
   for id in before.keys().sorted_by(id => before[id].born) {
     mother_id = before[id].mother else continue
-    was = Pair { calf: before[id], mother: before[mother_id] }
+    was = CalfAndMother { calf: before[id], mother: before[mother_id] }
     mother = replayed.get(mother_id) else loaded[mother_id]
     var calf = copy loaded[id]
     if calf.is_born_here {
@@ -32,7 +36,7 @@ pub fn doubts_after(before: Animals, loaded: Animals, own: OwnMoves) -> Doubts {
     // If the file has her sale or death, her later moves are only among the book's.
     days = Set.of(days_to_follow(calf, mother) + days_to_follow(calf, was.mother))
     for day in days.keys().sorted() {
-      moves = moves_if_first(was, Pair { calf, mother }, day, own.get((id, day)) else [])
+      moves = moves_if_first(was, CalfAndMother { calf, mother }, day, own.get((id, day)) else [])
       calf.track.set_moves_on(day, moves)
       lost = without(was.calf.track.moves_on(day), moves)
       if not lost.is_empty() { doubts.get_or_insert(id, Map())[day] = lost }
@@ -44,35 +48,63 @@ pub fn doubts_after(before: Animals, loaded: Animals, own: OwnMoves) -> Doubts {
   doubts
 }
 
-// Returns the calf's moves for the day, had the file come first. `now` has its earlier days as
-// they'd then be. While the file changes nothing between the two, the book's moves aren't doubted,
-// though the calf may have been brought to its mother, or left behind.
-fn moves_if_first(was: Pair, now: Pair, day: Day, own: [PastureId]) -> List<PastureId> {
-  had = was.calf.track.moves_on(day)
-  shared = shared_on(was.calf, was.mother, day)
-  if not own.is_empty() {
-    // Rows that the book has are no news, unless a shared move takes the calf on from there.
-    moves = now.calf.track.moves_on(day)
-    if moves == had and own.last() == had.last() { return had }
-    return if had == shared { own } else { without(moves, without(shared, own)) }
-  }
-
-  is_as_before =
-    now.mother.track.is_on_ranch(day) and now.places_apart(day) == was.places_apart(day)
-  if is_as_before {
-    return moves_with(had, now.calf.track, now.mother.track, day, was.mother.track.moves_on(day))
-  }
-
-  unshared = without(had, shared)
-  if not unshared.is_empty() or not now.mother.track.is_on_ranch(day) { return unshared }
-  moves_with([], now.calf.track, now.mother.track, day, [])
+// Returns the calf's moves for the day, had the file come first. `was` is from the book, and `now`
+// has the earlier days as they'd then be. The first of these rules that applies decides.
+fn moves_if_first(
+  was: CalfAndMother,
+  now: CalfAndMother,
+  day: Day,
+  own: [PastureId],
+) -> List<PastureId> {
+  if not own.is_empty() { return moves_by_own_rows(was, now, day, own) }
+  if stand_as_before(was, now, day) { return moves_left_standing(was, now, day) }
+  moves_afresh(was, now, day)
 }
 
-// If they begin the day apart, returns where each of them is, and then where she's moved.
-fn Pair.places_apart(self, day: Day) -> List<PastureId> {
-  (its, hers) = (morning(@calf.track, day), morning(@mother.track, day))
-  if its == hers or (@calf.is_born_here and day == @calf.born) { return [] }
-  [its, hers] + @mother.track.moves_on(day)
+// A calf that has rows of its own for a day doesn't follow its mother on it.
+fn moves_by_own_rows(
+  was: CalfAndMother,
+  now: CalfAndMother,
+  day: Day,
+  own: [PastureId],
+) -> List<PastureId> {
+  had = was.calf.track.moves_on(day)
+  loaded = now.calf.track.moves_on(day)
+
+  // Rows that the book has are no news, unless a shared move takes the calf on from there.
+  if loaded == had and own.last() == had.last() { return had }
+
+  // The rows take the place of the shared moves, among any others that the book has.
+  shared = shared_on(was.calf, was.mother, day)
+  if had == shared { own } else { without(loaded, without(shared, own)) }
+}
+
+// While the file changes nothing between the two, the book's moves aren't doubted, though the calf
+// may have been brought to its mother, or left behind. It follows just the moves that she gains.
+fn moves_left_standing(was: CalfAndMother, now: CalfAndMother, day: Day) -> List<PastureId> {
+  decided = was.mother.track.moves_on(day)
+  moves_with(was.calf.track.moves_on(day), now.calf.track, now.mother.track, day, decided)
+}
+
+// Otherwise the shared moves count for nothing. The calf follows its mother as a new one would,
+// unless she has left the ranch, or the book has a move of the calf's own for the day.
+fn moves_afresh(was: CalfAndMother, now: CalfAndMother, day: Day) -> List<PastureId> {
+  unshared = without(was.calf.track.moves_on(day), shared_on(was.calf, was.mother, day))
+  follows = unshared.is_empty() and now.mother.track.is_on_ranch(day)
+  if follows { moves_with([], now.calf.track, now.mother.track, day, []) } else { unshared }
+}
+
+// Says whether she's still on the ranch, and they're either still together or apart in the same
+// way.
+fn stand_as_before(was: CalfAndMother, now: CalfAndMother, day: Day) -> Bool {
+  now.mother.track.is_on_ranch(day) and now.separation(day) == was.separation(day)
+}
+
+// Returns none if they begin the day together, as they do if it's born here on that day.
+fn CalfAndMother.separation(self, day: Day) -> Separation? {
+  (calf_in, mother_in) = (morning(@calf.track, day), morning(@mother.track, day))
+  if calf_in == mother_in or (@calf.is_born_here and day == @calf.born) { return none }
+  Separation { calf_in, mother_in, her_moves: @mother.track.moves_on(day) }
 }
 
 // Says that the animal has lost just these moves, and none of its other records.
