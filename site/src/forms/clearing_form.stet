@@ -7,7 +7,7 @@ import ../ranch
 import ../rules/animal { AnimalId }
 import ../rules/clearing { Clearing, Reason, clear_out, usual_days_kept }
 import ../rules/days { date_of }
-import ../rules/new_pairs { Herd }
+import ../rules/pedigree { Studbook }
 import ./record_form { DateField, tell_outcome }
 
 type Preview = refused(Text) | ready(Clearing)
@@ -71,8 +71,8 @@ pub view ClearingForm(on.backup, on.close) {
 
 fn preview_of(date: time.Date?) -> Preview {
   day = date?.day_number() else return :refused("Choose a day.")
-  herd = Herd { book: ranch.book, pedigree: ranch.pedigree }
-  :ready(clear_out(herd, day, ranch.today) catch refusal { return :refused(refusal.message()) })
+  studbook = Studbook { book: ranch.book, pedigree: ranch.pedigree }
+  :ready(clear_out(studbook, day, ranch.today) catch refusal { return :refused(refusal.message()) })
 }
 
 view Staying(reasons: Map<AnimalId, Reason>) {

@@ -12,8 +12,8 @@ import ../rules/at_foot/doubts { Doubts, strike_out }
 import ../rules/book { Book }
 import ../rules/days { Day, date_of }
 import ../rules/loading { Fault, Load, RecordKind, Tally, load }
-import ../rules/new_pairs { Herd, NewPair, days_checked, new_pairs }
-import ../rules/pedigree { Pedigree }
+import ../rules/new_pairs { NewPair, days_checked, new_pairs }
+import ../rules/pedigree { Pedigree, Studbook }
 import ../rules/sheet { Sheet }
 import ../words
 import ./doubted_moves { DoubtedMoves }
@@ -39,13 +39,16 @@ pub PairRow is fields.Fields
 
 // It follows the book, so it's worked out again after an undo, or a change in another tab.
 pub view LoadPreview(name: Str, sheet: Sheet, on.close) {
-  var before_striking: (Book, Pedigree)? = none
+  var before_striking: Studbook? = none
   live preview = preview_of(sheet, @before_striking)
 
   fn strike() {
     :ready(plan) = @preview else return
     done = "Struck out {count_moves(plan.load.doubts).with_noun("move", "moves")}."
-    if @before_striking is none { @before_striking = (copy ranch.book, copy ranch.pedigree) }
+    if @before_striking is none {
+      @before_striking = Studbook { book: ranch.book, pedigree: ranch.pedigree }
+    }
+
     ranch.record_previewed(
       copy ranch.book,
       strike_out(ranch.book, plan.load.doubts),
@@ -110,15 +113,15 @@ pub view LoadPreview(name: Str, sheet: Sheet, on.close) {
   </div>
 }
 
-fn preview_of(sheet: Sheet, before_striking: (Book, Pedigree)?) -> Preview {
+fn preview_of(sheet: Sheet, before_striking: Studbook?) -> Preview {
   loaded = load(ranch.book, sheet, ranch.today) catch bad { return :refused(bad.faults()) }
   pedigree = Pedigree(loaded.book)
-  after = Herd { book: loaded.book, pedigree }
-  var pairs = new_pairs(Herd { book: ranch.book, pedigree: ranch.pedigree }, after, ranch.today)
+  after = Studbook { book: loaded.book, pedigree }
+  var pairs = new_pairs(Studbook { book: ranch.book, pedigree: ranch.pedigree }, after, ranch.today)
 
   // Striking moves out may itself have shown a pair, which is no longer new to Pastures.
-  if before_striking is some((book, earlier)) {
-    pairs = each_once(pairs + new_pairs(Herd { book, pedigree: earlier }, after, ranch.today))
+  if before_striking is some(earlier) {
+    pairs = each_once(pairs + new_pairs(earlier, after, ranch.today))
   }
 
   :ready(Plan { load: loaded, pedigree, pairs })

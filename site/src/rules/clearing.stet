@@ -6,8 +6,8 @@ import ./checks { check_days, checked_book }
 import ./days { Day }
 import ./gestation
 import ./lineage { is_parent }
-import ./new_pairs { Herd }
 import ./paternity { was_with }
+import ./pedigree { Studbook }
 import ./track { PastureId }
 
 pub const usual_days_kept = 730
@@ -41,86 +41,86 @@ pub spec fn stays_anyway(book: Book, day: Day, id: AnimalId) -> Bool {
     and (is_current(animal, day) or any _, cow in book.animals { are_mates(animal, cow, day) })
 }
 
-pub spec fn needs(herd: Herd, id: AnimalId, other: AnimalId) -> Bool {
-  herd.book.animals.get(id) is some(calf)
-    and (is_parent(herd.pedigree.possible, id, other)
+pub spec fn needs(studbook: Studbook, id: AnimalId, other: AnimalId) -> Bool {
+  studbook.book.animals.get(id) is some(calf)
+    and (is_parent(studbook.pedigree.possible, id, other)
       or any test in calf.tests { test.bull == other })
 }
 
 // Says that a chain of this many needs leads to it, from one that stays anyway.
-pub spec fn is_needed(herd: Herd, day: Day, id: AnimalId, steps: Int) -> Bool {
+pub spec fn is_needed(studbook: Studbook, day: Day, id: AnimalId, steps: Int) -> Bool {
   decreases steps
 
-  if steps <= 0 { return steps == 0 and stays_anyway(herd.book, day, id) }
-  any calf, _ in herd.book.animals {
-    needs(herd, calf, id) and is_needed(herd, day, calf, steps - 1)
+  if steps <= 0 { return steps == 0 and stays_anyway(studbook.book, day, id) }
+  any calf, _ in studbook.book.animals {
+    needs(studbook, calf, id) and is_needed(studbook, day, calf, steps - 1)
   }
 }
 
 // A chain can be of any length, even one that no Int holds.
 pub spec data Chain { steps: Int }
 
-pub spec fn has_to_stay(herd: Herd, day: Day, id: AnimalId) -> Bool {
+pub spec fn has_to_stay(studbook: Studbook, day: Day, id: AnimalId) -> Bool {
   opaque
 
-  any chain: Chain { is_needed(herd, day, id, chain.steps) }
+  any chain: Chain { is_needed(studbook, day, id, chain.steps) }
 }
 
-proof fn stays_by(herd: Herd, day: Day, id: AnimalId, chain: Chain) {
-  require is_needed(herd, day, id, chain.steps)
-  claim has_to_stay(herd, day, id)
+proof fn stays_by(studbook: Studbook, day: Day, id: AnimalId, chain: Chain) {
+  require is_needed(studbook, day, id, chain.steps)
+  claim has_to_stay(studbook, day, id)
 }
 
-proof fn stays_for(herd: Herd, day: Day, id: AnimalId, other: AnimalId) {
-  require has_to_stay(herd, day, id) and needs(herd, id, other)
-  claim has_to_stay(herd, day, other)
+proof fn stays_for(studbook: Studbook, day: Day, id: AnimalId, other: AnimalId) {
+  require has_to_stay(studbook, day, id) and needs(studbook, id, other)
+  claim has_to_stay(studbook, day, other)
 
   prove every chain: Chain {
-    if is_needed(herd, day, id, chain.steps) { has_to_stay(herd, day, other) }
+    if is_needed(studbook, day, id, chain.steps) { has_to_stay(studbook, day, other) }
   } by {
-    stays_by(herd, day, other, Chain { steps: chain.steps + 1 })
+    stays_by(studbook, day, other, Chain { steps: chain.steps + 1 })
   }
 }
 
 // Says that `after` has just the animals that have to stay, each as it was.
-pub spec fn is_clearing_of(after: Book, herd: Herd, day: Day) -> Bool {
+pub spec fn is_clearing_of(after: Book, studbook: Studbook, day: Day) -> Bool {
   (every id, animal in after.animals {
-    identical(herd.book.animals.get(id), some(animal)) and has_to_stay(herd, day, id)
+    identical(studbook.book.animals.get(id), some(animal)) and has_to_stay(studbook, day, id)
   })
     and (every id: AnimalId {
-      if stays_anyway(herd.book, day, id) { after.animals.has(id) }
+      if stays_anyway(studbook.book, day, id) { after.animals.has(id) }
     })
     and every id, _ in after.animals {
       every other: AnimalId {
-        if needs(herd, id, other) { after.animals.has(other) }
+        if needs(studbook, id, other) { after.animals.has(other) }
       }
     }
 }
 
 // Fails with a Refusal if the day can't be chosen.
-pub fn clear_out(herd: Herd, day: Day, today: Day) -> Clearing {
+pub fn clear_out(studbook: Studbook, day: Day, today: Day) -> Clearing {
   claim if succeeds {
-    day <= today and identical(result.book.pastures, herd.book.pastures)
+    day <= today and identical(result.book.pastures, studbook.book.pastures)
   }
 
-  claim if succeeds { is_clearing_of(result.book, herd, day) }
+  claim if succeeds { is_clearing_of(result.book, studbook, day) }
   claim if succeeds {
-    every id, animal in herd.book.animals {
+    every id, animal in studbook.book.animals {
       if is_current(animal, day) { identical(result.book.animals.get(id), some(animal)) }
     }
   }
 
   check_days([day], today)
-  book = herd.book
+  book = studbook.book
   mates = recent_mates(book, day)
-  kept = those_who_stay(herd, day, mates)
+  kept = those_who_stay(studbook, day, mates)
   animals = book.animals.filter((id, _) => kept.has(id))
   prove every id: AnimalId { animals.has(id) == kept.has(id) }
 
   Clearing {
     cleared: book.animals.size - animals.size,
     book: checked_book(book, book.ranch, copy book.pastures, animals),
-    reasons: reasons_for(herd, day, kept, mates),
+    reasons: reasons_for(studbook, day, kept, mates),
   }
 }
 
@@ -228,48 +228,50 @@ fn cows_by_pasture(book: Book, day: Day, served: Day) -> Map<PastureId, AnimalId
 }
 
 // Returns the animals that this one's records name, and its possible fathers.
-fn needed_by(herd: Herd, id: AnimalId) -> List<AnimalId> {
-  claim herd.book.animals.has(id)
-  claim every other: AnimalId { result.has(other) == needs(herd, id, other) }
+fn needed_by(studbook: Studbook, id: AnimalId) -> List<AnimalId> {
+  claim studbook.book.animals.has(id)
+  claim every other: AnimalId { result.has(other) == needs(studbook, id, other) }
 
-  herd.pedigree.possible[id] + herd.book.animals[id].tests.map(test => test.bull)
+  studbook.pedigree.possible[id] + studbook.book.animals[id].tests.map(test => test.bull)
 }
 
-spec fn has_its_needs(herd: Herd, kept: Set<AnimalId>, id: AnimalId) -> Bool {
-  herd.book.animals.has(id) and every other: AnimalId {
-    if needs(herd, id, other) { kept.has(other) }
+spec fn has_its_needs(studbook: Studbook, kept: Set<AnimalId>, id: AnimalId) -> Bool {
+  studbook.book.animals.has(id) and every other: AnimalId {
+    if needs(studbook, id, other) { kept.has(other) }
   }
 }
 
-fn those_who_stay(herd: Herd, day: Day, mates: Mates) -> Set<AnimalId> {
-  proved require every id, animal in herd.book.animals {
-    stays_anyway(herd.book, day, id) == (is_current(animal, day) or mates.has(id))
+fn those_who_stay(studbook: Studbook, day: Day, mates: Mates) -> Set<AnimalId> {
+  proved require every id, animal in studbook.book.animals {
+    stays_anyway(studbook.book, day, id) == (is_current(animal, day) or mates.has(id))
   }
 
   claim every id in result {
-    has_to_stay(herd, day, id) and has_its_needs(herd, result, id)
+    has_to_stay(studbook, day, id) and has_its_needs(studbook, result, id)
   }
 
   claim every id: AnimalId {
-    if stays_anyway(herd.book, day, id) { result.has(id) }
+    if stays_anyway(studbook.book, day, id) { result.has(id) }
   }
 
-  animals = herd.book.animals
+  animals = studbook.book.animals
   var waiting = animals.keys().filter(id => not left_before(animals[id], day) or mates.has(id))
   var kept = Set.of(waiting)
-  prove every id in kept { has_to_stay(herd, day, id) } by {
-    stays_by(herd, day, id, Chain { steps: 0 })
+  prove every id in kept { has_to_stay(studbook, day, id) } by {
+    stays_by(studbook, day, id, Chain { steps: 0 })
   }
 
   while waiting.pop() is some(id) {
     invariant every it in waiting { kept.has(it) }
-    invariant every it in kept { has_to_stay(herd, day, it) }
-    invariant every it in kept { waiting.has(it) or has_its_needs(herd, kept, it) }
+    invariant every it in kept { has_to_stay(studbook, day, it) }
+    invariant every it in kept { waiting.has(it) or has_its_needs(studbook, kept, it) }
 
-    for other in needed_by(herd, id) {
-      invariant every it in kept { it == id or waiting.has(it) or has_its_needs(herd, kept, it) }
+    for other in needed_by(studbook, id) {
+      invariant every it in kept {
+        it == id or waiting.has(it) or has_its_needs(studbook, kept, it)
+      }
 
-      proof stays_for(herd, day, id, other)
+      proof stays_for(studbook, day, id, other)
       if kept.add(other) { waiting.push(other) }
     }
   }
@@ -277,13 +279,18 @@ fn those_who_stay(herd: Herd, day: Day, mates: Mates) -> Set<AnimalId> {
   kept
 }
 
-fn reasons_for(herd: Herd, day: Day, kept: Set<AnimalId>, mates: Mates) -> Map<AnimalId, Reason> {
+fn reasons_for(
+  studbook: Studbook,
+  day: Day,
+  kept: Set<AnimalId>,
+  mates: Mates,
+) -> Map<AnimalId, Reason> {
   var reasons = Map<AnimalId, Reason>()
   for bull, cow in mates { reasons[bull] = Reason { role: :mate, of: cow } }
   for id in kept {
-    for other in needed_by(herd, id) {
-      if not left_before(herd.book.animals[other], day) { continue }
-      role = role_of(other, herd.book.animals[id])
+    for other in needed_by(studbook, id) {
+      if not left_before(studbook.book.animals[other], day) { continue }
+      role = role_of(other, studbook.book.animals[id])
       if reasons.get(other) is some(found) and Int(found.role) <= Int(role) { continue }
       reasons[other] = Reason { role, of: id }
     }

@@ -6,9 +6,7 @@ import ./paternity { were_together }
 import ./pedigree { Pedigree }
 import ./refusal { Refusal }
 
-fn clearing_of(book: Book, before: Day) -> Clearing {
-  clear_out(Herd { book, pedigree: Pedigree(book) }, before, today())
-}
+fn clearing_of(book: Book, before: Day) -> Clearing { clear_out(Studbook(book), before, today()) }
 
 // Gives "Nuevo goes" or "Luna is mother of Alba" for each animal that left before the day.
 fn fates(ranch: Ranch, before: Str = "2025-03-01") -> List<Text> {

@@ -6,11 +6,10 @@ import ./clearing { Chain, has_to_stay, is_clearing_of, is_current, is_needed, n
 import ./days { Day }
 import ./kinship { are_close, are_tied, meet_at }
 import ./lineage { Links, Tie, descends, is_parent }
-import ./new_pairs { Herd }
 import ./paternity { confirmed_father, father_is_on_record, may_be_father, shared_her_pasture }
-import ./pedigree { is_pedigree_of }
+import ./pedigree { Studbook, is_pedigree_of }
 
-spec fn was_cleared(before: Herd, after: Herd, day: Day) -> Bool {
+spec fn was_cleared(before: Studbook, after: Studbook, day: Day) -> Bool {
   is_pedigree_of(before.pedigree, before.book)
     and is_pedigree_of(after.pedigree, after.book)
     and is_clearing_of(after.book, before, day)
@@ -23,7 +22,7 @@ spec fn has_same_fathers(before: Book, after: Book, calf: Animal) -> Bool {
 }
 
 // An animal that stays has the fathers that it had, and an unknown one only if it had that too.
-pub proof fn no_father_is_lost(before: Herd, after: Herd, day: Day, id: AnimalId) {
+pub proof fn no_father_is_lost(before: Studbook, after: Studbook, day: Day, id: AnimalId) {
   require was_cleared(before, after, day) and after.book.animals.has(id)
   claim has_same_fathers(before.book, after.book, after.book.animals[id])
 
@@ -39,7 +38,12 @@ pub proof fn no_father_is_lost(before: Herd, after: Herd, day: Day, id: AnimalId
 }
 
 // So does a calf that isn't in the book yet, if it's born on the day or later.
-pub proof fn no_later_calf_loses_a_father(before: Herd, after: Herd, day: Day, calf: Animal) {
+pub proof fn no_later_calf_loses_a_father(
+  before: Studbook,
+  after: Studbook,
+  day: Day,
+  calf: Animal,
+) {
   require was_cleared(before, after, day) and calf.born >= day
   require calf.mother is some(id)
     and before.book.animals.get(id) is some(mother)
@@ -55,7 +59,13 @@ pub proof fn no_later_calf_loses_a_father(before: Herd, after: Herd, day: Day, c
 }
 
 // Two animals that stay are tied, close, and certainly close, just when they were.
-pub proof fn no_tie_is_lost(before: Herd, after: Herd, day: Day, one: AnimalId, other: AnimalId) {
+pub proof fn no_tie_is_lost(
+  before: Studbook,
+  after: Studbook,
+  day: Day,
+  one: AnimalId,
+  other: AnimalId,
+) {
   require was_cleared(before, after, day)
   require after.book.animals.has(one) and after.book.animals.has(other)
   claim are_as_close(before.pedigree.possible, after.pedigree.possible, one, other)
@@ -68,7 +78,7 @@ pub proof fn no_tie_is_lost(before: Herd, after: Herd, day: Day, one: AnimalId, 
   keeps_ties(before.pedigree.certain, after.pedigree.certain, after.book, one, other)
 }
 
-pub proof fn no_more_go_a_second_time(before: Herd, after: Herd, again: Book, day: Day) {
+pub proof fn no_more_go_a_second_time(before: Studbook, after: Studbook, again: Book, day: Day) {
   require was_cleared(before, after, day) and is_clearing_of(again, after, day)
   claim every id, animal in after.book.animals { identical(again.animals.get(id), some(animal)) }
 
@@ -107,7 +117,7 @@ spec fn has_same_parents(before: Links, after: Links, book: Book) -> Bool {
   }
 }
 
-proof fn keeps_parents(before: Herd, after: Herd, day: Day) {
+proof fn keeps_parents(before: Studbook, after: Studbook, day: Day) {
   require was_cleared(before, after, day)
   claim has_same_parents(before.pedigree.possible, after.pedigree.possible, after.book)
   claim has_same_parents(before.pedigree.certain, after.pedigree.certain, after.book)
@@ -153,7 +163,14 @@ proof fn keeps_ties(before: Links, after: Links, book: Book, one: AnimalId, othe
   }
 }
 
-proof fn is_kept_twice(before: Herd, after: Herd, again: Book, day: Day, id: AnimalId, steps: Int) {
+proof fn is_kept_twice(
+  before: Studbook,
+  after: Studbook,
+  again: Book,
+  day: Day,
+  id: AnimalId,
+  steps: Int,
+) {
   require is_clearing_of(after.book, before, day) and is_clearing_of(again, after, day)
   require has_same_parents(before.pedigree.possible, after.pedigree.possible, after.book)
   require is_needed(before, day, id, steps)

@@ -2,20 +2,17 @@
 import ./animal { AnimalId, Sex }
 import ./book { Book }
 import ./days { Day, Span }
+import ./gestation
 import ./kinship { Couple, Kinship, are_close, is_kinship_of, kinship_is_right, kinship_of }
 import ./mating { breeding_days, may_breed }
-import ./pedigree { Ancestry, Pedigree, is_ancestry_of }
+import ./pedigree { Ancestry, Studbook, is_ancestry_of }
 import ./track { PastureId }
-import ./gestation
 
 // A cow who was with a bull before this can't still be carrying his calf.
 pub const days_checked = gestation.longest
 
 // It has the pair's first such day, and where they were on it.
 pub data NewPair { bull: AnimalId, cow: AnimalId, kinship: Kinship, day: Day, pasture: PastureId }
-
-// A book, with the pedigree that follows from it.
-pub data Herd { book: read Book, pedigree: read Pedigree }
 
 // `places` is where it is on each day from `first`, if it can breed then or soon will.
 data Diary { first: Day, places: List<PastureId?>, ancestry: Ancestry }
@@ -27,19 +24,25 @@ spec fn place_of(book: Book, id: AnimalId, sex: Sex, day: Day) -> PastureId? {
 }
 
 // Says that Pastures points out the pair on this day. safeguards.stet proves that the two agree.
-pub spec fn points_out(herd: Herd, bull: AnimalId, cow: AnimalId, day: Day) -> Bool {
-  place_of(herd.book, bull, :male, day) is some(pasture)
-    and place_of(herd.book, cow, :female, day) == pasture
-    and are_close(herd.pedigree.possible, bull, cow)
+pub spec fn points_out(studbook: Studbook, bull: AnimalId, cow: AnimalId, day: Day) -> Bool {
+  place_of(studbook.book, bull, :male, day) is some(pasture)
+    and place_of(studbook.book, cow, :female, day) == pasture
+    and are_close(studbook.pedigree.possible, bull, cow)
 }
 
-spec fn is_new_on(before: Herd, after: Herd, bull: AnimalId, cow: AnimalId, day: Day) -> Bool {
+spec fn is_new_on(
+  before: Studbook,
+  after: Studbook,
+  bull: AnimalId,
+  cow: AnimalId,
+  day: Day,
+) -> Bool {
   points_out(after, bull, cow, day) and not points_out(before, bull, cow, day)
 }
 
 // Says that the pair has its own kinship, the first of these days on which it's new, and its
 // pasture.
-spec fn is_right(pair: NewPair, before: Herd, after: Herd, days: Span) -> Bool {
+spec fn is_right(pair: NewPair, before: Studbook, after: Studbook, days: Span) -> Bool {
   days.has(pair.day)
     and is_new_on(before, after, pair.bull, pair.cow, pair.day)
     and after.book.pasture_of(pair.bull, pair.day) == pair.pasture
@@ -55,8 +58,8 @@ pub spec fn has_pair(pairs: [NewPair], bull: AnimalId, cow: AnimalId) -> Bool {
 
 spec fn has_all_of(
   pairs: [NewPair],
-  before: Herd,
-  after: Herd,
+  before: Studbook,
+  after: Studbook,
   bull: AnimalId,
   days: Span,
 ) -> Bool {
@@ -67,24 +70,24 @@ spec fn has_all_of(
   }
 }
 
-spec fn is_diary_of(diary: Diary, herd: Herd, id: AnimalId, sex: Sex, days: Span) -> Bool {
-  is_ancestry_of(diary.ancestry, herd.pedigree, id)
+spec fn is_diary_of(diary: Diary, studbook: Studbook, id: AnimalId, sex: Sex, days: Span) -> Bool {
+  is_ancestry_of(diary.ancestry, studbook.pedigree, id)
     and diary.first == days.first
     and diary.places.size == days.last - days.first + 1
     and every day: Day {
       if days.has(day) {
-        diary.places[day - days.first] == place_of(herd.book, id, sex, day)
+        diary.places[day - days.first] == place_of(studbook.book, id, sex, day)
       }
     }
 }
 
-spec fn is_breeder(it: Breeder, before: Herd, after: Herd, sex: Sex, days: Span) -> Bool {
+spec fn is_breeder(it: Breeder, before: Studbook, after: Studbook, sex: Sex, days: Span) -> Bool {
   is_diary_of(it.before, before, it.id, sex, days)
     and is_diary_of(it.after, after, it.id, sex, days)
 }
 
 // The earliest comes first.
-pub fn new_pairs(before: Herd, after: Herd, today: Day) -> List<NewPair> {
+pub fn new_pairs(before: Studbook, after: Studbook, today: Day) -> List<NewPair> {
   claim every pair in result {
     is_right(pair, before, after, Span { first: today - 300, last: today })
   }
@@ -115,8 +118,8 @@ pub fn new_pairs(before: Herd, after: Herd, today: Day) -> List<NewPair> {
 }
 
 fn pairs_of(
-  before: Herd,
-  after: Herd,
+  before: Studbook,
+  after: Studbook,
   bull: Breeder,
   cows: [Breeder],
   days: Span,
@@ -141,7 +144,13 @@ fn pairs_of(
 }
 
 // Kinship is the slow part, so it's left until the two are known to meet.
-fn new_pair(before: Herd, after: Herd, bull: Breeder, cow: Breeder, days: Span) -> NewPair? {
+fn new_pair(
+  before: Studbook,
+  after: Studbook,
+  bull: Breeder,
+  cow: Breeder,
+  days: Span,
+) -> NewPair? {
   proved require is_breeder(bull, before, after, :male, days)
   proved require is_breeder(cow, before, after, :female, days)
   claim if result is some(pair) {
@@ -163,12 +172,18 @@ fn new_pair(before: Herd, after: Herd, bull: Breeder, cow: Breeder, days: Span) 
   NewPair { bull: bull.id, cow: cow.id, kinship, day, pasture }
 }
 
-fn kinship_in(herd: Herd, bull: AnimalId, cow: AnimalId, his: Diary, hers: Diary) -> Kinship {
-  proved require is_ancestry_of(his.ancestry, herd.pedigree, bull)
-    and is_ancestry_of(hers.ancestry, herd.pedigree, cow)
-  claim is_kinship_of(result, herd.pedigree, bull, cow)
+fn kinship_in(
+  studbook: Studbook,
+  bull: AnimalId,
+  cow: AnimalId,
+  his: Diary,
+  hers: Diary,
+) -> Kinship {
+  proved require is_ancestry_of(his.ancestry, studbook.pedigree, bull)
+    and is_ancestry_of(hers.ancestry, studbook.pedigree, cow)
+  claim is_kinship_of(result, studbook.pedigree, bull, cow)
 
-  proof kinship_is_right(herd.pedigree, Couple {
+  proof kinship_is_right(studbook.pedigree, Couple {
     one: bull,
     other: cow,
     ones: his.ancestry,
@@ -201,7 +216,7 @@ fn Diary.is_with(self, other: Diary, day: Day) -> Bool {
 
 fn Diary.place_on(self, day: Day) -> PastureId? { @places[day - @first] }
 
-fn breeders_on(before: Herd, after: Herd, sex: Sex, days: Span) -> List<Breeder> {
+fn breeders_on(before: Studbook, after: Studbook, sex: Sex, days: Span) -> List<Breeder> {
   claim every it in result { is_breeder(it, before, after, sex, days) }
   claim every id: AnimalId {
     every day: Day {
@@ -222,11 +237,12 @@ fn breeders_on(before: Herd, after: Herd, sex: Sex, days: Span) -> List<Breeder>
   found
 }
 
-fn diary_of(herd: Herd, id: AnimalId, sex: Sex, days: Span) -> Diary {
-  claim is_diary_of(result, herd, id, sex, days)
+fn diary_of(studbook: Studbook, id: AnimalId, sex: Sex, days: Span) -> Diary {
+  claim is_diary_of(result, studbook, id, sex, days)
 
-  places = List.filled_by(days.length(), at => breeding_place(herd.book, id, sex, days.first + at))
-  Diary { first: days.first, places, ancestry: herd.pedigree.ancestry(id) }
+  places =
+    List.filled_by(days.length(), at => breeding_place(studbook.book, id, sex, days.first + at))
+  Diary { first: days.first, places, ancestry: studbook.pedigree.ancestry(id) }
 }
 
 fn breeding_place(book: Book, id: AnimalId, sex: Sex, day: Day) -> PastureId? {

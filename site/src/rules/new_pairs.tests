@@ -2,10 +2,10 @@ import ./days { date_of }
 import ./drawn { Dice }
 import ./fixture { Ranch, first_sheet, pen, small_ranch, south, today }
 import ./mating { risks_among }
+import ./pedigree { Pedigree }
 
 fn pairs_between(before: Book, after: Book, today: Day) -> List<NewPair> {
-  (was, now) = (Pedigree(before), Pedigree(after))
-  new_pairs(Herd { book: before, pedigree: was }, Herd { book: after, pedigree: now }, today)
+  new_pairs(Studbook(before), Studbook(after), today)
 }
 
 // Gives "Tango Alba South 2027-02-03" for each.

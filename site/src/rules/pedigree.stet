@@ -17,6 +17,9 @@ pub type Pedigree {
 }
   claim is_part_of(@certain, @possible)
 
+// A book, with the pedigree that follows from it.
+pub data Studbook { book: Book, pedigree: Pedigree }
+
 pub data Ancestry {
   certain: Ancestors,
   possible: Ancestors,
@@ -50,6 +53,8 @@ pub spec fn Pedigree.describes(self, book: Book, calf: Animal) -> Bool {
 pub spec fn Pedigree.omits(self, id: AnimalId) -> Bool {
   not (@paternities.has(id) or @possible.has(id) or @certain.has(id) or @accounted_for.has(id))
 }
+
+pub fn Studbook.new(take book: Book) -> Studbook { Studbook { pedigree: Pedigree(book), book } }
 
 pub fn Pedigree.new(book: Book) -> Pedigree {
   claim is_pedigree_of(result, book)

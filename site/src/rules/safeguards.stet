@@ -7,12 +7,12 @@ import ./days { Day, believable }
 import ./kinship { are_close, meet_at }
 import ./lineage { Tie, descends }
 import ./mating {
-  bulls_against, compare, count_pairs, has_row, lists, risks_among, risks_of, suggestions_for,
-  could_mate_on, is_whole_and_of_age, may_breed, breeds_among,
+  breeds_among, bulls_against, compare, could_mate_on, count_pairs, has_row, is_whole_and_of_age,
+  lists, may_breed, risks_among, risks_of, suggestions_for,
 }
-import ./new_pairs { Herd, has_pair, new_pairs, points_out }
+import ./new_pairs { has_pair, new_pairs, points_out }
 import ./paternity { father_is_on_record, has_result, shared_her_pasture }
-import ./pedigree { Pedigree, is_pedigree_of }
+import ./pedigree { Pedigree, Studbook, is_pedigree_of }
 import ./track { PastureId }
 import ./visits { visits_of }
 
@@ -127,8 +127,8 @@ pub proof fn no_pasture_hides_a_daughter(
 // Say that a spreadsheet would put them together on one of the last 300 days, or today. Then its
 // preview lists them, unless Pastures points them out on that day already.
 pub proof fn no_load_hides_a_daughter(
-  before: Herd,
-  after: Herd,
+  before: Studbook,
+  after: Studbook,
   today: Day,
   pasture: PastureId,
   day: Day,
@@ -151,14 +151,14 @@ pub proof fn no_load_hides_a_daughter(
 
 // The preview of a spreadsheet goes by the very pairs that Pastures lists.
 pub proof fn a_load_is_judged_as_pastures_would(
-  herd: Herd,
+  studbook: Studbook,
   bull: AnimalId,
   cow: AnimalId,
   pasture: PastureId,
   day: Day,
 ) {
-  claim (points_out(herd, bull, cow, day) and herd.book.pasture_of(bull, day) == pasture)
-    == lists(risks_among(herd.pedigree, herd.book.in_pasture(pasture, day), day), bull, cow)
+  claim (points_out(studbook, bull, cow, day) and studbook.book.pasture_of(bull, day) == pasture)
+    == lists(risks_among(studbook.pedigree, studbook.book.in_pasture(pasture, day), day), bull, cow)
 }
 
 // If either of two animals has an unknown parent, the records aren't said to go back any way at
