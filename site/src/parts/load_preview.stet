@@ -7,20 +7,19 @@ import widgets/dialog
 import widgets/toasts
 import ../forms/record_form { tell_outcome }
 import ../ranch
-import ../rules/animal { AnimalId }
-import ../rules/at_foot/doubts { Doubts, strike_out }
+import ../rules/at_foot/doubts { count_moves, strike_out }
 import ../rules/book { Book }
-import ../rules/days { Day, date_of }
-import ../rules/loading { Fault, Load, RecordKind, Tally, load }
-import ../rules/new_pairs { NewPair, days_checked, new_pairs }
-import ../rules/pedigree { Pedigree, Studbook }
+import ../rules/days { date_of }
+import ../rules/load_plan { Plan, plan_load }
+import ../rules/loading { Fault, RecordKind, Tally }
+import ../rules/new_pairs { NewPair, days_checked }
+import ../rules/pedigree { Studbook }
 import ../rules/sheet { Sheet }
 import ../words
 import ./doubted_moves { DoubtedMoves }
 
 const numbers_at_first = 10
 
-data Plan { load: Load, pedigree: Pedigree, pairs: List<NewPair> }
 type Preview = refused(List<Fault>) | ready(Plan)
 
 pub data FaultRow { position: Int, reason: Text, count: Int }
@@ -44,15 +43,12 @@ pub view LoadPreview(name: Str, sheet: Sheet, on.close) {
 
   fn strike() {
     :ready(plan) = @preview else return
-    done = "Struck out {count_moves(plan.load.doubts).with_noun("move", "moves")}."
+    done = "Struck out {count_moves(plan.doubts).with_noun("move", "moves")}."
     if @before_striking is none {
       @before_striking = Studbook { book: ranch.book, pedigree: ranch.pedigree }
     }
 
-    ranch.record_previewed(
-      copy ranch.book,
-      strike_out(ranch.book, plan.load.doubts),
-    ) catch refusal {
+    ranch.record_previewed(copy ranch.book, strike_out(ranch.book, plan.doubts)) catch refusal {
       toasts.show(refusal.message(), kind: :error)
       return
     }
@@ -64,8 +60,8 @@ pub view LoadPreview(name: Str, sheet: Sheet, on.close) {
     skip if running
 
     :ready(plan) = @preview else return
-    (seen, loaded) = (copy ranch.book, copy plan.load.book)
-    done = "Recorded {added(plan.load.tally)}."
+    (seen, loaded) = (copy ranch.book, copy plan.after.book)
+    done = "Recorded {added(plan.tally)}."
     if question_before(plan) is some(question) {
       if not await dialog.confirm(question, accept: "Record anyway", is_destructive: true) {
         return
@@ -93,9 +89,9 @@ pub view LoadPreview(name: Str, sheet: Sheet, on.close) {
     match @preview {
       :refused(faults) => <BadRows faults={faults}/>
       :ready(plan) => {
-        <Counts tally={plan.load.tally}/>
-        if not plan.load.doubts.is_empty() {
-          <DoubtedMoves book={plan.load.book} doubts={plan.load.doubts} on.strike={strike()}/>
+        <Counts tally={plan.tally}/>
+        if not plan.doubts.is_empty() {
+          <DoubtedMoves book={plan.after.book} doubts={plan.doubts} on.strike={strike()}/>
         }
         <Pairs plan={plan}/>
       }
@@ -104,7 +100,7 @@ pub view LoadPreview(name: Str, sheet: Sheet, on.close) {
       <button on.click={on.close()}>"Cancel"</button>
       <button
         class="primary"
-        disabled={not (@preview is :ready(plan) and not plan.load.tally.added.is_empty())}
+        disabled={not (@preview is :ready(plan) and not plan.tally.added.is_empty())}
         on.click={record()}
       >
         "Record"
@@ -114,31 +110,8 @@ pub view LoadPreview(name: Str, sheet: Sheet, on.close) {
 }
 
 fn preview_of(sheet: Sheet, before_striking: Studbook?) -> Preview {
-  loaded = load(ranch.book, sheet, ranch.today) catch bad { return :refused(bad.faults()) }
-  pedigree = Pedigree(loaded.book)
-  after = Studbook { book: loaded.book, pedigree }
-  var pairs = new_pairs(Studbook { book: ranch.book, pedigree: ranch.pedigree }, after, ranch.today)
-
-  // Striking moves out may itself have shown a pair, which is no longer new to Pastures.
-  if before_striking is some(earlier) {
-    pairs = each_once(pairs + new_pairs(earlier, after, ranch.today))
-  }
-
-  :ready(Plan { load: loaded, pedigree, pairs })
-}
-
-// Gives each pair with its earliest day, and the earliest first.
-fn each_once(pairs: [NewPair]) -> List<NewPair> {
-  var found = Map<(AnimalId, AnimalId), NewPair>()
-  for pair in pairs.sorted_by(it => it.day) {
-    if not found.has((pair.bull, pair.cow)) { found[(pair.bull, pair.cow)] = pair }
-  }
-
-  found.values()
-}
-
-fn count_moves(doubts: Doubts) -> Int {
-  doubts.values().sum(doubted => doubted.values().sum(moves => moves.size))
+  now = Studbook { book: ranch.book, pedigree: ranch.pedigree }
+  :ready(plan_load(now, before_striking, sheet, ranch.today)) catch bad { :refused(bad.faults()) }
 }
 
 fn question_before(plan: Plan) -> Text? {
@@ -147,10 +120,8 @@ fn question_before(plan: Plan) -> Text? {
     worries.push(plan.pairs.size.with_noun("related pair", "related pairs"))
   }
 
-  if not plan.load.doubts.is_empty() {
-    worries.push(
-      "{count_moves(plan.load.doubts).with_noun("move", "moves")} in doubt still standing"
-    )
+  if not plan.doubts.is_empty() {
+    worries.push("{count_moves(plan.doubts).with_noun("move", "moves")} in doubt still standing")
   }
 
   if worries.is_empty() { none } else { "Record this file, with {worries.join(" and ")}?" }
@@ -231,7 +202,7 @@ view Counts(tally: Tally) {
 }
 
 view Pairs(plan: Plan) {
-  live rows = List.filled_by(plan.pairs.size, at => row_for(plan.load.book, at, plan.pairs[at]))
+  live rows = List.filled_by(plan.pairs.size, at => row_for(plan.after.book, at, plan.pairs[at]))
   live columns = [
     data_table.column("bull", "Bull"),
     data_table.column("female", "Female"),
@@ -263,7 +234,12 @@ view Pairs(plan: Plan) {
           <strong>{row.tie}</strong>
           " "
           <small class="muted">
-            {words.reason(plan.load.book, plan.pedigree, [pair.cow, pair.bull], pair.kinship)}
+            {words.reason(
+              plan.after.book,
+              plan.after.pedigree,
+              [pair.cow, pair.bull],
+              pair.kinship,
+            )}
           </small>
         </span>
       } else {

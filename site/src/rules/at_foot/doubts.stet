@@ -13,6 +13,10 @@ import ./shared_moves { drop_moves, shared_on, times, without }
 // Each calf's moves that it wouldn't have been given if the new rows had come first.
 pub type Doubts = Map<AnimalId, MovesByDay>
 
+pub fn count_moves(doubts: Doubts) -> Int {
+  doubts.values().sum(doubted => doubted.values().sum(moves => moves.size))
+}
+
 data CalfAndMother { calf: read Animal, mother: read Animal }
 
 // Where the two are on a morning that finds them apart, and where she's moved that day, which may
