@@ -3,6 +3,7 @@ import fields
 import time
 import extra/data_table
 import widgets/dialog
+import ../parts/paged_table { PagedTable }
 import ../ranch
 import ../rules/animal { AnimalId }
 import ../rules/clearing { Clearing, Reason, clear_out, usual_days_kept }
@@ -86,20 +87,22 @@ view Staying(reasons: Map<AnimalId, Reason>) {
     data_table.column("animal", "Animal"),
     data_table.column("reason", "Why it stays", cell_class: "wrap"),
   ]
-  live table = data_table.table(@rows, row => "{row.number}", @columns, default_sort: "animal")
 
-  if reasons.is_empty() { return }
-  <p>
-    "{reasons.size.with_noun("animal left before that day, but has", "animals left before that day, but have")} to stay."
-  </p>
-  <data_table.Table
-    table={@table}
+  if not reasons.is_empty() {
+    <p>
+      "{reasons.size.with_noun("animal left before that day, but has", "animals left before that day, but have")} to stay."
+    </p>
+  }
+  <PagedTable
+    rows={@rows}
+    id_of={row => "{row.number}"}
+    columns={@columns}
+    default_sort="animal"
     label="Animals that have to stay"
     id="staying"
     cards={false}
     style.max-height="14rem"
   />
-  if @table.page_count > 1 { <data_table.Footer table={@table}/> }
 }
 
 fn describe(reason: Reason) -> Text {

@@ -1,7 +1,7 @@
 import test_tabs { BrowserTab, css, open_tab }
 import ../helpers {
   choose_bytes, choose_sheet, preview_counts, grazing, open_animal, open_ranch, rename_ranch,
-  stored_text,
+  stored_text, strike_out,
 }
 import ../ranch { read_saved }
 import ../rules/book { Book }
@@ -127,6 +127,19 @@ test "each kind of reason is put into words, and the fathers are the same afterw
     ]
   tab.click("Clear out")
   expect tab.is_visible("The father may be Tango or Moro.")
+}
+
+test "the list of those who stay keeps its order while another tab empties it" {
+  var example = small_ranch()
+  example.leave(["Luna", "Sol"], :died, "2024-06-01")
+  tab = open_ranch(example)
+  begin(tab)
+  tab.click("Animal")
+  second = open_tab("/daybook")
+  strike_out(second, "Died, 2024-06-01")
+  expect not tab.is_visible(css("#staying"))
+  second.click("Undo")
+  expect staying(tab) == ["Sol She's Brisa's mother.", "Luna She's Alba's mother."]
 }
 
 test "a spreadsheet that still has their rows brings them back" {

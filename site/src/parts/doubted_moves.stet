@@ -6,6 +6,7 @@ import ../rules/at_foot/doubts { Doubts }
 import ../rules/book { Book }
 import ../rules/days { date_of }
 import ../words
+import ./paged_table { PagedTable }
 
 pub data DoubtRow { position: Int, calf: Text, mother: Text, date: time.Date, pasture: Text }
 pub DoubtRow is fields.Fields
@@ -18,22 +19,22 @@ pub view DoubtedMoves(book: Book, doubts: Doubts, on.strike) {
     data_table.column("date", "Moved on"),
     data_table.column("pasture", "To"),
   ]
-  live table = data_table.table(@rows, row => "{row.position}", @columns)
 
   <p class="alert warning" id="moves-in-doubt">
     "If the new rows had come first, these calves wouldn't have been moved with their mothers. "
     "These moves still stand, and could hide a related pair. They may be true ones, so you decide."
   </p>
-  <data_table.Table table={@table} label="Moves in doubt" id="doubted">
-    view cell(row, field) {
-      if field == "date" {
-        "{words.date(row.date.day_number())}"
-      } else {
-        "{@table.cell_text(row, field)}"
-      }
+  <PagedTable
+    rows={@rows}
+    id_of={row => "{row.position}"}
+    columns={@columns}
+    label="Moves in doubt"
+    id="doubted"
+  >
+    view cell(row, field, text) {
+      if field == "date" { "{words.date(row.date.day_number())}" } else { {text} }
     }
-  </data_table.Table>
-  if @table.page_count > 1 { <data_table.Footer table={@table}/> }
+  </PagedTable>
   <div class="row">
     <button on.click={on.strike()}>"Strike them all out"</button>
     <small class="muted">"The mothers keep theirs, and it's a step of its own to undo."</small>
