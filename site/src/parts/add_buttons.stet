@@ -1,5 +1,6 @@
 import icons { Icon }
-import ../forms/animal_form { AnimalForm }
+import ../forms/arrival_form { ArrivalForm }
+import ../forms/birth_form { BirthForm }
 import ../ranch
 
 type Adding = birth | animals
@@ -16,7 +17,6 @@ pub view AddButtons() {
       <Icon name={icons.plus}/>"Record a birth"
     </button>
   </div>
-  if @adding is some(what) {
-    <AnimalForm is_birth={what == :birth} on.close={@adding = none}/>
-  }
+  if @adding == :birth { <BirthForm on.close={@adding = none}/> }
+  if @adding == :animals { <ArrivalForm on.close={@adding = none}/> }
 }

@@ -3,7 +3,7 @@ import icons { Icon }
 import router
 import widgets/dialog
 import widgets/menus
-import ../forms/animal_form { AnimalForm }
+import ../forms/correction_form { CorrectionForm }
 import ../forms/event_forms { CastrationForm, ExitForm, TestForm }
 import ../forms/record_form { record_and_tell }
 import ../rules/animal { Animal }
@@ -45,12 +45,7 @@ pub view AnimalActions(shown: Animal) {
   match @form {
     :closed => {}
     :parentage => <TestForm calf={shown} on.close={@form = :closed}/>
-    :correction => <AnimalForm
-      is_birth={shown.is_born_here}
-      key={shown.id}
-      was={copy shown}
-      on.close={@form = :closed}
-    />
+    :correction => <CorrectionForm key={shown.id} was={shown} on.close={@form = :closed}/>
     :castration => <CastrationForm group={[shown.id]} on.close={@form = :closed}/>
     :exit => <ExitForm group={[shown.id]} on.close={@form = :closed}/>
   }
