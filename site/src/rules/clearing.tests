@@ -3,7 +3,6 @@ import ./drawn { Dice }
 import ./fixture { Ranch, day, north, pen, small_ranch, south, three_generations, today }
 import ./model { Model, fathers }
 import ./paternity { were_together }
-import ./pedigree { Pedigree }
 import ./refusal { Refusal }
 
 fn clearing_of(book: Book, before: Day) -> Clearing { clear_out(Studbook(book), before, today()) }

@@ -1,8 +1,8 @@
 // What clearing out must never do to the animals that stay. These are worded from the brief and the
-// ticket, and hold of any book that `clear_out` gives.
+// README's rules, and hold of any book that `clear_out` gives.
 import ./animal { Animal, AnimalId }
 import ./book { Book }
-import ./clearing { Chain, has_to_stay, is_clearing_of, is_current, is_needed, needs, stays_anyway }
+import ./clearing { Chain, is_clearing_of, is_needed, needs, stays_anyway }
 import ./days { Day }
 import ./kinship { are_close, are_tied, meet_at }
 import ./lineage { Links, Tie, descends, is_parent }

@@ -10,7 +10,7 @@ import ./castrations { adds_no_early_castration }
 import ./changes { Change }
 import ./checks { check_days }
 import ./days { Day }
-import ./details { Arrival, Details }
+import ./details { Arrival, Details, details_of }
 import ./draft { Draft, only_adds }
 import ./refusal { Refusal }
 import ./sheet { BadRow, Newcomer, Record, Row, Sheet }
@@ -166,8 +166,8 @@ fn Loader.add_newcomer(edit self, row: Row, newcomer: Newcomer) {
 
   known = @ids.get(name_key(row.tag))
   if known is some(id) {
-    animal = @draft.animals[id]
-    if difference(animal, details) is some(what) { fail Refusal.other_details(animal.tag, what) }
+    held = details_of(@draft.animals[id])
+    if difference(held, details) is some(what) { fail Refusal.other_details(held.tag, what) }
   } else {
     @ids[name_key(row.tag)] = @draft.add_animal(details)
   }
@@ -176,11 +176,10 @@ fn Loader.add_newcomer(edit self, row: Row, newcomer: Newcomer) {
 }
 
 // A name or a mother that's left blank contradicts nothing.
-fn difference(known: Animal, row: Details) -> Str? {
-  arrival = Arrival { day: known.track.entered, pasture: known.track.first_pasture }
+fn difference(known: Details, row: Details) -> Str? {
   if row.sex != known.sex { return "sex" }
   if row.born != known.born { return "birthday" }
-  if row.arrival != (if known.is_born_here { none } else { some(arrival) }) { return "arrival" }
+  if row.arrival != known.arrival { return "arrival" }
   if row.mother is not none and row.mother != known.mother { return "mother" }
   if not row.name.is_empty() and name_key(row.name) != name_key(known.name) { return "name" }
   none

@@ -72,10 +72,6 @@ pub spec fn breeds_among(animals: [Animal], id: AnimalId, sex: Sex, day: Day) ->
 
 // Returns those of one sex that can breed on this day, or soon will.
 pub fn breeders(animals: [Animal], sex: Sex, day: Day) -> List<AnimalId> {
-  claim every animal in animals {
-    if animal.sex == sex and animal.is_fertile(day) { result.has(animal.id) }
-  }
-
   claim every id: AnimalId { result.has(id) == breeds_among(animals, id, sex, day) }
 
   animals.filter(it => it.sex == sex and breeding_days(it).has(day)).map(it => it.id)

@@ -79,8 +79,8 @@ test "a calf is a risk from its 180th day, unless he's castrated" {
 test "a suggested bull has no tie to the cows who are there, or to those who are coming" {
   ranch = three_generations()
   move = Move { group: ranch.ids(["Alba"]), to: north, day: today() }
-  bulls = bulls_against(ranch.book, Pedigree(ranch.book), company_after(ranch.book, move), today())
-  expect labels(ranch, suggested(bulls)) == ["Nuevo+Luna", "Nuevo+Sol", "Nuevo+Alba"]
+  bulls = suggestions_for(ranch.book, Pedigree(ranch.book), move, today())
+  expect labels(ranch, bulls) == ["Nuevo+Luna", "Nuevo+Sol", "Nuevo+Alba"]
 }
 
 test "a calf that's born on the day of its mother's move isn't said to be left behind" {

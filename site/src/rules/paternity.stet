@@ -51,6 +51,8 @@ pub spec fn father_is_on_record(book: Book, calf: Animal) -> Bool {
     or (mother_was_on_record(book, calf) and any id: AnimalId { may_be_father(book, calf, id) })
 }
 
+// Says that it lists just those who may be the father, and is never passed off as complete if it's
+// empty, or the mother was away for a day.
 pub spec fn is_paternity_of(found: Paternity, book: Book, calf: Animal) -> Bool {
   found.is_confirmed == (confirmed_father(calf) is not none)
     and found.is_open != father_is_on_record(book, calf)
@@ -58,31 +60,10 @@ pub spec fn is_paternity_of(found: Paternity, book: Book, calf: Animal) -> Bool 
 }
 
 pub fn paternity_of(book: Book, calf: Animal) -> Paternity {
-  claim result.is_confirmed == (any test in calf.tests { test.outcome == :confirmed })
-  claim if result.is_confirmed {
-    result.fathers.size == 1 and has_result(calf, result.fathers[0], :confirmed)
-  }
-
-  // Until then, the possible fathers are just the bulls who shared her pasture and aren't excluded.
-  claim if not result.is_confirmed {
-    every id, bull in book.animals {
-      result.fathers.has(id)
-        == (shared_her_pasture(book, bull, calf) and not has_result(calf, id, :excluded))
-    }
-  }
-
-  // The list is never passed off as complete if it's empty, or the mother was away for a day.
-  claim if not result.is_confirmed and not result.is_open {
-    not result.fathers.is_empty()
-      and calf.mother is some(id)
-      and book.animals.get(id) is some(mother)
-      and every day: Day {
-        if calf.born - 300 <= day <= calf.born - 265 { mother.track.is_on_ranch(day) }
-      }
-  }
-
-  // The same again with nothing left open, in the words that the pedigree's claims use.
   claim is_paternity_of(result, book, calf)
+
+  // That says who's listed, and not how often.
+  claim if result.is_confirmed { result.fathers.size == 1 }
 
   if calf.tests.first_where(test => test.outcome == :confirmed) is some(test) {
     return Paternity { fathers: [test.bull], is_confirmed: true }

@@ -7,8 +7,8 @@ import ./days { Day, believable }
 import ./kinship { are_close, meet_at }
 import ./lineage { Tie, descends }
 import ./mating {
-  breeds_among, bulls_against, compare, could_mate_on, count_pairs, has_row, is_whole_and_of_age,
-  lists, may_breed, risks_among, risks_of, suggestions_for,
+  breeds_among, compare, could_mate_on, count_pairs, has_row, is_whole_and_of_age, lists, may_breed,
+  risks_among, risks_of, suggestions_for,
 }
 import ./new_pairs { has_pair, new_pairs, points_out }
 import ./paternity { father_is_on_record, has_result, shared_her_pasture }

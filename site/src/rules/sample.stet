@@ -1,7 +1,7 @@
 // A made-up ranch with six summers behind it. It's entered change by change, as a real one would
 // be, and its days are counted back from today, so the bulls have always just gone out.
 import random
-import ./animal { Animal, AnimalId, Outcome, Sex, Test }
+import ./animal { AnimalId, Outcome, Sex, Test }
 import ./book { Book }
 import ./changes { Change, Move }
 import ./days { Day }

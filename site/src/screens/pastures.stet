@@ -5,7 +5,7 @@ import ../forms/pasture_form { PastureForm }
 import ../forms/record_form { record_and_tell }
 import ../layout { Layout }
 import ../parts/add_buttons { AddButtons }
-import ../parts/beast { AnimalLink, Beast }
+import ../parts/beast { Beast }
 import ../parts/relatives { RelativeList, tally }
 import ../ranch
 import ../rules/animal { Animal }
