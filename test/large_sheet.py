@@ -1,6 +1,6 @@
 #!/usr/bin/env python3
 """Loads eight years of 300 cows into the built page, in Chromium, and times the preview.
-Then it clears out the old animals, and times that.
+Then it times adding a pasture, and clearing out the old animals.
 
 For another ranch, run `stet build` and then: SITE=site/tmp/site test/large_sheet.py COWS YEARS [untidy]
 """
@@ -84,6 +84,17 @@ class SheetTab(Tab):
     def saved_size(self):
         return self.run("JSON.stringify(localStorage).length")
 
+    def add_pasture(self):
+        self.click('nav a[href="/"]')
+        self.click(".fields + p button")
+        self.text("dialog input")
+        self.run("document.querySelector('dialog input').focus()")
+        self.call("Input.insertText", text="Monte")
+        began = time.monotonic()
+        self.click("dialog .primary")
+        self.text("[aria-label=Monte]")
+        print(f"{time.monotonic() - began:.1f} s to add a pasture", flush=True)
+
     def open_clearing(self):
         self.click('[aria-label="The book"]')
         began = time.monotonic()
@@ -118,6 +129,7 @@ def check(tab):
         assert refused.count("Stears") == 1 and f"Show {misspelt - 10:,} more" in refused
         tab.click("#preview > .row > button")
 
+    tab.add_pasture()
     size, going = tab.saved_size(), int(tab.open_clearing().split()[0].replace(",", ""))
     began = time.monotonic()
     tab.click("dialog footer .danger")
